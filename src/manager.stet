@@ -1,0 +1,55 @@
+// Handles the herd manager's connection. A write is acknowledged only once it's on disk.
+import error
+import net
+import server/listener
+import server/rules
+import ./herd { database }
+import ./manager_protocol { Command, Refusal }
+import ./names { Tag }
+
+const max_line_size = 1024
+
+pub const options: listener.Options = listener.Options {
+  idle_timeout: 30m,
+  request_read_timeout: 1m,
+  shutdown_timeout: 4s,
+}
+
+pub fn handle_connection(edit connection: listener.Connection) {
+  loop {
+    connection.mark_idle()
+    line = connection.read_line(max_line_size)
+    reply = run(manager_protocol.parse(line)) catch e {
+      match e {
+        // The client may be speaking another protocol, so its later lines mustn't run as commands.
+        Refusal(:garbled) => return connection.send("ERR garbled\n")
+        Refusal(refusal) => "ERR {refusal.word}"
+        error.Error(failure) => {
+          Log.line("can't save a change: {failure}")
+          "ERR not-saved"
+        }
+      }
+    }
+
+    connection.send("{reply}\n")
+    connection.flush()  // Otherwise this reply could wait for the next request's save.
+  }
+}
+
+pub fn send_goodbye(socket: net.Conn, reason: listener.EndReason) {
+  match reason {
+    :too_long => _ = Net.write(socket, "ERR garbled\n")
+    :full | :draining | :idle | :stopped(_) | :closed | :aborted => {}
+  }
+}
+
+fn run(command: Command) -> Text {
+  match command {
+    :register(tag) => register(tag)
+  }
+}
+
+fn register(tag: Tag) -> Text {
+  is_new = database.change(rules.no_caller(), (herd, _) => herd.register(tag))
+  if is_new { "OK {tag} registered" } else { "OK {tag} already-registered" }
+}
