@@ -1,9 +1,8 @@
 // The saved records of the herd.
 import server/saved_state
 import server/store
+import ./cow { Cow, Treatment }
 import ./names { Tag }
-
-pub data Cow {}
 
 pub type Herd { pub readonly cows: store.Table<Tag, Cow> = store.Table() }
 
@@ -14,12 +13,31 @@ pub const database = saved_state.Database<Herd>.new()
 pub fn Herd.new() -> Herd { Herd {} }
 
 pub Herd is saved_state.Stored {
-  fn rules(_before: Herd, _after: Herd, edit _tx: saved_state.Tx) {}
+  // This runs after every change, and nothing is saved if a rule is broken.
+  fn rules(before: Herd, after: Herd, edit tx: saved_state.Tx) {
+    keeps_records = after.cows.all_changes(before.cows, (_, earlier, later) => {
+      old_cow = earlier else return true
+      later is some(new_cow) and new_cow.keeps_records_of(old_cow)
+    })
+
+    kept = tx.keeps_rule("no cow or treatment is ever removed or changed", keeps_records)
+    proved require kept
+  }
 }
 
 // Returns false, and changes nothing, if she's registered already.
 pub fn Herd.register(edit self, tag: Tag) -> Bool {
   if @cows.has(tag) { return false }
-  @cows.insert(tag, Cow {})
+  @cows.insert(tag, Cow())
   true
+}
+
+// Returns false, and changes nothing, if she isn't registered.
+pub fn Herd.treat(edit self, tag: Tag, treatment: Treatment) -> Bool {
+  claim result == (old @cows).has(tag)
+  claim if result {
+    @cows.row(tag) is some(treated) and treated.treatments.has(treatment)
+  }
+
+  @cows.update(tag, treated => treated.record(treatment))
 }

@@ -14,6 +14,10 @@ fn send(connection: Str, request: Str) -> Text {
   write_bytes(connection, "{request}\n", 10s).bytes().utf8_lossy().trim_end()
 }
 
+// A scene starts just after 09:00 on 2027-03-01, so this ends a little under two hours into it.
+const treat_12 = "TREAT 12 penicillin 2027-03-01T08:00:00Z 3h"
+const treated_12 = "OK 12 withdrawal-ends 2027-03-01T11:00:00.000Z"
+
 // ## Registering
 
 test "a cow is registered once, however her tag is spelled, and outlasts a power failure" {
@@ -41,5 +45,17 @@ test "a garbled line closes the manager's connection, and the lines after it are
 
     expect send("second", "REGISTER 12?") == "ERR bad-tag"
     expect send("second", "REGISTER 12") == "OK 12 registered"
+  })
+}
+
+// ## Recording treatments
+
+test "a treatment is recorded only for a registered cow, and the reply says when it ends" {
+  with_server(() => {
+    expect send("manager", treat_12) == "ERR unknown-cow"
+    expect send("manager", "REGISTER 12") == "OK 12 registered"
+    expect send("manager", treat_12) == treated_12
+    expect send("manager", "TREAT 12 penicillin 2026-03-01T08:00:00Z 4d")
+      == "OK 12 withdrawal-ended 2026-03-05T08:00:00.000Z"
   })
 }

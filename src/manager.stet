@@ -1,8 +1,10 @@
 // Handles the herd manager's connection. A write is acknowledged only once it's on disk.
 import error
 import net
+import time
 import server/listener
 import server/rules
+import ./cow { Treatment }
 import ./herd { database }
 import ./manager_protocol { Command, Refusal }
 import ./names { Tag }
@@ -46,10 +48,20 @@ pub fn send_goodbye(socket: net.Conn, reason: listener.EndReason) {
 fn run(command: Command) -> Text {
   match command {
     :register(tag) => register(tag)
+    :treat(tag, treatment) => treat(tag, treatment)
   }
 }
 
 fn register(tag: Tag) -> Text {
   is_new = database.change(rules.no_caller(), (herd, _) => herd.register(tag))
   if is_new { "OK {tag} registered" } else { "OK {tag} already-registered" }
+}
+
+fn treat(tag: Tag, treatment: Treatment) -> Text {
+  is_known = database.change(rules.no_caller(), (herd, _) => herd.treat(tag, treatment))
+  if not is_known { fail Refusal.unknown_cow }
+
+  // A period that has ended already may come from a mistyped date, so the reply points it out.
+  tense = if Clock.now() < treatment.ends() { "ends" } else { "ended" }
+  "OK {tag} withdrawal-{tense} {time.format(treatment.ends())}"
 }

@@ -1,24 +1,47 @@
 // Reads the herd manager's requests.
-import ./names { Tag }
+import time
+import ./cow { Treatment }
+import ./names { Name, Tag }
 
-pub type Command = register(Tag)
+pub type Command = register(Tag) | treat(Tag, Treatment)
 
 // Why a request was refused. The manager gets "ERR" and the word.
 pub table Refusal | word: Str {
   garbled         | "garbled"
   bad_tag         | "bad-tag"
+  bad_drug        | "bad-drug"
+  bad_time        | "bad-time"
+  bad_period      | "bad-period"
+  unknown_cow     | "unknown-cow"
 }
 
 pub fn parse(line: [u8]) -> Command fails Refusal {
   text = line.utf8() else fail Refusal.garbled
   match text.words().list() {
     ["REGISTER", tag] => :register(parse_tag(tag))
+    ["TREAT", tag, drug, last_dose, period] =>
+      :treat(parse_tag(tag), parse_treatment(drug, last_dose, period))
     else => fail Refusal.garbled
   }
 }
 
 fn parse_tag(word: Str) -> Tag fails Refusal { names.parse_tag(word) else fail Refusal.bad_tag }
 
-expect parse("REGISTER uk12") == :register("UK12")
-expect parse("REGISTER 12?") fails :bad_tag
-expect parse(each("", "REGISTER", "REGISTER 1 2", "register 12")) fails :garbled
+fn parse_treatment(drug_word: Str, time_word: Str, period_word: Str) -> Treatment fails Refusal {
+  drug = Name.of(drug_word) else fail Refusal.bad_drug
+  last_dose = time.parse(time_word) else fail Refusal.bad_time
+  withdrawal = parse_period(period_word) else fail Refusal.bad_period
+  if not cow.is_valid_period(last_dose, withdrawal) { fail Refusal.bad_period }
+  Treatment { drug, last_dose, withdrawal }
+}
+
+// The unit is required, since a label's 4 days mustn't be taken for 4 hours.
+fn parse_period(word: Str) -> Duration? {
+  if word.strip_suffix("h") is some(hours) { return parse_count_of(hours, 1h) }
+  parse_count_of(try word.strip_suffix("d"), 24h)
+}
+
+fn parse_count_of(digits: Str, unit: Duration) -> Duration? {
+  count = try Int.of(try digits.parse_digits(10))
+  Duration.checked_from_micros(try count.checked_mul(unit.micros()))
+}

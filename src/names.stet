@@ -1,6 +1,7 @@
 // The names that clients send. Each is checked once, where it's read from a request or the disk.
 
 const max_tag_size = 32
+const max_name_size = 64
 
 // A cow's ear tag. It's kept in upper case, so that one cow can't be registered twice under two
 // spellings, with her treatments under only one of them.
@@ -11,6 +12,16 @@ fn is_tag(text: Str) -> Bool {
 }
 
 pub fn parse_tag(word: Str) -> Tag? { Tag.of(word.upper_ascii()) }
+
+// The name of a drug. It's only for people to read, and has nothing that could break a line.
+pub type Name = Text where is_name(it)
+
+fn is_name(text: Str) -> Bool {
+  1 <= text.size <= max_name_size and text.bytes.all(c => c is '!'..='~')
+}
+
+expect Name.of("pen/strep-20%") is not none
+expect Name.of(each("", "a b", "a\n", "x".repeat(65))) is none
 
 expect parse_tag("uk-0123") == "UK-0123"
 expect parse_tag("7".repeat(32)) is not none

@@ -1,0 +1,38 @@
+expect parse("REGISTER uk12") == :register("UK12")
+expect parse("REGISTER 12?") fails :bad_tag
+expect parse(each("", "REGISTER", "REGISTER 1 2", "register 12", "TREAT 12 a 4d")) fails :garbled
+
+fn end_of(last_dose: Str, period: Str) -> Text {
+  :treat(_, treatment) = parse("TREAT 12 drug {last_dose} {period}") else panic("not a treatment")
+  time.format(treatment.ends())
+}
+
+test "a period is a whole number of hours or days after the last dose" {
+  expect end_of("2027-03-01T08:00:00Z", "0h") == "2027-03-01T08:00:00.000Z"
+  expect end_of("2027-03-01T08:00:00Z", each("96h", "4d")) == "2027-03-05T08:00:00.000Z"
+  expect end_of("2028-02-28T08:00:00-05:00", "2d") == "2028-03-01T13:00:00.000Z"
+  expect end_of("9999-12-30T23:59:59Z", "1d") == "9999-12-31T23:59:59.000Z"
+}
+
+test "a period that could be misread is refused" {
+  period = each("4", "h", "-4h", "+4h", "1.5d", "4w", "4dh", "1d12h")
+  expect end_of("2027-03-01T08:00:00Z", period) fails :bad_period
+}
+
+test "a period that ends too late to show is refused, and never wraps around" {
+  period = each("3000000d", "200000000h", "2562047789h", "18446744073709551617d")
+  expect end_of("2027-03-01T08:00:00Z", period) fails :bad_period
+  expect end_of("9999-12-31T00:00:00Z", "1d") fails :bad_period
+}
+
+test "a dose needs a real date, a time and a time zone" {
+  last_dose = each("now", "2027-03-01", "2027-03-01T08:00:00", "2027-02-29T08:00:00Z")
+  expect end_of(last_dose, "4d") fails :bad_time
+}
+
+expect parse("TREAT 12 é 2027-03-01T08:00:00Z 4d") fails :bad_drug
+
+test "any bytes are either a command or refused" (line: List<u8>, last_dose: Text, period: Text) {
+  _ = parse(line) catch _ {}
+  _ = parse("TREAT 12 drug {last_dose} {period}") catch _ {}
+}
