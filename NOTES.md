@@ -12,3 +12,6 @@
 4. A request that the server can't understand gets a diversion and a reason.
 5. Once a treatment is acknowledged, it governs every later answer, even after a crash or a power failure. Nothing removes or shortens it.
 6. Good milk isn't thrown away: a registered cow whose periods have all ended goes to the tank, if the session is live and nothing is in doubt.
+
+## Other rules
+- A session belongs to one connection. Two connections may give the same stall name, and neither affects the other.

@@ -8,10 +8,24 @@ import server/listener
 import server/saved_state
 import ./herd { database }
 import ./manager
+import ./stalls
 
 data Options is cli.Cli {
+  stalls: net.Address,   // where the stalls connect
   manager: net.Address,  // where the herd manager connects
   data: cli.File?,       // the folder that holds the herd's records (data by default)
+}
+
+fn serve_stalls(address: net.Address) {
+  has_listened = listener.serve(
+    address.host,
+    address.port,
+    stalls.options,
+    port => Console.line("listening for stalls on {address.line_with_port(port)}"),
+    connection => stalls.handle_connection(edit connection),
+    stalls.send_goodbye,
+  )
+  if not has_listened { tasks.quit(1) }
 }
 
 fn serve_manager(address: net.Address) {
@@ -31,6 +45,8 @@ fn main() {
   options = cli.read<Options>("interlock")
   folder: Path = options.data?.path() else "data"
   with saved_state.Store = database.open_in(folder) {
-    database.upkeep().run(() => serve_manager(options.manager))
+    database.upkeep().run(() => {
+      _ = tasks.all(() => serve_stalls(options.stalls), () => serve_manager(options.manager))
+    })
   }
 }

@@ -1,11 +1,28 @@
 // These tests run the real main on a simulated network, disk and clock.
 import tasks
-import server/scenarios { power_loss, start, write_bytes }
+import server/scenarios {
+  checkpoint, close, connect_to, move_clock, power_loss, send_sigterm, start, wait, write_bytes,
+}
 
 with scenarios
 
+// A connection goes to the stalls' port, 8090, unless it's told otherwise.
+const manager_port = 9000
+
+// Starts the server, with a connection named "manager" to the manager's port.
 fn with_server(scene: fn()) {
-  scenarios.run(main, settings: ["--manager", "127.0.0.1:8090"], scene)
+  settings = ["--stalls", "127.0.0.1:8090", "--manager", "127.0.0.1:9000"]
+  scenarios.run(main, settings: settings, () => {
+    connect_manager("manager")
+    scene()
+  })
+}
+
+fn connect_manager(connection: Str) { connect_to(connection, manager_port) }
+
+fn open_session(connection: Str) {
+  connect_to(connection, scenarios.port)
+  expect send(connection, "HELLO {connection}") == "OK 15"
 }
 
 // Sends a line on the named connection, which stays open. Returns the reply, which is empty if
@@ -22,15 +39,17 @@ const treated_12 = "OK 12 withdrawal-ends 2027-03-01T11:00:00.000Z"
 
 test "a cow is registered once, however her tag is spelled, and outlasts a power failure" {
   with_server(() => {
-    expect send("before", "REGISTER uk12") == "OK UK12 registered"
+    expect send("manager", "REGISTER uk12") == "OK UK12 registered"
     power_loss()
     start([])
-    expect send("after", "REGISTER Uk12") == "OK UK12 already-registered"
+    connect_manager("manager")
+    expect send("manager", "REGISTER Uk12") == "OK UK12 already-registered"
   })
 }
 
 test "when two managers register a cow at once, she's new to only one" {
   with_server(() => {
+    for i in 0..2 { connect_manager("manager-{i}") }
     replies = simulate(only: [], () => tasks.map_index(2, i => send("manager-{i}", "REGISTER 12")))
     expect replies.sorted() == ["OK 12 already-registered", "OK 12 registered"]
   })
@@ -39,10 +58,11 @@ test "when two managers register a cow at once, she's new to only one" {
 test "a garbled line closes the manager's connection, and the lines after it aren't run" {
   with_server(() => {
     garbled = each("BUY 12", "x".repeat(2000))
-    reply = write_bytes("first", "{garbled}\nREGISTER 12\n", 1s)
+    reply = write_bytes("manager", "{garbled}\nREGISTER 12\n", 1s)
     expect reply.bytes() == "ERR garbled\n"
     expect reply.is_closed()
 
+    connect_manager("second")
     expect send("second", "REGISTER 12?") == "ERR bad-tag"
     expect send("second", "REGISTER 12") == "OK 12 registered"
   })
@@ -57,5 +77,71 @@ test "a treatment is recorded only for a registered cow, and the reply says when
     expect send("manager", treat_12) == treated_12
     expect send("manager", "TREAT 12 penicillin 2026-03-01T08:00:00Z 4d")
       == "OK 12 withdrawal-ended 2026-03-05T08:00:00.000Z"
+  })
+}
+
+// ## Sessions
+
+test "heartbeats keep a session alive, and a late one doesn't bring it back" {
+  with_server(() => {
+    expect send("stall", "PING") == "DIVERT ? no-session"
+    expect send("stall", "HELLO left-3") == "OK 15"
+    for _ in 0..3 {
+      wait(14s)
+      expect send("stall", "PING") == "OK 15"
+    }
+
+    wait(15s)
+    for _ in 0..2 { expect send("stall", "PING") == "DIVERT ? session-expired" }
+    expect send("stall", "HELLO left-3") == "OK 15"
+    expect send("stall", "PING") == "OK 15"
+  })
+}
+
+test "a session ends with its connection" {
+  with_server(() => {
+    open_session("stall")
+    close("stall")
+    expect send("stall", "PING") == "DIVERT ? no-session"
+  })
+}
+
+test "setting the date neither ends a session nor prolongs it" {
+  with_server(() => {
+    open_session("stall")
+    move_clock(1h)
+    expect send("stall", "PING") == "OK 15"
+    move_clock(-2h)
+    wait(15s)
+    expect send("stall", "PING") == "DIVERT ? session-expired"
+  })
+}
+
+test "a garbled request gets one diversion, and the connection is closed" {
+  with_server(() => {
+    open_session("stall")
+    not_text: List<u8> = [0xff, 0, 0xfe]
+    garbled = each(not_text, concat([each("", "PI\nNG", "REGISTER 12", "x".repeat(300))]))
+    reply = write_bytes("stall", concat([garbled, "\nPING\n"]), 1s)
+    expect reply.bytes() == "DIVERT ? garbled\n"
+    expect reply.is_closed()
+  })
+}
+
+test "a request that's never finished gets a diversion" {
+  with_server(() => {
+    open_session("stall")
+    expect write_bytes("stall", "PI", 6s).bytes() == "DIVERT ? timed-out\n"
+  })
+}
+
+test "a shutdown tells the stalls to divert, and doesn't wait for them" {
+  with_server(() => {
+    open_session("stall")
+    since = checkpoint()
+    send_sigterm()
+    expect since.exit_codes() == [0]
+    expect checkpoint().at - since.at < 3000
+    expect write_bytes("stall", "", 1s).bytes() == "DIVERT ? shutting-down\n"
   })
 }

@@ -13,7 +13,8 @@ fn is_tag(text: Str) -> Bool {
 
 pub fn parse_tag(word: Str) -> Tag? { Tag.of(word.upper_ascii()) }
 
-// The name of a drug. It's only for people to read, and has nothing that could break a line.
+// The name of a drug or a stall. It's only for people to read, and has nothing that could break a
+// line.
 pub type Name = Text where is_name(it)
 
 fn is_name(text: Str) -> Bool {

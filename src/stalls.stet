@@ -1,0 +1,51 @@
+// Handles one stall's connection. Its session belongs to the connection, and ends with it.
+import net
+import server/listener
+import ./interlock
+import ./session { Session }
+import ./stall_protocol { Reason, Reply }
+
+const max_line_size = 256
+
+// The connection outlasts an expired session, so that the stall can be told why and open another.
+pub const options: listener.Options = listener.Options {
+  idle_timeout: 5m,
+  request_read_timeout: 5s,
+  shutdown_timeout: 4s,
+}
+
+pub fn handle_connection(edit connection: listener.Connection) {
+  var session: Session? = none
+  loop {
+    connection.mark_idle()
+    line = connection.read_line(max_line_size) catch :closed {
+      // A line that was cut short may hold only part of a tag.
+      if connection.buffered_size() > 0 { send(edit connection, :divert(:garbled)) }
+      return
+    }
+
+    reply = interlock.respond(edit session, line, Clock.monotonic())
+    send(edit connection, reply)
+
+    // Noise can split one request into two lines. If both were answered, the stall would take each
+    // later reply for the answer to the request after it.
+    if reply is :divert(:garbled) { return }
+  }
+}
+
+fn send(edit connection: listener.Connection, reply: Reply) {
+  connection.send(reply.line())
+  connection.flush()  // A reply that's held back could be out of date when it's sent.
+}
+
+pub fn send_goodbye(socket: net.Conn, ending: listener.EndReason) {
+  reason: Reason = match ending {
+    :too_long => :garbled
+    :idle => :timed_out
+    :full => :busy
+    :draining => :shutting_down
+    :stopped(_) | :closed | :aborted => return  // The stall is gone, or is partway through a reply.
+  }
+
+  _ = Net.write(socket, Reply.divert(reason).line())
+}
