@@ -31,9 +31,20 @@ fn send(connection: Str, request: Str) -> Text {
   write_bytes(connection, "{request}\n", 10s).bytes().utf8_lossy().trim_end()
 }
 
+// Asks about a cow in a new session.
+fn ask(tag: Str) -> Text {
+  open_session("stall")
+  send("stall", "MILK {tag}")
+}
+
+fn register(tag: Str) {
+  expect send("manager", "REGISTER {tag}") == "OK {tag} registered"
+}
+
 // A scene starts just after 09:00 on 2027-03-01, so this ends a little under two hours into it.
 const treat_12 = "TREAT 12 penicillin 2027-03-01T08:00:00Z 3h"
 const treated_12 = "OK 12 withdrawal-ends 2027-03-01T11:00:00.000Z"
+const withheld_12 = "DIVERT 12 withheld 2027-03-01T11:00:00.000Z"
 
 // ## Registering
 
@@ -143,5 +154,95 @@ test "a shutdown tells the stalls to divert, and doesn't wait for them" {
     expect since.exit_codes() == [0]
     expect checkpoint().at - since.at < 3000
     expect write_bytes("stall", "", 1s).bytes() == "DIVERT ? shutting-down\n"
+  })
+}
+
+// ## Milking
+
+test "a cow goes to the tank once she's registered, except during her withdrawal period" {
+  with_server(() => {
+    expect ask("12") == "DIVERT 12 unknown-cow"
+    for tag in ["12", "13"] { register(tag) }
+    expect ask("12") == "TANK 12"
+
+    expect send("manager", treat_12) == treated_12
+    expect send("stall", "MILK 12") == withheld_12
+    expect send("stall", "MILK 13") == "TANK 13"
+    expect send("manager", "REGISTER 12") == "OK 12 already-registered"
+    wait(119m)
+    expect ask("12") == withheld_12
+    wait(1m)
+    expect ask("12") == "TANK 12"
+  })
+}
+
+test "a clear cow is diverted without a live session, and asking isn't a heartbeat" {
+  with_server(() => {
+    register("12")
+    expect send("stall", "MILK 12") == "DIVERT 12 no-session"
+    open_session("stall")
+    wait(10s)
+    expect send("stall", "MILK 12") == "TANK 12"
+    wait(5s)
+    expect send("stall", "MILK 12") == "DIVERT 12 session-expired"
+  })
+}
+
+test "the log says what each stall was told about a cow" {
+  with_server(() => {
+    register("12")
+    since = checkpoint()
+    expect ask("12") == "TANK 12"
+    expect since.was_logged("TANK 12")
+  })
+}
+
+test "a treatment governs every answer after it's acknowledged, while other stalls are asking" {
+  with_server(() => {
+    register("12")
+    for i in 0..3 { open_session("stall-{i}") }
+    simulate(only: [], () => {
+      _ = tasks.all(
+        () => {
+          expect send("manager", treat_12) == treated_12
+          expect send("stall-2", "MILK 12") == withheld_12
+        },
+        () => tasks.map_index(2, i => send("stall-{i}", "MILK 12")),
+      )
+    })
+
+    for i in 0..3 { expect send("stall-{i}", "MILK 12") == withheld_12 }
+  })
+}
+
+test "treatments that are recorded at once are all kept" {
+  with_server(() => {
+    register("12")
+    for i in 0..3 { connect_manager("manager-{i}") }
+    simulate(only: [], () => {
+      _ = tasks.map_index(
+        3,
+        i => send("manager-{i}", "TREAT 12 drug 2027-03-01T08:00:00Z {i + 1}h"),
+      )
+    })
+
+    expect ask("12") == withheld_12
+  })
+}
+
+// This runs many times, with a crash, a power loss, a full disk or a failed sync at each write.
+test "whatever fails, an acknowledged treatment is kept, and any other can be sent again" {
+  with_server(() => {
+    register("12")
+    reply = simulate(() => send("manager", treat_12))
+    if reply != treated_12 {
+      connect_manager("manager")
+      expect send("manager", treat_12) == treated_12
+    }
+
+    expect ask("12") == withheld_12
+    power_loss()
+    start([])
+    expect ask("12") == withheld_12
   })
 }

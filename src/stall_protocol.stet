@@ -1,32 +1,50 @@
 // What a stall sends, and what it's told.
-import ./names { Name }
+import time
+import ./names { Name, Tag }
 import ./session
 
-pub type Request = hello(stall: Name) | ping
+pub type Request = hello(stall: Name) | ping | milk(Tag)
 
-pub type Reply = alive | divert(Reason)
+// An answer about a cow repeats her tag, so that a stall can check that it was heard correctly.
+pub type Reply = alive | tank(Tag) | divert(Tag?, Reason)
 
 // Why milk has to be diverted. README.md explains each one.
-pub type Reason = no_session | session_expired | garbled | timed_out | busy | shutting_down
+pub type Reason =
+  | withheld(until: Moment)
+  | unknown_cow
+  | no_session
+  | session_expired
+  | garbled
+  | timed_out
+  | busy
+  | shutting_down
 
 // Returns none if the line is garbled.
 pub fn parse(line: [u8]) -> Request? {
   match (try line.utf8()).words().list() {
     ["HELLO", stall] => :hello(try Name.of(stall))
     ["PING"] => :ping
+    ["MILK", tag] => :milk(try names.parse_tag(tag))
     else => none
   }
 }
 
 pub fn Reply.line(self) -> Text {
+  claim result.starts_with("TANK") == (self is :tank(_))
+  claim result.starts_with("DIVERT") == (self is :divert(_, _))
+
   match self {
     :alive => "OK {session.timeout.seconds()}\n"
-    :divert(reason) => "DIVERT ? {reason.words()}\n"
+    :tank(tag) => "TANK {tag}\n"
+    :divert(some(tag), reason) => "DIVERT {tag} {reason.words()}\n"
+    :divert(none, reason) => "DIVERT ? {reason.words()}\n"
   }
 }
 
 fn Reason.words(self) -> Text {
   match self {
+    :withheld(until) => "withheld {time.format(until)}"
+    :unknown_cow => "unknown-cow"
     :no_session => "no-session"
     :session_expired => "session-expired"
     :garbled => "garbled"
@@ -38,3 +56,5 @@ fn Reason.words(self) -> Text {
 
 expect parse("HELLO left-3") == :hello("left-3")
 expect parse(each("", "HELLO", "HELLO a b", "PING 1", "ping", "REGISTER 12")) is none
+expect parse("MILK uk12") == :milk("UK12")
+expect parse(each("MILK", "MILK 1 2", "MILK 12?", "MILK12")) is none

@@ -1,6 +1,8 @@
 // Handles one stall's connection. Its session belongs to the connection, and ends with it.
 import net
 import server/listener
+import ./clocks
+import ./herd { database }
 import ./interlock
 import ./session { Session }
 import ./stall_protocol { Reason, Reply }
@@ -20,16 +22,21 @@ pub fn handle_connection(edit connection: listener.Connection) {
     connection.mark_idle()
     line = connection.read_line(max_line_size) catch :closed {
       // A line that was cut short may hold only part of a tag.
-      if connection.buffered_size() > 0 { send(edit connection, :divert(:garbled)) }
+      if connection.buffered_size() > 0 { send(edit connection, :divert(none, :garbled)) }
       return
     }
 
-    reply = interlock.respond(edit session, line, Clock.monotonic())
+    // Nothing may wait between reading the herd and sending, or a treatment could be acknowledged
+    // in between.
+    reply = interlock.respond(edit session, line, database.state(), clocks.now())
     send(edit connection, reply)
+    if session is some(open) and reply is not :alive {
+      Log.line("stall {open.stall} was told {reply.line().trim_end()}")
+    }
 
     // Noise can split one request into two lines. If both were answered, the stall would take each
     // later reply for the answer to the request after it.
-    if reply is :divert(:garbled) { return }
+    if reply is :divert(_, :garbled) { return }
   }
 }
 
@@ -47,5 +54,5 @@ pub fn send_goodbye(socket: net.Conn, ending: listener.EndReason) {
     :stopped(_) | :closed | :aborted => return  // The stall is gone, or is partway through a reply.
   }
 
-  _ = Net.write(socket, Reply.divert(reason).line())
+  _ = Net.write(socket, Reply.divert(none, reason).line())
 }
