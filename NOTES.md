@@ -3,7 +3,7 @@
 ## Open questions about the spec
 - **Can a treatment be withdrawn?** The spec says that an acknowledged one governs every later answer, so there's no way to edit or remove one. A mistyped period or year that's too long keeps that tag's milk out until it ends.
 - **What if a cow is treated while she's being milked?** The server only answers questions. It doesn't take back a `TANK` that it has already sent.
-- **Which clock can be trusted?** The machine's clock is believed when the server starts. If it's ahead at that moment, withdrawal periods end early by as much.
+- **Which clock can be trusted?** The machine's clock is believed when the server starts. If it's ahead at that moment and stays so, withdrawal periods end early by as much. A later jump forward isn't believed until a restart.
 
 ## Rules that must always hold
 1. A treated cow's milk never goes to the tank until every one of her withdrawal periods has ended.

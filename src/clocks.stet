@@ -1,6 +1,17 @@
-// Reads the time for a decision.
+// Reads the time for a decision. The machine's date can be set forward, which mustn't end a
+// withdrawal period early, so the date is also counted from when the server started.
 
-// Withdrawal periods go by the date, and sessions by the monotonic clock.
-pub data Now { date: Moment, monotonic: MonotonicTime }
+pub data Now {
+  date: Moment,          // What the machine's clock says.
+  counted_date: Moment,  // The date at startup, plus the time that has really passed since.
+  monotonic: MonotonicTime,
+}
 
-pub fn now() -> Now { Now { date: Clock.now(), monotonic: Clock.monotonic() } }
+pub type Start { date: Moment, monotonic: MonotonicTime }
+
+pub fn start() -> Start { Start { date: Clock.now(), monotonic: Clock.monotonic() } }
+
+pub fn Start.now(self) -> Now {
+  monotonic = Clock.monotonic()
+  Now { date: Clock.now(), counted_date: @date + (monotonic - @monotonic), monotonic }
+}

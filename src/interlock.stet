@@ -11,12 +11,12 @@ pub fn respond(edit session: Session?, line: [u8], herd: Herd, now: Now) -> Repl
 
   // Milk goes to the tank only in answer to a question about that cow, and only if it's safe.
   claim if result is :tank(tag) {
-    request == :milk(tag) and is_live(old session, now) and is_clear(herd, tag, now.date)
+    request == :milk(tag) and is_live(old session, now) and is_clear(herd, tag, now)
   }
 
   // Good milk isn't thrown away, and any other is diverted. Asking doesn't prolong the session.
   claim if request is some(:milk(tag)) {
-    if is_live(old session, now) and is_clear(herd, tag, now.date) {
+    if is_live(old session, now) and is_clear(herd, tag, now) {
       result == :tank(tag)
     } else {
       result is :divert(some(diverted), _) and diverted == tag
@@ -53,6 +53,7 @@ fn reason_to_divert(session: Session?, tag: Tag, herd: Herd, now: Now) -> Reason
 
   cow = herd.cows.get(tag) else return :unknown_cow
   if cow.withheld_until(now.date) is some(until) { return :withheld(until) }
+  if cow.withheld_until(now.counted_date) is not none { return :clock_jumped }
   none
 }
 
@@ -63,9 +64,13 @@ spec fn is_live(session: Session?, now: Now) -> Bool {
   session is some(open) and now.monotonic - open.last_heartbeat < 15s
 }
 
-// She's registered, and every one of her withdrawal periods has ended by `date`.
-spec fn is_clear(herd: Herd, tag: Tag, date: Moment) -> Bool {
+// She's registered, and every one of her withdrawal periods has ended by both clocks.
+spec fn is_clear(herd: Herd, tag: Tag, now: Now) -> Bool {
   herd.cows.row(tag) is some(cow) and every treatment in cow.treatments {
-    treatment.last_dose.micros() + treatment.withdrawal.micros() <= date.micros()
+    has_passed(treatment.last_dose.micros() + treatment.withdrawal.micros(), now)
   }
+}
+
+spec fn has_passed(micros: Int, now: Now) -> Bool {
+  micros <= now.date.micros() and micros <= now.counted_date.micros()
 }

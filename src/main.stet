@@ -6,6 +6,7 @@ import system
 import tasks
 import server/listener
 import server/saved_state
+import ./clocks
 import ./herd { database }
 import ./manager
 import ./stalls
@@ -17,12 +18,13 @@ data Options is cli.Cli {
 }
 
 fn serve_stalls(address: net.Address) {
+  start = clocks.start()
   has_listened = listener.serve(
     address.host,
     address.port,
     stalls.options,
     port => Console.line("listening for stalls on {address.line_with_port(port)}"),
-    connection => stalls.handle_connection(edit connection),
+    connection => stalls.handle_connection(edit connection, start),
     stalls.send_goodbye,
   )
   if not has_listened { tasks.quit(1) }

@@ -246,3 +246,40 @@ test "whatever fails, an acknowledged treatment is kept, and any other can be se
     expect ask("12") == withheld_12
   })
 }
+
+// ## Doubts
+
+test "setting the date forward doesn't end a withdrawal period early" {
+  with_server(() => {
+    for tag in ["12", "13"] { register(tag) }
+    expect send("manager", treat_12) == treated_12
+    move_clock(24h)
+    expect ask("12") == "DIVERT 12 clock-jumped"
+    expect ask("13") == "TANK 13"
+    wait(119m)
+    expect ask("12") == "DIVERT 12 clock-jumped"
+    wait(1m)
+    expect ask("12") == "TANK 12"
+  })
+}
+
+test "a restart accepts a date that was set forward" {
+  with_server(() => {
+    register("12")
+    expect send("manager", treat_12) == treated_12
+    move_clock(24h)
+    send_sigterm()
+    start([])
+    expect ask("12") == "TANK 12"
+  })
+}
+
+test "setting the date back withholds milk for longer" {
+  with_server(() => {
+    register("12")
+    expect send("manager", treat_12) == treated_12
+    wait(2h)
+    move_clock(-1h)
+    expect ask("12") == withheld_12
+  })
+}

@@ -11,6 +11,7 @@ pub type Reply = alive | tank(Tag) | divert(Tag?, Reason)
 // Why milk has to be diverted. README.md explains each one.
 pub type Reason =
   | withheld(until: Moment)
+  | clock_jumped
   | unknown_cow
   | no_session
   | session_expired
@@ -44,6 +45,7 @@ pub fn Reply.line(self) -> Text {
 fn Reason.words(self) -> Text {
   match self {
     :withheld(until) => "withheld {time.format(until)}"
+    :clock_jumped => "clock-jumped"
     :unknown_cow => "unknown-cow"
     :no_session => "no-session"
     :session_expired => "session-expired"

@@ -16,7 +16,7 @@ pub const options: listener.Options = listener.Options {
   shutdown_timeout: 4s,
 }
 
-pub fn handle_connection(edit connection: listener.Connection) {
+pub fn handle_connection(edit connection: listener.Connection, start: clocks.Start) {
   var session: Session? = none
   loop {
     connection.mark_idle()
@@ -28,7 +28,7 @@ pub fn handle_connection(edit connection: listener.Connection) {
 
     // Nothing may wait between reading the herd and sending, or a treatment could be acknowledged
     // in between.
-    reply = interlock.respond(edit session, line, database.state(), clocks.now())
+    reply = interlock.respond(edit session, line, database.state(), start.now())
     send(edit connection, reply)
     if session is some(open) and reply is not :alive {
       Log.line("stall {open.stall} was told {reply.line().trim_end()}")
