@@ -9,6 +9,7 @@ import server/saved_state
 import ./clocks
 import ./herd { database }
 import ./manager
+import ./reports { ReportBook, Reports }
 import ./stalls
 
 data Options is cli.Cli {
@@ -46,7 +47,7 @@ fn main() {
   system.private_file_modes()
   options = cli.read<Options>("interlock")
   folder: Path = options.data?.path() else "data"
-  with saved_state.Store = database.open_in(folder) {
+  with saved_state.Store = database.open_in(folder), Reports = ReportBook() {
     database.upkeep().run(() => {
       _ = tasks.all(() => serve_stalls(options.stalls), () => serve_manager(options.manager))
     })

@@ -1,7 +1,8 @@
 // These tests run the real main on a simulated network, disk and clock.
 import tasks
 import server/scenarios {
-  checkpoint, close, connect_to, move_clock, power_loss, send_sigterm, start, wait, write_bytes,
+  checkpoint, close, connect_to, move_clock, power_loss, send_sigterm, set_disk_fault, start, wait,
+  write_bytes,
 }
 
 with scenarios
@@ -280,6 +281,46 @@ test "setting the date back withholds milk for longer" {
     expect send("manager", treat_12) == treated_12
     wait(2h)
     move_clock(-1h)
+    expect ask("12") == withheld_12
+  })
+}
+
+test "a treatment that can't be saved isn't acknowledged, but still keeps her milk out" {
+  with_server(() => {
+    for tag in ["12", "13"] { register(tag) }
+    set_disk_fault(:full)
+    expect send("manager", treat_12) == "ERR not-saved"
+    expect send("manager", "TREAT 12 ointment 2027-03-01T08:00:00Z 0h") == "ERR not-saved"
+    expect send("manager", "REGISTER 14") == "ERR not-saved"
+    expect ask("12") == "DIVERT 12 unsaved-treatment"
+    expect ask("13") == "TANK 13"
+    expect ask("14") == "DIVERT 14 unknown-cow"
+
+    set_disk_fault(:ok)
+    expect send("manager", treat_12) == treated_12
+    expect ask("12") == withheld_12
+  })
+}
+
+test "an unsaved treatment ends when its period has really passed" {
+  with_server(() => {
+    register("12")
+    set_disk_fault(:full)
+    expect send("manager", treat_12) == "ERR not-saved"
+    move_clock(24h)
+    expect ask("12") == "DIVERT 12 unsaved-treatment"
+    wait(2h)
+    expect ask("12") == "TANK 12"
+  })
+}
+
+test "her milk is diverted at once while a slow disk is still saving her treatment" {
+  with_server(() => {
+    register("12")
+    set_disk_fault(:slow(2s))
+    expect write_bytes("manager", "{treat_12}\n", 100ms).bytes() == ""
+    expect ask("12") == "DIVERT 12 unsaved-treatment"
+    expect write_bytes("manager", "", 10s).bytes() == "{treated_12}\n"
     expect ask("12") == withheld_12
   })
 }

@@ -8,6 +8,7 @@ import ./cow { Treatment }
 import ./herd { database }
 import ./manager_protocol { Command, Refusal }
 import ./names { Tag }
+import ./reports { Reports }
 
 const max_line_size = 1024
 
@@ -58,8 +59,11 @@ fn register(tag: Tag) -> Text {
 }
 
 fn treat(tag: Tag, treatment: Treatment) -> Text {
-  is_known = database.change(rules.no_caller(), (herd, _) => herd.treat(tag, treatment))
-  if not is_known { fail Refusal.unknown_cow }
+  if not database.state().cows.has(tag) { fail Refusal.unknown_cow }
+
+  Reports.add(tag, treatment.ends())
+  was_recorded = database.change(rules.no_caller(), (herd, _) => herd.treat(tag, treatment))
+  if not was_recorded { panic("a registered cow is never removed") }
 
   // A period that has ended already may come from a mistyped date, so the reply points it out.
   tense = if Clock.now() < treatment.ends() { "ends" } else { "ended" }

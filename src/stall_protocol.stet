@@ -12,6 +12,7 @@ pub type Reply = alive | tank(Tag) | divert(Tag?, Reason)
 pub type Reason =
   | withheld(until: Moment)
   | clock_jumped
+  | unsaved_treatment
   | unknown_cow
   | no_session
   | session_expired
@@ -46,6 +47,7 @@ fn Reason.words(self) -> Text {
   match self {
     :withheld(until) => "withheld {time.format(until)}"
     :clock_jumped => "clock-jumped"
+    :unsaved_treatment => "unsaved-treatment"
     :unknown_cow => "unknown-cow"
     :no_session => "no-session"
     :session_expired => "session-expired"

@@ -4,6 +4,7 @@ import server/listener
 import ./clocks
 import ./herd { database }
 import ./interlock
+import ./reports { Reports }
 import ./session { Session }
 import ./stall_protocol { Reason, Reply }
 
@@ -28,7 +29,8 @@ pub fn handle_connection(edit connection: listener.Connection, start: clocks.Sta
 
     // Nothing may wait between reading the herd and sending, or a treatment could be acknowledged
     // in between.
-    reply = interlock.respond(edit session, line, database.state(), start.now())
+    reply =
+      interlock.respond(edit session, line, database.state(), Reports.latest_ends(), start.now())
     send(edit connection, reply)
     if session is some(open) and reply is not :alive {
       Log.line("stall {open.stall} was told {reply.line().trim_end()}")
