@@ -4,6 +4,7 @@ import cli
 import net
 import system
 import tasks
+import server/config
 import server/listener
 import server/saved_state
 import ./clocks
@@ -31,13 +32,13 @@ fn serve_stalls(address: net.Address) {
   if not has_listened { tasks.quit(1) }
 }
 
-fn serve_manager(address: net.Address) {
+fn serve_manager(address: net.Address, tokens: config.Tokens) {
   has_listened = listener.serve(
     address.host,
     address.port,
     manager.options,
     port => Console.line("listening for the manager on {address.line_with_port(port)}"),
-    connection => manager.handle_connection(edit connection),
+    connection => manager.handle_connection(edit connection, tokens),
     manager.send_goodbye,
   )
   if not has_listened { tasks.quit(1) }
@@ -46,10 +47,14 @@ fn serve_manager(address: net.Address) {
 fn main() {
   system.private_file_modes()
   options = cli.read<Options>("interlock")
+  tokens = config.tokens_from_env("MANAGER_TOKENS")
   folder: Path = options.data?.path() else "data"
   with saved_state.Store = database.open_in(folder), Reports = ReportBook() {
     database.upkeep().run(() => {
-      _ = tasks.all(() => serve_stalls(options.stalls), () => serve_manager(options.manager))
+      _ = tasks.all(
+        () => serve_stalls(options.stalls),
+        () => serve_manager(options.manager, tokens),
+      )
     })
   }
 }

@@ -9,17 +9,27 @@ with scenarios
 
 // A connection goes to the stalls' port, 8090, unless it's told otherwise.
 const manager_port = 9000
+const token = "a-token-only-for-tests"
 
 // Starts the server, with a connection named "manager" to the manager's port.
 fn with_server(scene: fn()) {
-  settings = ["--stalls", "127.0.0.1:8090", "--manager", "127.0.0.1:9000"]
+  settings = [
+    "--stalls",
+    "127.0.0.1:8090",
+    "--manager",
+    "127.0.0.1:9000",
+    "MANAGER_TOKENS=ann:{token}",
+  ]
   scenarios.run(main, settings: settings, () => {
     connect_manager("manager")
     scene()
   })
 }
 
-fn connect_manager(connection: Str) { connect_to(connection, manager_port) }
+fn connect_manager(connection: Str) {
+  connect_to(connection, manager_port)
+  expect send(connection, "LOGIN {token}") == "OK"
+}
 
 fn open_session(connection: Str) {
   connect_to(connection, scenarios.port)
@@ -46,6 +56,25 @@ fn register(tag: Str) {
 const treat_12 = "TREAT 12 penicillin 2027-03-01T08:00:00Z 3h"
 const treated_12 = "OK 12 withdrawal-ends 2027-03-01T11:00:00.000Z"
 const withheld_12 = "DIVERT 12 withheld 2027-03-01T11:00:00.000Z"
+
+// ## Logging in
+
+test "nothing is run for a client who hasn't given the manager's token" {
+  with_server(() => {
+    since = checkpoint()
+    (first_line, refusal) = each(
+      ("REGISTER 12", "ERR login-required\n"),
+      ("LOGIN", "ERR login-required\n"),
+      ("LOGIN {token}x", "ERR bad-token\n"),
+    )
+    connect_to("stranger", manager_port)
+    reply = write_bytes("stranger", "{first_line}\nREGISTER 12\n", 1s)
+    expect reply.bytes() == refusal
+    expect reply.is_closed()
+    expect ask("12") == "DIVERT 12 unknown-cow"
+    expect since.places_reached(token) == []
+  })
+}
 
 // ## Registering
 

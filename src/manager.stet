@@ -2,6 +2,8 @@
 import error
 import net
 import time
+import server/auth_throttle
+import server/config
 import server/listener
 import server/rules
 import ./cow { Treatment }
@@ -18,7 +20,10 @@ pub const options: listener.Options = listener.Options {
   shutdown_timeout: 4s,
 }
 
-pub fn handle_connection(edit connection: listener.Connection) {
+pub fn handle_connection(edit connection: listener.Connection, tokens: config.Tokens) {
+  claim before run(_) { log_in returned true }
+
+  if not log_in(edit connection, tokens) { return }
   loop {
     connection.mark_idle()
     line = connection.read_line(max_line_size)
@@ -37,6 +42,27 @@ pub fn handle_connection(edit connection: listener.Connection) {
     connection.send("{reply}\n")
     connection.flush()  // Otherwise this reply could wait for the next request's save.
   }
+}
+
+// Only the manager may register a cow, which lets her milk in, or record a treatment, which can't
+// be undone. So the first line has to give a token.
+fn log_in(edit connection: listener.Connection, tokens: config.Tokens) -> Bool {
+  claim if succeeds and result { auth_throttle.verify_token_text returned :valid(_) }
+
+  connection.mark_idle()
+  token = manager_protocol.parse_login(connection.read_line(max_line_size)) else {
+    connection.send("ERR login-required\n")
+    return false
+  }
+
+  outcome = auth_throttle.verify_token_text(connection.socket, token, tokens)
+  connection.send(match outcome {
+    :valid(_) => "OK\n"
+    :invalid => "ERR bad-token\n"
+    :try_later => "ERR try-later\n"
+  })
+
+  outcome is :valid(_)
 }
 
 pub fn send_goodbye(socket: net.Conn, reason: listener.EndReason) {

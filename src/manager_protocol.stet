@@ -15,6 +15,12 @@ pub table Refusal | word: Str {
   unknown_cow     | "unknown-cow"
 }
 
+// Returns the token, or none if this isn't a LOGIN line.
+pub fn parse_login(line: [u8]) -> Text? {
+  ["LOGIN", token] = (try line.utf8()).words().list() else return none
+  token
+}
+
 pub fn parse(line: [u8]) -> Command fails Refusal {
   text = line.utf8() else fail Refusal.garbled
   match text.words().list() {
