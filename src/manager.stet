@@ -6,8 +6,9 @@ import server/auth_throttle
 import server/config
 import server/listener
 import server/rules
+import server/saved_state
 import ./cow { Treatment }
-import ./herd { database }
+import ./herd { database, Herd }
 import ./manager_protocol { Command, Refusal }
 import ./names { Tag }
 import ./reports { Reports }
@@ -85,6 +86,13 @@ fn register(tag: Tag) -> Text {
 }
 
 fn treat(tag: Tag, treatment: Treatment) -> Text {
+  // A treatment is acknowledged only after the store has saved a change that records it.
+  claim if succeeds {
+    any saved_state.Database<Herd>.change<Bool>(_, _) returned saved { saved }
+  }
+
+  claim if succeeds { Herd.treat(_, tag, treatment) returned true }
+
   if not database.state().cows.has(tag) { fail Refusal.unknown_cow }
 
   Reports.add(tag, treatment.ends())

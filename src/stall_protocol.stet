@@ -33,6 +33,7 @@ pub fn parse(line: [u8]) -> Request? {
 
 pub fn Reply.line(self) -> Text {
   claim result.starts_with("TANK") == (self is :tank(_))
+  claim if self is :tank(tag) { result == "TANK {tag}\n" }
   claim result.starts_with("DIVERT") == (self is :divert(_, _))
 
   match self {

@@ -18,6 +18,11 @@ pub const options: listener.Options = listener.Options {
 }
 
 pub fn handle_connection(edit connection: listener.Connection, start: clocks.Start) {
+  // A stall is only sent a TANK that the interlock has just decided on.
+  claim before send(_, sent) {
+    if sent is :tank(_) { last interlock.respond returned sent }
+  }
+
   var session: Session? = none
   loop {
     connection.mark_idle()
