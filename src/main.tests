@@ -353,3 +353,90 @@ test "her milk is diverted at once while a slow disk is still saving her treatme
     expect ask("12") == withheld_12
   })
 }
+
+// ## A day on the farm, against a model
+
+type CowNumber = Int where 0 <= it <= 1
+type Hours = Int where 0 <= it <= 3
+
+type Step =
+  | register_cow(CowNumber)
+  | treat_cow(CowNumber, Hours)
+  | hello
+  | ping
+  | pause
+  | next_hour
+  | power_cut
+
+// The spec's rule, in whole hours since the scene began. It calls none of the server's code.
+type Farm {
+  hour: Int = 0,
+  registered: Set<Int> = Set(),
+  periods: List<(Int, Int)> = [],       // A cow, and the last hour in which her milk is kept out.
+  pauses_since_heartbeat: Int? = none,  // This is none if there's no session.
+}
+
+// A pause is 9 seconds, so a session outlasts one of them but not two.
+fn Farm.is_live(self) -> Bool { @pauses_since_heartbeat is some(pauses) and pauses < 2 }
+
+fn Farm.allows(self, number: Int) -> Bool {
+  is_withheld = @periods.any(((treated, last_hour)) => treated == number and @hour <= last_hour)
+  @registered.has(number) and @is_live() and not is_withheld
+}
+
+// Takes a step in both the model and the server.
+fn Farm.play(edit self, step: Step) {
+  match step {
+    :register_cow(number) => {
+      expect send("manager", "REGISTER {number}").starts_with("OK")
+      @registered.add(number)
+    }
+    :treat_cow(number, hours) => {
+      // Each period ends at half past, well away from the times at which the stall asks.
+      reply = send("manager", "TREAT {number} drug 2027-03-01T09:30:00Z {hours}h")
+      expect reply.starts_with("OK") == @registered.has(number)
+      if @registered.has(number) { @periods.push((number, hours)) }
+    }
+    :hello => {
+      expect send("stall", "HELLO stall") == "OK 15"
+      @pauses_since_heartbeat = 0
+    }
+    :ping => {
+      expect (send("stall", "PING") == "OK 15") == @is_live()
+      if @is_live() { @pauses_since_heartbeat = 0 }
+    }
+    :pause => {
+      wait(9s)
+      @pauses_since_heartbeat = @pauses_since_heartbeat.map(pauses => pauses + 1)
+    }
+    :next_hour => {
+      wait(1h, jumps: 4)
+      @hour += 1
+      connect_manager("manager")
+      open_session("stall")
+      @pauses_since_heartbeat = 0
+    }
+    :power_cut => {
+      power_loss()
+      start([])
+      connect_manager("manager")
+      connect_to("stall", scenarios.port)
+      @pauses_since_heartbeat = none
+    }
+  }
+}
+
+// Each step takes about 0.3 s, so 16 of them and one pause are still within a session's 15 s.
+test "after any steps, the stall is told what the spec's rule says" (steps: [Step; 16]) {
+  set_time_limit(120s)
+  with_server(() => {
+    var farm = Farm {}
+    for step in steps {
+      farm.play(step)
+      for number in 0..2 {
+        expected = if farm.allows(number) { "TANK {number}" } else { "DIVERT {number} " }
+        expect send("stall", "MILK {number}").starts_with(expected)
+      }
+    }
+  })
+}
