@@ -1,0 +1,138 @@
+#!/usr/bin/env python3
+# Runs the built server, for what a simulation can't show: real sockets, a real kill, and a large
+# herd with many stalls. The test runner sets PROGRAM and PORT.
+import os
+import socket
+import subprocess
+import time
+from concurrent.futures import ThreadPoolExecutor
+
+STALL_PORT = int(os.environ["PORT"])
+MANAGER_PORT = STALL_PORT + 1
+TOKEN = os.urandom(16).hex()
+COWS = int(os.environ.get("COWS", 10_000))
+TREATMENTS_OF_ONE_COW = int(os.environ.get("TREATMENTS_OF_ONE_COW", 500))
+STALLS = 200
+MANAGERS = 50
+DRUG = "d" * 64
+WITHHELD = "withheld 9000-01-05T00:00:00.000Z"
+
+
+class Client:
+    def __init__(self, port):
+        self.socket = socket.create_connection(("127.0.0.1", port), timeout=30)
+        self.replies = self.socket.makefile("r")
+
+    def expect(self, request, expected):
+        self.socket.sendall(f"{request}\n".encode())
+        reply = self.replies.readline()
+        assert reply == f"{expected}\n", f"{request} gave {reply!r}"
+
+
+def manager():
+    client = Client(MANAGER_PORT)
+    client.expect(f"LOGIN {TOKEN}", "OK")
+    return client
+
+
+def stall():
+    client = Client(STALL_PORT)
+    client.expect(f"HELLO {'s' * 64}", "OK 15")
+    return client
+
+
+def launch(data="data"):
+    addresses = ["--stalls", f"127.0.0.1:{STALL_PORT}", "--manager", f"127.0.0.1:{MANAGER_PORT}"]
+    with open("server.log", "a") as log:
+        return subprocess.Popen(
+            [os.environ["PROGRAM"], *addresses, "--data", data],
+            env={**os.environ, "MANAGER_TOKENS": f"ann:{TOKEN}"},
+            stdout=subprocess.PIPE,
+            stderr=log,
+        )
+
+
+def wait_until_listening(server):
+    for _ in range(2):
+        assert server.stdout.readline().startswith(b"listening"), "the server didn't start"
+
+
+def tag(number):
+    return f"{number:032}"
+
+
+def in_parallel(count, work):
+    started = time.monotonic()
+    with ThreadPoolExecutor(count) as pool:
+        list(pool.map(work, range(count)))
+    print(f"{work.__name__}: {time.monotonic() - started:.1f} s")
+
+
+# Every third cow is under treatment.
+def record_herd(first):
+    client = manager()
+    for number in range(first, COWS, MANAGERS):
+        client.expect(f"REGISTER {tag(number)}", f"OK {tag(number)} registered")
+        if number % 3 == 0:
+            client.expect(
+                f"TREAT {tag(number)} {DRUG} 9000-01-01T00:00:00Z 4d",
+                f"OK {tag(number)} withdrawal-ends 9000-01-05T00:00:00.000Z",
+            )
+
+
+# Cows 0 and 1 get long histories, which change neither one's answer.
+def record_history(number):
+    client = manager()
+    for course in range(TREATMENTS_OF_ONE_COW):
+        client.expect(
+            f"TREAT {tag(number)} {course:064} 2000-01-01T00:00:00Z 1h",
+            f"OK {tag(number)} withdrawal-ended 2000-01-01T01:00:00.000Z",
+        )
+
+
+def milk_herd(first):
+    client = stall()
+    for number in range(first, COWS, STALLS):
+        expected = f"DIVERT {tag(number)} {WITHHELD}" if number % 3 == 0 else f"TANK {tag(number)}"
+        client.expect(f"MILK {tag(number)}", expected)
+        client.expect("PING", "OK 15")
+
+
+def check_garbled_requests():
+    cut_short = f"MILK {tag(1)}".encode()
+    for request in [cut_short, b"\xff\x00\n", b"x" * 100_000 + b"\n", b"GET / HTTP/1.1\r\n\r\n"]:
+        client = stall()
+        client.socket.sendall(request)
+        client.socket.shutdown(socket.SHUT_WR)
+        reply = client.replies.read()
+        assert reply == "DIVERT ? garbled\n", f"{request[:40]} gave {reply!r}"
+
+
+def check_exit_code(server, expected):
+    try:
+        assert server.wait(30) == expected, f"it exited with {server.returncode}, not {expected}"
+    finally:
+        server.kill()
+
+
+server = launch()
+try:
+    wait_until_listening(server)
+    in_parallel(MANAGERS, record_herd)
+    in_parallel(2, record_history)
+    check_exit_code(launch(), 3)  # Its data is in use.
+    check_exit_code(launch("other-data"), 1)  # Its ports are in use.
+
+    server.kill()
+    server.wait()
+    server = launch()
+    wait_until_listening(server)
+    in_parallel(STALLS, milk_herd)
+    check_garbled_requests()
+
+    waiting = stall()
+    server.terminate()
+    assert waiting.replies.readline() == "DIVERT ? shutting-down\n"
+    check_exit_code(server, 0)
+finally:
+    server.kill()
