@@ -35,6 +35,10 @@ pub fn Cow.record(edit self, treatment: Treatment) {
 
 // Returns whether she still has each treatment that she had earlier, unchanged.
 pub fn Cow.keeps_records_of(self, earlier: Cow) -> Bool {
+  claim if result {
+    earlier.treatments.all(treatment => @treatments.has(treatment))
+  }
+
   count = earlier.treatments.size
   count <= @treatments.size and @treatments[..count] == earlier.treatments[..]
 }

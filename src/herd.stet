@@ -27,6 +27,9 @@ pub Herd is saved_state.Stored {
 
 // Returns false, and changes nothing, if she's registered already.
 pub fn Herd.register(edit self, tag: Tag) -> Bool {
+  claim result == not (old @cows).has(tag)
+  claim @cows.has(tag) and @cows.differs_only_at(old @cows, tag)
+
   if @cows.has(tag) { return false }
   @cows.insert(tag, Cow())
   true

@@ -35,6 +35,11 @@ pub fn respond(
   // Only HELLO makes a session live that wasn't.
   claim if is_live(session, now) { is_live(old session, now) or request is some(:hello(_)) }
 
+  // A session's 15 seconds only ever start again from the present.
+  claim if session is some(open) {
+    session == old session or open.last_heartbeat == now.monotonic
+  }
+
   claim if request is none { result == :divert(none, :garbled) }
 
   parsed = stall_protocol.parse(line) else return :divert(none, :garbled)
