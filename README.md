@@ -24,7 +24,7 @@ Once it says that it's listening, try it from the same bash shell:
 `MANAGER_TOKENS` holds `name:token` pairs, separated by commas. The records are kept in the `--data` folder, and the log on standard error says what each stall was told about each cow. Stalls don't log in and nothing is encrypted, so keep both ports on the farm's own network.
 
 ## The protocol
-Each request is one line of words, ending in LF or CR LF, and gets one line back. A tag is 1 to 32 letters, digits and hyphens, and is turned to upper case. The name of a stall or a drug is one word of up to 64 printable ASCII characters.
+Each request is one line of words, ending in LF or CR LF, and gets one line back. Spaces or tabs separate the words, and any other control character garbles the line. A tag is 1 to 32 letters, digits and hyphens, and is turned to upper case. The name of a stall or a drug is one word of up to 64 printable ASCII characters.
 
 ### Stalls
 | Request | Reply |

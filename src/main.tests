@@ -169,6 +169,19 @@ test "a garbled request gets one diversion, and the connection is closed" {
   })
 }
 
+test "a control character in place of a space garbles a request" {
+  with_server(() => {
+    register("7")
+    open_session("stall")
+    expect send("stall", each("MILK 7\r", "MILK\t7", " MILK  7 ")) == "TANK 7"
+
+    noise = Char(each(u8('\r'), 0x0b, 0x0c))
+    expect send("stall", "MILK{noise}7") == "DIVERT ? garbled"
+    expect send("manager", "REGISTER{noise}8") == "ERR garbled"
+    expect ask("8") == "DIVERT 8 unknown-cow"
+  })
+}
+
 test "a request that's never finished gets a diversion" {
   with_server(() => {
     open_session("stall")

@@ -2,6 +2,7 @@
 import time
 import ./cow { Treatment }
 import ./names { Name, Tag }
+import ./request_line
 
 pub type Command = register(Tag) | treat(Tag, Treatment)
 
@@ -17,13 +18,13 @@ pub table Refusal | word: Str {
 
 // Returns the token, or none if this isn't a LOGIN line.
 pub fn parse_login(line: [u8]) -> Text? {
-  ["LOGIN", token] = (try line.utf8()).words().list() else return none
+  ["LOGIN", token] = (try request_line.words(line)) else return none
   token
 }
 
 pub fn parse(line: [u8]) -> Command fails Refusal {
-  text = line.utf8() else fail Refusal.garbled
-  match text.words().list() {
+  words = request_line.words(line) else fail Refusal.garbled
+  match words {
     ["REGISTER", tag] => :register(parse_tag(tag))
     ["TREAT", tag, drug, last_dose, period] =>
       :treat(parse_tag(tag), parse_treatment(drug, last_dose, period))

@@ -1,6 +1,7 @@
 // What a stall sends, and what it's told.
 import time
 import ./names { Name, Tag }
+import ./request_line
 import ./session
 
 pub type Request = hello(stall: Name) | ping | milk(Tag)
@@ -23,7 +24,7 @@ pub type Reason =
 
 // Returns none if the line is garbled.
 pub fn parse(line: [u8]) -> Request? {
-  match (try line.utf8()).words().list() {
+  match try request_line.words(line) {
     ["HELLO", stall] => :hello(try Name.of(stall))
     ["PING"] => :ping
     ["MILK", tag] => :milk(try names.parse_tag(tag))

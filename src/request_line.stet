@@ -1,0 +1,20 @@
+// Splits a request from a stall or the manager into its words.
+
+// Only spaces and tabs separate words. Any other control character is noise on the line, so this
+// returns none for it, as it does for bytes that aren't text.
+pub fn words(line: [u8]) -> List<Str>? {
+  if line.any(c => c != '\t' and (c < ' ' or c == 0x7f)) { return none }
+  (try line.utf8()).words().list()
+}
+
+test "words are separated by any run of spaces and tabs" {
+  expect words(each("a b", "a\tb", " \ta  b\t ")) is some(["a", "b"])
+}
+
+test "no other control character is allowed anywhere in a line" {
+  for code in 0..=0x7f {
+    if code == '\t' or ' ' <= code <= '~' { continue }
+    noise = Char(u8(code))
+    for line in ["{noise}a b", "a{noise}b", "a b{noise}"] { expect words(line) is none }
+  }
+}
