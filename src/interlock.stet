@@ -1,5 +1,6 @@
 // Decides what a stall is told. Nothing here waits or uses a port.
 import ./clocks { Now }
+import ./grammar { asks_about, is_garbled, is_hello, is_ping }
 import ./herd { Herd }
 import ./names { Tag }
 import ./reports { ReportedEnds }
@@ -14,36 +15,44 @@ pub fn respond(
   reported: ReportedEnds,
   now: Now,
 ) -> Reply {
-  spec request = stall_protocol.parse(line)
-
   // Milk goes to the tank only in answer to a question about that cow, and only if it's safe.
   claim if result is :tank(tag) {
-    request == :milk(tag) and is_live(old session, now) and is_clear(herd, reported, tag, now)
+    asks_about(line, tag) and is_live(old session, now) and is_clear(herd, reported, tag, now)
   }
 
-  // Good milk isn't thrown away, and any other is diverted. Asking doesn't prolong the session.
-  claim if request is some(:milk(tag)) {
-    if is_live(old session, now) and is_clear(herd, reported, tag, now) {
-      result == :tank(tag)
-    } else {
-      result is :divert(some(diverted), _) and diverted == tag
+  // Good milk isn't thrown away, and any other is diverted. Either reply names the cow.
+  claim if grammar.is_question(line) {
+    match result {
+      :tank(_) => true
+      :divert(some(tag), _) => asks_about(line, tag)
+        and not (is_live(old session, now) and is_clear(herd, reported, tag, now))
+      :divert(none, _) | :alive => false
     }
   }
 
-  claim if request is none | some(:milk(_)) { session == old session }
+  claim (result is :divert(_, :garbled)) == is_garbled(line)
+  claim if is_garbled(line) { result == :divert(none, :garbled) }
+
+  // Only HELLO and PING touch the session, so asking doesn't prolong it.
+  claim is_hello(line) or is_ping(line) or session == old session
 
   // Only HELLO makes a session live that wasn't.
-  claim if is_live(session, now) { is_live(old session, now) or request is some(:hello(_)) }
+  claim if is_live(session, now) { is_live(old session, now) or is_hello(line) }
 
   // A session's 15 seconds only ever start again from the present.
   claim if session is some(open) {
     session == old session or open.last_heartbeat == now.monotonic
   }
 
-  claim if request is none { result == :divert(none, :garbled) }
+  // They do start again at each HELLO, and at each PING that's in time. Only those get an OK.
+  spec renews = is_hello(line) or (is_ping(line) and is_live(old session, now))
+  claim (result is :alive) == renews
+  claim if renews {
+    session is some(open) and open.last_heartbeat == now.monotonic
+  }
 
-  parsed = stall_protocol.parse(line) else return :divert(none, :garbled)
-  match parsed {
+  request = stall_protocol.parse(line) else return :divert(none, :garbled)
+  match request {
     :hello(stall) => {
       session = Session(stall, now.monotonic)
       :alive

@@ -1,4 +1,5 @@
 // The names that clients send. Each is checked once, where it's read from a request or the disk.
+import ./grammar
 
 const max_tag_size = 32
 const max_name_size = 64
@@ -11,7 +12,12 @@ fn is_tag(text: Str) -> Bool {
   1 <= text.size <= max_tag_size and text.bytes.all(c => c is 'A'..='Z' | '0'..='9' | '-')
 }
 
-pub fn parse_tag(word: Str) -> Tag? { Tag.of(word.upper_ascii()) }
+pub fn parse_tag(word: Str) -> Tag? {
+  claim (result is not none) == grammar.is_tag(word)
+  claim if result is some(tag) { grammar.spells(word, tag) }
+
+  Tag.of(word.upper_ascii())
+}
 
 // The name of a drug or a stall. It's only for people to read, and has nothing that could break a
 // line.

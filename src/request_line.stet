@@ -1,8 +1,16 @@
 // Splits a request from a stall or the manager into its words.
+import ./grammar
 
 // Only spaces and tabs separate words. Any other control character is noise on the line, so this
 // returns none for it, as it does for bytes that aren't text.
 pub fn words(line: [u8]) -> List<Str>? {
+  claim if result is some(found) {
+    found.size == grammar.words(line).size
+      and every i, word in found { word == grammar.words(line)[i] }
+  }
+
+  claim if result is none { grammar.words(line).size == 0 or not is_utf8(line) }
+
   if line.any(c => c != '\t' and (c < ' ' or c == 0x7f)) { return none }
   (try line.utf8()).words().list()
 }

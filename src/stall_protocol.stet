@@ -1,5 +1,6 @@
 // What a stall sends, and what it's told.
 import time
+import ./grammar
 import ./names { Name, Tag }
 import ./request_line
 import ./session
@@ -24,6 +25,11 @@ pub type Reason =
 
 // Returns none if the line is garbled.
 pub fn parse(line: [u8]) -> Request? {
+  claim (result is none) == grammar.is_garbled(line)
+  claim (result is some(:hello(_))) == grammar.is_hello(line)
+  claim (result is some(:ping)) == grammar.is_ping(line)
+  claim if result is some(:milk(tag)) { grammar.asks_about(line, tag) }
+
   match try request_line.words(line) {
     ["HELLO", stall] => :hello(try Name.of(stall))
     ["PING"] => :ping
@@ -64,3 +70,4 @@ expect parse("HELLO left-3") == :hello("left-3")
 expect parse(each("", "HELLO", "HELLO a b", "PING 1", "ping", "REGISTER 12")) is none
 expect parse("MILK uk12") == :milk("UK12")
 expect parse(each("MILK", "MILK 1 2", "MILK 12?", "MILK12")) is none
+expect parse(each("MILK\r7", "MILK 7\r", "MILK é", "HELLO é", "milk 7")) is none
