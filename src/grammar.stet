@@ -1,5 +1,7 @@
 // What the lines of the protocol mean, as the claims see them. This is written from README.md, and
 // calls none of the parsers' code, so that a slip there can't change what's claimed.
+import time
+import ./cow { Treatment }
 
 // Returns a line's words, or none of them if it has a control character other than a tab.
 pub spec fn words(line: [u8]) -> List<List<u8>> {
@@ -39,4 +41,55 @@ pub spec fn asks_about(line: [u8], tag: [u8]) -> Bool {
 
 pub spec fn is_garbled(line: [u8]) -> Bool {
   not (is_hello(line) or is_ping(line) or is_question(line))
+}
+
+// ## The manager's lines
+
+// Returns the microseconds in a period such as 96h or 4d, or none if the word isn't one.
+pub spec fn period_micros(word: [u8]) -> Int? {
+  if word.size < 2 { return none }
+  digits = word[..word.size - 1]
+  if not every c in digits { '0' <= c <= '9' } { return none }
+  match word[word.size - 1] {
+    'h' => value_of_digits(digits, 10) * 3_600_000_000
+    'd' => value_of_digits(digits, 10) * 86_400_000_000
+    else => none
+  }
+}
+
+// Returns an RFC 3339 time in microseconds since 1970, or none if the word isn't one.
+pub spec fn time_micros(word: [u8]) -> Int? {
+  if not time.is_valid_timestamp(word) { return none }
+  (seconds, nanos, _) = try time.parsed_timestamp(word)
+  seconds * 1_000_000 + nanos / 1000
+}
+
+pub spec fn is_registration(line: [u8]) -> Bool {
+  words(line) is [command, word] and command == "REGISTER" and is_tag(word)
+}
+
+pub spec fn registers(line: [u8], tag: [u8]) -> Bool {
+  is_registration(line) and spells(words(line)[1], tag)
+}
+
+// The period has to end by 9999-12-31T23:59:59Z.
+pub spec fn is_treatment(line: [u8]) -> Bool {
+  is_utf8(line)
+    and words(line) is [command, word, drug, last_dose, period]
+    and command == "TREAT"
+    and is_tag(word)
+    and is_name(drug)
+    and time_micros(last_dose) is some(start)
+    and period_micros(period) is some(length)
+    and start + length <= 253_402_300_799_000_000
+}
+
+// The line reports just this treatment, of the cow that has this tag.
+pub spec fn reports(line: [u8], tag: [u8], treatment: Treatment) -> Bool {
+  is_treatment(line)
+    and words(line) is [_, word, drug, last_dose, period]
+    and spells(word, tag)
+    and treatment.drug == drug
+    and time_micros(last_dose) == treatment.last_dose.micros()
+    and period_micros(period) == treatment.withdrawal.micros()
 }

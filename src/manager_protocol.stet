@@ -1,6 +1,7 @@
 // Reads the herd manager's requests.
 import time
 import ./cow { Treatment }
+import ./grammar
 import ./names { Name, Tag }
 import ./request_line
 
@@ -23,6 +24,17 @@ pub fn parse_login(line: [u8]) -> Text? {
 }
 
 pub fn parse(line: [u8]) -> Command fails Refusal {
+  // Every valid request is accepted, and no other.
+  claim succeeds == (grammar.is_registration(line) or grammar.is_treatment(line))
+
+  // The cow, the drug, the last dose and the period are the ones that the manager typed.
+  claim if succeeds {
+    match result {
+      :register(tag) => grammar.registers(line, tag)
+      :treat(tag, treatment) => grammar.reports(line, tag, treatment)
+    }
+  }
+
   words = request_line.words(line) else fail Refusal.garbled
   match words {
     ["REGISTER", tag] => :register(parse_tag(tag))

@@ -14,6 +14,29 @@ test "a period is a whole number of hours or days after the last dose" {
   expect end_of("9999-12-30T23:59:59Z", "1d") == "9999-12-31T23:59:59.000Z"
 }
 
+// The claims take std's word for what a time means, so this works one out by hand.
+type Day = Int where 1 <= it <= 31
+type Hour = Int where 0 <= it <= 23
+type Minute = Int where 0 <= it <= 59
+type Offset = Int where -720 <= it <= 840  // Minutes east of UTC.
+
+test "a dose is recorded at the time that was typed, in any zone" (
+  day: Day,
+  hour: Hour,
+  minute: Minute,
+  offset: Offset,
+  days: u16,
+) {
+  sign = if offset < 0 { "-" } else { "+" }
+  zone = "{sign}{(offset.abs() / 60).zero_pad(2)}:{(offset.abs() % 60).zero_pad(2)}"
+  typed = "2027-03-{day.zero_pad(2)}T{hour.zero_pad(2)}:{minute.zero_pad(2)}:07.000250{zone}"
+
+  first_of_march = Moment.from_seconds(1_803_859_200)
+  last_dose = first_of_march + 24h * (day - 1) + 1h * hour + 1m * (minute - offset) + 7s + 250us
+  expect parse("TREAT uk-7 Drug {typed} {days}d")
+    == :treat("UK-7", Treatment { drug: "Drug", last_dose, withdrawal: 24h * Int(days) })
+}
+
 test "a period that could be misread is refused" {
   period = each("4", "h", "-4h", "+4h", "1.5d", "4w", "4dh", "1d12h")
   expect end_of("2027-03-01T08:00:00Z", period) fails :bad_period
