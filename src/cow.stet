@@ -29,8 +29,15 @@ pub fn Cow.new() -> Cow { Cow {} }
 pub fn Cow.record(edit self, treatment: Treatment) {
   claim @treatments.has(treatment)
   claim @keeps_records_of(old self)
+  claim @has_only_gained(old self, treatment)
 
   if not @treatments.has(treatment) { @treatments.push(treatment) }
+}
+
+// She has the treatments that she had earlier, and this one, and no other.
+pub spec fn Cow.has_only_gained(self, earlier: Cow, treatment: Treatment) -> Bool {
+  had = earlier.treatments
+  @treatments == if had.has(treatment) { had } else { had + [treatment] }
 }
 
 // Returns whether she still has each treatment that she had earlier, unchanged.

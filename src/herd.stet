@@ -29,6 +29,8 @@ pub Herd is saved_state.Stored {
 pub fn Herd.register(edit self, tag: Tag) -> Bool {
   claim result == not (old @cows).has(tag)
   claim @cows.has(tag) and @cows.differs_only_at(old @cows, tag)
+  claim @cows.row(tag) is some(registered)
+    and if result { registered.treatments.is_empty() } else { (old @cows).row(tag) == registered }
 
   if @cows.has(tag) { return false }
   @cows.insert(tag, Cow())
@@ -40,6 +42,13 @@ pub fn Herd.treat(edit self, tag: Tag, treatment: Treatment) -> Bool {
   claim result == (old @cows).has(tag)
   claim if result {
     @cows.row(tag) is some(treated) and treated.treatments.has(treatment)
+  }
+
+  // She gains no other treatment, and no other cow changes.
+  claim @cows.differs_only_at(old @cows, tag)
+  claim match (old @cows).row(tag) {
+    some(earlier) => @cows.row(tag) is some(treated) and treated.has_only_gained(earlier, treatment)
+    none => not @cows.has(tag)
   }
 
   @cows.update(tag, treated => treated.record(treatment))
