@@ -9,9 +9,18 @@ pub data Now {
 
 pub type Start { date: Moment, monotonic: MonotonicTime }
 
-pub fn start() -> Start { Start { date: Clock.now(), monotonic: Clock.monotonic() } }
+pub fn start() -> Start {
+  claim Clock.now returned result.date
+  claim Clock.monotonic returned result.monotonic
+
+  Start { date: Clock.now(), monotonic: Clock.monotonic() }
+}
 
 pub fn Start.now(self) -> Now {
+  claim Clock.now returned result.date
+  claim Clock.monotonic returned result.monotonic
+  claim result.counted_date == @date + (result.monotonic - @monotonic)
+
   monotonic = Clock.monotonic()
   Now { date: Clock.now(), counted_date: @date + (monotonic - @monotonic), monotonic }
 }

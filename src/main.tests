@@ -231,6 +231,31 @@ test "a clear cow is diverted without a live session, and asking isn't a heartbe
   })
 }
 
+test "a request is judged when it ends, and not when it began to arrive" {
+  with_server(() => {
+    register("12")
+    open_session("stall")
+    wait(12s)
+    expect write_bytes("stall", "MILK 1", 100ms).bytes() == ""
+    if each(true, false) {
+      expect send("manager", treat_12) == treated_12
+      expect send("stall", "2") == withheld_12
+    } else {
+      wait(3s)
+      expect send("stall", "2") == "DIVERT 12 session-expired"
+    }
+  })
+}
+
+test "requests that arrive together get one reply each, in order" {
+  with_server(() => {
+    for tag in ["12", "13"] { register(tag) }
+    expect send("manager", treat_12) == treated_12
+    expect send("stall", "MILK 13\nHELLO a\nMILK 12\nMILK 13\nMILK 14").lines()
+      == ["DIVERT 13 no-session", "OK 15", withheld_12, "TANK 13", "DIVERT 14 unknown-cow"]
+  })
+}
+
 test "the log says what each stall was told about a cow" {
   with_server(() => {
     register("12")

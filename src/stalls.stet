@@ -1,8 +1,9 @@
 // Handles one stall's connection. Its session belongs to the connection, and ends with it.
 import net
-import server/listener
+import server/listener { Connection }
+import server/saved_state
 import ./clocks
-import ./herd { database }
+import ./herd { database, Herd }
 import ./interlock
 import ./reports { Reports }
 import ./session { Session }
@@ -17,11 +18,67 @@ pub const options: listener.Options = listener.Options {
   shutdown_timeout: 4s,
 }
 
-pub fn handle_connection(edit connection: listener.Connection, start: clocks.Start) {
+pub fn handle_connection(edit connection: Connection, start: clocks.Start) {
+  // Each decision is given the line that has just been read, and the records, the reports and the
+  // time as they were after it arrived.
+  claim before interlock.respond(_, line, herd, reported, now) {
+    last Connection.read_line returned received
+      and received == line
+      and after Connection.read_line returned _ {
+        last saved_state.Database<Herd>.state returned saved
+          and identical(saved, herd)
+          and last Reports.latest_ends returned ends
+          and identical(ends, reported)
+          and last clocks.Start.now(start) returned now
+      }
+  }
+
+  // A connection starts with no session, and only the interlock changes it.
+  claim before interlock.respond(given, _, _, _, _) {
+    if interlock.respond never called {
+      given is none
+    } else {
+      last interlock.respond(left) returned _ and left == given
+    }
+  }
+
   // A stall is only sent a TANK that the interlock has just decided on.
   claim before send(_, sent) {
     if sent is :tank(_) { last interlock.respond returned sent }
   }
+
+  // What goes on the wire is the decision on the latest line, or a refusal of one that's cut short.
+  claim before Connection.send(_, bytes) {
+    if Connection.read_line failed _ {
+      bytes == "DIVERT ? garbled\n"
+    } else {
+      after Connection.read_line returned _ {
+        last interlock.respond returned reply and bytes == reply.line()
+      }
+    }
+  }
+
+  // Replies stay in step with requests. Each line gets one, which is flushed before the next line
+  // is read, and nothing is read after a garbled line.
+  claim before Connection.read_line {
+    Connection.send.calls.size == Connection.read_line.calls.size
+      and after Connection.send returned _ { Connection.flush returned _ }
+      and interlock.respond never returned :divert(_, :garbled)
+  }
+
+  claim before send { send.calls.size < Connection.read_line.calls.size }
+
+  // Nothing else waits, or a treatment could be acknowledged between reading the herd and sending.
+  claim never uses Connection.flush except [Connection.read_line, send]
+  claim never uses Timer except [Connection.read_line, Connection.send, Connection.flush]
+  claim never uses network except [Connection.read_line, Connection.send, Connection.flush]
+  claim never uses tasks except [
+    Connection.read_line,
+    Connection.send,
+    Connection.flush,
+    Connection.mark_idle,
+    saved_state.Store.state,
+  ]
 
   var session: Session? = none
   loop {
@@ -32,8 +89,6 @@ pub fn handle_connection(edit connection: listener.Connection, start: clocks.Sta
       return
     }
 
-    // Nothing may wait between reading the herd and sending, or a treatment could be acknowledged
-    // in between.
     reply =
       interlock.respond(edit session, line, database.state(), Reports.latest_ends(), start.now())
     send(edit connection, reply)
@@ -47,12 +102,16 @@ pub fn handle_connection(edit connection: listener.Connection, start: clocks.Sta
   }
 }
 
-fn send(edit connection: listener.Connection, reply: Reply) {
+fn send(edit connection: Connection, reply: Reply) {
+  claim before Connection.send { Connection.flush never called }
+
   connection.send(reply.line())
   connection.flush()  // A reply that's held back could be out of date when it's sent.
 }
 
 pub fn send_goodbye(socket: net.Conn, ending: listener.EndReason) {
+  claim before Net.write(_, bytes) { bytes.starts_with("DIVERT") }
+
   reason: Reason = match ending {
     :too_long => :garbled
     :idle => :timed_out
