@@ -13,6 +13,11 @@ import ./manager
 import ./reports { ReportBook, Reports }
 import ./stalls
 
+// Only the manager's commands change the records or the reports.
+claim never uses saved_state.Database.change except [manager.run]
+claim never uses reports.ReportBook.add except [manager.run]
+claim never uses manager.run except [manager.handle_connection]
+
 data Options is cli.Cli {
   stalls: net.Address,   // where the stalls connect
   manager: net.Address,  // where the herd manager connects

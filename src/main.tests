@@ -1,8 +1,8 @@
 // These tests run the real main on a simulated network, disk and clock.
 import tasks
 import server/scenarios {
-  checkpoint, close, connect_to, move_clock, power_loss, send_sigterm, set_disk_fault, start, wait,
-  write_bytes,
+  checkpoint, close, connect_to, count_writes_containing, move_clock, power_loss, send_sigterm,
+  set_disk_fault, start, wait, write_bytes,
 }
 
 with scenarios
@@ -66,6 +66,10 @@ test "nothing is run for a client who hasn't given the manager's token" {
       ("REGISTER 12", "ERR login-required\n"),
       ("LOGIN", "ERR login-required\n"),
       ("LOGIN {token}x", "ERR bad-token\n"),
+      ("LOGIN {token.first_bytes(token.size - 1)}", "ERR bad-token\n"),
+      ("LOGIN {token.upper_ascii()}", "ERR bad-token\n"),
+      ("LOGIN ann", "ERR bad-token\n"),
+      ("LOGIN ann {token}", "ERR login-required\n"),
     )
     connect_to("stranger", manager_port)
     reply = write_bytes("stranger", "{first_line}\nREGISTER 12\n", 1s)
@@ -73,6 +77,19 @@ test "nothing is run for a client who hasn't given the manager's token" {
     expect reply.is_closed()
     expect ask("12") == "DIVERT 12 unknown-cow"
     expect since.places_reached(token) == []
+  })
+}
+
+test "the manager's token is neither logged nor saved" {
+  with_server(() => {
+    since = checkpoint()
+    connect_manager("manager")
+    register("12")
+    expect send("manager", treat_12) == treated_12
+    expect send("manager", "LOGIN {token}") == "ERR garbled"
+    expect send("stall", "LOGIN {token}") == "DIVERT ? garbled"
+    expect since.places_reached(token) == []
+    expect count_writes_containing(token) == 0
   })
 }
 
@@ -118,6 +135,28 @@ test "a treatment is recorded only for a registered cow, and the reply says when
     expect send("manager", treat_12) == treated_12
     expect send("manager", "TREAT 12 penicillin 2026-03-01T08:00:00Z 4d")
       == "OK 12 withdrawal-ended 2026-03-05T08:00:00.000Z"
+  })
+}
+
+test "a period is saved to the microsecond, and for the cow that was named alone" {
+  with_server(() => {
+    for tag in ["UK-12", "UK-012"] { register(tag) }
+    ends = "2027-03-05T02:30:00.000250Z"
+    expect send("manager", "TREAT uk-12 drug 2027-03-01T08:00:00.000250+05:30 4d")
+      == "OK UK-12 withdrawal-ends {ends}"
+
+    power_loss()
+    start([])
+    expect ask("UK-12") == "DIVERT UK-12 withheld {ends}"
+    expect ask("UK-012") == "TANK UK-012"
+  })
+}
+
+test "a command that's cut short isn't run" {
+  with_server(() => {
+    expect write_bytes("manager", "REGISTER 1", 100ms).bytes() == ""
+    close("manager")
+    expect ask("1") == "DIVERT 1 unknown-cow"
   })
 }
 

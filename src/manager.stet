@@ -4,7 +4,7 @@ import net
 import time
 import server/auth_throttle
 import server/config
-import server/listener
+import server/listener { Connection }
 import server/rules
 import server/saved_state
 import ./cow { Treatment }
@@ -21,8 +21,23 @@ pub const options: listener.Options = listener.Options {
   shutdown_timeout: 4s,
 }
 
-pub fn handle_connection(edit connection: listener.Connection, tokens: config.Tokens) {
+pub fn handle_connection(edit connection: Connection, tokens: config.Tokens) {
   claim before run(_) { log_in returned true }
+
+  // What's run is the line that has just been read.
+  claim before run(command) {
+    last Connection.read_line returned line
+      and after Connection.read_line returned _ {
+        last manager_protocol.parse(line) returned command
+      }
+  }
+
+  // Once the manager is in, an OK is only sent for the latest line, and after it has been run.
+  claim before Connection.send(_, bytes) {
+    if log_in returned true and not bytes.starts_with("ERR") {
+      after Connection.read_line returned _ { last run returned reply and bytes == "{reply}\n" }
+    }
+  }
 
   if not log_in(edit connection, tokens) { return }
   loop {
@@ -47,8 +62,27 @@ pub fn handle_connection(edit connection: listener.Connection, tokens: config.To
 
 // Only the manager may register a cow, which lets her milk in, or record a treatment, which can't
 // be undone. So the first line has to give a token.
-fn log_in(edit connection: listener.Connection, tokens: config.Tokens) -> Bool {
+fn log_in(edit connection: Connection, tokens: config.Tokens) -> Bool {
   claim if succeeds and result { auth_throttle.verify_token_text returned :valid(_) }
+  claim before auth_throttle.verify_token_text(_, given, known) {
+    last manager_protocol.parse_login returned some(token)
+      and given == token
+      and identical(known, tokens)
+  }
+
+  // The reply says how the check came out, and nothing more about any token.
+  claim before Connection.send(_, bytes) {
+    bytes
+      == if auth_throttle.verify_token_text never called {
+        "ERR login-required\n"
+      } else if auth_throttle.verify_token_text returned :valid(_) {
+        "OK\n"
+      } else if auth_throttle.verify_token_text returned :invalid {
+        "ERR bad-token\n"
+      } else {
+        "ERR try-later\n"
+      }
+  }
 
   connection.mark_idle()
   token = manager_protocol.parse_login(connection.read_line(max_line_size)) else {
@@ -74,6 +108,20 @@ pub fn send_goodbye(socket: net.Conn, reason: listener.EndReason) {
 }
 
 fn run(command: Command) -> Text {
+  // The records and the reports get only what the command says.
+  claim before Herd.register(_, tag) { command == :register(tag) }
+  claim before Herd.treat(_, tag, treatment) { command == :treat(tag, treatment) }
+  claim before Reports.add(tag, end) {
+    command is :treat(treated, treatment) and tag == treated and end == treatment.ends()
+  }
+
+  claim if succeeds {
+    match command {
+      :register(tag) => register(tag) returned result
+      :treat(tag, treatment) => treat(tag, treatment) returned result
+    }
+  }
+
   match command {
     :register(tag) => register(tag)
     :treat(tag, treatment) => treat(tag, treatment)
@@ -81,6 +129,10 @@ fn run(command: Command) -> Text {
 }
 
 fn register(tag: Tag) -> Text {
+  claim if succeeds {
+    saved_state.Database.change returned _ and Herd.register(_, tag) called
+  }
+
   is_new = database.change(rules.no_caller(), (herd, _) => herd.register(tag))
   if is_new { "OK {tag} registered" } else { "OK {tag} already-registered" }
 }
@@ -92,6 +144,16 @@ fn treat(tag: Tag, treatment: Treatment) -> Text {
   }
 
   claim if succeeds { Herd.treat(_, tag, treatment) returned true }
+
+  // Stalls hear of it before the save begins, which may be slow or fail.
+  claim before saved_state.Database.change { Reports.add(tag, treatment.ends()) called }
+
+  // It's refused only if she isn't registered.
+  claim if fails Refusal(_) {
+    Reports.add never called
+      and last saved_state.Database<Herd>.state returned herd
+      and not herd.cows.has(tag)
+  }
 
   if not database.state().cows.has(tag) { fail Refusal.unknown_cow }
 
