@@ -23,4 +23,6 @@
 - A treatment that got `ERR not-saved` keeps her milk out until it ends, but may be forgotten at a restart. One that got any other `ERR` has no effect.
 - Zeros at the start of a tag count, so `012` and `12` are different cows.
 - Commands are in upper case, and an empty line is garbled.
-- The manager's connection is closed after 30 minutes of silence, or a line of over 1,024 bytes.
+- The manager's connection is closed after 30 minutes of silence, a line that takes over a minute to arrive, or one of over 1,024 bytes.
+- The limits on a line's length don't count its ending.
+- A public address gets `ERR try-later` after about 30 wrong tokens, and then one more try every 2 seconds. Local addresses, and tokens of 16 bytes or more, aren't limited.

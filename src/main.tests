@@ -1,4 +1,5 @@
 // These tests run the real main on a simulated network, disk and clock.
+import fake_net
 import tasks
 import server/scenarios {
   checkpoint, close, connect_to, count_writes_containing, move_clock, power_loss, send_sigterm,
@@ -428,6 +429,100 @@ test "her milk is diverted at once while a slow disk is still saving her treatme
     expect ask("12") == "DIVERT 12 unsaved-treatment"
     expect write_bytes("manager", "", 10s).bytes() == "{treated_12}\n"
     expect ask("12") == withheld_12
+  })
+}
+
+// ## Limits
+
+// Listens for this long, and returns what arrived and whether the connection was closed.
+fn listen(connection: Str, time: Duration) -> (Text, Bool) {
+  reply = write_bytes(connection, "", time)
+  (reply.bytes().utf8_lossy(), reply.is_closed())
+}
+
+test "a stall's line may have 256 bytes besides its ending, and no more" {
+  with_server(() => {
+    register("12")
+    open_session("stall")
+    ending = each("", "\r")
+    expect send("stall", "MILK 12".pad_end(256) + ending) == "TANK 12"
+    expect send("stall", "MILK 12".pad_end(257) + ending) == "DIVERT ? garbled"
+  })
+}
+
+test "the manager's line may have 1,024 bytes besides its ending, and no more" {
+  with_server(() => {
+    ending = each("", "\r")
+    expect send("manager", "REGISTER 12".pad_end(1024) + ending) == "OK 12 registered"
+    expect send("manager", "REGISTER 13".pad_end(1025) + ending) == "ERR garbled"
+    expect ask("13") == "DIVERT 13 unknown-cow"
+
+    connect_to("manager", manager_port)
+    expect send("manager", "LOGIN {token}".pad_end(1024) + ending) == "OK"
+    connect_to("manager", manager_port)
+    expect send("manager", "LOGIN {token}".pad_end(1025) + ending) == "ERR garbled"
+  })
+}
+
+test "a stall is dropped after 5 minutes of silence" {
+  with_server(() => {
+    open_session("stall")
+    wait(1m)
+    expect send("stall", "PING") == "DIVERT ? session-expired"
+    expect listen("stall", 5m - 1s) == ("", false)
+    expect listen("stall", 2s) == ("DIVERT ? timed-out\n", true)
+  })
+}
+
+test "the manager is dropped after 30 minutes of silence" {
+  set_time_limit(120s)
+  with_server(() => {
+    wait(1m)
+    register("12")
+    expect listen("manager", 30m - 1s) == ("", false)
+    expect listen("manager", 2s) == ("", true)
+  })
+}
+
+test "a stall has 5 seconds to finish a line, even if it keeps sending" {
+  with_server(() => {
+    open_session("stall")
+    for part in ["P", "I", "N"] { expect write_bytes("stall", part, 1500ms).bytes() == "" }
+    expect listen("stall", 1s) == ("DIVERT ? timed-out\n", true)
+  })
+}
+
+test "the manager has a minute to finish a line" {
+  with_server(() => {
+    expect not write_bytes("manager", "REGISTER 12", 59s).is_closed()
+    expect listen("manager", 2s) == ("", true)
+    expect ask("12") == "DIVERT 12 unknown-cow"
+  })
+}
+
+// Sends this from a public address, and returns all that arrives before the server hangs up. A
+// scene's own connections are local, and so may guess at the token without limit.
+fn send_from_afar(request: Str) -> Text {
+  fake_net.at(fake_net.nth_address(1))
+  :ok(socket) = Net.connect("127.0.0.1", manager_port) else panic("couldn't connect")
+  expect Net.write(socket, request) is :sent
+  Net.shutdown(socket)
+
+  var received = List<u8>()
+  while Net.read(socket, edit received, 1024) is :ok(_) {}
+  received.utf8_lossy()
+}
+
+test "a stranger who keeps guessing is told to try later, and can't lock the manager out" {
+  with_server(() => {
+    guess = "LOGIN guess\nREGISTER 12\n"
+    for _ in 0..30 { expect send_from_afar(guess) == "ERR bad-token\n" }
+    expect send_from_afar(guess) == "ERR try-later\n"
+    expect send_from_afar("LOGIN {token}\nREGISTER 12\n") == "OK\nOK 12 registered\n"
+
+    wait(2s)
+    expect send_from_afar(guess) == "ERR bad-token\n"
+    expect send_from_afar(guess) == "ERR try-later\n"
   })
 }
 

@@ -2,6 +2,7 @@
 # Runs the built server, for what a simulation can't show: real sockets, a real kill, and a large
 # herd with many stalls. The test runner sets PROGRAM and PORT.
 import os
+import resource
 import socket
 import subprocess
 import time
@@ -14,6 +15,7 @@ COWS = int(os.environ.get("COWS", 10_000))
 TREATMENTS_OF_ONE_COW = int(os.environ.get("TREATMENTS_OF_ONE_COW", 500))
 STALLS = 200
 MANAGERS = 50
+MAX_FILES = 256
 DRUG = "d" * 64
 WITHHELD = "withheld 9000-01-05T00:00:00.000Z"
 
@@ -41,7 +43,10 @@ def stall():
     return client
 
 
-def launch(data="data"):
+def launch(data="data", max_files=None):
+    def limit_files():
+        resource.setrlimit(resource.RLIMIT_NOFILE, (max_files, max_files))
+
     addresses = ["--stalls", f"127.0.0.1:{STALL_PORT}", "--manager", f"127.0.0.1:{MANAGER_PORT}"]
     with open("server.log", "a") as log:
         return subprocess.Popen(
@@ -49,6 +54,7 @@ def launch(data="data"):
             env={**os.environ, "MANAGER_TOKENS": f"ann:{TOKEN}"},
             stdout=subprocess.PIPE,
             stderr=log,
+            preexec_fn=limit_files if max_files else None,
         )
 
 
@@ -108,6 +114,30 @@ def check_garbled_requests():
         assert reply == "DIVERT ? garbled\n", f"{request[:40]} gave {reply!r}"
 
 
+# The server has room for as many connections as its limit on open files allows.
+def check_full_server():
+    stalls = []
+    for _ in range(MAX_FILES):
+        newcomer = Client(STALL_PORT)
+        newcomer.socket.sendall(b"HELLO newcomer\n")
+        reply = newcomer.replies.readline()
+        if reply != "OK 15\n":
+            break
+        stalls.append(newcomer)
+
+    assert reply == "DIVERT ? busy\n", f"stall {len(stalls) + 1} got {reply!r}"
+    assert newcomer.replies.read() == ""
+
+    # The stalls that got in are still answered, and they can't keep a treatment out.
+    for client in stalls:
+        client.expect(f"MILK {tag(1)}", f"TANK {tag(1)}")
+    manager().expect(
+        f"TREAT {tag(1)} {DRUG} 9000-01-01T00:00:00Z 4d",
+        f"OK {tag(1)} withdrawal-ends 9000-01-05T00:00:00.000Z",
+    )
+    stalls[0].expect(f"MILK {tag(1)}", f"DIVERT {tag(1)} {WITHHELD}")
+
+
 def check_exit_code(server, expected):
     try:
         assert server.wait(30) == expected, f"it exited with {server.returncode}, not {expected}"
@@ -134,5 +164,9 @@ try:
     server.terminate()
     assert waiting.replies.readline() == "DIVERT ? shutting-down\n"
     check_exit_code(server, 0)
+
+    server = launch(max_files=MAX_FILES)
+    wait_until_listening(server)
+    check_full_server()
 finally:
     server.kill()
