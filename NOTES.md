@@ -21,6 +21,7 @@
 - A period may be `0h`, and has to end by the year 9999.
 - A newly registered cow is clear, so record any treatment that she arrived with before she's milked.
 - A treatment that got `ERR not-saved` keeps her milk out until it ends, but may be forgotten at a restart. One that got any other `ERR` has no effect.
+- The server starts on a full disk and answers stalls, but may go on refusing changes for half a minute after there's room. It doesn't start on a disk that can't sync.
 - Zeros at the start of a tag count, so `012` and `12` are different cows.
 - Commands are in upper case, and an empty line is garbled.
 - The manager's connection is closed after 30 minutes of silence, a line that takes over a minute to arrive, or one of over 1,024 bytes.

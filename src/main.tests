@@ -530,6 +530,8 @@ test "a stranger who keeps guessing is told to try later, and can't lock the man
 
 type CowNumber = Int where 0 <= it <= 1
 type Hours = Int where 0 <= it <= 3
+type DateChange = Int where -2 <= it <= 2
+type Fault = full | failing_syncs
 
 type Step =
   | register_cow(CowNumber)
@@ -539,36 +541,92 @@ type Step =
   | pause
   | next_hour
   | power_cut
+  | change_date(hours: DateChange)
+  | break_disk(Fault)
+  | mend_disk
 
-// The spec's rule, in whole hours since the scene began. It calls none of the server's code.
+// A cow, and the last hour in which a treatment keeps her milk out.
+type Period { number: Int, last_hour: Int }
+
+// The rules of the spec and README.md, in whole hours since the scene began. It calls none of the
+// server's code.
 type Farm {
-  hour: Int = 0,
+  hour: Int = 0,          // By the machine's date.
+  counted_hour: Int = 0,  // The date at startup, plus the hours that have really passed.
   registered: Set<Int> = Set(),
-  periods: List<(Int, Int)> = [],       // A cow, and the last hour in which her milk is kept out.
+  acknowledged: List<Period> = [],
+  unsaved: List<Period> = [],
+  fault: Fault? = none,
   pauses_since_heartbeat: Int? = none,  // This is none if there's no session.
 }
 
 // A pause is 9 seconds, so a session outlasts one of them but not two.
 fn Farm.is_live(self) -> Bool { @pauses_since_heartbeat is some(pauses) and pauses < 2 }
 
-fn Farm.allows(self, number: Int) -> Bool {
-  is_withheld = @periods.any(((treated, last_hour)) => treated == number and @hour <= last_hour)
-  @registered.has(number) and @is_live() and not is_withheld
+// Each period ends at half past, well away from the times at which the stall asks.
+fn end_of(last_hour: Int) -> Text { "2027-03-01T{(9 + last_hour).zero_pad(2)}:30:00.000Z" }
+
+fn Farm.answer(self, number: Int) -> Text {
+  if @pauses_since_heartbeat is none { return "DIVERT {number} no-session" }
+  if not @is_live() { return "DIVERT {number} session-expired" }
+  if not @registered.has(number) { return "DIVERT {number} unknown-cow" }
+
+  hers = @acknowledged.filter(period => period.number == number)
+  if hers.map(period => period.last_hour).max() is some(last_hour) {
+    if @hour <= last_hour { return "DIVERT {number} withheld {end_of(last_hour)}" }
+    if @counted_hour <= last_hour { return "DIVERT {number} clock-jumped" }
+  }
+
+  earlier_hour = min(@hour, @counted_hour)
+  if @unsaved.any(period => period.number == number and earlier_hour <= period.last_hour) {
+    return "DIVERT {number} unsaved-treatment"
+  }
+
+  "TANK {number}"
+}
+
+// Sends a command, and returns whether it was acknowledged. A repeat has nothing to write, so it
+// may be acknowledged even on a broken disk.
+fn Farm.saves(self, command: Str, acknowledgement: Str, is_repeat: Bool) -> Bool {
+  reply = send("manager", command)
+  was_saved = @fault is none or (is_repeat and reply != "ERR not-saved")
+  expect reply == if was_saved { acknowledgement } else { "ERR not-saved" }
+  was_saved
+}
+
+fn Farm.register_cow(edit self, number: Int) {
+  is_repeat = @registered.has(number)
+  outcome = if is_repeat { "already-registered" } else { "registered" }
+  if @saves("REGISTER {number}", "OK {number} {outcome}", is_repeat) { @registered.add(number) }
+}
+
+fn Farm.treat_cow(edit self, period: Period) {
+  command = "TREAT {period.number} drug 2027-03-01T09:30:00Z {period.last_hour}h"
+  if not @registered.has(period.number) {
+    expect send("manager", command) == "ERR unknown-cow"
+    return
+  }
+
+  tense = if @hour <= period.last_hour { "ends" } else { "ended" }
+  acknowledgement = "OK {period.number} withdrawal-{tense} {end_of(period.last_hour)}"
+  if @saves(command, acknowledgement, @acknowledged.has(period)) {
+    @acknowledged.push(period)
+  } else {
+    @unsaved.push(period)
+  }
+}
+
+fn Farm.reconnect(edit self) {
+  connect_manager("manager")
+  open_session("stall")
+  @pauses_since_heartbeat = 0
 }
 
 // Takes a step in both the model and the server.
 fn Farm.play(edit self, step: Step) {
   match step {
-    :register_cow(number) => {
-      expect send("manager", "REGISTER {number}").starts_with("OK")
-      @registered.add(number)
-    }
-    :treat_cow(number, hours) => {
-      // Each period ends at half past, well away from the times at which the stall asks.
-      reply = send("manager", "TREAT {number} drug 2027-03-01T09:30:00Z {hours}h")
-      expect reply.starts_with("OK") == @registered.has(number)
-      if @registered.has(number) { @periods.push((number, hours)) }
-    }
+    :register_cow(number) => @register_cow(number)
+    :treat_cow(number, last_hour) => @treat_cow(Period { number, last_hour })
     :hello => {
       expect send("stall", "HELLO stall") == "OK 15"
       @pauses_since_heartbeat = 0
@@ -584,18 +642,42 @@ fn Farm.play(edit self, step: Step) {
     :next_hour => {
       wait(1h, jumps: 4)
       @hour += 1
-      connect_manager("manager")
-      open_session("stall")
-      @pauses_since_heartbeat = 0
+      @counted_hour += 1
+      @reconnect()
     }
     :power_cut => {
       power_loss()
+
+      // The store doesn't start on a disk that can't sync, though it does on a full one.
+      if @fault is some(:failing_syncs) {
+        set_disk_fault(:ok)
+        @fault = none
+      }
+
       start([])
       connect_manager("manager")
       connect_to("stall", scenarios.port)
       @pauses_since_heartbeat = none
+      @counted_hour = @hour
+      @unsaved = []
+    }
+    :change_date(hours) => {
+      move_clock(1h * hours)
+      @hour += hours
+    }
+    :break_disk(fault) => {
+      set_disk_fault(if fault is :full { :full } else { :error }, optional: true)
+      @fault = fault
+    }
+    :mend_disk => {
+      set_disk_fault(:ok)
+      @fault = none
+      wait(1m)  // The store tries a broken disk again at intervals, of up to about half a minute.
+      @reconnect()
     }
   }
+
+  for number in 0..2 { expect send("stall", "MILK {number}") == @answer(number) }
 }
 
 // Each step takes about 0.3 s, so 16 of them and one pause are still within a session's 15 s.
@@ -603,12 +685,20 @@ test "after any steps, the stall is told what the spec's rule says" (steps: [Ste
   set_time_limit(120s)
   with_server(() => {
     var farm = Farm {}
+    for step in steps { farm.play(step) }
+  })
+}
+
+// On an empty farm most answers are about sessions and unknown cows. Here the clock, the disk and
+// the periods decide them.
+test "the same goes for a herd under treatment" (first: Hours, steps: [Step; 16]) {
+  set_time_limit(120s)
+  with_server(() => {
+    var farm = Farm {}
+    for step in [Step.register_cow(0), :register_cow(1), :treat_cow(0, first)] { farm.play(step) }
     for step in steps {
+      if not farm.is_live() { farm.play(:hello) }
       farm.play(step)
-      for number in 0..2 {
-        expected = if farm.allows(number) { "TANK {number}" } else { "DIVERT {number} " }
-        expect send("stall", "MILK {number}").starts_with(expected)
-      }
     }
   })
 }
