@@ -63,7 +63,10 @@ pub fn handle_connection(edit connection: Connection, tokens: config.Tokens) {
 // Only the manager may register a cow, which lets her milk in, or record a treatment, which can't
 // be undone. So the first line has to give a token.
 fn log_in(edit connection: Connection, tokens: config.Tokens) -> Bool {
-  claim if succeeds and result { auth_throttle.verify_token_text returned :valid(_) }
+  claim if succeeds {
+    result == (auth_throttle.verify_token_text returned :valid(_))
+  }
+
   claim before auth_throttle.verify_token_text(_, given, known) {
     last manager_protocol.parse_login returned some(token)
       and given == token
@@ -133,7 +136,12 @@ fn register(tag: Tag) -> Text {
     saved_state.Database.change returned _ and Herd.register(_, tag) called
   }
 
-  is_new = database.change(rules.no_caller(), (herd, _) => herd.register(tag))
+  is_new = database.change(rules.no_caller(), (herd, _) => {
+    claim herd.cows.has(tag)
+
+    herd.register(tag)
+  })
+
   if is_new { "OK {tag} registered" } else { "OK {tag} already-registered" }
 }
 
@@ -158,7 +166,14 @@ fn treat(tag: Tag, treatment: Treatment) -> Text {
   if not database.state().cows.has(tag) { fail Refusal.unknown_cow }
 
   Reports.add(tag, treatment.ends())
-  was_recorded = database.change(rules.no_caller(), (herd, _) => herd.treat(tag, treatment))
+  was_recorded = database.change(rules.no_caller(), (herd, _) => {
+    claim if result {
+      herd.cows.row(tag) is some(treated) and treated.treatments.has(treatment)
+    }
+
+    herd.treat(tag, treatment)
+  })
+
   if not was_recorded { panic("a registered cow is never removed") }
 
   // A period that has ended already may come from a mistyped date, so the reply points it out.
