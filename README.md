@@ -60,15 +60,31 @@ The reasons in the last three rows have `?` for a tag, and the server then close
 `ERR unknown-cow`, `bad-tag`, `bad-drug`, `bad-time` and `bad-period` change nothing. Nor do `ERR garbled`, `login-required`, `bad-token` and `try-later`, which also close the connection.
 
 ## What's proved
-These assume that the store's library works as it says.
-- Given a parsed request, the herd's records and the time, the answer is `TANK` exactly when the request asks about that cow, she's registered, the session was opened or renewed in the last 15 seconds, and every one of her withdrawal periods has ended. Any other question about a cow, and any line that doesn't parse, is answered `DIVERT`.
-- Only `HELLO` makes a session live that wasn't.
+src/grammar.stet says what each line means, apart from the code that parses it. The proofs assume that Stet's store, listener and token check work as they say, and take its word for what an RFC 3339 time means.
+
+**A stall's answer**
+- The answer is `TANK` exactly when the line asks about that cow, she's registered, the session was opened or renewed in the last 15 seconds, and all of her saved and reported periods have ended, both by the machine's date and by the time counted since startup. Any other question about a cow is answered `DIVERT`.
+- A line that has been read whole gets `DIVERT ? garbled` exactly when it isn't a `HELLO`, `PING` or `MILK` as described above. Nothing more is then read.
+- A connection starts with no session. Each `HELLO`, and each `PING` that's in time, starts its 15 seconds again, and nothing else does.
+- Each decision is given the line that has just been read, and the records, reports and time as they were after it arrived. Its reply is what's written to the connection, with no wait in between and before the next line is read. The server's last word on a connection that it drops is never a `TANK`.
+
+That proof starts at the line that the listener delivers, and stops where the reply is handed back to it. It doesn't say how soon a stall reads the reply, or that the machine's clock is right.
+
+**The manager's requests**
+- No command runs until the token check has passed, and the reply to a `LOGIN` says only how that check came out.
+- Every valid `REGISTER` or `TREAT` parses, and nothing else does. The cow, drug, last dose and period that go to the records are the ones that were typed.
+- A `TREAT` adds that treatment to that cow, unless she has it already, and changes nothing else. A `REGISTER` adds a cow with no treatments, or changes nothing.
+- A command gets `OK` only after the store has saved a change that records it. A valid `TREAT` is refused only if she isn't registered or the store fails.
+- A treatment is reported to the stalls before its save begins. A report never shortens her earlier ones, or touches another cow's.
 - No change to the records removes a cow, or removes or alters a treatment. This is also checked on every write.
-- A `TREAT` succeeds only after the store has saved a change that records it.
-- No command of the manager's runs until a token has been accepted.
+
+The compiler checks that only the manager's commands change the records or the reports, and that a stall's connection waits for nothing but its own reads and writes.
 
 ## What's only tested
-- Parsing, the choice of a reason, and that each decision is given the latest records and the right time.
+- Which reason a `DIVERT` gives, apart from `garbled`, and which `ERR` a bad command gets. Also the tags and times in the text of a `DIVERT` or an `OK`.
 - That an acknowledged treatment governs later answers through races, crashes, power failures and disk faults, which are simulated. A real kill is tested too.
-- Noticing a jump of the clock, and remembering a treatment that couldn't be saved.
+- That the parts are joined up rightly: both ports share one store and one book of reports, and time is counted from startup. The whole server is compared with a model over random steps, which include changes of the date, a full disk, failed syncs and power cuts.
+- Reading a `LOGIN` line, `try-later`, and that the token is neither logged nor saved.
+- The limits on a line's length, on the time that it takes and on silence, and what's said at a shutdown.
+- `busy`, on the built server, and that the manager can still record a treatment when stalls have taken all of their room.
 - Size: test/run.py runs 10,000 cows and 200 stalls, and has been run by hand with 500,000 cows and 4,000 treatments of one cow.
