@@ -74,7 +74,7 @@ That proof starts at the line that the listener delivers, and stops where the re
 - No command runs until the token check has passed, and the reply to a `LOGIN` says only how that check came out.
 - Every valid `REGISTER` or `TREAT` parses, and nothing else does. The cow, drug, last dose and period that go to the records are the ones that were typed.
 - A `TREAT` adds that treatment to that cow, unless she has it already, and changes nothing else. A `REGISTER` adds a cow with no treatments, or changes nothing.
-- A command gets `OK` only after the store has saved a change that records it. A valid `TREAT` is refused only if she isn't registered or the store fails.
+- A command gets `OK` only after the store has saved a change that records it. A `TREAT` is turned away for an unknown cow only if she isn't registered.
 - A treatment is reported to the stalls before its save begins. A report never shortens her earlier ones, or touches another cow's.
 - No change to the records removes a cow, or removes or alters a treatment. This is also checked on every write.
 
@@ -82,6 +82,7 @@ The compiler checks that only the manager's commands change the records or the r
 
 ## What's only tested
 - Which reason a `DIVERT` gives, apart from `garbled`, and which `ERR` a bad command gets. Also the tags and times in the text of a `DIVERT` or an `OK`.
+- That a valid command is acknowledged whenever the disk works.
 - That an acknowledged treatment governs later answers through races, crashes, power failures and disk faults, which are simulated. A real kill is tested too.
 - That the parts are joined up rightly: both ports share one store and one book of reports, and time is counted from startup. The whole server is compared with a model over random steps, which include changes of the date, a full disk, failed syncs and power cuts.
 - Reading a `LOGIN` line, `try-later`, and that the token is neither logged nor saved.

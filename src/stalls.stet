@@ -68,6 +68,11 @@ pub fn handle_connection(edit connection: Connection, start: clocks.Start) {
 
   claim before send { send.calls.size < Connection.read_line.calls.size }
 
+  // The last line is answered too, unless the connection fails.
+  claim if succeeds {
+    after Connection.read_line returned _ { Connection.send returned _ }
+  }
+
   // Nothing else waits, or a treatment could be acknowledged between reading the herd and sending.
   claim never uses Connection.flush except [Connection.read_line, send]
   claim never uses Timer except [Connection.read_line, Connection.send, Connection.flush]
