@@ -421,6 +421,17 @@ test "an unsaved treatment ends when its period has really passed" {
   })
 }
 
+test "a shorter saved treatment doesn't hide an unsaved one" {
+  with_server(() => {
+    register("12")
+    expect send("manager", treat_12) == treated_12
+    set_disk_fault(:full)
+    expect send("manager", "TREAT 12 ointment 2027-03-01T08:00:00Z 30d") == "ERR not-saved"
+    move_clock(each(0h, 24h))
+    expect ask("12") == "DIVERT 12 unsaved-treatment"
+  })
+}
+
 test "her milk is diverted at once while a slow disk is still saving her treatment" {
   with_server(() => {
     register("12")
