@@ -30,6 +30,18 @@ pub fn respond(
     }
   }
 
+  // The time that a stall is given is the moment when her milk will be clear.
+  claim if result is :divert(some(tag), :withheld(until)) {
+    now.date < until
+      and is_clear_at(herd, reported, tag, until.micros())
+      and not is_clear_at(herd, reported, tag, until.micros() - 1)
+  }
+
+  // This reason invites a restart, so it's only given if she's clear by the machine's date.
+  claim if result is :divert(some(tag), :clock_jumped) {
+    is_clear_at(herd, reported, tag, now.date.micros())
+  }
+
   claim (result is :divert(_, :garbled)) == is_garbled(line)
   claim if is_garbled(line) { result == :divert(none, :garbled) }
 
@@ -97,20 +109,18 @@ spec fn is_live(session: Session?, now: Now) -> Bool {
   session is some(open) and now.monotonic - open.last_heartbeat < 15s
 }
 
-// She's registered, and every one of her withdrawal periods has ended by both clocks, whether it
-// was saved or only reported.
+// She's clear by both clocks.
 spec fn is_clear(herd: Herd, reported: ReportedEnds, tag: Tag, now: Now) -> Bool {
-  reports_have_ended = if reported.get(tag) is some(end) {
-    has_passed(end.micros(), now)
-  } else {
-    true
-  }
-
-  reports_have_ended and herd.cows.row(tag) is some(cow) and every treatment in cow.treatments {
-    has_passed(treatment.last_dose.micros() + treatment.withdrawal.micros(), now)
-  }
+  is_clear_at(herd, reported, tag, now.date.micros())
+    and is_clear_at(herd, reported, tag, now.counted_date.micros())
 }
 
-spec fn has_passed(micros: Int, now: Now) -> Bool {
-  micros <= now.date.micros() and micros <= now.counted_date.micros()
+// She's registered, and every one of her withdrawal periods has ended by this time, whether it was
+// saved or only reported.
+spec fn is_clear_at(herd: Herd, reported: ReportedEnds, tag: Tag, micros: Int) -> Bool {
+  reports_have_ended = if reported.get(tag) is some(end) { end.micros() <= micros } else { true }
+
+  reports_have_ended and herd.cows.row(tag) is some(cow) and every treatment in cow.treatments {
+    treatment.last_dose.micros() + treatment.withdrawal.micros() <= micros
+  }
 }
