@@ -41,7 +41,7 @@ Each request is one line of words, ending in LF or CR LF, and gets one line back
 | `unknown-cow` | She isn't registered |
 | `withheld time` | The last of her withdrawal periods ends at that time |
 | `clock-jumped` | Her period has ended only because the machine's date jumped forward. If the new date is right, restart the server |
-| `unsaved-treatment` | The manager has reported a treatment that isn't on disk yet, or couldn't be saved |
+| `unsaved-treatment` | The treatment that keeps her milk out longest isn't on disk yet, or couldn't be saved. Don't restart the server until the manager has had `OK` for it |
 | `garbled` | The line isn't a request, is over 256 bytes or was cut short |
 | `timed-out` | A line took over 5 seconds to arrive, or the stall was silent for 5 minutes |
 | `busy`, `shutting-down` | The server has no room for the connection, or is stopping |
@@ -64,6 +64,7 @@ src/grammar.stet says what each line means, apart from the code that parses it. 
 
 **A stall's answer**
 - The answer is `TANK` exactly when the line asks about that cow, she's registered, the session was opened or renewed in the last 15 seconds, and all of her saved and reported periods have ended, both by the machine's date and by the time counted since startup. Any other question about a cow is answered `DIVERT`.
+- The time that's chosen for `withheld` is when the last of her saved and reported periods ends, and `clock-jumped` is only chosen if they've all ended by the machine's date.
 - A line that has been read whole gets `DIVERT ? garbled` exactly when it isn't a `HELLO`, `PING` or `MILK` as described above. Nothing more is then read.
 - A connection starts with no session. Each `HELLO`, and each `PING` that's in time, starts its 15 seconds again, and nothing else does.
 - Each decision is given the line that has just been read, and the records, reports and time as they were after it arrived. Its reply is what's written to the connection, with no wait in between and before the next line is read. The server's last word on a connection that it drops is never a `TANK`.
@@ -81,7 +82,7 @@ That proof starts at the line that the listener delivers, and stops where the re
 The compiler checks that only the manager's commands change the records or the reports, and that a stall's connection waits for nothing but its own reads and writes.
 
 ## What's only tested
-- Which reason a `DIVERT` gives, apart from `garbled`, and which `ERR` a bad command gets. Also the tags and times in the text of a `DIVERT` or an `OK`.
+- Which reason a `DIVERT` gives, beyond what's said above, and which `ERR` a bad command gets. Also the tags and times in the text of a `DIVERT` or an `OK`.
 - That a valid command is acknowledged whenever the disk works.
 - That an acknowledged treatment governs later answers through races, crashes, power failures and disk faults, which are simulated. A real kill is tested too.
 - That the parts are joined up rightly: both ports share one store and one book of reports, and time is counted from startup. The whole server is compared with a model over random steps, which include changes of the date, a full disk, failed syncs and power cuts.

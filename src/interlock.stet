@@ -91,13 +91,17 @@ fn reason_to_divert(
   if not open.is_live(now.monotonic) { return :session_expired }
 
   cow = herd.cows.get(tag) else return :unknown_cow
-  if cow.withheld_until(now.date) is some(until) { return :withheld(until) }
-  if cow.withheld_until(now.counted_date) is not none { return :clock_jumped }
 
-  // Her saved periods have all ended, so one that hasn't is missing from the disk.
-  if reported.get(tag) is some(end) and end > min(now.date, now.counted_date) {
+  // A reported period that outlasts her saved ones is missing from the disk. That's said first,
+  // since it decides when she's clear, and a restart would forget it.
+  if reported.get(tag) is some(end)
+      and end > min(now.date, now.counted_date)
+      and cow.treatments.all(saved => saved.ends() < end) {
     return :unsaved_treatment
   }
+
+  if cow.withheld_until(now.date) is some(until) { return :withheld(until) }
+  if cow.withheld_until(now.counted_date) is not none { return :clock_jumped }
 
   none
 }

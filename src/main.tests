@@ -582,15 +582,13 @@ fn Farm.answer(self, number: Int) -> Text {
   if not @is_live() { return "DIVERT {number} session-expired" }
   if not @registered.has(number) { return "DIVERT {number} unknown-cow" }
 
-  hers = @acknowledged.filter(period => period.number == number)
-  if hers.map(period => period.last_hour).max() is some(last_hour) {
-    if @hour <= last_hour { return "DIVERT {number} withheld {end_of(last_hour)}" }
-    if @counted_hour <= last_hour { return "DIVERT {number} clock-jumped" }
-  }
-
-  earlier_hour = min(@hour, @counted_hour)
-  if @unsaved.any(period => period.number == number and earlier_hour <= period.last_hour) {
-    return "DIVERT {number} unsaved-treatment"
+  // The period that ends last decides.
+  periods = (@acknowledged + @unsaved).filter(period => period.number == number)
+  if periods.max_by(period => period.last_hour) is some(longest)
+      and min(@hour, @counted_hour) <= longest.last_hour {
+    if not @acknowledged.has(longest) { return "DIVERT {number} unsaved-treatment" }
+    if @hour > longest.last_hour { return "DIVERT {number} clock-jumped" }
+    return "DIVERT {number} withheld {end_of(longest.last_hour)}"
   }
 
   "TANK {number}"
