@@ -209,6 +209,13 @@ test "a garbled request gets one diversion, and the connection is closed" {
   })
 }
 
+test "a first line that looks like HTTP gets a diversion too" {
+  with_server(() => {
+    connect_to("stall", scenarios.port)
+    expect send("stall", each("MILK 12 HTTP/1.1", "GET / HTTP/1.1\r")) == "DIVERT ? garbled"
+  })
+}
+
 test "a control character in place of a space garbles a request" {
   with_server(() => {
     register("7")
