@@ -544,6 +544,41 @@ test "a stranger who keeps guessing is told to try later, and can't lock the man
   })
 }
 
+// ## Other protocols
+
+// A browser can be made to send any method, including the name of a command.
+type Method = get | post | options | hello | ping | milk | login | register
+
+// The first line from a device that's been pointed at the wrong port, or from a web page.
+type Opening = http(Method, path: u16) | tls([u8; 8]) | stun([u8; 12]) | noise(u8, [u8; 8])
+
+fn Opening.bytes(self) -> List<u8> {
+  tls_header: [u8] = [0x16, 3, 1, 0, 15, 1, 0, 0, 11, 3, 3]
+  stun_header: [u8] = [0, 1, 0, 0, 0x21, 0x12, 0xa4, 0x42]
+  match self {
+    :http(method, path) => concat(["{method.name.upper_ascii()} /{path} HTTP/1.1\r"])
+    :tls(rest) => concat([tls_header, rest])
+    :stun(rest) => concat([stun_header, rest])
+    :noise(first, rest) => concat([[first | 0x80], rest])
+  }
+}
+
+test "whatever a connection opens with, it's refused in words and nothing after it is run" (
+  opening: Opening,
+) {
+  with_server(() => {
+    connect_to("stall", scenarios.port)
+    reply = write_bytes("stall", concat([opening.bytes(), "\nHELLO a\nMILK 12\n"]), 1s)
+    expect reply.bytes() == "DIVERT ? garbled\n" and reply.is_closed()
+
+    connect_to("stranger", manager_port)
+    commands = "\nLOGIN {token}\nREGISTER 12\n"
+    refusal = write_bytes("stranger", concat([opening.bytes(), commands]), 1s)
+    expect refusal.bytes() == "ERR login-required\n" and refusal.is_closed()
+    expect ask("12") == "DIVERT 12 unknown-cow"
+  })
+}
+
 // ## A day on the farm, against a model
 
 type CowNumber = Int where 0 <= it <= 1
