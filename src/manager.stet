@@ -19,6 +19,8 @@ pub const options: listener.Options = listener.Options {
   idle_timeout: 30m,
   request_read_timeout: 1m,
   shutdown_timeout: 4s,
+  // A line of HTTP needs its reply too. It isn't a LOGIN, so nothing after it is read.
+  http: true,
 }
 
 pub fn handle_connection(edit connection: Connection, tokens: config.Tokens) {

@@ -16,6 +16,8 @@ pub const options: listener.Options = listener.Options {
   idle_timeout: 5m,
   request_read_timeout: 5s,
   shutdown_timeout: 4s,
+  // A line of HTTP needs its diversion too. It's garbled, so nothing after it is read.
+  http: true,
 }
 
 pub fn handle_connection(edit connection: Connection, start: clocks.Start) {
