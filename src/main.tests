@@ -312,6 +312,15 @@ test "the log says what each stall was told about a cow" {
   })
 }
 
+test "the log has the diversions of a stall that never opened a session" {
+  with_server(() => {
+    register("12")
+    since = checkpoint()
+    expect send("stall", "MILK 12") == "DIVERT 12 no-session"
+    expect since.was_logged("DIVERT 12 no-session")
+  })
+}
+
 test "a treatment governs every answer after it's acknowledged, while other stalls are asking" {
   with_server(() => {
     register("12")
