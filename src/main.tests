@@ -737,7 +737,12 @@ fn Farm.play(edit self, step: Step) {
     }
   }
 
-  for number in 0..2 { expect send("stall", "MILK {number}") == @answer(number) }
+  for number in 0..2 {
+    since = checkpoint()
+    answer = @answer(number)
+    expect send("stall", "MILK {number}") == answer
+    expect since.was_logged("was told \"{answer}\"")
+  }
 }
 
 // Each step takes about 0.3 s, so 16 of them and one pause are still within a session's 15 s.
