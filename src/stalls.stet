@@ -99,9 +99,7 @@ pub fn handle_connection(edit connection: Connection, start: clocks.Start) {
     reply =
       interlock.respond(edit session, line, database.state(), Reports.latest_ends(), start.now())
     send(edit connection, reply)
-    if session is some(open) and reply is not :alive {
-      Log.line("stall {open.stall} was told {reply.line().trim_end()}")
-    }
+    if reply is not :alive { log_reply(session, reply) }
 
     // Noise can split one request into two lines. If both were answered, the stall would take each
     // later reply for the answer to the request after it.
@@ -114,6 +112,14 @@ fn send(edit connection: Connection, reply: Reply) {
 
   connection.send(reply.line())
   connection.flush()  // A reply that's held back could be out of date when it's sent.
+}
+
+fn log_reply(session: Session?, reply: Reply) {
+  line = reply.line()
+  match session {
+    some(open) => Log.line("stall {open.stall} was told {line.trim_end()}")
+    none => Log.line("a stall with no session was told {line.trim_end()}")
+  }
 }
 
 pub fn send_goodbye(socket: net.Conn, ending: listener.EndReason) {
