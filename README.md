@@ -67,7 +67,7 @@ src/grammar.stet says what each line means, apart from the code that parses it. 
 - The time that's chosen for `withheld` is when the last of her saved and reported periods ends, and `clock-jumped` is only chosen if they've all ended by the machine's date.
 - A line that has been read whole gets `DIVERT ? garbled` exactly when it isn't a `HELLO`, `PING` or `MILK` as described above. Nothing more is then read.
 - A connection starts with no session. Each `HELLO`, and each `PING` that's in time, starts its 15 seconds again, and nothing else does.
-- Each decision is given the line that has just been read, and the records, reports and time as they were after it arrived. Its reply is what's written to the connection, with no wait in between and before the next line is read. The server's last word on a connection that it drops is never a `TANK`.
+- Each decision is given the line that has just been read, and the records, reports and time as they were after it arrived. Its reply is written to the connection as exactly one line, with no wait in between and before the next line is read. Anything that the server says unasked, as it drops a connection, is a `DIVERT`.
 
 That proof starts at the line that the listener delivers, and stops where the reply is handed back to it. It doesn't say how soon a stall reads the reply, or that the machine's clock is right.
 

@@ -42,6 +42,10 @@ pub fn Reply.line(self) -> Text {
   claim result.starts_with("TANK") == (self is :tank(_))
   claim if self is :tank(tag) { result == "TANK {tag}\n" }
   claim result.starts_with("DIVERT") == (self is :divert(_, _))
+  claim (result == "DIVERT ? garbled\n") == (self is :divert(none, :garbled))
+
+  // It's exactly one line, so a stall can't take part of it for the answer to its next question.
+  claim result.ends_with("\n") and every i, c in result.bytes { c != '\n' or i == result.size - 1 }
 
   match self {
     :alive => "OK {session.timeout.seconds()}\n"
