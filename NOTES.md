@@ -1,10 +1,15 @@
 # Notes
 
 ## Open questions about the spec
+- **Should a refused treatment keep her milk out?** A `TREAT` with a mistake, such as the drug `pénicilline` or a time with no zone, gets `ERR` and she still gets `TANK`. She could instead be diverted until a good `TREAT` arrives, but then a mistyped tag would hold back a healthy cow.
+- **Should the server retry a treatment that it couldn't save?** After `ERR not-saved` her milk is kept out, but a restart forgets that and she gets `TANK`, even if the disk has recovered. Today the manager has to send it again.
+- **Should a new cow be held until she's declared clear?** She gets `TANK` as soon as she's registered, and a `TREAT` is refused before that. So one who arrives under treatment is clear between the two commands.
 - **Can a treatment be withdrawn?** The spec says that an acknowledged one governs every later answer, so there's no way to edit or remove one. A mistyped period or year that's too long keeps that tag's milk out until it ends.
-- **What if a cow is treated while she's being milked?** The server only answers questions. It doesn't take back a `TANK` that it has already sent.
-- **Which clock can be trusted?** The machine's clock is believed when the server starts. If it's ahead at that moment, withdrawal periods can end early by as much. A later jump forward isn't believed until a restart.
+- **What if a cow is treated while she's being milked?** The server only answers questions. It doesn't take back a `TANK` that it has already decided on, and a stall that's slow to read can get one after her treatment was acknowledged. The alternative is a message that stalls would have to listen for.
+- **Which clock can be trusted?** The machine's clock is believed when the server starts. If it's ahead at that moment, withdrawal periods can end early by as much. If it's behind and is then corrected, as on a machine with no clock battery, every cow whose period ended in the gap gets `clock-jumped` until a restart. The server could instead wait at startup for the manager to confirm the date.
 - **May a tag be reused?** A cow can't be removed, so a new cow who's given an old tag inherits its treatments.
+- **Should the server start if its records may be incomplete?** It refuses damage that it can recognize. But a journal that's cut short after a crash looks like an unfinished write, so it logs that and starts, and a cow whose treatment was cut off gets `TANK`. So does one who was treated after the data folder was swapped under a running server. It could instead divert everything after a crash until the manager has checked.
+- **Should a short token be refused?** One of a single character is accepted with a warning, and anyone on the farm's network can make thousands of guesses a second.
 
 ## Rules that must always hold
 1. A treated cow's milk never goes to the tank until every one of her withdrawal periods has ended.
@@ -19,8 +24,6 @@
 - Milk is allowed from the very moment that a period ends, and a day is 24 hours. A stall's session has expired at exactly 15 seconds.
 - A last dose may be in the future, for a course that's under way. Her milk is then kept out from when it's recorded.
 - A period may be `0h`, and has to end by the year 9999.
-- A newly registered cow is clear, so record any treatment that she arrived with before she's milked.
-- A treatment that got `ERR not-saved` keeps her milk out until it ends, but may be forgotten at a restart. One that got any other `ERR` has no effect.
 - The server starts on a full disk and answers stalls, but may go on refusing changes for half a minute after there's room. It doesn't start on a disk that can't sync.
 - Zeros at the start of a tag count, so `012` and `12` are different cows.
 - Commands are in upper case, and an empty line is garbled.

@@ -21,7 +21,11 @@ Once it says that it's listening, try it from the same bash shell:
     manager TREAT 12 penicillin "$(date -u +%FT%TZ)" 4d   # OK 12 withdrawal-ends <in four days>
     stall MILK 12                                         # DIVERT 12 withheld <in four days>
 
-`MANAGER_TOKENS` holds `name:token` pairs, separated by commas. The records are kept in the `--data` folder, and the log on standard error says what each stall was told about each cow. Stalls don't log in and nothing is encrypted, so keep both ports on the farm's own network.
+`MANAGER_TOKENS` holds `name:token` pairs, separated by commas. A token has to be one word. Stalls don't log in and nothing is encrypted, so keep both ports on the farm's own network.
+
+The records are kept in the `--data` folder. Don't move or replace it while the server runs. After the first start, set `DATA_THERE=1`, or a wrong path starts an empty herd, and a cow who's registered again has no treatments.
+
+The log on standard error says what each stall was told about each cow. Its lines carry no time, and are dropped if nothing reads them.
 
 ## The protocol
 Each request is one line of words, ending in LF or CR LF, and gets one line back. Spaces or tabs separate the words, and any other control character garbles the line. A tag is 1 to 32 letters, digits and hyphens, and is turned to upper case. The name of a stall or a drug is one word of up to 64 printable ASCII characters.
@@ -55,9 +59,9 @@ The reasons in the last three rows have `?` for a tag, and the server then close
 | `REGISTER tag` | `OK tag registered`, or `OK tag already-registered` |
 | `TREAT tag drug last-dose period` | `OK tag withdrawal-ends time`, or `OK tag withdrawal-ended time` if that's past, so check the date |
 
-`last-dose` is an RFC 3339 time with its zone, such as `2027-03-01T08:00:00Z`, and `period` is whole hours or days, such as `96h` or `4d`. `OK` means that the change is on disk. After `ERR not-saved` or no reply, send the request again until it gets `OK`. A repeat is harmless.
+`last-dose` is an RFC 3339 time with its zone, such as `2027-03-01T08:00:00Z`, and `period` is whole hours or days, such as `96h` or `4d`. The time in the reply is when this treatment's period ends, and an earlier one may keep her milk out for longer. `OK` means that the change is on disk. After `ERR not-saved` or no reply, send the request again until it gets `OK`. A repeat is harmless.
 
-`ERR unknown-cow`, `bad-tag`, `bad-drug`, `bad-time` and `bad-period` change nothing. Nor do `ERR garbled`, `login-required`, `bad-token` and `try-later`, which also close the connection.
+`ERR unknown-cow`, `bad-tag`, `bad-drug`, `bad-time` and `bad-period` change nothing. Nor do `ERR garbled`, `login-required`, `bad-token` and `try-later`, which also close the connection. **A refused `TREAT` doesn't keep her milk out,** so correct it and send it again before she's milked.
 
 ## What's proved
 src/grammar.stet says what each line means, apart from the code that parses it. The proofs assume that Stet's store, listener and token check work as they say, and take its word for what an RFC 3339 time means.
@@ -87,6 +91,7 @@ The compiler checks that only the manager's commands change the records or the r
 - That an acknowledged treatment governs later answers through races, crashes, power failures and disk faults, which are simulated. A real kill is tested too.
 - That the parts are joined up rightly: both ports share one store and one book of reports, and time is counted from startup. The whole server is compared with a model over random steps, which include changes of the date, a full disk, failed syncs and power cuts.
 - Reading a `LOGIN` line, `try-later`, and that the token is neither logged nor saved.
+- That the log has each answer about a cow, and that a connection which opens with HTTP, TLS or STUN is refused in words.
 - The limits on a line's length, on the time that it takes and on silence, and what's said at a shutdown.
 - `busy`, on the built server, and that the manager can still record a treatment when stalls have taken all of their room.
 - Size: test/run.py runs 10,000 cows and 200 stalls, and has been run by hand with 500,000 cows and 4,000 treatments of one cow.
