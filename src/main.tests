@@ -459,6 +459,43 @@ test "her milk is diverted at once while a slow disk is still saving her treatme
   })
 }
 
+// ## Saving again
+
+test "a treatment that couldn't be saved is saved within a minute, but a registration isn't" {
+  with_server(() => {
+    register("12")
+    set_disk_fault(each(:full, :error))
+    expect send("manager", treat_12) == "ERR not-saved"
+    expect send("manager", "REGISTER 13") == "ERR not-saved"
+    close("manager")
+    wait(each(0s, 5m))
+
+    set_disk_fault(:ok)
+    wait(1m)
+    expect ask("12") == withheld_12
+    power_loss()
+    start([])
+    expect ask("12") == withheld_12
+    expect ask("13") == "DIVERT 13 unknown-cow"
+  })
+}
+
+test "an orderly stop saves a treatment if the disk has only just recovered" {
+  with_server(() => {
+    register("12")
+    set_disk_fault(each(:full, :error))
+    expect send("manager", treat_12) == "ERR not-saved"
+
+    since = checkpoint()
+    set_disk_fault(:ok)
+    send_sigterm()
+    expect since.exit_codes() == [0]
+    expect not since.was_logged("unsaved")
+    start([])
+    expect ask("12") == withheld_12
+  })
+}
+
 // ## Limits
 
 // Listens for this long, and returns what arrived and whether the connection was closed.
