@@ -461,6 +461,9 @@ test "her milk is diverted at once while a slow disk is still saving her treatme
 
 // ## Saving again
 
+// What the log says of a cow at a stop, if something of hers is lost.
+fn lost_for(tag: Str) -> Text { "stopping with something unsaved for cow \"{tag}\"" }
+
 test "a treatment that couldn't be saved is saved within a minute, but a registration isn't" {
   with_server(() => {
     register("12")
@@ -493,6 +496,26 @@ test "an orderly stop saves a treatment if the disk has only just recovered" {
     expect not since.was_logged("unsaved")
     start([])
     expect ask("12") == withheld_12
+  })
+}
+
+// This runs many times, with a full disk or a failed sync at each write, and the tasks reordered.
+// There are no crashes, since those may lose what's unsaved.
+test "whatever the disk does, treatments that were answered are all saved a minute later" {
+  set_time_limit(120s)
+  with_server(() => {
+    for tag in ["12", "13"] { register(tag) }
+    for i in 0..3 { connect_manager("manager-{i}") }
+    requests = [treat_12, "TREAT 12 drug 2027-03-01T08:00:00Z 2h", treat_12.replace("12", "13")]
+    simulate(only: [:error], () => {
+      _ = tasks.map_index(3, i => send("manager-{i}", requests[i]))
+    })
+
+    wait(1m)
+    power_loss()
+    start([])
+    expect ask("12") == withheld_12
+    expect ask("13") == withheld_12.replace("12", "13")
   })
 }
 
@@ -640,6 +663,7 @@ type Step =
   | pause
   | next_hour
   | power_cut
+  | orderly_stop(mends_disk: Bool)
   | change_date(hours: DateChange)
   | break_disk(Fault)
   | mend_disk
@@ -653,7 +677,7 @@ type Farm {
   hour: Int = 0,          // By the machine's date.
   counted_hour: Int = 0,  // The date at startup, plus the hours that have really passed.
   registered: Set<Int> = Set(),
-  acknowledged: List<Period> = [],
+  saved: List<Period> = [],
   unsaved: List<Period> = [],
   fault: Fault? = none,
   pauses_since_heartbeat: Int? = none,  // This is none if there's no session.
@@ -671,10 +695,10 @@ fn Farm.answer(self, number: Int) -> Text {
   if not @registered.has(number) { return "DIVERT {number} unknown-cow" }
 
   // The period that ends last decides.
-  periods = (@acknowledged + @unsaved).filter(period => period.number == number)
+  periods = (@saved + @unsaved).filter(period => period.number == number)
   if periods.max_by(period => period.last_hour) is some(longest)
       and min(@hour, @counted_hour) <= longest.last_hour {
-    if not @acknowledged.has(longest) { return "DIVERT {number} unsaved-treatment" }
+    if not @saved.has(longest) { return "DIVERT {number} unsaved-treatment" }
     if @hour > longest.last_hour { return "DIVERT {number} clock-jumped" }
     return "DIVERT {number} withheld {end_of(longest.last_hour)}"
   }
@@ -706,8 +730,8 @@ fn Farm.treat_cow(edit self, period: Period) {
 
   tense = if @hour <= period.last_hour { "ends" } else { "ended" }
   acknowledgement = "OK {period.number} withdrawal-{tense} {end_of(period.last_hour)}"
-  if @saves(command, acknowledgement, @acknowledged.has(period)) {
-    @acknowledged.push(period)
+  if @saves(command, acknowledgement, @saved.has(period)) {
+    @saved.push(period)
   } else {
     @unsaved.push(period)
   }
@@ -717,6 +741,32 @@ fn Farm.reconnect(edit self) {
   connect_manager("manager")
   open_session("stall")
   @pauses_since_heartbeat = 0
+}
+
+// Whatever was waiting for the disk is saved, with no help from the manager.
+fn Farm.mend_disk(edit self) {
+  set_disk_fault(:ok)
+  @fault = none
+  @saved += @unsaved
+  @unsaved = []
+}
+
+fn Farm.has_unsaved(self, number: Int) -> Bool {
+  @unsaved.any(period => period.number == number and not @saved.has(period))
+}
+
+// Starts the server after it has stopped. What was still unsaved is lost.
+fn Farm.start_again(edit self) {
+  @unsaved = []
+
+  // The store doesn't start on a disk that can't sync, though it does on a full one.
+  if @fault is some(:failing_syncs) { @mend_disk() }
+
+  start([])
+  connect_manager("manager")
+  connect_to("stall", scenarios.port)
+  @pauses_since_heartbeat = none
+  @counted_hour = @hour
 }
 
 // Takes a step in both the model and the server.
@@ -744,19 +794,17 @@ fn Farm.play(edit self, step: Step) {
     }
     :power_cut => {
       power_loss()
-
-      // The store doesn't start on a disk that can't sync, though it does on a full one.
-      if @fault is some(:failing_syncs) {
-        set_disk_fault(:ok)
-        @fault = none
+      @start_again()
+    }
+    :orderly_stop(mends_disk) => {
+      since = checkpoint()
+      if mends_disk { @mend_disk() }
+      send_sigterm()
+      for number in 0..2 {
+        expect since.was_logged(lost_for("{number}")) == @has_unsaved(number)
       }
 
-      start([])
-      connect_manager("manager")
-      connect_to("stall", scenarios.port)
-      @pauses_since_heartbeat = none
-      @counted_hour = @hour
-      @unsaved = []
+      @start_again()
     }
     :change_date(hours) => {
       move_clock(1h * hours)
@@ -767,8 +815,7 @@ fn Farm.play(edit self, step: Step) {
       @fault = fault
     }
     :mend_disk => {
-      set_disk_fault(:ok)
-      @fault = none
+      @mend_disk()
       wait(1m)  // The store tries a broken disk again at intervals, of up to about half a minute.
       @reconnect()
     }
@@ -791,16 +838,32 @@ test "after any steps, the stall is told what the spec's rule says" (steps: [Ste
   })
 }
 
-// On an empty farm most answers are about sessions and unknown cows. Here the clock, the disk and
-// the periods decide them.
-test "the same goes for a herd under treatment" (first: Hours, steps: [Step; 16]) {
-  set_time_limit(120s)
+// Starts with both cows registered, and keeps the session live.
+fn play_with_herd(steps: [Step]) {
   with_server(() => {
     var farm = Farm {}
-    for step in [Step.register_cow(0), :register_cow(1), :treat_cow(0, first)] { farm.play(step) }
+    for number in 0..2 { farm.play(:register_cow(number)) }
     for step in steps {
       if not farm.is_live() { farm.play(:hello) }
       farm.play(step)
     }
   })
+}
+
+// On an empty farm most answers are about sessions and unknown cows. Here the clock, the disk and
+// the periods decide them.
+test "the same goes for a herd under treatment" (first: Hours, steps: [Step; 16]) {
+  set_time_limit(120s)
+  play_with_herd([Step.treat_cow(0, first)] + steps)
+}
+
+// Random steps seldom leave something unsaved, and then mend the disk or stop the server.
+test "the same goes for what's reported while the disk is broken" (
+  fault: Fault,
+  treated: [(CowNumber, Hours); 3],
+  steps: [Step; 6],
+) {
+  set_time_limit(120s)
+  reports = treated.map(((number, hours)) => Step.treat_cow(number, hours))
+  play_with_herd([Step.break_disk(fault)] + reports + steps + [Step.mend_disk, :power_cut])
 }
