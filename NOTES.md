@@ -2,7 +2,6 @@
 
 ## Open questions about the spec
 - **Should a refused treatment keep her milk out?** A `TREAT` with a mistake, such as the drug `pénicilline` or a time with no zone, gets `ERR` and she still gets `TANK`. She could instead be diverted until a good `TREAT` arrives, but then a mistyped tag would hold back a healthy cow.
-- **Should the server retry a treatment that it couldn't save?** After `ERR not-saved` her milk is kept out, but a restart forgets that and she gets `TANK`, even if the disk has recovered. Today the manager has to send it again.
 - **Should a new cow be held until she's declared clear?** She gets `TANK` as soon as she's registered, and a `TREAT` is refused before that. So one who arrives under treatment is clear between the two commands.
 - **Can a treatment be withdrawn?** The spec says that an acknowledged one governs every later answer, so there's no way to edit or remove one. A mistyped period or year that's too long keeps that tag's milk out until it ends.
 - **What if a cow is treated while she's being milked?** The server only answers questions. It doesn't take back a `TANK` that it has already decided on, and a stall that's slow to read can get one after her treatment was acknowledged. The alternative is a message that stalls would have to listen for.
@@ -18,13 +17,17 @@
 4. A request that the server can't understand gets a diversion and a reason.
 5. Once a treatment is acknowledged, it governs every later answer, even after a crash or a power failure. Nothing removes or shortens it.
 6. Good milk isn't thrown away: a registered cow whose periods have all ended goes to the tank, if the session is live and nothing is in doubt.
+7. A restart doesn't forget a treatment that got `ERR not-saved`, if the disk has since worked for a minute.
+8. A retry never shortens a period, or affects another cow.
 
 ## Other rules
 - A session belongs to one connection. Two connections may give the same stall name, and neither affects the other.
 - Milk is allowed from the very moment that a period ends, and a day is 24 hours. A stall's session has expired at exactly 15 seconds.
 - A last dose may be in the future, for a course that's under way. Her milk is then kept out from when it's recorded.
 - A period may be `0h`, and has to end by the year 9999.
-- The server starts on a full disk and answers stalls, but may go on refusing changes for half a minute after there's room. It doesn't start on a disk that can't sync.
+- The server starts on a full disk and answers stalls, but may go on refusing changes for half a minute after there's room. A stop in that time can't save anything either. It doesn't start on a disk that can't sync.
+- What's unsaved is tried again every second. The try at an orderly stop gets 10 seconds, and the exit status doesn't say how it went.
+- A `TREAT` also saves whatever else is unsaved for that cow, and only gets `OK` once all of it is on disk.
 - Zeros at the start of a tag count, so `012` and `12` are different cows.
 - Commands are in upper case, and an empty line is garbled.
 - The manager's connection is closed after 30 minutes of silence, a line that takes over a minute to arrive, or one of over 1,024 bytes.

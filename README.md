@@ -45,7 +45,7 @@ Each request is one line of words, ending in LF or CR LF, and gets one line back
 | `unknown-cow` | She isn't registered |
 | `withheld time` | The last of her withdrawal periods ends at that time |
 | `clock-jumped` | Her period has ended only because the machine's date jumped forward. If the new date is right, restart the server |
-| `unsaved-treatment` | The treatment that keeps her milk out longest isn't on disk yet, or couldn't be saved. Don't restart the server until the manager has had `OK` for it |
+| `unsaved-treatment` | The treatment that keeps her milk out longest isn't on disk yet, or couldn't be saved. The server keeps trying, so don't restart it until this reason has gone |
 | `garbled` | The line isn't a request, is over 256 bytes or was cut short |
 | `timed-out` | A line took over 5 seconds to arrive, or the stall was silent for 5 minutes |
 | `busy`, `shutting-down` | The server has no room for the connection, or is stopping |
@@ -59,7 +59,9 @@ The reasons in the last three rows have `?` for a tag, and the server then close
 | `REGISTER tag` | `OK tag registered`, or `OK tag already-registered` |
 | `TREAT tag drug last-dose period` | `OK tag withdrawal-ends time`, or `OK tag withdrawal-ended time` if that's past, so check the date |
 
-`last-dose` is an RFC 3339 time with its zone, such as `2027-03-01T08:00:00Z`, and `period` is whole hours or days, such as `96h` or `4d`. The time in the reply is when this treatment's period ends, and an earlier one may keep her milk out for longer. `OK` means that the change is on disk. After `ERR not-saved` or no reply, send the request again until it gets `OK`. A repeat is harmless.
+`last-dose` is an RFC 3339 time with its zone, such as `2027-03-01T08:00:00Z`, and `period` is whole hours or days, such as `96h` or `4d`. The time in the reply is when this treatment's period ends, and an earlier one may keep her milk out for longer. `OK` means that the change is on disk. After `ERR not-saved` or no reply, the request can be sent again until it gets `OK`. A repeat is harmless.
+
+After `ERR not-saved`, the server keeps trying to save a treatment, and does so within a minute of the disk's working again. It doesn't retry a `REGISTER`. An orderly stop (SIGTERM or SIGINT) tries once more, and logs `cow 12 has something unsaved, which is lost` for each cow that's left. **What's still unsaved at a stop or a crash is lost,** so send it again after the restart.
 
 `ERR unknown-cow`, `bad-tag`, `bad-drug`, `bad-time` and `bad-period` change nothing. Nor do `ERR garbled`, `login-required`, `bad-token` and `try-later`, which also close the connection. **A refused `TREAT` doesn't keep her milk out,** so correct it and send it again before she's milked.
 
@@ -78,16 +80,17 @@ That proof starts at the line that the listener delivers, and stops where the re
 **The manager's requests**
 - No command runs until the token check has passed, and the reply to a `LOGIN` says only how that check came out.
 - Every valid `REGISTER` or `TREAT` parses, and nothing else does. The cow, drug, last dose and period that go to the records are the ones that were typed.
-- A `TREAT` adds that treatment to that cow, unless she has it already, and changes nothing else. A `REGISTER` adds a cow with no treatments, or changes nothing.
+- A `TREAT` adds that treatment to what's unsaved for that cow. A save or a retry adds just that to her record, apart from what she has already, and changes nothing else. A `REGISTER` adds a cow with no treatments, or changes nothing.
 - A command gets `OK` only after the store has saved a change that records it. A `TREAT` is turned away for an unknown cow only if she isn't registered.
-- A treatment is reported to the stalls before its save begins. A report never shortens her earlier ones, or touches another cow's.
+- A treatment is reported to the stalls before its save begins. A report is kept until it's found in her saved record, and never shortens her earlier ones or touches another cow's.
 - No change to the records removes a cow, or removes or alters a treatment. This is also checked on every write.
 
-The compiler checks that only the manager's commands change the records or the reports, and that a stall's connection waits for nothing but its own reads and writes.
+The compiler checks that only the manager's commands add to the reports, that only they and the retries change the records, and that a stall's connection waits for nothing but its own reads and writes.
 
 ## What's only tested
 - Which reason a `DIVERT` gives, beyond what's said above, and which `ERR` a bad command gets. Also the tags and times in the text of a `DIVERT` or an `OK`.
 - That a valid command is acknowledged whenever the disk works.
+- That retries happen, within a minute and at an orderly stop, and that a stop logs just the cows for whom something is lost.
 - That an acknowledged treatment governs later answers through races, crashes, power failures and disk faults, which are simulated. A real kill is tested too.
 - That the parts are joined up rightly: both ports share one store and one book of reports, and time is counted from startup. The whole server is compared with a model over random steps, which include changes of the date, a full disk, failed syncs and power cuts.
 - Reading a `LOGIN` line, `try-later`, and that the token is neither logged nor saved.

@@ -19,6 +19,9 @@ pub fn Treatment.ends(self) -> Moment {
   @last_dose + @withdrawal
 }
 
+// What the manager has said of a cow, on its way to her record.
+pub data Report { treatments: List<Treatment> = [] }
+
 pub type Cow { pub readonly treatments: List<Treatment> = [] }
 
 pub Cow is store.Row
@@ -26,18 +29,24 @@ pub Cow is store.Row
 pub fn Cow.new() -> Cow { Cow {} }
 
 // A treatment that's sent twice is kept once, so a manager who got no reply can send it again.
-pub fn Cow.record(edit self, treatment: Treatment) {
-  claim @treatments.has(treatment)
+pub fn Cow.record(edit self, report: Report) {
+  claim @includes(report)
   claim @keeps_records_of(old self)
-  claim @has_only_gained(old self, treatment)
+  claim @has_only_gained(old self, report)
 
-  if not @treatments.has(treatment) { @treatments.push(treatment) }
+  for treatment in report.treatments { _ = @treatments.push_unique(treatment) }
 }
 
-// She has the treatments that she had earlier, and this one, and no other.
-pub spec fn Cow.has_only_gained(self, earlier: Cow, treatment: Treatment) -> Bool {
-  had = earlier.treatments
-  @treatments == if had.has(treatment) { had } else { had + [treatment] }
+pub spec fn Cow.includes(self, report: Report) -> Bool {
+  every treatment in report.treatments { @treatments.has(treatment) }
+}
+
+// She has the treatments that she had earlier, then one copy of each new one, and no other.
+pub spec fn Cow.has_only_gained(self, earlier: Cow, report: Report) -> Bool {
+  @treatments.starts_with(earlier.treatments)
+    and every i in earlier.treatments.size..@treatments.size {
+      report.treatments.has(@treatments[i]) and not @treatments[..i].has(@treatments[i])
+    }
 }
 
 // Returns whether she still has each treatment that she had earlier, unchanged.

@@ -3,7 +3,8 @@ fn at(hours: Int) -> Moment { Moment.epoch() + 1h * hours }
 fn treated(periods: [(Int, Int)]) -> Cow {
   var cow = Cow()
   for (dose_hour, hours) in periods {
-    cow.record(Treatment { drug: "drug", last_dose: at(dose_hour), withdrawal: 1h * hours })
+    treatment = Treatment { drug: "drug", last_dose: at(dose_hour), withdrawal: 1h * hours }
+    cow.record(Report { treatments: [treatment] })
   }
 
   cow

@@ -1,7 +1,7 @@
 // The saved records of the herd.
 import server/saved_state
 import server/store
-import ./cow { Cow, Treatment }
+import ./cow { Cow, Report }
 import ./names { Tag }
 
 pub type Herd { pub readonly cows: store.Table<Tag, Cow> = store.Table() }
@@ -38,18 +38,16 @@ pub fn Herd.register(edit self, tag: Tag) -> Bool {
 }
 
 // Returns false, and changes nothing, if she isn't registered.
-pub fn Herd.treat(edit self, tag: Tag, treatment: Treatment) -> Bool {
+pub fn Herd.record(edit self, tag: Tag, report: Report) -> Bool {
   claim result == (old @cows).has(tag)
-  claim if result {
-    @cows.row(tag) is some(treated) and treated.treatments.has(treatment)
-  }
+  claim if result { @cows.row(tag) is some(treated) and treated.includes(report) }
 
   // She gains no other treatment, and no other cow changes.
   claim @cows.differs_only_at(old @cows, tag)
   claim match (old @cows).row(tag) {
-    some(earlier) => @cows.row(tag) is some(treated) and treated.has_only_gained(earlier, treatment)
+    some(earlier) => @cows.row(tag) is some(treated) and treated.has_only_gained(earlier, report)
     none => not @cows.has(tag)
   }
 
-  @cows.update(tag, treated => treated.record(treatment))
+  @cows.update(tag, treated => treated.record(report))
 }

@@ -1,10 +1,13 @@
-const dose = Treatment { drug: "drug", last_dose: Moment.epoch(), withdrawal: 96h }
-const shorter_dose = Treatment { ..dose, withdrawal: 1h }
+import ./cow { Treatment }
+
+const treatment = Treatment { drug: "drug", last_dose: Moment.epoch(), withdrawal: 96h }
+const dose = Report { treatments: [treatment] }
+const shorter_dose = Report { treatments: [Treatment { ..treatment, withdrawal: 1h }] }
 
 // Returns whether the store's rules allow this edit of a herd in which cow 12 has had `dose`.
 fn is_allowed(make_edit: fn(edit Herd)) -> Bool {
   var before = Herd()
-  expect before.register("12") and before.treat("12", dose)
+  expect before.register("12") and before.record("12", dose)
 
   var after = copy before, tx = saved_state.fake_tx("", Moment.epoch())
   make_edit(edit after)
@@ -14,7 +17,7 @@ fn is_allowed(make_edit: fn(edit Herd)) -> Bool {
 
 test "cows and treatments can be added" {
   expect is_allowed(herd => { _ = herd.register(each("12", "13")) })
-  expect is_allowed(herd => { _ = herd.treat("12", shorter_dose) })
+  expect is_allowed(herd => { _ = herd.record("12", shorter_dose) })
 }
 
 test "a cow can't be removed, and nor can her treatment be removed or shortened" {
@@ -22,6 +25,6 @@ test "a cow can't be removed, and nor can her treatment be removed or shortened"
   expect not is_allowed(herd => herd.cows.put("12", Cow()))
   expect not is_allowed(herd => {
     herd.cows.put("12", Cow())
-    _ = herd.treat("12", shorter_dose)
+    _ = herd.record("12", shorter_dose)
   })
 }

@@ -1,9 +1,10 @@
 // Decides what a stall is told. Nothing here waits or uses a port.
 import ./clocks { Now }
+import ./cow { Treatment }
 import ./grammar { asks_about, is_garbled, is_hello, is_ping }
 import ./herd { Herd }
 import ./names { Tag }
-import ./reports { ReportedEnds }
+import ./reports { Unsaved }
 import ./session { Session }
 import ./stall_protocol { Reason, Reply }
 
@@ -12,7 +13,7 @@ pub fn respond(
   edit session: Session?,
   line: [u8],
   herd: Herd,
-  reported: ReportedEnds,
+  reported: Unsaved,
   now: Now,
 ) -> Reply {
   // Milk goes to the tank only in answer to a question about that cow, and only if it's safe.
@@ -84,7 +85,7 @@ fn reason_to_divert(
   session: Session?,
   tag: Tag,
   herd: Herd,
-  reported: ReportedEnds,
+  reported: Unsaved,
   now: Now,
 ) -> Reason? {
   open = session else return :no_session
@@ -94,7 +95,8 @@ fn reason_to_divert(
 
   // A reported period that outlasts her saved ones is missing from the disk. That's said first,
   // since it decides when she's clear, and a restart would forget it.
-  if reported.get(tag) is some(end)
+  if reported.get(tag) is some(report)
+      and report.treatments.map(treatment => treatment.ends()).max() is some(end)
       and end > min(now.date, now.counted_date)
       and cow.treatments.all(saved => saved.ends() < end) {
     return :unsaved_treatment
@@ -114,17 +116,25 @@ spec fn is_live(session: Session?, now: Now) -> Bool {
 }
 
 // She's clear by both clocks.
-spec fn is_clear(herd: Herd, reported: ReportedEnds, tag: Tag, now: Now) -> Bool {
+spec fn is_clear(herd: Herd, reported: Unsaved, tag: Tag, now: Now) -> Bool {
   is_clear_at(herd, reported, tag, now.date.micros())
     and is_clear_at(herd, reported, tag, now.counted_date.micros())
 }
 
 // She's registered, and every one of her withdrawal periods has ended by this time, whether it was
 // saved or only reported.
-spec fn is_clear_at(herd: Herd, reported: ReportedEnds, tag: Tag, micros: Int) -> Bool {
-  reports_have_ended = if reported.get(tag) is some(end) { end.micros() <= micros } else { true }
+spec fn is_clear_at(herd: Herd, reported: Unsaved, tag: Tag, micros: Int) -> Bool {
+  reports_have_ended = if reported.get(tag) is some(report) {
+    have_ended(report.treatments, micros)
+  } else {
+    true
+  }
 
-  reports_have_ended and herd.cows.row(tag) is some(cow) and every treatment in cow.treatments {
+  reports_have_ended and herd.cows.row(tag) is some(cow) and have_ended(cow.treatments, micros)
+}
+
+spec fn have_ended(treatments: [Treatment], micros: Int) -> Bool {
+  every treatment in treatments {
     treatment.last_dose.micros() + treatment.withdrawal.micros() <= micros
   }
 }

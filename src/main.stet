@@ -11,11 +11,14 @@ import ./clocks
 import ./herd { database }
 import ./manager
 import ./reports { ReportBook, Reports }
+import ./saving
 import ./stalls
 
-// Only the manager's commands change the records or the reports.
-claim never uses saved_state.Database.change except [manager.run]
-claim never uses reports.ReportBook.add except [manager.run]
+// Only the manager's commands add to the reports. Only they and the retries change the records, and
+// a report is only forgotten by comparing it with those.
+claim never uses reports.ReportBook.add_treatment except [manager.run]
+claim never uses saved_state.Database.change except [manager.run, saving.try_again_for]
+claim never uses reports.ReportBook.forget_saved except [saving.forget_saved]
 claim never uses manager.run except [manager.handle_connection]
 
 data Options is cli.Cli {
@@ -45,6 +48,7 @@ fn serve_manager(address: net.Address, tokens: config.Tokens) {
     port => Console.line("listening for the manager on {address.line_with_port(port)}"),
     connection => manager.handle_connection(edit connection, tokens),
     manager.send_goodbye,
+    background: saving.keep_trying,
   )
   if not has_listened { tasks.quit(1) }
 }
@@ -60,6 +64,7 @@ fn main() {
         () => serve_stalls(options.stalls),
         () => serve_manager(options.manager, tokens),
       )
+      saving.try_before_stopping()
     })
   }
 }

@@ -462,7 +462,7 @@ test "her milk is diverted at once while a slow disk is still saving her treatme
 // ## Saving again
 
 // What the log says of a cow at a stop, if something of hers is lost.
-fn lost_for(tag: Str) -> Text { "stopping with something unsaved for cow \"{tag}\"" }
+fn lost_for(tag: Str) -> Text { "cow {tag} has something unsaved" }
 
 test "a treatment that couldn't be saved is saved within a minute, but a registration isn't" {
   with_server(() => {
@@ -509,9 +509,12 @@ test "whatever the disk does, treatments that were answered are all saved a minu
     requests = [treat_12, "TREAT 12 drug 2027-03-01T08:00:00Z 2h", treat_12.replace("12", "13")]
     simulate(only: [:error], () => {
       _ = tasks.map_index(3, i => send("manager-{i}", requests[i]))
+
+      // A simulated fault lasts until `simulate` returns, which then kills the server.
+      set_disk_fault(:ok)
+      wait(1m)
     })
 
-    wait(1m)
     power_loss()
     start([])
     expect ask("12") == withheld_12

@@ -12,6 +12,7 @@ import ./herd { database, Herd }
 import ./manager_protocol { Command, Refusal }
 import ./names { Tag }
 import ./reports { Reports }
+import ./saving
 
 const max_line_size = 1024
 
@@ -115,10 +116,8 @@ pub fn send_goodbye(socket: net.Conn, reason: listener.EndReason) {
 fn run(command: Command) -> Text {
   // The records and the reports get only what the command says.
   claim before Herd.register(_, tag) { command == :register(tag) }
-  claim before Herd.treat(_, tag, treatment) { command == :treat(tag, treatment) }
-  claim before Reports.add(tag, end) {
-    command is :treat(treated, treatment) and tag == treated and end == treatment.ends()
-  }
+  claim before Reports.add_treatment(tag, treatment) { command == :treat(tag, treatment) }
+  claim before saving.save(tag, report) { last Reports.add_treatment(tag, _) returned report }
 
   claim if succeeds {
     match command {
@@ -148,35 +147,26 @@ fn register(tag: Tag) -> Text {
 }
 
 fn treat(tag: Tag, treatment: Treatment) -> Text {
-  // A treatment is acknowledged only after the store has saved a change that records it.
+  // A treatment is acknowledged only after the report that it was added to has been saved.
   claim if succeeds {
-    any saved_state.Database<Herd>.change<Bool>(_, _) returned saved { saved }
+    last Reports.add_treatment(tag, treatment) returned report
+      and saving.save(tag, report) returned _
   }
 
-  claim if succeeds { Herd.treat(_, tag, treatment) returned true }
-
-  // Stalls hear of it before the save begins, which may be slow or fail.
-  claim before saved_state.Database.change { Reports.add(tag, treatment.ends()) called }
+  // It's in the book before the save begins, which may be slow or fail.
+  claim before saved_state.Database.change { Reports.add_treatment(tag, treatment) called }
 
   // It's refused only if she isn't registered.
   claim if fails Refusal(_) {
-    Reports.add never called
+    Reports.add_treatment never called
       and last saved_state.Database<Herd>.state returned herd
       and not herd.cows.has(tag)
   }
 
   if not database.state().cows.has(tag) { fail Refusal.unknown_cow }
 
-  Reports.add(tag, treatment.ends())
-  was_recorded = database.change(rules.no_caller(), (herd, _) => {
-    claim if result {
-      herd.cows.row(tag) is some(treated) and treated.treatments.has(treatment)
-    }
-
-    herd.treat(tag, treatment)
-  })
-
-  if not was_recorded { panic("a registered cow is never removed") }
+  report = Reports.add_treatment(tag, treatment)
+  saving.save(tag, report)
 
   // A period that has ended already may come from a mistyped date, so the reply points it out.
   tense = if Clock.now() < treatment.ends() { "ends" } else { "ended" }

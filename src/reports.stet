@@ -1,45 +1,67 @@
-// The treatments that the manager has reported since startup, whether or not they were saved. A cow
-// has had her drug even if the disk is slow or full, so stalls divert her milk from the moment that
-// it's reported. Only registered cows are listed, so this grows no larger than the herd.
+// What the manager has reported that isn't known to be on disk. A cow has had her drug even if the
+// disk is slow or full, so stalls divert her milk from the moment that it's reported, and it stays
+// here until it has been saved. Only registered cows are listed.
+import ./cow { Cow, Report, Treatment }
 import ./names { Tag }
 
-pub shared port Reports = ReportBook { add, latest_ends }
+pub shared port Reports = ReportBook { add_treatment, forget_saved, unsaved }
 
-// For each cow, when the last of her reported withdrawal periods ends.
-pub type ReportedEnds = Map<Tag, Moment>
+pub type Unsaved = Map<Tag, Report>
 
-pub type ReportBook { ends: Frozen<ReportedEnds> }
+pub type ReportBook { reports: Frozen<Unsaved> }
 
 pub fn ReportBook.new() -> ReportBook {
-  claim result.ends.is_empty()
+  claim result.reports.is_empty()
 
-  ReportBook { ends: Frozen.of(ReportedEnds()) }
+  ReportBook { reports: Frozen.of(Unsaved()) }
 }
 
-pub fn ReportBook.add(edit self, tag: Tag, end: Moment) {
-  // Her milk is kept out until this period and her earlier ones have ended, and no longer.
-  claim @ends.get(tag) is some(kept) and kept >= end and match (old @ends).get(tag) {
-    some(earlier) => kept >= earlier and (kept == end or kept == earlier)
-    none => kept == end
+// Returns all that's now unsaved for her.
+pub fn ReportBook.add_treatment(edit self, tag: Tag, treatment: Treatment) -> Report {
+  // Her report gains this treatment and no other, and loses none.
+  spec had = (old self).report_of(tag).treatments
+  claim result.treatments == if had.has(treatment) { had } else { had + [treatment] }
+  claim @reports.get(tag) == result
+  claim @differs_only_for(tag, old self)
+
+  var report = @report_of(tag)
+  _ = report.treatments.push_unique(treatment)
+  @reports.edit_value(reports => { reports[tag] = report })
+  report
+}
+
+// `saved` is her record on disk. Whatever was reported during the save stays.
+pub fn ReportBook.forget_saved(edit self, tag: Tag, saved: Cow) {
+  // Exactly what isn't on disk is left.
+  claim every treatment in (old self).report_of(tag).treatments {
+    @report_of(tag).treatments.has(treatment) or saved.treatments.has(treatment)
   }
 
-  claim every other: Tag { other == tag or @ends.get(other) == (old @ends).get(other) }
+  claim every treatment in @report_of(tag).treatments {
+    (old self).report_of(tag).treatments.has(treatment) and not saved.treatments.has(treatment)
+  }
 
-  latest = max(@ends.get(tag) else end, end)
-  @ends.edit_value(ends => { ends[tag] = latest })
+  claim if @reports.has(tag) { not @report_of(tag).treatments.is_empty() }
+  claim @differs_only_for(tag, old self)
+
+  var report = @reports.get(tag) else return
+  report.treatments.retain(treatment => not saved.treatments.has(treatment))
+  @reports.edit_value(reports => {
+    if report.treatments.is_empty() { _ = reports.swap_remove(tag) } else { reports[tag] = report }
+  })
 }
 
-// Don't hold the result across a wait, or the next `add` has to copy it.
-pub fn ReportBook.latest_ends(self) -> Frozen<ReportedEnds> {
-  claim identical(result, @ends)
+// Don't hold the result across a wait, or the next change has to copy it.
+pub fn ReportBook.unsaved(self) -> Frozen<Unsaved> {
+  claim identical(result, @reports)
 
-  @ends
+  @reports
 }
 
-test "the book keeps each cow's latest end, in whatever order they're reported" {
-  (early, late) = (Moment.epoch() + 1h, Moment.epoch() + 2h)
-  var book = ReportBook()
-  book.add("13", early)
-  for end in each([early, late], [late, early], [late, late]) { book.add("12", end) }
-  expect book.latest_ends().entry_list().map(entry => entry.value) == [early, late]
+fn ReportBook.report_of(self, tag: Tag) -> Report { @reports.get(tag) else Report {} }
+
+spec fn ReportBook.differs_only_for(self, tag: Tag, earlier: ReportBook) -> Bool {
+  every other: Tag {
+    other == tag or @reports.get(other) == earlier.reports.get(other)
+  }
 }

@@ -29,8 +29,8 @@ pub fn handle_connection(edit connection: Connection, start: clocks.Start) {
       and after Connection.read_line returned _ {
         last saved_state.Database<Herd>.state returned saved
           and identical(saved, herd)
-          and last Reports.latest_ends returned ends
-          and identical(ends, reported)
+          and last Reports.unsaved returned unsaved
+          and identical(unsaved, reported)
           and last clocks.Start.now(start) returned now
       }
   }
@@ -96,8 +96,7 @@ pub fn handle_connection(edit connection: Connection, start: clocks.Start) {
       return
     }
 
-    reply =
-      interlock.respond(edit session, line, database.state(), Reports.latest_ends(), start.now())
+    reply = interlock.respond(edit session, line, database.state(), Reports.unsaved(), start.now())
     send(edit connection, reply)
     if reply is not :alive { log_reply(session, reply) }
 

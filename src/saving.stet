@@ -1,0 +1,72 @@
+// Moves what the manager has reported to the disk, and keeps trying if that fails.
+import tasks
+import server/rules
+import server/saved_state
+import ./cow { Report }
+import ./herd { database, Herd }
+import ./names { Tag }
+import ./reports { Reports }
+
+const retry_interval = 1s
+const last_try_timeout = 10s
+
+// The store syncs the changes that are under way together, so a long backlog needs few syncs.
+const max_saves_at_once = 256
+
+// Returns once the report is on disk. A report may be saved twice, or after a later one.
+pub fn save(tag: Tag, report: Report) {
+  claim if succeeds {
+    any saved_state.Database<Herd>.change<Bool>(_, _) returned saved { saved }
+  }
+
+  claim if succeeds { Herd.record(_, tag, report) returned true }
+  claim before Herd.record(_, changed, added) { changed == tag and added == report }
+
+  was_recorded = database.change(rules.no_caller(), (herd, _) => {
+    claim if result { herd.cows.row(tag) is some(saved) and saved.includes(report) }
+
+    herd.record(tag, report)
+  })
+
+  if not was_recorded { panic("a registered cow is never removed") }
+  forget_saved(tag)
+}
+
+// Runs until it's canceled.
+pub fn keep_trying() {
+  while tasks.sleep(retry_interval) is :woke { try_again() }
+}
+
+// The try has a time limit, so that the tags are logged even if the disk has hung.
+pub fn try_before_stopping() {
+  tasks.limit_waits(last_try_timeout, try_again)
+  for tag, _ in Reports.unsaved() { Log.line("cow {tag} has something unsaved, which is lost") }
+}
+
+fn try_again() {
+  tags = Reports.unsaved().keys()
+  _ = tasks.map(tags, max_tasks: max_saves_at_once, tag => try_again_for(tag))
+}
+
+fn try_again_for(tag: Tag) {
+  // Only what's waiting in the book is saved, and for the cow that it was reported of.
+  claim before save(cow, report) {
+    cow == tag and last Reports.unsaved returned unsaved and unsaved.get(tag) == report
+  }
+
+  forget_saved(tag)  // A repeat whose save failed may be on disk already.
+  report = copy Reports.unsaved().get(tag) else return
+  save(tag, report) catch _ {}  // It stays in the book, and the first failure has been logged.
+}
+
+fn forget_saved(tag: Tag) {
+  // The book is only cleared by her own record, as the store has synced it.
+  claim before Reports.forget_saved(cow, saved) {
+    cow == tag
+      and last saved_state.Database<Herd>.state returned herd
+      and herd.cows.row(tag) == saved
+  }
+
+  saved = database.state().cows.get(tag) else panic("a registered cow is never removed")
+  Reports.forget_saved(tag, saved)
+}
