@@ -2,8 +2,8 @@
 import fake_net
 import tasks
 import server/scenarios {
-  checkpoint, close, connect_to, count_writes_containing, move_clock, power_loss, send_sigterm,
-  set_disk_fault, start, wait, write_bytes,
+  checkpoint, close, connect_to, count_writes_containing, kill, move_clock, power_loss,
+  send_sigterm, set_disk_fault, start, wait, write_bytes,
 }
 
 with scenarios
@@ -519,6 +519,119 @@ test "whatever the disk does, treatments that were answered are all saved a minu
     start([])
     expect ask("12") == withheld_12
     expect ask("13") == withheld_12.replace("12", "13")
+  })
+}
+
+// ## Refused treatments
+
+const dose_time = "2027-03-01T08:00:00Z"
+const four_days_on = "2027-03-05T08:00:00.000Z"
+
+fn kill_and_restart() {
+  kill()
+  start([])
+  connect_manager("manager")
+}
+
+test "a refused treatment keeps her milk out until a valid one is saved, even a repeat" {
+  with_server(() => {
+    for tag in ["12", "13"] { register(tag) }
+    expect send("manager", "TREAT 12 pénicilline {dose_time} 4d") == "ERR bad-drug"
+    expect ask("12") == "DIVERT 12 refused-treatment"
+    expect ask("13") == "TANK 13"
+    expect send("manager", "REGISTER 12") == "OK 12 already-registered"
+    kill_and_restart()
+    expect ask("12") == "DIVERT 12 refused-treatment"
+    expect ask("13") == "TANK 13"
+
+    corrected = "TREAT 12 penicillin {dose_time} 4d"
+    expect send("manager", corrected) == "OK 12 withdrawal-ends {four_days_on}"
+    expect ask("12") == "DIVERT 12 withheld {four_days_on}"
+
+    reply = write_bytes("manager", "TREAT 12 penicillin {dose_time} 4 days\n", 1s)
+    expect reply.bytes() == "ERR garbled\n" and reply.is_closed()
+    expect ask("12") == "DIVERT 12 refused-treatment"
+    connect_manager("manager")
+    expect send("manager", corrected) == "OK 12 withdrawal-ends {four_days_on}"
+    expect ask("12") == "DIVERT 12 withheld {four_days_on}"
+  })
+}
+
+test "a cow who was named by mistake is cleared by a past dose with no period" {
+  with_server(() => {
+    register("13")
+    expect send("manager", "TREAT 13 penicillin 2027-03-01 4d") == "ERR bad-time"
+    expect ask("13") == "DIVERT 13 refused-treatment"
+    expect send("manager", "TREAT 13 none {dose_time} 0h")
+      == "OK 13 withdrawal-ended 2027-03-01T08:00:00.000Z"
+    expect ask("13") == "TANK 13"
+    kill_and_restart()
+    expect ask("13") == "TANK 13"
+  })
+}
+
+test "no doubt comes from a stranger, or is kept for a cow who isn't registered yet" {
+  with_server(() => {
+    register("14")
+    connect_to("stranger", manager_port)
+    expect send("stranger", "TREAT 14 penicillin {dose_time} 4") == "ERR login-required"
+    expect send("stall", "TREAT 14 penicillin {dose_time} 4") == "DIVERT ? garbled"
+    expect ask("14") == "TANK 14"
+
+    expect send("manager", "TREAT 99 penicillin {dose_time} 4") == "ERR bad-period"
+    register("99")
+    expect ask("99") == "TANK 99"
+  })
+}
+
+test "no doubt comes from a line that's too long or cut short" {
+  with_server(() => {
+    register("12")
+    if each(true, false) {
+      expect send("manager", "TREAT 12 drug".pad_end(1025)) == "ERR garbled"
+    } else {
+      expect write_bytes("manager", "TREAT 12 drug", each(100ms, 61s)).bytes() == ""
+      close("manager")
+    }
+
+    expect ask("12") == "TANK 12"
+  })
+}
+
+test "a doubt that can't be saved diverts her meanwhile, and is saved later" {
+  with_server(() => {
+    for tag in ["14", "15"] { register(tag) }
+    set_disk_fault(each(:full, :error))
+    expect send("manager", "TREAT 14 penicillin {dose_time} 4d") == "ERR not-saved"
+    expect ask("14") == "DIVERT 14 unsaved-treatment"
+    expect send("manager", "TREAT 15 penicillin {dose_time} 4") == "ERR bad-period"
+    expect ask("15") == "DIVERT 15 refused-treatment"
+
+    close("manager")
+    set_disk_fault(:ok)
+    wait(1m)
+    kill_and_restart()
+    expect ask("14") == "DIVERT 14 withheld {four_days_on}"
+    expect ask("15") == "DIVERT 15 refused-treatment"
+  })
+}
+
+test "a treatment that arrived before the refused one doesn't end the doubt by being saved" {
+  with_server(() => {
+    register("16")
+    set_disk_fault(each(:full, :error))
+    expect send("manager", "TREAT 16 penicillin {dose_time} 4d") == "ERR not-saved"
+    expect send("manager", "TREAT 16 oxytet {dose_time} 7") == "ERR bad-period"
+    expect ask("16") == "DIVERT 16 unsaved-treatment"
+
+    set_disk_fault(:ok)
+    wait(1m)
+    expect ask("16") == "DIVERT 16 refused-treatment"
+    kill_and_restart()
+    expect ask("16") == "DIVERT 16 refused-treatment"
+    expect send("manager", "TREAT 16 oxytet {dose_time} 1d")
+      == "OK 16 withdrawal-ends 2027-03-02T08:00:00.000Z"
+    expect ask("16") == "DIVERT 16 withheld {four_days_on}"
   })
 }
 
