@@ -635,6 +635,74 @@ test "a treatment that arrived before the refused one doesn't end the doubt by b
   })
 }
 
+type Blank = space | tab | both
+
+fn Blank.text(self) -> Str {
+  match self {
+    :space => " "
+    :tab => "\t"
+    :both => "\t  "
+  }
+}
+
+// The rest needn't be text, as when a drug's name is sent in Latin-1.
+test "whatever follows her tag, the ERR means that she alone is in doubt, and on disk" (
+  is_indented: Bool,
+  blanks: [Blank; 3],
+  is_upper_case: Bool,
+  rest: List<u8>,
+) {
+  with_server(() => {
+    for tag in ["UK1", "UK12"] { register(tag) }
+    indent = if is_indented { blanks[0].text() } else { "" }
+    tag = if is_upper_case { "UK12" } else { "uk12" }
+    start_of_line = "{indent}TREAT{blanks[1].text()}{tag}{blanks[2].text()}"
+    line = concat([start_of_line, rest.filter(c => c != '\n').first_items(1000), "\n"])
+    expect write_bytes("manager", line, 1s).bytes().starts_with("ERR")
+
+    power_loss()
+    start([])
+    expect ask("UK12") == "DIVERT UK12 refused-treatment"
+    expect ask("UK1") == "TANK UK1"
+  })
+}
+
+// This runs many times, with a crash or a power loss at each write.
+test "a doubt outlasts any crash that comes after the ERR" {
+  with_server(() => {
+    register("12")
+    reply = simulate(except: [:error], () => send("manager", "TREAT 12 drug {dose_time} 4"))
+    if reply == "ERR bad-period" { expect ask("12") == "DIVERT 12 refused-treatment" }
+  })
+}
+
+test "when two managers' saves overlap, the line that arrived last decides" {
+  with_server(() => {
+    register("12")
+    for i in 0..2 { connect_manager("manager-{i}") }
+    mistyped = "TREAT 12 drug {dose_time} 4"
+    (lines, answer) = each(
+      ([treat_12, mistyped], "DIVERT 12 refused-treatment"),
+      ([mistyped, treat_12], withheld_12),
+    )
+
+    set_disk_fault(:slow(2s))
+    simulate(only: [], () => {
+      for i in 0..2 {
+        expect write_bytes("manager-{i}", "{lines[i]}\n", 100ms).bytes() == ""
+      }
+
+      expect ask("12") != "TANK 12"
+      _ = tasks.map_index(2, i => write_bytes("manager-{i}", "", 10s))
+    })
+
+    expect ask("12") == answer
+    set_disk_fault(:ok)
+    kill_and_restart()
+    expect ask("12") == answer
+  })
+}
+
 // ## Limits
 
 // Listens for this long, and returns what arrived and whether the connection was closed.
@@ -771,9 +839,18 @@ type Hours = Int where 0 <= it <= 3
 type DateChange = Int where -2 <= it <= 2
 type Fault = full | failing_syncs
 
+// What follows the tag in a mistyped TREAT, and the ERR that it gets.
+table Mistake | rest: Str                              | error: Str {
+  accent      | " pénicilline 2027-03-01T08:00:00Z 4d" | "bad-drug"
+  no_zone     | " drug 2027-03-01T08:00:00 4d"         | "bad-time"
+  no_unit     | " drug 2027-03-01T08:00:00Z 4"         | "bad-period"
+  nothing     | ""                                     | "garbled"
+}
+
 type Step =
   | register_cow(CowNumber)
   | treat_cow(CowNumber, Hours)
+  | mistype(CowNumber, Mistake)
   | hello
   | ping
   | pause
@@ -795,12 +872,22 @@ type Farm {
   registered: Set<Int> = Set(),
   saved: List<Period> = [],
   unsaved: List<Period> = [],
+  saved_doubts: Set<Int> = Set(),
+  unsaved_doubts: Map<Int, Bool> = Map(),  // Whether she'll still be in doubt once all is saved.
   fault: Fault? = none,
   pauses_since_heartbeat: Int? = none,  // This is none if there's no session.
 }
 
 // A pause is 9 seconds, so a session outlasts one of them but not two.
 fn Farm.is_live(self) -> Bool { @pauses_since_heartbeat is some(pauses) and pauses < 2 }
+
+fn Farm.is_in_doubt(self, number: Int) -> Bool {
+  @saved_doubts.has(number) or @unsaved_doubts.has(number)
+}
+
+fn Farm.save_doubt(edit self, number: Int, is_in_doubt: Bool) {
+  if is_in_doubt { @saved_doubts.add(number) } else { @saved_doubts.swap_remove(number) }
+}
 
 // Each period ends at half past, well away from the times at which the stall asks.
 fn end_of(last_hour: Int) -> Text { "2027-03-01T{(9 + last_hour).zero_pad(2)}:30:00.000Z" }
@@ -815,11 +902,12 @@ fn Farm.answer(self, number: Int) -> Text {
   if periods.max_by(period => period.last_hour) is some(longest)
       and min(@hour, @counted_hour) <= longest.last_hour {
     if not @saved.has(longest) { return "DIVERT {number} unsaved-treatment" }
+    if @is_in_doubt(number) { return "DIVERT {number} refused-treatment" }
     if @hour > longest.last_hour { return "DIVERT {number} clock-jumped" }
     return "DIVERT {number} withheld {end_of(longest.last_hour)}"
   }
 
-  "TANK {number}"
+  if @is_in_doubt(number) { "DIVERT {number} refused-treatment" } else { "TANK {number}" }
 }
 
 // Sends a command, and returns whether it was acknowledged. A repeat has nothing to write, so it
@@ -846,11 +934,21 @@ fn Farm.treat_cow(edit self, period: Period) {
 
   tense = if @hour <= period.last_hour { "ends" } else { "ended" }
   acknowledgement = "OK {period.number} withdrawal-{tense} {end_of(period.last_hour)}"
-  if @saves(command, acknowledgement, @saved.has(period)) {
+  was_in_doubt = @is_in_doubt(period.number)
+  if @saves(command, acknowledgement, @saved.has(period) and not was_in_doubt) {
     @saved.push(period)
+    @save_doubt(period.number, false)
   } else {
     @unsaved.push(period)
+    if was_in_doubt { @unsaved_doubts[period.number] = false }
   }
+}
+
+fn Farm.mistype(edit self, number: Int, mistake: Mistake) {
+  expect send("manager", "TREAT {number}{mistake.rest}") == "ERR {mistake.error}"
+  if mistake.error == "garbled" { @reconnect() }
+  if not @registered.has(number) { return }
+  if @fault is none { @save_doubt(number, true) } else { @unsaved_doubts[number] = true }
 }
 
 fn Farm.reconnect(edit self) {
@@ -865,15 +963,20 @@ fn Farm.mend_disk(edit self) {
   @fault = none
   @saved += @unsaved
   @unsaved = []
+  for number, is_in_doubt in replace(edit @unsaved_doubts, Map()) {
+    @save_doubt(number, is_in_doubt)
+  }
 }
 
 fn Farm.has_unsaved(self, number: Int) -> Bool {
-  @unsaved.any(period => period.number == number and not @saved.has(period))
+  @unsaved_doubts.has(number)
+    or @unsaved.any(period => period.number == number and not @saved.has(period))
 }
 
 // Starts the server after it has stopped. What was still unsaved is lost.
 fn Farm.start_again(edit self) {
   @unsaved = []
+  @unsaved_doubts.clear()
 
   // The store doesn't start on a disk that can't sync, though it does on a full one.
   if @fault is some(:failing_syncs) { @mend_disk() }
@@ -890,6 +993,7 @@ fn Farm.play(edit self, step: Step) {
   match step {
     :register_cow(number) => @register_cow(number)
     :treat_cow(number, last_hour) => @treat_cow(Period { number, last_hour })
+    :mistype(number, mistake) => @mistype(number, mistake)
     :hello => {
       expect send("stall", "HELLO stall") == "OK 15"
       @pauses_since_heartbeat = 0
@@ -973,13 +1077,28 @@ test "the same goes for a herd under treatment" (first: Hours, steps: [Step; 16]
   play_with_herd([Step.treat_cow(0, first)] + steps)
 }
 
+type Line = valid(CowNumber, Hours) | refused(CowNumber, Mistake)
+
+fn Line.step(self) -> Step {
+  match self {
+    :valid(number, hours) => :treat_cow(number, hours)
+    :refused(number, mistake) => :mistype(number, mistake)
+  }
+}
+
 // Random steps seldom leave something unsaved, and then mend the disk or stop the server.
 test "the same goes for what's reported while the disk is broken" (
+  earlier: [Line; 2],
   fault: Fault,
-  treated: [(CowNumber, Hours); 3],
+  meanwhile: [Line; 4],
   steps: [Step; 6],
 ) {
   set_time_limit(120s)
-  reports = treated.map(((number, hours)) => Step.treat_cow(number, hours))
-  play_with_herd([Step.break_disk(fault)] + reports + steps + [Step.mend_disk, :power_cut])
+  play_with_herd(
+    earlier.map(line => line.step())
+      + [Step.break_disk(fault)]
+      + meanwhile.map(line => line.step())
+      + steps
+      + [Step.mend_disk, :power_cut]
+  )
 }
