@@ -1,7 +1,6 @@
 # Notes
 
 ## Open questions about the spec
-- **Should a refused treatment keep her milk out?** A `TREAT` with a mistake, such as the drug `pénicilline` or a time with no zone, gets `ERR` and she still gets `TANK`. She could instead be diverted until a good `TREAT` arrives, but then a mistyped tag would hold back a healthy cow.
 - **Should a new cow be held until she's declared clear?** She gets `TANK` as soon as she's registered, and a `TREAT` is refused before that. So one who arrives under treatment is clear between the two commands.
 - **Can a treatment be withdrawn?** The spec says that an acknowledged one governs every later answer, so there's no way to edit or remove one. A mistyped period or year that's too long keeps that tag's milk out until it ends.
 - **What if a cow is treated while she's being milked?** The server only answers questions. It doesn't take back a `TANK` that it has already decided on, and a stall that's slow to read can get one after her treatment was acknowledged. The alternative is a message that stalls would have to listen for.
@@ -18,7 +17,8 @@
 5. Once a treatment is acknowledged, it governs every later answer, even after a crash or a power failure. Nothing removes or shortens it.
 6. Good milk isn't thrown away: a registered cow whose periods have all ended goes to the tank, if the session is live and nothing is in doubt.
 7. A restart doesn't forget a treatment that got `ERR not-saved`, if the disk has since worked for a minute.
-8. A retry never shortens a period, or affects another cow.
+8. Once a `TREAT` for a registered cow is refused, her milk stays out of the tank until a later valid one is saved and all of her periods have ended.
+9. Neither a refused line nor a retry shortens a period, or affects another cow.
 
 ## Other rules
 - A session belongs to one connection. Two connections may give the same stall name, and neither affects the other.
@@ -28,6 +28,8 @@
 - The server starts on a full disk and answers stalls, but may go on refusing changes for half a minute after there's room. A stop in that time can't save anything either. It doesn't start on a disk that can't sync.
 - What's unsaved is tried again every second. The try at an orderly stop gets 10 seconds, and the exit status doesn't say how it went.
 - A `TREAT` also saves whatever else is unsaved for that cow, and only gets `OK` once all of it is on disk.
+- A line has arrived when the server reads it, which is after it has answered the earlier lines on that connection. That's the order that counts between a refused `TREAT` and a valid one.
+- In a refused line too, only spaces and tabs separate words, so a tag that runs into a control character names no cow.
 - Zeros at the start of a tag count, so `012` and `12` are different cows.
 - Commands are in upper case, and an empty line is garbled.
 - The manager's connection is closed after 30 minutes of silence, a line that takes over a minute to arrive, or one of over 1,024 bytes.

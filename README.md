@@ -1,6 +1,6 @@
 # Milk withholding interlock
 
-A TCP line server that tells milking stalls whether a cow's milk may enter the shared tank. It says yes only if she's registered, the stall's session is live and all of her withdrawal periods have ended. Otherwise it says to divert the milk, and why.
+A TCP line server that tells milking stalls whether a cow's milk may enter the shared tank. It says yes only if she's registered, the stall's session is live, all of her withdrawal periods have ended and no refused treatment has left her in doubt. Otherwise it says to divert the milk, and why.
 
 ## Running it
 Build it with `stet build`. Then make a token for the herd manager, and start the server:
@@ -43,6 +43,7 @@ Each request is one line of words, ending in LF or CR LF, and gets one line back
 |-|-|
 | `no-session`, `session-expired` | Send `HELLO`. A late `PING` doesn't revive a session, and `MILK` isn't a heartbeat |
 | `unknown-cow` | She isn't registered |
+| `refused-treatment` | A `TREAT` for her was refused, and no valid one that came after it has been saved. This is said in place of `withheld` or `clock-jumped`, and the other reasons come before it |
 | `withheld time` | The last of her withdrawal periods ends at that time |
 | `clock-jumped` | Her period has ended only because the machine's date jumped forward. If the new date is right, restart the server |
 | `unsaved-treatment` | The treatment that keeps her milk out longest isn't on disk yet, or couldn't be saved. The server keeps trying, so don't restart it until this reason has gone |
@@ -61,16 +62,20 @@ The reasons in the last three rows have `?` for a tag, and the server then close
 
 `last-dose` is an RFC 3339 time with its zone, such as `2027-03-01T08:00:00Z`, and `period` is whole hours or days, such as `96h` or `4d`. The time in the reply is when this treatment's period ends, and an earlier one may keep her milk out for longer. `OK` means that the change is on disk. After `ERR not-saved` or no reply, the request can be sent again until it gets `OK`. A repeat is harmless.
 
-After `ERR not-saved`, the server keeps trying to save a treatment, and does so within a minute of the disk's working again. It doesn't retry a `REGISTER`. An orderly stop (SIGTERM or SIGINT) tries once more, and logs `cow 12 has something unsaved, which is lost` for each cow that's left. **What's still unsaved at a stop or a crash is lost,** so send it again after the restart.
+After `ERR not-saved`, the server keeps trying to save a treatment, and does so within a minute of the disk's working again. The same goes for a doubt (below), which diverts her meanwhile. It doesn't retry a `REGISTER`. An orderly stop (SIGTERM or SIGINT) tries once more, and logs `cow 12 has something unsaved, which is lost` for each cow that's left. **What's still unsaved at a stop or a crash is lost,** so send it again after the restart.
 
-`ERR unknown-cow`, `bad-tag`, `bad-drug`, `bad-time` and `bad-period` change nothing. Nor do `ERR garbled`, `login-required`, `bad-token` and `try-later`, which also close the connection. **A refused `TREAT` doesn't keep her milk out,** so correct it and send it again before she's milked.
+`ERR unknown-cow`, `bad-tag`, `bad-drug`, `bad-time` and `bad-period` record no cow or treatment. Nor do `ERR garbled`, `login-required`, `bad-token` and `try-later`, which also close the connection.
+
+**A refused `TREAT` puts the cow in doubt, which keeps her milk out.** That goes for any refused line from a logged-in manager whose first two words are `TREAT` and the tag of a registered cow, unless it's too long or cut short. The doubt is on disk before the `ERR` is sent, if the disk works. It ends when a valid `TREAT` for her that arrived later has been saved, even a repeat. If the tag was the mistake, clear her with a past dose and no period, as in `TREAT 13 none 2027-03-01T08:00:00Z 0h`.
+
+**The server can't tell whether that `TREAT` is the corrected one.** Any valid one ends the doubt, even for another drug, and one is enough however many were refused. So send each refused treatment again.
 
 ## What's proved
 src/grammar.stet says what each line means, apart from the code that parses it. The proofs assume that Stet's store, listener and token check work as they say, and take its word for what an RFC 3339 time means.
 
 **A stall's answer**
-- The answer is `TANK` exactly when the line asks about that cow, she's registered, the session was opened or renewed in the last 15 seconds, and all of her saved and reported periods have ended, both by the machine's date and by the time counted since startup. Any other question about a cow is answered `DIVERT`.
-- The time that's chosen for `withheld` is when the last of her saved and reported periods ends, and `clock-jumped` is only chosen if they've all ended by the machine's date.
+- The answer is `TANK` exactly when the line asks about that cow, she's registered, the session was opened or renewed in the last 15 seconds, she isn't in doubt, and all of her saved and reported periods have ended, both by the machine's date and by the time counted since startup. Any other question about a cow is answered `DIVERT`.
+- The time that's chosen for `withheld` is when the last of her saved and reported periods ends, and `clock-jumped` is only chosen if they've all ended by the machine's date. Neither is chosen for a cow who's in doubt, and `refused-treatment` is chosen for no other.
 - A line that has been read whole gets `DIVERT ? garbled` exactly when it isn't a `HELLO`, `PING` or `MILK` as described above. Nothing more is then read.
 - A connection starts with no session. Each `HELLO`, and each `PING` that's in time, starts its 15 seconds again, and nothing else does.
 - Each decision is given the line that has just been read, and the records, reports and time as they were after it arrived. Its reply is written to the connection as exactly one line, with no wait in between and before the next line is read. Anything that the server says unasked, as it drops a connection, is a `DIVERT`.
@@ -83,16 +88,18 @@ That proof starts at the line that the listener delivers, and stops where the re
 - A `TREAT` adds that treatment to what's unsaved for that cow. A save or a retry adds just that to her record, apart from what she has already, and changes nothing else. A `REGISTER` adds a cow with no treatments, or changes nothing.
 - A command gets `OK` only after the store has saved a change that records it. A `TREAT` is turned away for an unknown cow only if she isn't registered.
 - A treatment is reported to the stalls before its save begins. A report is kept until it's found in her saved record, and never shortens her earlier ones or touches another cow's.
-- No change to the records removes a cow, or removes or alters a treatment. This is also checked on every write.
+- A line that doesn't parse isn't answered until the cow who was found in it, if she's registered, has been put in doubt and a save has been tried. Only a refused line from a logged-in manager does that, and to no other cow. Finding her tag in the line is only tested.
+- A treatment corrects only the refusals that were reported before it, and only once it's saved, in whatever order the saves finish.
+- No change to the records removes a cow, removes or alters a treatment, or lowers the count of her refusals. This is also checked on every write.
 
-The compiler checks that only the manager's commands add to the reports, that only they and the retries change the records, and that a stall's connection waits for nothing but its own reads and writes.
+The compiler checks that only the manager's lines add to the reports, that only they and the retries change the records, and that a stall's connection waits for nothing but its own reads and writes.
 
 ## What's only tested
 - Which reason a `DIVERT` gives, beyond what's said above, and which `ERR` a bad command gets. Also the tags and times in the text of a `DIVERT` or an `OK`.
 - That a valid command is acknowledged whenever the disk works.
 - That retries happen, within a minute and at an orderly stop, and that a stop logs just the cows for whom something is lost.
-- That an acknowledged treatment governs later answers through races, crashes, power failures and disk faults, which are simulated. A real kill is tested too.
-- That the parts are joined up rightly: both ports share one store and one book of reports, and time is counted from startup. The whole server is compared with a model over random steps, which include changes of the date, a full disk, failed syncs and power cuts.
+- That an acknowledged treatment or a saved doubt governs later answers through races, crashes, power failures and disk faults, which are simulated. A real kill is tested too.
+- That the parts are joined up rightly: both ports share one store and one book of reports, and time is counted from startup. The whole server is compared with a model over random steps, which include typing mistakes, changes of the date, a full disk, failed syncs, orderly stops and power cuts.
 - Reading a `LOGIN` line, `try-later`, and that the token is neither logged nor saved.
 - That the log has each answer about a cow, and that a connection which opens with HTTP, TLS or STUN is refused in words.
 - The limits on a line's length, on the time that it takes and on silence, and what's said at a shutdown.

@@ -1,5 +1,6 @@
 // One cow's treatments, and how long they keep her milk out of the tank.
 import server/store
+import ./doubt { Doubt }
 import ./names { Name }
 
 // The end of the year 9999, which is the last time that a reply can show.
@@ -20,9 +21,9 @@ pub fn Treatment.ends(self) -> Moment {
 }
 
 // What the manager has said of a cow, on its way to her record.
-pub data Report { treatments: List<Treatment> = [] }
+pub data Report { treatments: List<Treatment> = [], doubt: Doubt = Doubt {} }
 
-pub type Cow { pub readonly treatments: List<Treatment> = [] }
+pub type Cow { pub readonly treatments: List<Treatment> = [], pub readonly doubt: Doubt = Doubt {} }
 
 pub Cow is store.Row
 
@@ -35,28 +36,35 @@ pub fn Cow.record(edit self, report: Report) {
   claim @has_only_gained(old self, report)
 
   for treatment in report.treatments { _ = @treatments.push_unique(treatment) }
+  @doubt = @doubt.merged(report.doubt)
 }
 
 pub spec fn Cow.includes(self, report: Report) -> Bool {
-  every treatment in report.treatments { @treatments.has(treatment) }
+  @doubt.includes(report.doubt)
+    and every treatment in report.treatments { @treatments.has(treatment) }
 }
 
-// She has the treatments that she had earlier, then one copy of each new one, and no other.
+// She has the treatments that she had earlier, then one copy of each new one, and no other. Her
+// doubt has moved no further than the report says.
 pub spec fn Cow.has_only_gained(self, earlier: Cow, report: Report) -> Bool {
-  @treatments.starts_with(earlier.treatments)
+  @doubt == earlier.doubt.merged(report.doubt)
+    and @treatments.starts_with(earlier.treatments)
     and every i in earlier.treatments.size..@treatments.size {
       report.treatments.has(@treatments[i]) and not @treatments[..i].has(@treatments[i])
     }
 }
 
-// Returns whether she still has each treatment that she had earlier, unchanged.
+// Returns whether she still has each treatment that she had earlier, unchanged, and each refusal.
 pub fn Cow.keeps_records_of(self, earlier: Cow) -> Bool {
   claim if result {
     earlier.treatments.all(treatment => @treatments.has(treatment))
+      and @doubt.refused >= earlier.doubt.refused
   }
 
   count = earlier.treatments.size
-  count <= @treatments.size and @treatments[..count] == earlier.treatments[..]
+  count <= @treatments.size
+    and @treatments[..count] == earlier.treatments[..]
+    and @doubt.includes(earlier.doubt)
 }
 
 // Returns when the last of her withdrawal periods ends, or none if they've all ended by `now`.

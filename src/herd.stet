@@ -30,7 +30,11 @@ pub fn Herd.register(edit self, tag: Tag) -> Bool {
   claim result == not (old @cows).has(tag)
   claim @cows.has(tag) and @cows.differs_only_at(old @cows, tag)
   claim @cows.row(tag) is some(registered)
-    and if result { registered.treatments.is_empty() } else { (old @cows).row(tag) == registered }
+    and if result {
+      registered.treatments.is_empty() and not registered.doubt.is_open()
+    } else {
+      (old @cows).row(tag) == registered
+    }
 
   if @cows.has(tag) { return false }
   @cows.insert(tag, Cow())

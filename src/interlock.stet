@@ -43,6 +43,15 @@ pub fn respond(
     is_clear_at(herd, reported, tag, now.date.micros())
   }
 
+  // A doubt is given as the reason, unless the session or an unsaved treatment is.
+  claim if result is :divert(some(tag), reason) {
+    match reason {
+      :refused_treatment => is_in_doubt(herd, reported, tag) and is_live(old session, now)
+      :withheld(_) | :clock_jumped => not is_in_doubt(herd, reported, tag)
+      else => true
+    }
+  }
+
   claim (result is :divert(_, :garbled)) == is_garbled(line)
   claim if is_garbled(line) { result == :divert(none, :garbled) }
 
@@ -102,6 +111,12 @@ fn reason_to_divert(
     return :unsaved_treatment
   }
 
+  // A refusal counts as soon as it's reported, but a correction only once it's saved.
+  if cow.doubt.is_open()
+      or (reported.get(tag) is some(report) and report.doubt.refused > cow.doubt.corrected) {
+    return :refused_treatment
+  }
+
   if cow.withheld_until(now.date) is some(until) { return :withheld(until) }
   if cow.withheld_until(now.counted_date) is not none { return :clock_jumped }
 
@@ -115,10 +130,18 @@ spec fn is_live(session: Session?, now: Now) -> Bool {
   session is some(open) and now.monotonic - open.last_heartbeat < 15s
 }
 
-// She's clear by both clocks.
+// She's clear by both clocks, and isn't in doubt.
 spec fn is_clear(herd: Herd, reported: Unsaved, tag: Tag, now: Now) -> Bool {
   is_clear_at(herd, reported, tag, now.date.micros())
     and is_clear_at(herd, reported, tag, now.counted_date.micros())
+    and not is_in_doubt(herd, reported, tag)
+}
+
+// She has a refusal, whether it was saved or only reported, that no saved treatment came after.
+spec fn is_in_doubt(herd: Herd, reported: Unsaved, tag: Tag) -> Bool {
+  unsaved_refusal = if reported.get(tag) is some(report) { report.doubt.refused } else { 0 }
+
+  herd.cows.row(tag) is some(cow) and cow.doubt.corrected < max(cow.doubt.refused, unsaved_refusal)
 }
 
 // She's registered, and every one of her withdrawal periods has ended by this time, whether it was

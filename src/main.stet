@@ -14,12 +14,20 @@ import ./reports { ReportBook, Reports }
 import ./saving
 import ./stalls
 
-// Only the manager's commands add to the reports. Only they and the retries change the records, and
+// Only the manager's lines add to the reports. Only they and the retries change the records, and
 // a report is only forgotten by comparing it with those.
 claim never uses reports.ReportBook.add_treatment except [manager.run]
-claim never uses saved_state.Database.change except [manager.run, saving.try_again_for]
+claim never uses reports.ReportBook.add_refusal except [manager.raise_doubt]
+
+claim never uses saved_state.Database.change except [
+  manager.run,
+  manager.raise_doubt,
+  saving.try_again_for,
+]
+
 claim never uses reports.ReportBook.forget_saved except [saving.forget_saved]
 claim never uses manager.run except [manager.handle_connection]
+claim never uses manager.raise_doubt except [manager.handle_connection]
 
 data Options is cli.Cli {
   stalls: net.Address,   // where the stalls connect

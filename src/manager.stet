@@ -8,6 +8,7 @@ import server/listener { Connection }
 import server/rules
 import server/saved_state
 import ./cow { Treatment }
+import ./doubt { Doubt }
 import ./herd { database, Herd }
 import ./manager_protocol { Command, Refusal }
 import ./names { Tag }
@@ -26,6 +27,7 @@ pub const options: listener.Options = listener.Options {
 
 pub fn handle_connection(edit connection: Connection, tokens: config.Tokens) {
   claim before run(_) { log_in returned true }
+  claim before raise_doubt(_) { log_in returned true }
 
   // What's run is the line that has just been read.
   claim before run(command) {
@@ -42,15 +44,39 @@ pub fn handle_connection(edit connection: Connection, tokens: config.Tokens) {
     }
   }
 
+  // A line that doesn't parse has raised its doubt before it's answered, and only a refused line
+  // does.
+  claim before Connection.send {
+    if log_in returned true {
+      last Connection.read_line returned line
+        and after Connection.read_line returned _ {
+          manager_protocol.parse(line) returned _ or raise_doubt(line) returned _
+        }
+    }
+  }
+
+  claim before raise_doubt(line) {
+    last Connection.read_line returned received
+      and received == line
+      and after Connection.read_line returned _ {
+        manager_protocol.parse failed _ or run failed Refusal(_)
+      }
+  }
+
   if not log_in(edit connection, tokens) { return }
   loop {
     connection.mark_idle()
     line = connection.read_line(max_line_size)
     reply = run(manager_protocol.parse(line)) catch e {
       match e {
-        // The client may be speaking another protocol, so its later lines mustn't run as commands.
-        Refusal(:garbled) => return connection.send("ERR garbled\n")
-        Refusal(refusal) => "ERR {refusal.word}"
+        Refusal(refusal) => {
+          raise_doubt(line)
+
+          // The client may be speaking another protocol, so its later lines mustn't run as
+          // commands.
+          if refusal is :garbled { return connection.send("ERR garbled\n") }
+          "ERR {refusal.word}"
+        }
         error.Error(failure) => {
           Log.line("can't save a change: {failure}")
           "ERR not-saved"
@@ -116,8 +142,8 @@ pub fn send_goodbye(socket: net.Conn, reason: listener.EndReason) {
 fn run(command: Command) -> Text {
   // The records and the reports get only what the command says.
   claim before Herd.register(_, tag) { command == :register(tag) }
-  claim before Reports.add_treatment(tag, treatment) { command == :treat(tag, treatment) }
-  claim before saving.save(tag, report) { last Reports.add_treatment(tag, _) returned report }
+  claim before Reports.add_treatment(tag, treatment, _) { command == :treat(tag, treatment) }
+  claim before saving.save(tag, report) { last Reports.add_treatment(tag, _, _) returned report }
 
   claim if succeeds {
     match command {
@@ -149,12 +175,16 @@ fn register(tag: Tag) -> Text {
 fn treat(tag: Tag, treatment: Treatment) -> Text {
   // A treatment is acknowledged only after the report that it was added to has been saved.
   claim if succeeds {
-    last Reports.add_treatment(tag, treatment) returned report
+    last Reports.add_treatment(tag, treatment, _) returned report
       and saving.save(tag, report) returned _
   }
 
   // It's in the book before the save begins, which may be slow or fail.
-  claim before saved_state.Database.change { Reports.add_treatment(tag, treatment) called }
+  claim before saved_state.Database.change { Reports.add_treatment(tag, treatment, _) called }
+
+  claim before Reports.add_treatment(_, _, saved) {
+    last saved_doubt(tag) returned some(doubt) and doubt == saved
+  }
 
   // It's refused only if she isn't registered.
   claim if fails Refusal(_) {
@@ -163,12 +193,43 @@ fn treat(tag: Tag, treatment: Treatment) -> Text {
       and not herd.cows.has(tag)
   }
 
-  if not database.state().cows.has(tag) { fail Refusal.unknown_cow }
-
-  report = Reports.add_treatment(tag, treatment)
+  saved = saved_doubt(tag) else fail Refusal.unknown_cow
+  report = Reports.add_treatment(tag, treatment, saved)
   saving.save(tag, report)
 
   // A period that has ended already may come from a mistyped date, so the reply points it out.
   tense = if Clock.now() < treatment.ends() { "ends" } else { "ended" }
   "OK {tag} withdrawal-{tense} {time.format(treatment.ends())}"
+}
+
+// A refused TREAT still says that she was treated, so her milk is kept out until it's corrected.
+fn raise_doubt(line: [u8]) {
+  // A save of the refusal has been tried, unless the line isn't a TREAT for a registered cow.
+  claim last manager_protocol.treated_tag(line) returned named
+    and if named is some(tag) {
+      saved_doubt(tag) returned none
+        or (last Reports.add_refusal(tag, _) returned report and saving.save(tag, report) called)
+    }
+
+  // It's for that cow alone, and is numbered from her record as it is now.
+  claim before Reports.add_refusal(tag, saved) {
+    last manager_protocol.treated_tag(line) returned some(named)
+      and named == tag
+      and last saved_doubt(tag) returned some(doubt)
+      and doubt == saved
+  }
+
+  claim before saving.save(tag, report) { last Reports.add_refusal(tag, _) returned report }
+
+  tag = manager_protocol.treated_tag(line) else return
+  saved = saved_doubt(tag) else return
+  report = Reports.add_refusal(tag, saved)
+  saving.save(tag, report) catch e { Log.line("can't save the doubt about cow {tag}: {e}") }
+}
+
+// Returns none if she isn't registered.
+fn saved_doubt(tag: Tag) -> Doubt? {
+  claim last saved_state.Database<Herd>.state returned herd and result == herd.cows.row(tag)?.doubt
+
+  database.state().cows.read(tag, cow => cow.doubt)
 }

@@ -44,6 +44,14 @@ pub fn parse(line: [u8]) -> Command fails Refusal {
   }
 }
 
+// Returns the tag if the line's first two words are TREAT and a tag, whatever bytes follow them.
+pub fn treated_tag(line: [u8]) -> Tag? {
+  // Noise spoils only the word that it's in.
+  legible: List<u8> = line.map(c => if c is '\t' | ' '..='~' { c } else { '?' })
+  ["TREAT", tag, ..] = (try request_line.words(legible)) else return none
+  names.parse_tag(tag)
+}
+
 fn parse_tag(word: Str) -> Tag fails Refusal { names.parse_tag(word) else fail Refusal.bad_tag }
 
 fn parse_treatment(drug_word: Str, time_word: Str, period_word: Str) -> Treatment fails Refusal {

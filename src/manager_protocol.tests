@@ -55,6 +55,14 @@ test "a dose needs a real date, a time and a time zone" {
 
 expect parse("TREAT 12 é 2027-03-01T08:00:00Z 4d") fails :bad_drug
 
+test "only a line that begins with TREAT and a whole tag names a treated cow" {
+  expect treated_tag(each("TREAT uk12", " TREAT\tUK12 \r", "TREAT uk12 é 13")) == "UK12"
+  expect treated_tag(each("", "TREAT", "treat 12", "TREAT12 1", "REGISTER 12", "x TREAT 12"))
+    is none
+  expect treated_tag(each("TREAT 12?", "TREAT 1é2", "TREAT 1\r2", "TREAT\r12", "TREAT x! 12"))
+    is none
+}
+
 test "any bytes are either a command or refused" (line: List<u8>, last_dose: Text, period: Text) {
   _ = parse(line) catch _ {}
   _ = parse("TREAT 12 drug {last_dose} {period}") catch _ {}

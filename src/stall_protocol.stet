@@ -14,6 +14,7 @@ pub type Reply = alive | tank(Tag) | divert(Tag?, Reason)
 pub type Reason =
   | withheld(until: Moment)
   | clock_jumped
+  | refused_treatment
   | unsaved_treatment
   | unknown_cow
   | no_session
@@ -59,6 +60,7 @@ fn Reason.words(self) -> Text {
   match self {
     :withheld(until) => "withheld {time.format(until)}"
     :clock_jumped => "clock-jumped"
+    :refused_treatment => "refused-treatment"
     :unsaved_treatment => "unsaved-treatment"
     :unknown_cow => "unknown-cow"
     :no_session => "no-session"
