@@ -94,6 +94,33 @@ test "the manager's token is neither logged nor saved" {
   })
 }
 
+// Restarts the server with this MANAGER_TOKENS. Checks that it either lets each of `tokens` log in
+// or fails to start, and that it shows none of them.
+fn check_start(setting: Str, tokens: [Text], should_start: Bool) {
+  with_server(() => {
+    send_sigterm()
+    since = checkpoint()
+    start(["MANAGER_TOKENS={setting}"])
+    expect since.exit_codes() == if should_start { [] } else { [2] }
+    if should_start {
+      for given in tokens {
+        connect_to("manager", manager_port)
+        expect send("manager", "LOGIN {given}") == "OK"
+      }
+    } else {
+      expect since.was_logged("MANAGER_TOKENS") and not since.was_logged("listening")
+    }
+
+    for given in tokens { expect since.places_reached(given) == [] }
+  })
+}
+
+test "the server doesn't start if either manager's token is under 16 bytes" {
+  size = each(15, 16)
+  tokens = ["A".repeat(32), "B".repeat(size)]
+  check_start("ann:{tokens[0]},bob:{tokens[1]}", tokens, should_start: size == 16)
+}
+
 // ## Registering
 
 test "a cow is registered once, however her tag is spelled, and outlasts a power failure" {
