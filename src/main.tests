@@ -121,6 +121,48 @@ test "the server doesn't start if either manager's token is under 16 bytes" {
   check_start("ann:{tokens[0]},bob:{tokens[1]}", tokens, should_start: size == 16)
 }
 
+type TokenSize = Int where 14 <= it <= 19
+type TokenForm = pairs | json | escaped_json
+type Filling = letters | colons | accents  // An accented letter takes two bytes.
+
+fn make_token(number: Int, size: TokenSize, filling: Filling) -> Text {
+  unit = match filling {
+    :letters => "ab"
+    :colons => ":a"
+    :accents => "é"
+  }
+
+  "{number}{unit.repeat(6)}".pad_end(size - if filling is :accents { 6 } else { 0 }, 'z')
+}
+
+fn json_escaped(text: Str) -> Text { text.chars.map(c => "\\u{Int(c).hex(4)}").join("") }
+
+// A name is long enough to pass for a token, or short enough to be refused as one.
+test "however the tokens are written, the server starts exactly when each has 16 bytes" (
+  drawn: [(TokenSize, Filling); 2],
+  form: TokenForm,
+  has_long_names: Bool,
+) {
+  name = if has_long_names { "n".repeat(20) } else { "n" }
+  tokens = List.filled_by(2, i => make_token(i, drawn[i].0, drawn[i].1))
+  entries = tokens
+    .map(given => match form {
+      :pairs => "{name}:{given}"
+      :json => "\"{given}\":\"{name}\""
+      :escaped_json => " \"{json_escaped(given)}\" : \"{name}\" "
+    })
+    .join(",")
+
+  setting = match form {
+    :pairs => entries
+    :json => "\{{entries}}"
+    :escaped_json => " \{{entries}} "
+  }
+
+  expect tokens.map(given => given.size) == drawn.map(it => Int(it.0))
+  check_start(setting, tokens, should_start: drawn.all(it => it.0 >= 16))
+}
+
 // ## Registering
 
 test "a cow is registered once, however her tag is spelled, and outlasts a power failure" {
