@@ -7,7 +7,6 @@
 - **Which clock can be trusted?** The machine's clock is believed when the server starts. If it's ahead at that moment, withdrawal periods can end early by as much. If it's behind and is then corrected, as on a machine with no clock battery, every cow whose period ended in the gap gets `clock-jumped` until a restart. The server could instead wait at startup for the manager to confirm the date.
 - **May a tag be reused?** A cow can't be removed, so a new cow who's given an old tag inherits its treatments.
 - **Should the server start if its records may be incomplete?** It refuses damage that it can recognize. But a journal that's cut short after a crash looks like an unfinished write, so it logs that and starts, and a cow whose treatment was cut off gets `TANK`. So does one who was treated after the data folder was swapped under a running server. It could instead divert everything after a crash until the manager has checked.
-- **Should a short token be refused?** One of a single character is accepted with a warning, and anyone on the farm's network can make thousands of guesses a second.
 
 ## Rules that must always hold
 1. A treated cow's milk never goes to the tank until every one of her withdrawal periods has ended.
@@ -34,4 +33,4 @@
 - Commands are in upper case, and an empty line is garbled.
 - The manager's connection is closed after 30 minutes of silence, a line that takes over a minute to arrive, or one of over 1,024 bytes.
 - The limits on a line's length don't count its ending.
-- A public address gets `ERR try-later` after about 30 wrong tokens, and then one more try every 2 seconds. Local addresses, and tokens of 16 bytes or more, aren't limited.
+- A public address gets `ERR try-later` after about 30 wrong tokens, and then one more try every 2 seconds. Local addresses, and guesses of 16 bytes or more, aren't limited.

@@ -21,7 +21,7 @@ Once it says that it's listening, try it from the same bash shell:
     manager TREAT 12 penicillin "$(date -u +%FT%TZ)" 4d   # OK 12 withdrawal-ends <in four days>
     stall MILK 12                                         # DIVERT 12 withheld <in four days>
 
-`MANAGER_TOKENS` holds `name:token` pairs, separated by commas. A token has to be one word. Stalls don't log in and nothing is encrypted, so keep both ports on the farm's own network.
+`MANAGER_TOKENS` holds `name:token` pairs, separated by commas. A token has to be one word. If any is under 16 bytes, the server doesn't start, and exits with 2. Stalls don't log in and nothing is encrypted, so keep both ports on the farm's own network.
 
 The records are kept in the `--data` folder. Don't move or replace it while the server runs. After the first start, set `DATA_THERE=1`, or a wrong path starts an empty herd, and a cow who's registered again has no treatments.
 
@@ -100,7 +100,7 @@ The compiler checks that only the manager's lines add to the reports, that only 
 - That retries happen, within a minute and at an orderly stop, and that a stop logs just the cows for whom something is lost.
 - That an acknowledged treatment or a saved doubt governs later answers through races, crashes, power failures and disk faults, which are simulated. A real kill is tested too.
 - That the parts are joined up rightly: both ports share one store and one book of reports, and time is counted from startup. The whole server is compared with a model over random steps, which include typing mistakes, changes of the date, a full disk, failed syncs, orderly stops and power cuts.
-- Reading a `LOGIN` line, `try-later`, and that the token is neither logged nor saved.
+- Reading a `LOGIN` line, `try-later`, that a short token stops the server from starting, and that a token is neither logged nor saved.
 - That the log has each answer about a cow, and that a connection which opens with HTTP, TLS or STUN is refused in words.
 - The limits on a line's length, on the time that it takes and on silence, and what's said at a shutdown.
 - `busy`, on the built server, and that the manager can still record a treatment when stalls have taken all of their room.

@@ -13,6 +13,7 @@ import ./manager
 import ./reports { ReportBook, Reports }
 import ./saving
 import ./stalls
+import ./tokens
 
 // Only the manager's lines add to the reports. Only they and the retries change the records, and
 // a report is only forgotten by comparing it with those.
@@ -48,13 +49,13 @@ fn serve_stalls(address: net.Address) {
   if not has_listened { tasks.quit(1) }
 }
 
-fn serve_manager(address: net.Address, tokens: config.Tokens) {
+fn serve_manager(address: net.Address, manager_tokens: config.Tokens) {
   has_listened = listener.serve(
     address.host,
     address.port,
     manager.options,
     port => Console.line("listening for the manager on {address.line_with_port(port)}"),
-    connection => manager.handle_connection(edit connection, tokens),
+    connection => manager.handle_connection(edit connection, manager_tokens),
     manager.send_goodbye,
     background: saving.keep_trying,
   )
@@ -64,13 +65,13 @@ fn serve_manager(address: net.Address, tokens: config.Tokens) {
 fn main() {
   system.private_file_modes()
   options = cli.read<Options>("interlock")
-  tokens = config.tokens_from_env("MANAGER_TOKENS")
+  manager_tokens = tokens.from_env()
   folder: Path = options.data?.path() else "data"
   with saved_state.Store = database.open_in(folder), Reports = ReportBook() {
     database.upkeep().run(() => {
       _ = tasks.all(
         () => serve_stalls(options.stalls),
-        () => serve_manager(options.manager, tokens),
+        () => serve_manager(options.manager, manager_tokens),
       )
       saving.try_before_stopping()
     })
