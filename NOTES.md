@@ -1,12 +1,7 @@
 # Notes
 
 ## Open questions about the spec
-- **Should a new cow be held until she's declared clear?** She gets `TANK` as soon as she's registered, and a `TREAT` is refused before that. So one who arrives under treatment is clear between the two commands.
-- **Can a treatment be withdrawn?** The spec says that an acknowledged one governs every later answer, so there's no way to edit or remove one. A mistyped period or year that's too long keeps that tag's milk out until it ends.
-- **What if a cow is treated while she's being milked?** The server only answers questions. It doesn't take back a `TANK` that it has already decided on, and a stall that's slow to read can get one after her treatment was acknowledged. The alternative is a message that stalls would have to listen for.
-- **Which clock can be trusted?** The machine's clock is believed when the server starts. If it's ahead at that moment, withdrawal periods can end early by as much. If it's behind and is then corrected, as on a machine with no clock battery, every cow whose period ended in the gap gets `clock-jumped` until a restart. The server could instead wait at startup for the manager to confirm the date.
-- **May a tag be reused?** A cow can't be removed, so a new cow who's given an old tag inherits its treatments.
-- **Should the server start if its records may be incomplete?** It refuses damage that it can recognize. But a journal that's cut short after a crash looks like an unfinished write, so it logs that and starts, and a cow whose treatment was cut off gets `TANK`. So does one who was treated after the data folder was swapped under a running server. It could instead divert everything after a crash until the manager has checked.
+None.
 
 ## Rules that must always hold
 1. A treated cow's milk never goes to the tank until every one of her withdrawal periods has ended.
@@ -20,6 +15,11 @@
 9. Neither a refused line nor a retry shortens a period, or affects another cow.
 
 ## Other rules
+- A newly registered cow is clear at once, so one who arrives under treatment gets `TANK` between her `REGISTER` and her `TREAT`.
+- A treatment can't be withdrawn, so a mistyped period that's too long keeps her milk out until it ends. A reused tag keeps its treatments, and any doubt.
+- A `TANK` that has been decided isn't taken back, so a stall that's slow to read can get one after a treatment was acknowledged.
+- The machine's clock is believed at startup. If it's ahead then, periods end early by as much. If it's behind and is then corrected, a cow whose period ended in the gap gets `clock-jumped` until a restart.
+- The server starts after a write that was cut short. It can't guard against its files being cut or swapped, which can lose an acknowledged treatment or a doubt.
 - A session belongs to one connection. Two connections may give the same stall name, and neither affects the other.
 - Milk is allowed from the very moment that a period ends, and a day is 24 hours. A stall's session has expired at exactly 15 seconds.
 - A last dose may be in the future, for a course that's under way. Her milk is then kept out from when it's recorded.
