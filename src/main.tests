@@ -568,6 +568,36 @@ test "an orderly stop saves a treatment if the disk has only just recovered" {
   })
 }
 
+test "a stop logs who has something unsaved, even if the disk has all but hung" {
+  with_server(() => {
+    for tag in ["12", "13"] { register(tag) }
+    set_disk_fault(:slow(5m))
+    expect write_bytes("manager", "{treat_12}\n", 100ms).bytes() == ""
+
+    since = checkpoint()
+    send_sigterm()
+    expect since.was_logged(lost_for("12")) and not since.was_logged(lost_for("13"))
+  })
+}
+
+// After a crash, this is when the store is slowest to notice that there's room.
+test "a treatment is saved within a minute even if the server started on a full disk" {
+  with_server(() => {
+    register("12")
+    set_disk_fault(:full)
+    power_loss()
+    start([])
+    connect_manager("manager")
+    expect send("manager", treat_12) == "ERR not-saved"
+    wait(each(0s, 2m, 130s, 140s))
+
+    set_disk_fault(:ok)
+    wait(1m)
+    kill_and_restart()
+    expect ask("12") == withheld_12
+  })
+}
+
 // This runs many times, with a full disk or a failed sync at each write, and the tasks reordered.
 // There are no crashes, since those may lose what's unsaved.
 test "whatever the disk does, treatments that were answered are all saved a minute later" {

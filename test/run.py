@@ -1,8 +1,10 @@
 #!/usr/bin/env python3
-# Runs the built server, for what a simulation can't show: real sockets, a real kill, and a large
-# herd with many stalls. The test runner sets PROGRAM and PORT.
+# Runs the built server, for what a simulation can't show: real sockets, a real kill, writes that
+# really fail, and a large herd with many stalls.
+# The test runner sets PROGRAM and PORT.
 import os
 import resource
+import signal
 import socket
 import subprocess
 import time
@@ -13,6 +15,7 @@ MANAGER_PORT = STALL_PORT + 1
 TOKEN = os.urandom(16).hex()
 COWS = int(os.environ.get("COWS", 10_000))
 TREATMENTS_OF_ONE_COW = int(os.environ.get("TREATMENTS_OF_ONE_COW", 500))
+BACKLOG = range(2, min(COWS, 3_000), 3)  # Cows who are untreated until the disk fails.
 STALLS = 200
 MANAGERS = 50
 MAX_FILES = 256
@@ -44,8 +47,10 @@ def stall():
 
 
 def launch(data="data", max_files=None):
-    def limit_files():
-        resource.setrlimit(resource.RLIMIT_NOFILE, (max_files, max_files))
+    def set_limits():
+        signal.signal(signal.SIGXFSZ, signal.SIG_IGN)  # So that set_disk_working only fails writes.
+        if max_files:
+            resource.setrlimit(resource.RLIMIT_NOFILE, (max_files, max_files))
 
     addresses = ["--stalls", f"127.0.0.1:{STALL_PORT}", "--manager", f"127.0.0.1:{MANAGER_PORT}"]
     with open("server.log", "a") as log:
@@ -54,7 +59,7 @@ def launch(data="data", max_files=None):
             env={**os.environ, "MANAGER_TOKENS": f"ann:{TOKEN}"},
             stdout=subprocess.PIPE,
             stderr=log,
-            preexec_fn=limit_files if max_files else None,
+            preexec_fn=set_limits,
         )
 
 
@@ -101,6 +106,29 @@ def milk_herd(first):
     for number in range(first, COWS, STALLS):
         expected = f"DIVERT {tag(number)} {WITHHELD}" if number % 3 == 0 else f"TANK {tag(number)}"
         client.expect(f"MILK {tag(number)}", expected)
+        client.expect("PING", "OK 15")
+
+
+def set_disk_working(server, is_working):
+    _, most = resource.prlimit(server.pid, resource.RLIMIT_FSIZE)
+    resource.prlimit(server.pid, resource.RLIMIT_FSIZE, (most if is_working else 0, most))
+
+
+# Each cow gets a treatment that can't be saved, and then every other one gets the longest typo.
+def report_backlog(first):
+    client = manager()
+    for number in BACKLOG[first::MANAGERS]:
+        client.expect(f"TREAT {tag(number)} {DRUG} 9000-01-01T00:00:00Z 4d", "ERR not-saved")
+        if number % 2 == 0:
+            line = f"TREAT {tag(number)} {DRUG} 9000-01-01T00:00:00Z "
+            client.expect(line.ljust(1024, "4"), "ERR bad-period")
+
+
+def check_backlog_is_saved():
+    client = stall()
+    for number in BACKLOG:
+        reason = "refused-treatment" if number % 2 == 0 else WITHHELD
+        client.expect(f"MILK {tag(number)}", f"DIVERT {tag(number)} {reason}")
         client.expect("PING", "OK 15")
 
 
@@ -160,13 +188,17 @@ try:
     in_parallel(STALLS, milk_herd)
     check_garbled_requests()
 
+    set_disk_working(server, False)
+    in_parallel(MANAGERS, report_backlog)
     waiting = stall()
+    set_disk_working(server, True)
     server.terminate()
     assert waiting.replies.readline() == "DIVERT ? shutting-down\n"
     check_exit_code(server, 0)
 
     server = launch(max_files=MAX_FILES)
     wait_until_listening(server)
+    check_backlog_is_saved()
     check_full_server()
 finally:
     server.kill()
