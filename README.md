@@ -96,12 +96,12 @@ The compiler checks that only the manager's lines add to the reports, that only 
 
 ## What's only tested
 - Which reason a `DIVERT` gives, beyond what's said above, and which `ERR` a bad command gets. Also the tags and times in the text of a `DIVERT` or an `OK`.
-- That a valid command is acknowledged whenever the disk works.
+- That a valid command is acknowledged whenever the disk works, and that a doubt is then on disk before its `ERR`.
 - That retries happen, within a minute and at an orderly stop, and that a stop logs just the cows for whom something is lost.
-- That an acknowledged treatment or a saved doubt governs later answers through races, crashes, power failures and disk faults, which are simulated. A real kill is tested too.
+- That an acknowledged treatment or a saved doubt governs later answers through races, crashes, power failures and disk faults, which are simulated. A real kill is tested too, and so is a stop after writes have really failed.
 - That the parts are joined up rightly: both ports share one store and one book of reports, and time is counted from startup. The whole server is compared with a model over random steps, which include typing mistakes, changes of the date, a full disk, failed syncs, orderly stops and power cuts.
 - Reading a `LOGIN` line, `try-later`, that a short token stops the server from starting, and that a token is neither logged nor saved.
 - That the log has each answer about a cow, and that a connection which opens with HTTP, TLS or STUN is refused in words.
 - The limits on a line's length, on the time that it takes and on silence, and what's said at a shutdown.
 - `busy`, on the built server, and that the manager can still record a treatment when stalls have taken all of their room.
-- Size: test/run.py runs 10,000 cows and 200 stalls, and has been run by hand with 500,000 cows and 4,000 treatments of one cow.
+- Size: test/run.py runs 10,000 cows and 200 stalls, with 1,000 cows' treatments waiting for the disk. By hand, it has been run with 500,000 cows and 4,000 treatments of one cow, and the retries with 10,000 cows and with 4,000 treatments of one.

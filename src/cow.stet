@@ -40,7 +40,8 @@ pub fn Cow.record(edit self, report: Report) {
 }
 
 pub spec fn Cow.includes(self, report: Report) -> Bool {
-  @doubt.includes(report.doubt)
+  @doubt.refused >= report.doubt.refused
+    and @doubt.corrected >= report.doubt.corrected
     and every treatment in report.treatments { @treatments.has(treatment) }
 }
 

@@ -31,7 +31,7 @@ pub fn Herd.register(edit self, tag: Tag) -> Bool {
   claim @cows.has(tag) and @cows.differs_only_at(old @cows, tag)
   claim @cows.row(tag) is some(registered)
     and if result {
-      registered.treatments.is_empty() and not registered.doubt.is_open()
+      registered.treatments.is_empty() and registered.doubt.refused == 0
     } else {
       (old @cows).row(tag) == registered
     }

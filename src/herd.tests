@@ -1,10 +1,12 @@
 import ./cow { Treatment }
+import ./doubt { Doubt }
 
 const treatment = Treatment { drug: "drug", last_dose: Moment.epoch(), withdrawal: 96h }
-const dose = Report { treatments: [treatment] }
-const shorter_dose = Report { treatments: [Treatment { ..treatment, withdrawal: 1h }] }
+const dose = Report { treatments: [treatment], doubt: Doubt { refused: 1 } }
+const shorter_dose = Report { ..dose, treatments: [Treatment { ..treatment, withdrawal: 1h }] }
 
-// Returns whether the store's rules allow this edit of a herd in which cow 12 has had `dose`.
+// Returns whether the store's rules allow this edit of a herd in which cow 12 has had `dose`, and
+// is in doubt.
 fn is_allowed(make_edit: fn(edit Herd)) -> Bool {
   var before = Herd()
   expect before.register("12") and before.record("12", dose)
@@ -26,5 +28,14 @@ test "a cow can't be removed, and nor can her treatment be removed or shortened"
   expect not is_allowed(herd => {
     herd.cows.put("12", Cow())
     _ = herd.record("12", shorter_dose)
+  })
+}
+
+test "a doubt can be ended, but not erased" {
+  correction = Report { ..dose, doubt: dose.doubt.after_treatment() }
+  expect is_allowed(herd => { _ = herd.record("12", correction) })
+  expect not is_allowed(herd => {
+    herd.cows.put("12", Cow())
+    _ = herd.record("12", Report { treatments: [treatment] })
   })
 }

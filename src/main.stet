@@ -26,6 +26,7 @@ claim never uses saved_state.Database.change except [
   saving.try_again_for,
 ]
 
+claim never uses herd.Herd.record except [saving.save]
 claim never uses reports.ReportBook.forget_saved except [saving.forget_saved]
 claim never uses manager.run except [manager.handle_connection]
 claim never uses manager.raise_doubt except [manager.handle_connection]

@@ -182,6 +182,8 @@ fn treat(tag: Tag, treatment: Treatment) -> Text {
   // It's in the book before the save begins, which may be slow or fail.
   claim before saved_state.Database.change { Reports.add_treatment(tag, treatment, _) called }
 
+  // It's numbered from her record as it is now, with no wait in which that could change.
+  claim never uses tasks except [saving.save, saved_state.Store.state]
   claim before Reports.add_treatment(_, _, saved) {
     last saved_doubt(tag) returned some(doubt) and doubt == saved
   }
@@ -212,6 +214,7 @@ fn raise_doubt(line: [u8]) {
     }
 
   // It's for that cow alone, and is numbered from her record as it is now.
+  claim never uses tasks except [saving.save, saved_state.Store.state]
   claim before Reports.add_refusal(tag, saved) {
     last manager_protocol.treated_tag(line) returned some(named)
       and named == tag
