@@ -62,7 +62,7 @@ The reasons in the last three rows have `?` for a tag, and the server then close
 
 `last-dose` is an RFC 3339 time with its zone, such as `2027-03-01T08:00:00Z`, and `period` is whole hours or days, such as `96h` or `4d`. The time in the reply is when this treatment's period ends, and an earlier one may keep her milk out for longer. `OK` means that the change is on disk. After `ERR not-saved` or no reply, the request can be sent again until it gets `OK`. A repeat is harmless.
 
-After `ERR not-saved`, the server keeps trying to save a treatment, and does so within a minute of the disk's working again. The same goes for a doubt (below), which diverts her meanwhile. It doesn't retry a `REGISTER`. An orderly stop (SIGTERM or SIGINT) tries once more, and logs `cow 12 has something unsaved, which is lost` for each cow that's left. **What's still unsaved at a stop or a crash is lost,** so send it again after the restart.
+After `ERR not-saved`, the server keeps trying to save a treatment, and does so within a minute of the disk's working again. The same goes for a doubt (below), which diverts her meanwhile. It doesn't retry a `REGISTER`. An orderly stop (SIGTERM or SIGINT) tries once more, and logs `cow 12 has something unsaved, which is lost` for each cow that's left. **What's still unsaved at a stop or a crash is lost,** so send it again after the restart. If the server was started on a full disk, give it a minute after making room before you stop it.
 
 `ERR unknown-cow`, `bad-tag`, `bad-drug`, `bad-time` and `bad-period` record no cow or treatment. Nor do `ERR garbled`, `login-required`, `bad-token` and `try-later`, which also close the connection.
 

@@ -580,21 +580,35 @@ test "a stop logs who has something unsaved, even if the disk has all but hung" 
   })
 }
 
-// After a crash, this is when the store is slowest to notice that there's room.
+// The store may then refuse changes for half a minute after there's room.
+fn fail_to_treat_after_starting_on_full_disk() {
+  register("12")
+  set_disk_fault(:full)
+  power_loss()
+  start([])
+  connect_manager("manager")
+  expect send("manager", treat_12) == "ERR not-saved"
+}
+
 test "a treatment is saved within a minute even if the server started on a full disk" {
   with_server(() => {
-    register("12")
-    set_disk_fault(:full)
-    power_loss()
-    start([])
-    connect_manager("manager")
-    expect send("manager", treat_12) == "ERR not-saved"
+    fail_to_treat_after_starting_on_full_disk()
     wait(each(0s, 2m, 130s, 140s))
 
     set_disk_fault(:ok)
     wait(1m)
     kill_and_restart()
     expect ask("12") == withheld_12
+  })
+}
+
+test "a stop that comes before the store has noticed the room logs who is unsaved" {
+  with_server(() => {
+    fail_to_treat_after_starting_on_full_disk()
+    since = checkpoint()
+    set_disk_fault(:ok)
+    send_sigterm()
+    expect since.was_logged(lost_for("12"))
   })
 }
 
@@ -974,6 +988,7 @@ type Farm {
   saved_doubts: Set<Int> = Set(),
   unsaved_doubts: Map<Int, Bool> = Map(),  // Whether she'll still be in doubt once all is saved.
   fault: Fault? = none,
+  has_had_no_room: Bool = false,  // The server started on a full disk, which hasn't been mended.
   pauses_since_heartbeat: Int? = none,  // This is none if there's no session.
 }
 
@@ -1060,6 +1075,7 @@ fn Farm.reconnect(edit self) {
 fn Farm.mend_disk(edit self) {
   set_disk_fault(:ok)
   @fault = none
+  @has_had_no_room = false
   @saved += @unsaved
   @unsaved = []
   for number, is_in_doubt in replace(edit @unsaved_doubts, Map()) {
@@ -1079,6 +1095,7 @@ fn Farm.start_again(edit self) {
 
   // The store doesn't start on a disk that can't sync, though it does on a full one.
   if @fault is some(:failing_syncs) { @mend_disk() }
+  @has_had_no_room = @fault is some(:full)
 
   start([])
   connect_manager("manager")
@@ -1117,7 +1134,13 @@ fn Farm.play(edit self, step: Step) {
     }
     :orderly_stop(mends_disk) => {
       since = checkpoint()
-      if mends_disk { @mend_disk() }
+      if mends_disk {
+        // The store is then slow to notice the room, so only the promise of a minute holds.
+        delay = if @has_had_no_room { 1m } else { 0s }
+        @mend_disk()
+        wait(delay)
+      }
+
       send_sigterm()
       for number in 0..2 {
         expect since.was_logged(lost_for("{number}")) == @has_unsaved(number)
