@@ -88,7 +88,7 @@ That proof starts at the line that the listener delivers, and stops where the re
 - A `TREAT` adds that treatment to what's unsaved for that cow. A save or a retry adds just that to her record, apart from what she has already, and changes nothing else. A `REGISTER` adds a cow with no treatments, or changes nothing.
 - A command gets `OK` only after the store has saved a change that records it. A `TREAT` is turned away for an unknown cow only if she isn't registered.
 - A treatment is reported to the stalls before its save begins. A report is kept until it's found in her saved record, and never shortens her earlier ones or touches another cow's.
-- A line that doesn't parse isn't answered until the cow who was found in it, if she's registered, has been put in doubt and a save has been tried. Only a refused line from a logged-in manager does that, and to no other cow. Finding her tag in the line is only tested.
+- A line that has been read whole and doesn't parse isn't answered until the cow who was found in it, if she's registered, has been put in doubt and a save has been tried. Only a refused line from a logged-in manager does that, and to no other cow. Finding her tag in the line is only tested.
 - A treatment corrects only the refusals that were reported before it, and only once it's saved, in whatever order the saves finish.
 - No change to the records removes a cow, removes or alters a treatment, or lowers the count of her refusals. This is also checked on every write.
 
@@ -97,7 +97,7 @@ The compiler checks that only the manager's lines add to the reports, that only 
 ## What's only tested
 - Which reason a `DIVERT` gives, beyond what's said above, and which `ERR` a bad command gets. Also the tags and times in the text of a `DIVERT` or an `OK`.
 - That a valid command is acknowledged whenever the disk works, and that a doubt is then on disk before its `ERR`.
-- That retries happen, within a minute and at an orderly stop, and that a stop logs just the cows for whom something is lost.
+- That retries happen, within a minute and at an orderly stop, and that a stop logs just the cows for whom something is unsaved.
 - That an acknowledged treatment or a saved doubt governs later answers through races, crashes, power failures and disk faults, which are simulated. A real kill is tested too, and so is a stop after writes have really failed.
 - That the parts are joined up rightly: both ports share one store and one book of reports, and time is counted from startup. The whole server is compared with a model over random steps, which include typing mistakes, changes of the date, a full disk, failed syncs, orderly stops and power cuts.
 - Reading a `LOGIN` line, `try-later`, that a short token stops the server from starting, and that a token is neither logged nor saved.
