@@ -6,8 +6,12 @@ import ./names { Name }
 // The end of the year 9999, which is the last time that a reply can show.
 const latest_end = Moment.from_seconds(253_402_300_799)
 
-pub data Treatment { drug: Name, last_dose: Moment, withdrawal: Duration }
-  where is_valid_period(last_dose, withdrawal)
+pub data Treatment {
+  drug: Name,
+  last_dose: Moment,
+  withdrawal: Duration,
+  course: Duration = 0s,  // How long before the last dose the first one was.
+} where is_valid_period(last_dose, withdrawal) and course >= 0s
 
 pub fn is_valid_period(last_dose: Moment, withdrawal: Duration) -> Bool {
   withdrawal >= 0s and last_dose + withdrawal <= latest_end
@@ -20,6 +24,8 @@ pub fn Treatment.ends(self) -> Moment {
   @last_dose + @withdrawal
 }
 
+pub fn Treatment.first_dose(self) -> Moment { @last_dose - @course }
+
 // What the manager has said of a cow, on its way to her record.
 pub data Report { treatments: List<Treatment> = [], doubt: Doubt = Doubt {} }
 
@@ -30,6 +36,7 @@ pub Cow is store.Row
 pub fn Cow.new() -> Cow { Cow {} }
 
 // A treatment that's sent twice is kept once, so a manager who got no reply can send it again.
+// One with another first dose is kept beside it, so a repeat can widen it but never narrow it.
 pub fn Cow.record(edit self, report: Report) {
   claim @includes(report)
   claim @keeps_records_of(old self)

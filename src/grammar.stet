@@ -72,24 +72,36 @@ pub spec fn registers(line: [u8], tag: [u8]) -> Bool {
   is_registration(line) and spells(words(line)[1], tag)
 }
 
+// Returns the time of a TREAT's first dose, which is its last unless the line ends with another.
+spec fn first_dose_micros(line: [u8]) -> Int? {
+  match words(line) {
+    [_, _, _, last_dose, _] => time_micros(last_dose)
+    [_, _, _, _, _, keyword, first_dose] if keyword == "from" => time_micros(first_dose)
+    else => none
+  }
+}
+
 // The period has to end by 9999-12-31T23:59:59Z.
 pub spec fn is_treatment(line: [u8]) -> Bool {
   is_utf8(line)
-    and words(line) is [command, word, drug, last_dose, period]
+    and words(line) is [command, word, drug, last_dose, period, ..]
     and command == "TREAT"
     and is_tag(word)
     and is_name(drug)
     and time_micros(last_dose) is some(start)
     and period_micros(period) is some(length)
     and start + length <= 253_402_300_799_000_000
+    and first_dose_micros(line) is some(first)
+    and first <= start
 }
 
 // The line reports just this treatment, of the cow that has this tag.
 pub spec fn reports(line: [u8], tag: [u8], treatment: Treatment) -> Bool {
   is_treatment(line)
-    and words(line) is [_, word, drug, last_dose, period]
+    and words(line) is [_, word, drug, last_dose, period, ..]
     and spells(word, tag)
     and treatment.drug == drug
     and time_micros(last_dose) == treatment.last_dose.micros()
     and period_micros(period) == treatment.withdrawal.micros()
+    and first_dose_micros(line) == treatment.last_dose.micros() - treatment.course.micros()
 }

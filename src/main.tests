@@ -222,6 +222,18 @@ test "a period is saved to the microsecond, and for the cow that was named alone
   })
 }
 
+test "a first dose doesn't change what a stall is told, even while it's unsaved" {
+  with_server(() => {
+    register("12")
+    expect send("manager", "{treat_12} from 2027-02-27T08:00:00Z") == treated_12
+    expect ask("12") == withheld_12
+
+    set_disk_fault(:full)
+    expect send("manager", "{treat_12} from 2027-02-26T08:00:00Z") == "ERR not-saved"
+    expect ask("12") == withheld_12
+  })
+}
+
 test "a command that's cut short isn't run" {
   with_server(() => {
     expect write_bytes("manager", "REGISTER 1", 100ms).bytes() == ""
@@ -957,6 +969,7 @@ table Mistake | rest: Str                              | error: Str {
   accent      | " pénicilline 2027-03-01T08:00:00Z 4d" | "bad-drug"
   no_zone     | " drug 2027-03-01T08:00:00 4d"         | "bad-time"
   no_unit     | " drug 2027-03-01T08:00:00Z 4"         | "bad-period"
+  late_start  | " drug 2027-03-01T08:00:00Z 4d from 2027-03-01T08:00:01Z" | "bad-time"
   nothing     | ""                                     | "garbled"
 }
 

@@ -27,7 +27,7 @@ pub fn parse(line: [u8]) -> Command fails Refusal {
   // Every valid request is accepted, and no other.
   claim succeeds == (grammar.is_registration(line) or grammar.is_treatment(line))
 
-  // The cow, the drug, the last dose and the period are the ones that the manager typed.
+  // The cow, the drug, the doses and the period are the ones that the manager typed.
   claim if succeeds {
     match result {
       :register(tag) => grammar.registers(line, tag)
@@ -39,7 +39,9 @@ pub fn parse(line: [u8]) -> Command fails Refusal {
   match words {
     ["REGISTER", tag] => :register(parse_tag(tag))
     ["TREAT", tag, drug, last_dose, period] =>
-      :treat(parse_tag(tag), parse_treatment(drug, last_dose, period))
+      :treat(parse_tag(tag), parse_treatment(drug, last_dose, period, first_word: last_dose))
+    ["TREAT", tag, drug, last_dose, period, "from", first_dose] =>
+      :treat(parse_tag(tag), parse_treatment(drug, last_dose, period, first_word: first_dose))
     else => fail Refusal.garbled
   }
 }
@@ -54,12 +56,15 @@ pub fn treated_tag(line: [u8]) -> Tag? {
 
 fn parse_tag(word: Str) -> Tag fails Refusal { names.parse_tag(word) else fail Refusal.bad_tag }
 
-fn parse_treatment(drug_word: Str, time_word: Str, period_word: Str) -> Treatment fails Refusal {
+fn parse_treatment(drug_word: Str, last_word: Str, period_word: Str, first_word: Str) -> Treatment
+    fails Refusal {
   drug = Name.of(drug_word) else fail Refusal.bad_drug
-  last_dose = time.parse(time_word) else fail Refusal.bad_time
+  last_dose = time.parse(last_word) else fail Refusal.bad_time
   withdrawal = parse_period(period_word) else fail Refusal.bad_period
   if not cow.is_valid_period(last_dose, withdrawal) { fail Refusal.bad_period }
-  Treatment { drug, last_dose, withdrawal }
+  first_dose = time.parse(first_word) else fail Refusal.bad_time
+  if first_dose > last_dose { fail Refusal.bad_time }
+  Treatment { drug, last_dose, withdrawal, course: last_dose - first_dose }
 }
 
 // The unit is required, since a label's 4 days mustn't be taken for 4 hours.

@@ -53,6 +53,26 @@ test "a dose needs a real date, a time and a time zone" {
   expect end_of(last_dose, "4d") fails :bad_time
 }
 
+fn parse_course(ending: Str) -> Command { parse("TREAT 12 drug 2027-03-01T08:00:00Z 4d {ending}") }
+
+test "a course may give its first dose, which is otherwise the last" {
+  expect parse_course("from 2027-02-27T09:00:00.000001+01:00") is :treat("12", course)
+    and time.format(course.first_dose()) == "2027-02-27T08:00:00.000001Z"
+    and time.format(course.ends()) == "2027-03-05T08:00:00.000Z"
+  expect parse_course("from 2027-03-01T08:00:00Z") == parse_course("")
+}
+
+test "a first dose has to be a time, and no later than the last" {
+  expect parse_course(
+    "from {each("now", "2027-02-27", "2027-03-01T08:00:00.000001Z")}"
+  ) fails :bad_time
+
+  first = "2027-02-27T08:00:00Z"
+  expect parse_course(
+    each("from", first, "FROM {first}", "since {first}", "from {first} x")
+  ) fails :garbled
+}
+
 expect parse("TREAT 12 é 2027-03-01T08:00:00Z 4d") fails :bad_drug
 
 test "only a line that begins with TREAT and a whole tag names a treated cow" {
