@@ -3,8 +3,9 @@ import server/saved_state
 import server/store
 import ./cow { Cow, Report }
 import ./names { Tag }
+import ./tank { Tank }
 
-pub type Herd { pub readonly cows: store.Table<Tag, Cow> = store.Table() }
+pub type Herd { pub readonly cows: store.Table<Tag, Cow> = store.Table(), pub tank: Tank = Tank() }
 
 pub Herd is store.Tables
 

@@ -10,12 +10,13 @@ import server/saved_state
 import ./clocks
 import ./herd { database }
 import ./manager
+import ./milk_book { MilkBook, Milkings }
 import ./reports { ReportBook, Reports }
 import ./saving
 import ./stalls
 import ./tokens
 
-// Only the manager's lines add to the reports. Only they and the retries change the records, and
+// Only the manager's lines add to the reports. Only they and the retries change a cow's record, and
 // a report is only forgotten by comparing it with those.
 claim never uses reports.ReportBook.add_treatment except [manager.run]
 claim never uses reports.ReportBook.add_refusal except [manager.raise_doubt]
@@ -24,8 +25,11 @@ claim never uses saved_state.Database.change except [
   manager.run,
   manager.raise_doubt,
   saving.try_again_for,
+  saving.save_milkings,
 ]
 
+claim never uses herd.Herd.register except [manager.run]
+claim never uses saving.save except [manager.run, manager.raise_doubt, saving.try_again_for]
 claim never uses herd.Herd.record except [saving.save]
 claim never uses reports.ReportBook.forget_saved except [saving.forget_saved]
 claim never uses manager.run except [manager.handle_connection]
@@ -69,12 +73,14 @@ fn main() {
   manager_tokens = tokens.from_env()
   folder: Path = options.data?.path() else "data"
   with saved_state.Store = database.open_in(folder), Reports = ReportBook() {
-    database.upkeep().run(() => {
-      _ = tasks.all(
-        () => serve_stalls(options.stalls),
-        () => serve_manager(options.manager, manager_tokens),
-      )
-      saving.try_before_stopping()
-    })
+    with Milkings = MilkBook(database.state().tank.backlog_at_start()) {
+      database.upkeep().run(() => {
+        _ = tasks.all(
+          () => serve_stalls(options.stalls),
+          () => serve_manager(options.manager, manager_tokens),
+        )
+        saving.try_before_stopping()
+      })
+    }
   }
 }

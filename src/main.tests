@@ -828,6 +828,56 @@ test "when two managers' saves overlap, the line that arrived last decides" {
   })
 }
 
+// ## Milkings
+
+fn milk(tags: [Str]) {
+  for tag in tags { expect ask(tag) == "TANK {tag}" }
+}
+
+// Returns how many milkings of this cow a restart would find.
+fn saved_milkings(tag: Str) -> Int {
+  scenarios.stored_rows().sum(row => row.value.count("\"tag\":\"{tag}\""))
+}
+
+test "each TANK is saved within 5 seconds, and no other answer is" {
+  with_server(() => {
+    for tag in ["12", "13"] { register(tag) }
+    expect send("manager", treat_12) == treated_12
+    expect send("stall", "MILK 13") == "DIVERT 13 no-session"
+    expect ask("12") == withheld_12
+    milk(["13", "13"])
+    wait(4s)
+    power_loss()
+    expect saved_milkings("13") == 2 and saved_milkings("12") == 0
+  })
+}
+
+test "a milking that can't be saved is tried again, also at an orderly stop" {
+  with_server(() => {
+    register("12")
+    set_disk_fault(each(:full, :error))
+    milk(["12"])
+    wait(each(2s, 5m))
+    milk(["12"])
+
+    set_disk_fault(:ok)
+    if each(true, false) { send_sigterm() } else { wait(1m) }
+    power_loss()
+    expect saved_milkings("12") == 2
+  })
+}
+
+test "a stall doesn't wait for a slow disk" {
+  with_server(() => {
+    register("12")
+    open_session("stall")
+    set_disk_fault(:slow(3s))
+    for _ in 0..40 {
+      expect write_bytes("stall", "MILK 12\n", 50ms).bytes() == "TANK 12\n"
+    }
+  })
+}
+
 // ## Limits
 
 // Listens for this long, and returns what arrived and whether the connection was closed.

@@ -1,9 +1,11 @@
-// Moves what the manager has reported to the disk, and keeps trying if that fails.
+// Moves what the manager has reported, and the milkings, to the disk, and keeps trying if that
+// fails.
 import tasks
 import server/rules
 import server/saved_state
 import ./cow { Report }
 import ./herd { database, Herd }
+import ./milk_book { Milkings }
 import ./names { Tag }
 import ./reports { Reports }
 
@@ -12,6 +14,9 @@ const last_try_timeout = 10s
 
 // The store syncs the changes that are under way together, so a long backlog needs few syncs.
 const max_saves_at_once = 256
+
+// This keeps one change to a few megabytes, however long the disk has been broken.
+const max_milkings_at_once = 50_000
 
 // Returns once the report is on disk. A report may be saved twice, or after a later one.
 pub fn save(tag: Tag, report: Report) {
@@ -32,6 +37,16 @@ pub fn save(tag: Tag, report: Report) {
   forget_saved(tag)
 }
 
+// Returns once every milking from before the call is on disk.
+pub fn save_milkings() {
+  count = Milkings.unsaved().count
+  while database.state().tank.log.count < count {
+    oldest = copy Milkings.unsaved().milkings.first_items(max_milkings_at_once)
+    database.change(rules.no_caller(), (herd, _) => herd.tank.record(oldest))
+    Milkings.forget_saved(database.state().tank.log.count)
+  }
+}
+
 // Runs until it's canceled.
 pub fn keep_trying() {
   while tasks.sleep(retry_interval) is :woke { try_again() }
@@ -44,6 +59,11 @@ pub fn try_before_stopping() {
 }
 
 fn try_again() {
+  // They stay in the book if this fails, and the store has logged why.
+  _ = tasks.all(try_reports_again, () => save_milkings() catch _ {})
+}
+
+fn try_reports_again() {
   tags = Reports.unsaved().keys()
   _ = tasks.map(tags, max_tasks: max_saves_at_once, tag => try_again_for(tag))
 }

@@ -5,6 +5,7 @@ import server/saved_state
 import ./clocks
 import ./herd { database, Herd }
 import ./interlock
+import ./milk_book { Milkings }
 import ./reports { Reports }
 import ./session { Session }
 import ./stall_protocol { Reason, Reply }
@@ -96,7 +97,9 @@ pub fn handle_connection(edit connection: Connection, start: clocks.Start) {
       return
     }
 
-    reply = interlock.respond(edit session, line, database.state(), Reports.unsaved(), start.now())
+    now = start.now()
+    reply = interlock.respond(edit session, line, database.state(), Reports.unsaved(), now)
+    if reply is :tank(tag) { Milkings.add(tag, now.date) }
     send(edit connection, reply)
     if reply is not :alive { log_reply(session, reply) }
 

@@ -1,0 +1,31 @@
+// The milkings that aren't known to be on disk. A stall only adds to this book, so it never waits
+// for the disk.
+import ./milk_log { Milking }
+import ./names { Tag }
+
+pub shared port Milkings = MilkBook { add, forget_saved, unsaved }
+
+// Some of these may have been saved since the book was last cleared.
+pub data Backlog {
+  milkings: List<Milking> = [],
+  count: Size,  // How many milkings there have ever been, saved or not.
+}
+
+pub type MilkBook { backlog: Frozen<Backlog> }
+
+pub fn MilkBook.new(take backlog: Backlog) -> MilkBook { MilkBook { backlog: Frozen.of(backlog) } }
+
+pub fn MilkBook.add(edit self, tag: Tag, at: Moment) {
+  @backlog.edit_value(backlog => {
+    backlog.milkings.push(Milking { number: backlog.count, tag, at })
+    backlog.count += 1
+  })
+}
+
+// `saved_count` is how many milkings have ever been saved.
+pub fn MilkBook.forget_saved(edit self, saved_count: Size) {
+  @backlog.edit_value(backlog => backlog.milkings.retain(milking => milking.number >= saved_count))
+}
+
+// Don't hold the result across a wait, or the next milking has to copy it.
+pub fn MilkBook.unsaved(self) -> Frozen<Backlog> { @backlog }

@@ -1,0 +1,36 @@
+// The saved milkings, in the order in which the stalls were answered.
+import server/store
+import ./names { Tag }
+
+// Milkings are numbered from 0, so that one whose save is repeated is still kept once.
+pub data Milking { number: Size, tag: Tag, at: Moment }
+
+// A row for each milking would make a restart too slow, so a page is added to until it has this
+// many.
+const full_page_size = 64
+
+pub type MilkLog {
+  pub readonly pages: store.Table<Int, List<Milking>> = store.Table(),
+  last_page: Int = 0,
+  pub readonly count: Size = 0,  // How many milkings have ever been saved.
+}
+
+pub MilkLog is store.Tables
+
+pub fn MilkLog.new() -> MilkLog { MilkLog {} }
+
+// Adds those that haven't been saved yet. They have to be in order, with none skipped.
+pub fn MilkLog.add(edit self, milkings: [Milking]) {
+  fresh = milkings.filter(milking => milking.number >= @count)
+  if fresh.is_empty() { return }
+  if not every i, milking in fresh { milking.number == @count + i } {
+    panic("a milking was skipped")
+  }
+
+  var page = @pages.get(@last_page) else []
+  @count += fresh.size
+  page.append(fresh)
+  is_full = page.size >= full_page_size
+  @pages.put(@last_page, page)
+  if is_full { @last_page += 1 }
+}
