@@ -26,6 +26,9 @@ pub fn Treatment.ends(self) -> Moment {
 
 pub fn Treatment.first_dose(self) -> Moment { @last_dose - @course }
 
+// Returns whether milk that's taken at this moment is spoiled by this treatment.
+pub fn Treatment.covers(self, at: Moment) -> Bool { @first_dose() <= at < @ends() }
+
 // What the manager has said of a cow, on its way to her record.
 pub data Report { treatments: List<Treatment> = [], doubt: Doubt = Doubt {} }
 

@@ -105,3 +105,23 @@ pub spec fn reports(line: [u8], tag: [u8], treatment: Treatment) -> Bool {
     and period_micros(period) == treatment.withdrawal.micros()
     and first_dose_micros(line) == treatment.last_dose.micros() - treatment.course.micros()
 }
+
+pub spec fn asks_for_open_load(line: [u8]) -> Bool {
+  words(line) is [command] and command == "LOAD"
+}
+
+// Returns the number in a `LOAD n`, or none if the line isn't one or no load could have the number.
+pub spec fn load_asked_for(line: [u8]) -> Int? {
+  [command, digits] = words(line) else return none
+  if command != "LOAD" or digits.size == 0 { return none }
+  if not every c in digits { '0' <= c <= '9' } { return none }
+  number = value_of_digits(digits, 10)
+  if number <= Int.max_value() { number } else { none }
+}
+
+pub spec fn is_command(line: [u8]) -> Bool {
+  is_registration(line)
+    or is_treatment(line)
+    or asks_for_open_load(line)
+    or load_asked_for(line) is not none
+}

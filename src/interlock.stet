@@ -111,12 +111,7 @@ fn reason_to_divert(
     return :unsaved_treatment
   }
 
-  // A refusal counts as soon as it's reported, but a correction only once it's saved.
-  if cow.doubt.is_open()
-      or (reported.get(tag) is some(report) and report.doubt.refused > cow.doubt.corrected) {
-    return :refused_treatment
-  }
-
+  if reports.is_in_doubt(reported, tag, cow.doubt) { return :refused_treatment }
   if cow.withheld_until(now.date) is some(until) { return :withheld(until) }
   if cow.withheld_until(now.counted_date) is not none { return :clock_jumped }
 

@@ -1,6 +1,7 @@
 // These tests run the real main on a simulated network, disk and clock.
 import fake_net
 import tasks
+import time
 import server/scenarios {
   checkpoint, close, connect_to, count_writes_containing, kill, move_clock, power_loss,
   send_sigterm, set_disk_fault, start, wait, write_bytes,
@@ -65,6 +66,7 @@ test "nothing is run for a client who hasn't given the manager's token" {
     since = checkpoint()
     (first_line, refusal) = each(
       ("REGISTER 12", "ERR login-required\n"),
+      ("LOAD", "ERR login-required\n"),
       ("LOGIN", "ERR login-required\n"),
       ("LOGIN {token}x", "ERR bad-token\n"),
       ("LOGIN {token.first_bytes(token.size - 1)}", "ERR bad-token\n"),
@@ -878,11 +880,97 @@ test "a stall doesn't wait for a slow disk" {
   })
 }
 
+// ## Loads
+
+// Writes out each time of day in a line, such as 05:10, as a time on 2027-03-01 with this ending.
+fn with_dates(line: Str, ending: Str) -> Text {
+  line.words()
+    .map(word => if word.size == 5 and word[2] == ':' { "2027-03-01T{word}{ending}" } else { word })
+    .join(" ")
+}
+
+fn check(request: Str, reply: Str) {
+  expect send("manager", with_dates(request, ":00Z")) == with_dates(reply, ":00.000Z")
+}
+
+// Sets the machine's date. A request then takes a millisecond or two to arrive, so the tests of
+// exact ties are in verdict.tests.
+fn set_time(time_of_day: Str) {
+  moment = time.parse(with_dates(time_of_day, ":00Z")) else panic("not a time of day")
+  move_clock(moment - Moment.from_ms(checkpoint().at))
+}
+
+fn milk_at(time_of_day: Str, tags: [Str]) {
+  open_session("stall")
+  for tag in tags {
+    set_time(time_of_day)
+    expect send("stall", "MILK {tag}") == "TANK {tag}"
+  }
+}
+
+fn first_milking() {
+  set_time("04:00")
+  for tag in ["7", "12", "13", "14", "15"] { register(tag) }
+  check("LOAD", "OK load 1 open cows 0 clear")
+  milk_at("05:00", ["7", "12", "13"])
+  expect ask("99") == "DIVERT 99 unknown-cow"
+  milk_at("05:10", ["12"])
+  for request in ["LOAD", "LOAD 1"] { check(request, "OK load 1 open cows 3 clear") }
+}
+
+fn late_treatments() {
+  set_time("09:00")
+  check("TREAT 13 pen 05:01 4d", "OK 13 withdrawal-ends 2027-03-05T05:01:00.000Z")
+  check("TREAT 7 oxytocin 04:00 1h", "OK 7 withdrawal-ended 05:00")
+  check("LOAD", "OK load 1 open cows 3 clear")
+  for _ in 0..2 {
+    check("TREAT 12 pen 05:10 4d", "OK 12 withdrawal-ends 2027-03-05T05:10:00.000Z")
+  }
+
+  check("LOAD", "OK load 1 open cows 3 spoiled 12")
+}
+
+test "a day of milkings, late treatments, emptyings and failures" {
+  with_server(() => {
+    first_milking()
+    late_treatments()
+  })
+}
+
+test "only a load's own cows are named, once each and in ASCII order, and the spoiled ones first" {
+  with_server(() => {
+    for tag in ["A", "7", "12", "-1", "13"] { register(tag) }
+    milk_at("05:00", ["A", "7", "12", "7", "-1"])
+    set_disk_fault(each(:ok, :full))
+    for tag in ["13", "7", "A", "12"] { check("TREAT {tag} pen 05:00 4", "ERR bad-period") }
+    check("LOAD", "OK load 1 open cows 4 suspect 12 7 A")
+    for tag in ["13", "7", "-1"] {
+      _ = send("manager", "TREAT {tag} pen 2027-03-01T05:00:00Z 4d")
+    }
+
+    check("LOAD", "OK load 1 open cows 4 spoiled -1 7")
+  })
+}
+
+test "a load is suspect until the correction has been saved" {
+  with_server(() => {
+    register("12")
+    milk_at("05:00", ["12"])
+    check("TREAT 12 pen 06:00 4", "ERR bad-period")
+    set_disk_fault(:full)
+    check("TREAT 12 pen 06:00 4d", "ERR not-saved")
+    check("LOAD", "OK load 1 open cows 1 suspect 12")
+    set_disk_fault(:ok)
+    wait(1m)
+    check("LOAD", "OK load 1 open cows 1 clear")
+  })
+}
+
 // ## Limits
 
 // Listens for this long, and returns what arrived and whether the connection was closed.
-fn listen(connection: Str, time: Duration) -> (Text, Bool) {
-  reply = write_bytes(connection, "", time)
+fn listen(connection: Str, timeout: Duration) -> (Text, Bool) {
+  reply = write_bytes(connection, "", timeout)
   (reply.bytes().utf8_lossy(), reply.is_closed())
 }
 

@@ -11,9 +11,11 @@ import ./cow { Treatment }
 import ./doubt { Doubt }
 import ./herd { database, Herd }
 import ./manager_protocol { Command, Refusal }
+import ./milk_book { Milkings }
 import ./names { Tag }
 import ./reports { Reports }
 import ./saving
+import ./verdict
 
 const max_line_size = 1024
 
@@ -149,12 +151,14 @@ fn run(command: Command) -> Text {
     match command {
       :register(tag) => register(tag) returned result
       :treat(tag, treatment) => treat(tag, treatment) returned result
+      :load(number) => describe_load(number) returned result
     }
   }
 
   match command {
     :register(tag) => register(tag)
     :treat(tag, treatment) => treat(tag, treatment)
+    :load(number) => describe_load(number)
   }
 }
 
@@ -202,6 +206,13 @@ fn treat(tag: Tag, treatment: Treatment) -> Text {
   // A period that has ended already may come from a mistyped date, so the reply points it out.
   tense = if Clock.now() < treatment.ends() { "ends" } else { "ended" }
   "OK {tag} withdrawal-{tense} {time.format(treatment.ends())}"
+}
+
+// Describes the open load if no number is given.
+fn describe_load(number: Int?) -> Text {
+  if (number else 1) != 1 { fail Refusal.unknown_load }
+  finding = verdict.judge(database.state(), Reports.unsaved(), Milkings.unsaved())
+  "OK load 1 open {finding.words()}"
 }
 
 // A refused TREAT still says that she was treated, so her milk is kept out until it's corrected.

@@ -5,7 +5,8 @@ import ./grammar
 import ./names { Name, Tag }
 import ./request_line
 
-pub type Command = register(Tag) | treat(Tag, Treatment)
+// With no number, the open load.
+pub type Command = register(Tag) | treat(Tag, Treatment) | load(number: Int?)
 
 // Why a request was refused. The manager gets "ERR" and the word.
 pub table Refusal | word: Str {
@@ -15,6 +16,7 @@ pub table Refusal | word: Str {
   bad_time        | "bad-time"
   bad_period      | "bad-period"
   unknown_cow     | "unknown-cow"
+  unknown_load    | "unknown-load"
 }
 
 // Returns the token, or none if this isn't a LOGIN line.
@@ -25,13 +27,15 @@ pub fn parse_login(line: [u8]) -> Text? {
 
 pub fn parse(line: [u8]) -> Command fails Refusal {
   // Every valid request is accepted, and no other.
-  claim succeeds == (grammar.is_registration(line) or grammar.is_treatment(line))
+  claim succeeds == grammar.is_command(line)
 
-  // The cow, the drug, the doses and the period are the ones that the manager typed.
+  // The cow, the drug, the times, the period and the load are the ones that the manager typed.
   claim if succeeds {
     match result {
       :register(tag) => grammar.registers(line, tag)
       :treat(tag, treatment) => grammar.reports(line, tag, treatment)
+      :load(none) => grammar.asks_for_open_load(line)
+      :load(some(number)) => grammar.load_asked_for(line) == number
     }
   }
 
@@ -42,6 +46,8 @@ pub fn parse(line: [u8]) -> Command fails Refusal {
       :treat(parse_tag(tag), parse_treatment(drug, last_dose, period, first_word: last_dose))
     ["TREAT", tag, drug, last_dose, period, "from", first_dose] =>
       :treat(parse_tag(tag), parse_treatment(drug, last_dose, period, first_word: first_dose))
+    ["LOAD"] => :load(none)
+    ["LOAD", number] => :load(parse_number(number) else fail Refusal.unknown_load)
     else => fail Refusal.garbled
   }
 }
@@ -74,6 +80,8 @@ fn parse_period(word: Str) -> Duration? {
 }
 
 fn parse_count_of(digits: Str, unit: Duration) -> Duration? {
-  count = try Int.of(try digits.parse_digits(10))
+  count = try parse_number(digits)
   Duration.checked_from_micros(try count.checked_mul(unit.micros()))
 }
+
+fn parse_number(digits: Str) -> Int? { Int.of(try digits.parse_digits(10)) }

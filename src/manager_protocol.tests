@@ -75,6 +75,11 @@ test "a first dose has to be a time, and no later than the last" {
 
 expect parse("TREAT 12 é 2027-03-01T08:00:00Z 4d") fails :bad_drug
 
+expect parse("LOAD") == :load(none)
+expect parse(each("LOAD 12", "LOAD 012")) == :load(12)
+expect parse("LOAD {each("x", "-1", "+1", "1.0", "é", "9223372036854775808")}") fails :unknown_load
+expect parse(each("LOAD 1 2", "load")) fails :garbled
+
 test "only a line that begins with TREAT and a whole tag names a treated cow" {
   expect treated_tag(each("TREAT uk12", " TREAT\tUK12 \r", "TREAT uk12 é 13")) == "UK12"
   expect treated_tag(each("", "TREAT", "treat 12", "TREAT12 1", "REGISTER 12", "x TREAT 12"))

@@ -9,6 +9,12 @@ pub shared port Reports = ReportBook { add_treatment, add_refusal, forget_saved,
 
 pub type Unsaved = Map<Tag, Report>
 
+// `saved` is the doubt in her record on disk. A refusal counts as soon as it's reported, but a
+// correction only once it's saved.
+pub fn is_in_doubt(reported: Unsaved, tag: Tag, saved: Doubt) -> Bool {
+  saved.is_open() or (reported.get(tag) is some(report) and report.doubt.refused > saved.corrected)
+}
+
 pub type ReportBook { reports: Frozen<Unsaved> }
 
 pub fn ReportBook.new() -> ReportBook {

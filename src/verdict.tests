@@ -1,0 +1,32 @@
+import ./cow { Report }
+
+const five = Moment.epoch() + 5h
+
+fn course(first_dose: Moment, last_dose: Moment, withdrawal: Duration) -> Treatment {
+  Treatment { drug: "drug", last_dose, withdrawal, course: last_dose - first_dose }
+}
+
+test "a treatment spoils from the very microsecond of its first dose, until that of its end" {
+  (treatment, is_spoiled) = each(
+    (course(five + 1us, five + 1us, 1h), false),
+    (course(five, five, 1h), true),
+    (course(five, five, 0h), false),
+    (course(five - 1h, five - 1h, 1h), false),
+    (course(five - 1h, five - 1h + 1us, 1h), true),
+    (course(five, five + 1h, 0h), true),
+    (course(five + 1us, five + 1h, 0h), false),
+  )
+
+  var herd = Herd(), reported = Unsaved(), backlog = Backlog { count: 3 }
+  expect herd.register("12")
+  report = Report { treatments: [treatment] }
+  if each(true, false) { expect herd.record("12", report) } else { reported["12"] = report }
+
+  // The date is set back twice.
+  times = [five + 9h, five, five - 9h]
+  milkings = List.filled_by(3, number => Milking { number, tag: "12", at: times[number] })
+  if each(true, false) { herd.tank.record(milkings) } else { backlog.milkings = milkings }
+
+  expect judge(herd, reported, backlog).words()
+    == if is_spoiled { "cows 1 spoiled 12" } else { "cows 1 clear" }
+}
