@@ -106,6 +106,15 @@ pub spec fn reports(line: [u8], tag: [u8], treatment: Treatment) -> Bool {
     and first_dose_micros(line) == treatment.last_dose.micros() - treatment.course.micros()
 }
 
+// Returns the time in an EMPTIED, or none if the line isn't one.
+pub spec fn emptying_micros(line: [u8]) -> Int? {
+  if is_utf8(line) and words(line) is [command, at] and command == "EMPTIED" {
+    time_micros(at)
+  } else {
+    none
+  }
+}
+
 pub spec fn asks_for_open_load(line: [u8]) -> Bool {
   words(line) is [command] and command == "LOAD"
 }
@@ -122,6 +131,7 @@ pub spec fn load_asked_for(line: [u8]) -> Int? {
 pub spec fn is_command(line: [u8]) -> Bool {
   is_registration(line)
     or is_treatment(line)
+    or emptying_micros(line) is not none
     or asks_for_open_load(line)
     or load_asked_for(line) is not none
 }

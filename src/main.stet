@@ -14,6 +14,7 @@ import ./milk_book { MilkBook, Milkings }
 import ./reports { ReportBook, Reports }
 import ./saving
 import ./stalls
+import ./tank
 import ./tokens
 
 // Only the manager's lines add to the reports. Only they and the retries change a cow's record, and
@@ -28,6 +29,7 @@ claim never uses saved_state.Database.change except [
   saving.save_milkings,
 ]
 
+claim never uses tank.Tank.empty except [manager.run]
 claim never uses herd.Herd.register except [manager.run]
 claim never uses saving.save except [manager.run, manager.raise_doubt, saving.try_again_for]
 claim never uses herd.Herd.record except [saving.save]

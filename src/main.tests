@@ -908,6 +908,12 @@ fn milk_at(time_of_day: Str, tags: [Str]) {
   }
 }
 
+fn restart() {
+  send_sigterm()
+  start([])
+  connect_manager("manager")
+}
+
 fn first_milking() {
   set_time("04:00")
   for tag in ["7", "12", "13", "14", "15"] { register(tag) }
@@ -930,10 +936,115 @@ fn late_treatments() {
   check("LOAD", "OK load 1 open cows 3 spoiled 12")
 }
 
+fn late_emptying() {
+  milk_at("15:00", ["7", "14"])
+  set_time("16:00")
+  for _ in 0..2 {
+    check("EMPTIED 15:00", "OK load 1 emptied 15:00 cows 3 spoiled 12")
+  }
+
+  for word in ["14:00", "17:00", "now"] { check("EMPTIED {word}", "ERR bad-time") }
+  for word in ["0", "3", "x"] { check("LOAD {word}", "ERR unknown-load") }
+  check("LOAD", "OK load 2 open cows 2 clear")
+}
+
+const treated_7 = "OK 7 withdrawal-ends 2027-03-05T20:00:00.000Z"
+
+fn widened_course() {
+  check("TREAT 7 pen 20:00 4d from 21:00", "ERR bad-time")
+  check("LOAD", "OK load 2 open cows 2 suspect 7")
+  check("TREAT 7 pen 20:00 4d", treated_7)
+  check("LOAD", "OK load 2 open cows 2 clear")
+  check("TREAT 7 pen 20:00 4d from 04:30", treated_7)
+  check("TREAT 7 pen 20:00 4d", treated_7)
+  restart()
+  check("LOAD 1", "OK load 1 emptied 15:00 cows 3 spoiled 12 7")
+}
+
+fn broken_disk(fault: scenarios.DiskFault) {
+  set_time("17:00")
+  check("EMPTIED 16:30", "OK load 2 emptied 16:30 cows 2 spoiled 7")
+  set_disk_fault(fault)
+  milk_at("17:10", ["15"])
+  check("LOAD", "OK load 3 open cows 1 clear")
+  for request in ["TREAT 15 pen 17:00 4d", "EMPTIED 17:05"] { check(request, "ERR not-saved") }
+  check("LOAD", "OK load 3 open cows 1 spoiled 15")
+  set_disk_fault(:ok)
+  wait(1m)
+  restart()
+  check("LOAD", "OK load 3 open cows 1 spoiled 15")
+}
+
 test "a day of milkings, late treatments, emptyings and failures" {
   with_server(() => {
     first_milking()
     late_treatments()
+    late_emptying()
+    widened_course()
+    broken_disk(each(:full, :error))
+  })
+}
+
+test "a repeated or bad EMPTIED needs no disk, and one that isn't saved closes nothing" {
+  with_server(() => {
+    register("12")
+    check("EMPTIED 08:00", "OK load 1 emptied 08:00 cows 0 clear")
+    set_disk_fault(each(:full, :error))
+    cows = each(0, 1)
+    if cows == 1 { milk(["12"]) }
+    check("EMPTIED 08:30", "ERR not-saved")
+    check("EMPTIED 08:00", "OK load 1 emptied 08:00 cows 0 clear")
+    for word in ["07:00", "10:00"] { check("EMPTIED {word}", "ERR bad-time") }
+    check("LOAD", "OK load 2 open cows {cows} clear")
+
+    set_disk_fault(:ok)
+    wait(each(0s, 1m))
+    restart()
+    check("LOAD", "OK load 2 open cows {cows} clear")
+  })
+}
+
+test "a closed load gains no milking when the date is set back" {
+  with_server(() => {
+    register("12")
+    check("EMPTIED 08:00", "OK load 1 emptied 08:00 cows 0 clear")
+    milk_at("07:00", ["12"])
+    check("EMPTIED 08:00", "OK load 1 emptied 08:00 cows 0 clear")
+    check("LOAD", "OK load 2 open cows 1 clear")
+    set_time("09:00")
+    check("EMPTIED 09:00", "OK load 2 emptied 09:00 cows 1 clear")
+  })
+}
+
+test "while managers empty the tank and stalls milk, each milking goes in just one load" {
+  with_server(() => {
+    for tag in ["7", "12", "13"] { register(tag) }
+    for i in 0..3 { connect_manager("manager-{i}") }
+    for tag in ["12", "13"] { open_session("stall-{tag}") }
+    milk_at("05:00", ["7"])
+    set_time("09:00")
+    set_disk_fault(each(:ok, :slow(1s)))
+    requests = [
+      ("manager-0", "EMPTIED 07:00"),
+      ("manager-1", "EMPTIED 07:00"),
+      ("manager-2", "EMPTIED 06:00"),
+      ("stall-12", "MILK 12"),
+      ("stall-13", "MILK 13"),
+    ]
+    replies = simulate(
+      only: [],
+      () => tasks.map(requests, ((name, line)) => send(name, with_dates(line, ":00Z"))),
+    )
+
+    (at_seven, at_six, open) = if replies[2] == "ERR bad-time" {
+      ("OK load 1 emptied 07:00 cows 1 clear", "ERR bad-time", 2)
+    } else {
+      ("OK load 2 emptied 07:00 cows 0 clear", "OK load 1 emptied 06:00 cows 1 clear", 3)
+    }
+
+    expect replies
+      == [at_seven, at_seven, at_six, "TANK 12", "TANK 13"].map(it => with_dates(it, ":00.000Z"))
+    check("LOAD", "OK load {open} open cows 2 clear")
   })
 }
 

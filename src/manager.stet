@@ -151,6 +151,7 @@ fn run(command: Command) -> Text {
     match command {
       :register(tag) => register(tag) returned result
       :treat(tag, treatment) => treat(tag, treatment) returned result
+      :emptied(at) => empty_tank(at) returned result
       :load(number) => describe_load(number) returned result
     }
   }
@@ -158,6 +159,7 @@ fn run(command: Command) -> Text {
   match command {
     :register(tag) => register(tag)
     :treat(tag, treatment) => treat(tag, treatment)
+    :emptied(at) => empty_tank(at)
     :load(number) => describe_load(number)
   }
 }
@@ -208,11 +210,31 @@ fn treat(tag: Tag, treatment: Treatment) -> Text {
   "OK {tag} withdrawal-{tense} {time.format(treatment.ends())}"
 }
 
+fn empty_tank(at: Moment) -> Text {
+  // A repeat or a bad time is answered without the disk, which may be broken.
+  loads = copy database.state().tank.loads
+  if loads.last_emptied() is some(latest) and at <= latest {
+    if at < latest { fail Refusal.bad_time }
+    return describe_load(loads.open.number - 1)
+  }
+
+  if at > Clock.now() { fail Refusal.bad_time }
+  saving.save_milkings()
+
+  // Another manager may have emptied the tank in the meantime.
+  closed = database.change(rules.no_caller(), (herd, _) => herd.tank.empty(at))
+  describe_load(closed else fail Refusal.bad_time)
+}
+
 // Describes the open load if no number is given.
 fn describe_load(number: Int?) -> Text {
-  if (number else 1) != 1 { fail Refusal.unknown_load }
-  finding = verdict.judge(database.state(), Reports.unsaved(), Milkings.unsaved())
-  "OK load 1 open {finding.words()}"
+  herd = database.state()
+  load = herd.tank.loads.get(number else herd.tank.loads.open.number) else fail Refusal.unknown_load
+  finding = verdict.judge(load, herd, Reports.unsaved(), Milkings.unsaved())
+  match load.ended {
+    some(emptying) => "OK load {load.number} emptied {time.format(emptying.at)} {finding.words()}"
+    none => "OK load {load.number} open {finding.words()}"
+  }
 }
 
 // A refused TREAT still says that she was treated, so her milk is kept out until it's corrected.

@@ -6,7 +6,11 @@ import ./names { Name, Tag }
 import ./request_line
 
 // With no number, the open load.
-pub type Command = register(Tag) | treat(Tag, Treatment) | load(number: Int?)
+pub type Command =
+  | register(Tag)
+  | treat(Tag, Treatment)
+  | emptied(Moment)
+  | load(number: Int?)  // With no number, it's the open load.
 
 // Why a request was refused. The manager gets "ERR" and the word.
 pub table Refusal | word: Str {
@@ -34,6 +38,7 @@ pub fn parse(line: [u8]) -> Command fails Refusal {
     match result {
       :register(tag) => grammar.registers(line, tag)
       :treat(tag, treatment) => grammar.reports(line, tag, treatment)
+      :emptied(at) => grammar.emptying_micros(line) == at.micros()
       :load(none) => grammar.asks_for_open_load(line)
       :load(some(number)) => grammar.load_asked_for(line) == number
     }
@@ -46,6 +51,7 @@ pub fn parse(line: [u8]) -> Command fails Refusal {
       :treat(parse_tag(tag), parse_treatment(drug, last_dose, period, first_word: last_dose))
     ["TREAT", tag, drug, last_dose, period, "from", first_dose] =>
       :treat(parse_tag(tag), parse_treatment(drug, last_dose, period, first_word: first_dose))
+    ["EMPTIED", at] => :emptied(time.parse(at) else fail Refusal.bad_time)
     ["LOAD"] => :load(none)
     ["LOAD", number] => :load(parse_number(number) else fail Refusal.unknown_load)
     else => fail Refusal.garbled

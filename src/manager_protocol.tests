@@ -75,6 +75,10 @@ test "a first dose has to be a time, and no later than the last" {
 
 expect parse("TREAT 12 é 2027-03-01T08:00:00Z 4d") fails :bad_drug
 
+expect parse("EMPTIED 1970-01-01T02:00:00+01:00") == :emptied(Moment.epoch() + 1h)
+expect parse(each("EMPTIED now", "EMPTIED 2027-03-01T08:00:00")) fails :bad_time
+expect parse(each("EMPTIED", "EMPTIED 2027-03-01 08:00:00Z")) fails :garbled
+
 expect parse("LOAD") == :load(none)
 expect parse(each("LOAD 12", "LOAD 012")) == :load(12)
 expect parse("LOAD {each("x", "-1", "+1", "1.0", "é", "9223372036854775808")}") fails :unknown_load

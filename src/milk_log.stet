@@ -34,3 +34,10 @@ pub fn MilkLog.add(edit self, milkings: [Milking]) {
   @pages.put(@last_page, page)
   if is_full { @last_page += 1 }
 }
+
+// Removes each page that has nothing but old milkings.
+pub fn MilkLog.remove_old(edit self, is_old: fn(Milking) -> Bool) {
+  for key in @pages.all().keys() {
+    if @pages.read(key, page => page.all(is_old)) == true { @pages.remove(key) }
+  }
+}

@@ -1,6 +1,7 @@
 // Decides whether a load is fit to collect. Nothing here waits or uses a port.
 import ./cow { Treatment }
 import ./herd { Herd }
+import ./loads { Load }
 import ./milk_book { Backlog }
 import ./milk_log { Milking, MilkLog }
 import ./names { Tag }
@@ -13,8 +14,8 @@ pub data Finding { cows: Size, verdict: Verdict }
 // When each cow was milked.
 type Times = Map<Tag, List<Moment>>
 
-pub fn judge(herd: Herd, reported: Unsaved, backlog: Backlog) -> Finding {
-  times = milking_times(herd.tank.log, backlog)
+pub fn judge(load: Load, herd: Herd, reported: Unsaved, backlog: Backlog) -> Finding {
+  times = milking_times(load, herd.tank.log, backlog)
   cows = times.keys().sorted()
   spoiled = cows.filter(tag => was_under_treatment(herd, reported, tag, times[tag]))
   suspect = cows.filter(tag => is_suspect(herd, reported, tag))
@@ -29,15 +30,18 @@ pub fn judge(herd: Herd, reported: Unsaved, backlog: Backlog) -> Finding {
   Finding { cows: cows.size, verdict }
 }
 
-fn milking_times(log: MilkLog, backlog: Backlog) -> Times {
+// A milking may be both saved and still in the backlog, which does no harm.
+fn milking_times(load: Load, log: MilkLog, backlog: Backlog) -> Times {
   var times = Times()
-  for row in log.pages.all() { row.read(page => add_times(edit times, page)) }
-  add_times(edit times, backlog.milkings)
+  for row in log.pages.all() { row.read(page => add_times(edit times, load, page)) }
+  add_times(edit times, load, backlog.milkings)
   times
 }
 
-fn add_times(edit times: Times, milkings: [Milking]) {
-  for milking in milkings { times.get_or_insert(milking.tag, []).push(milking.at) }
+fn add_times(edit times: Times, load: Load, milkings: [Milking]) {
+  for milking in milkings {
+    if load.has(milking) { times.get_or_insert(milking.tag, []).push(milking.at) }
+  }
 }
 
 // Returns whether any of these times is inside one of her saved or reported treatments.

@@ -27,6 +27,20 @@ test "a treatment spoils from the very microsecond of its first dose, until that
   milkings = List.filled_by(3, number => Milking { number, tag: "12", at: times[number] })
   if each(true, false) { herd.tank.record(milkings) } else { backlog.milkings = milkings }
 
-  expect judge(herd, reported, backlog).words()
+  expect judge(herd.tank.loads.open, herd, reported, backlog).words()
     == if is_spoiled { "cows 1 spoiled 12" } else { "cows 1 clear" }
+}
+
+test "a milking at the very time of an emptying is in the next load" {
+  var herd = Herd()
+  expect herd.register("7") and herd.register("12")
+  herd.tank.record([
+    Milking { number: 0, tag: "7", at: five - 1us },
+    Milking { number: 1, tag: "12", at: five },
+  ])
+  expect herd.tank.empty(five) == 1
+  expect herd.record("12", Report { treatments: [course(five, five, 1h)] })
+  expect herd.tank.loads.kept()
+      .map(load => judge(load, herd, Unsaved(), Backlog { count: 2 }).words())
+    == ["cows 1 clear", "cows 1 spoiled 12"]
 }
