@@ -2,6 +2,7 @@
 import server/saved_state
 import server/store
 import ./cow { Cow, Report }
+import ./milk_book { Backlog }
 import ./names { Tag }
 import ./tank { Tank }
 
@@ -14,6 +15,12 @@ pub const database = saved_state.Database<Herd>.new()
 pub fn Herd.new() -> Herd { Herd {} }
 
 pub Herd is saved_state.Stored {
+  // If the run's start couldn't be saved at first, whatever it does save still leaves a trace.
+  fn add_to_change(before: Herd, edit after: Herd, edit _tx: saved_state.Tx) {
+    has_same_cows = after.cows.all_changes(before.cows, (_, _, _) => false)
+    if not has_same_cows { after.tank.mark_running() }
+  }
+
   // This runs after every change, and nothing is saved if a rule is broken.
   fn rules(before: Herd, after: Herd, edit tx: saved_state.Tx) {
     keeps_records = after.cows.all_changes(before.cows, (_, earlier, later) => {
@@ -24,6 +31,19 @@ pub Herd is saved_state.Stored {
     kept = tx.keeps_rule("no cow or treatment is ever removed or changed", keeps_records)
     proved require kept
   }
+}
+
+// Returns what's unsaved when the server starts on these records.
+pub fn Herd.backlog_at_start(self, now: Moment) -> Backlog {
+  may_have_lost_milkings = match @tank.run {
+    :running => true
+    :stopped => false
+    :never_recorded => @cows.size() > 0  // They were written by a build that kept no milkings.
+  }
+
+  var backlog = Backlog { count: @tank.log.count }
+  if may_have_lost_milkings { backlog.losses.add(@tank.loads.open.number, now) }
+  backlog
 }
 
 // Returns false, and changes nothing, if she's registered already.

@@ -27,8 +27,10 @@ claim never uses saved_state.Database.change except [
   manager.raise_doubt,
   saving.try_again_for,
   saving.save_milkings,
+  saving.save_stop,
 ]
 
+claim never uses tank.Tank.mark_stopped except [saving.save_stop]
 claim never uses tank.Tank.empty except [manager.run]
 claim never uses herd.Herd.register except [manager.run]
 claim never uses saving.save except [manager.run, manager.raise_doubt, saving.try_again_for]
@@ -43,6 +45,8 @@ data Options is cli.Cli {
   data: cli.File?,       // the folder that holds the herd's records (data by default)
 }
 
+type CannotListen {}
+
 fn serve_stalls(address: net.Address) {
   start = clocks.start()
   has_listened = listener.serve(
@@ -53,7 +57,7 @@ fn serve_stalls(address: net.Address) {
     connection => stalls.handle_connection(edit connection, start),
     stalls.send_goodbye,
   )
-  if not has_listened { tasks.quit(1) }
+  if not has_listened { fail CannotListen {} }
 }
 
 fn serve_manager(address: net.Address, manager_tokens: config.Tokens) {
@@ -66,7 +70,19 @@ fn serve_manager(address: net.Address, manager_tokens: config.Tokens) {
     manager.send_goodbye,
     background: saving.keep_trying,
   )
-  if not has_listened { tasks.quit(1) }
+  if not has_listened { fail CannotListen {} }
+}
+
+// Returns false if either port couldn't be opened, which closes the other.
+fn serve(options: Options, manager_tokens: config.Tokens) -> Bool {
+  _ = tasks.all(
+    () => serve_stalls(options.stalls),
+    () => serve_manager(options.manager, manager_tokens),
+  ) catch CannotListen(_) {
+    return false
+  }
+
+  true
 }
 
 fn main() {
@@ -75,13 +91,12 @@ fn main() {
   manager_tokens = tokens.from_env()
   folder: Path = options.data?.path() else "data"
   with saved_state.Store = database.open_in(folder), Reports = ReportBook() {
-    with Milkings = MilkBook(database.state().tank.backlog_at_start()) {
+    with Milkings = MilkBook(database.state().backlog_at_start(Clock.now())) {
       database.upkeep().run(() => {
-        _ = tasks.all(
-          () => serve_stalls(options.stalls),
-          () => serve_manager(options.manager, manager_tokens),
-        )
+        saving.try_at_start()
+        has_served = serve(options, manager_tokens)
         saving.try_before_stopping()
+        if not has_served { tasks.quit(1) }
       })
     }
   }

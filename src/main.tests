@@ -3,8 +3,8 @@ import fake_net
 import tasks
 import time
 import server/scenarios {
-  checkpoint, close, connect_to, count_writes_containing, kill, move_clock, power_loss,
-  send_sigterm, set_disk_fault, start, wait, write_bytes,
+  becomes_true, checkpoint, close, connect_to, count_writes_containing, kill, move_clock,
+  power_loss, send_sigterm, set_disk_fault, start, wait, write_bytes,
 }
 
 with scenarios
@@ -975,6 +975,39 @@ fn broken_disk(fault: scenarios.DiskFault) {
   check("LOAD", "OK load 3 open cows 1 spoiled 15")
 }
 
+fn crash() {
+  set_time("18:00")
+  check("EMPTIED 18:00", "OK load 3 emptied 18:00 cows 1 spoiled 15")
+  milk_at("18:10", ["14"])
+  wait(10m)
+  kill()
+  set_time("18:30")
+  start([])
+  connect_manager("manager")
+  set_time("19:00")
+  check("LOAD", "OK load 4 open cows 1 incomplete")
+  check("EMPTIED 18:25", "OK load 4 emptied 18:25 cows 1 incomplete")
+  check("EMPTIED 18:40", "OK load 5 emptied 18:40 cows 0 incomplete")
+  check("LOAD", "OK load 6 open cows 0 clear")
+
+  restart()
+  check("LOAD 4", "OK load 4 emptied 18:25 cows 1 incomplete")
+  check("LOAD 5", "OK load 5 emptied 18:40 cows 0 incomplete")
+  check("LOAD 6", "OK load 6 open cows 0 clear")
+}
+
+fn many_emptyings() {
+  set_time("20:00")
+  for minute in 0..56 {
+    at = "19:{minute.zero_pad(2)}"
+    check("EMPTIED {at}", "OK load {6 + minute} emptied {at} cows 0 clear")
+  }
+
+  check("LOAD", "OK load 62 open cows 0 clear")
+  check("LOAD 1", "ERR unknown-load")
+  check("LOAD 2", "OK load 2 emptied 16:30 cows 2 spoiled 7")
+}
+
 test "a day of milkings, late treatments, emptyings and failures" {
   with_server(() => {
     first_milking()
@@ -982,6 +1015,8 @@ test "a day of milkings, late treatments, emptyings and failures" {
     late_emptying()
     widened_course()
     broken_disk(each(:full, :error))
+    crash()
+    many_emptyings()
   })
 }
 
@@ -1074,6 +1109,115 @@ test "a load is suspect until the correction has been saved" {
     set_disk_fault(:ok)
     wait(1m)
     check("LOAD", "OK load 1 open cows 1 clear")
+  })
+}
+
+// ## Incomplete loads
+
+test "a crash is noticed however soon after the start it comes" {
+  with_server(() => {
+    if each(true, false) {
+      send_sigterm()
+      start([])
+    }
+
+    power_loss()
+    start([])
+    connect_manager("manager")
+    check("LOAD", "OK load 1 open cows 0 incomplete")
+  })
+}
+
+test "a stop that loses anything leaves the load incomplete" {
+  with_server(() => {
+    register("12")
+    set_disk_fault(each(:full, :slow(5m)))
+    (connection, line) =
+      each(("stall", "HELLO stall\nMILK 12"), ("manager", treat_12), ("manager", "TREAT 12 pen"))
+    _ = write_bytes(connection, "{line}\n", 100ms)
+
+    since = checkpoint()
+    send_sigterm()
+    expect since.was_logged("couldn't save everything")
+    set_disk_fault(:ok)
+    start([])
+    connect_manager("manager")
+    expect send("manager", "LOAD").ends_with(" incomplete")
+  })
+}
+
+test "a crash counts while the disk is full, and isn't forgotten by the next stop" {
+  with_server(() => {
+    register("12")
+    set_disk_fault(:full)
+    kill_and_restart()
+    check("LOAD", "OK load 1 open cows 0 incomplete")
+    if each(true, false) {
+      set_disk_fault(:ok)
+      wait(1m)
+    }
+
+    restart()
+    check("LOAD", "OK load 1 open cows 0 incomplete")
+  })
+}
+
+test "a run that started on a full disk leaves a trace with the first thing that it saves" {
+  with_server(() => {
+    register("12")
+    send_sigterm()
+    set_disk_fault(:full)
+    start([])
+    connect_manager("manager")
+    milk(["12"])
+
+    set_disk_fault(:ok)
+    request = each("REGISTER 13", "TREAT 12 none {dose_time} 0h")
+    expect becomes_true(1m, () => send("manager", request).starts_with("OK"))
+    kill_and_restart()
+    expect send("manager", "LOAD").ends_with(" incomplete")
+  })
+}
+
+test "a start that can't open a port isn't a crash" {
+  with_server(() => {
+    send_sigterm()
+    since = checkpoint()
+    scenarios.listen_at("squatter", each(scenarios.port, manager_port))
+    start([])
+    expect since.exit_codes() == [1]
+    close("squatter")
+    start([])
+    connect_manager("manager")
+    check("LOAD", "OK load 1 open cows 0 clear")
+  })
+}
+
+// This runs many times, with a crash, a power loss, a full disk or a failed sync at each write.
+test "whatever fails, a load that's clear has all of its cows, and an emptying's OK is kept" {
+  set_time_limit(120s)
+  with_server(() => {
+    for tag in ["7", "12"] { register(tag) }
+    open_session("stall")
+    emptied = "EMPTIED 2027-03-01T10:00:00Z"
+    (first, reply, second) = simulate(() => {
+      before = send("stall", "MILK 7")
+      set_time("10:00")
+      closed = send("manager", emptied)
+      after = send("stall", "MILK 12")
+      start([])
+      (before, closed, after)
+    })
+
+    connect_manager("manager")
+    if reply.starts_with("OK") { expect send("manager", "LOAD 1") == reply }
+    expect becomes_true(1m, () => send("manager", emptied).starts_with("OK"))
+    for i, answer in [first, second] {
+      described = send("manager", "LOAD {i + 1}")
+      if answer.starts_with("TANK") {
+        expect described.ends_with("cows 1 clear") or described.ends_with("incomplete")
+      }
+    }
   })
 }
 

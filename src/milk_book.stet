@@ -1,5 +1,6 @@
 // The milkings that aren't known to be on disk. A stall only adds to this book, so it never waits
 // for the disk.
+import ./losses { Losses }
 import ./milk_log { Milking }
 import ./names { Tag }
 
@@ -8,7 +9,8 @@ pub shared port Milkings = MilkBook { add, forget_saved, unsaved }
 // Some of these may have been saved since the book was last cleared.
 pub data Backlog {
   milkings: List<Milking> = [],
-  count: Size,  // How many milkings there have ever been, saved or not.
+  count: Size,                // How many milkings there have ever been, saved or not.
+  losses: Losses = Losses(),  // Those that this run knows of, which stay here once they're saved.
 }
 
 pub type MilkBook { backlog: Frozen<Backlog> }

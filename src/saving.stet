@@ -37,14 +37,24 @@ pub fn save(tag: Tag, report: Report) {
   forget_saved(tag)
 }
 
-// Returns once every milking from before the call is on disk.
+// Returns once the run's start is on disk, with every milking and loss from before the call.
 pub fn save_milkings() {
   count = Milkings.unsaved().count
-  while database.state().tank.log.count < count {
+  losses = copy Milkings.unsaved().losses
+  while not database.state().tank.has_recorded(count, losses) {
     oldest = copy Milkings.unsaved().milkings.first_items(max_milkings_at_once)
-    database.change(rules.no_caller(), (herd, _) => herd.tank.record(oldest))
+    database.change(rules.no_caller(), (herd, tx) => {
+      if oldest.is_empty() { tx.allow_when_full() }
+      herd.tank.record(oldest, losses)
+    })
+
     Milkings.forget_saved(database.state().tank.log.count)
   }
+}
+
+// This comes before any stall is answered, so that a crash is noticed however soon it comes.
+pub fn try_at_start() {
+  save_milkings() catch e { Log.line("can't record that the server has started: {e}") }
 }
 
 // Runs until it's canceled.
@@ -54,8 +64,33 @@ pub fn keep_trying() {
 
 // The try has a time limit, so that the tags are logged even if the disk has hung.
 pub fn try_before_stopping() {
-  tasks.limit_waits(last_try_timeout, try_again)
+  tasks.limit_waits(last_try_timeout, () => {
+    try_again()
+    if not save_stop() {
+      Log.line("the stop couldn't save everything, so the load is incomplete")
+    }
+  })
+
   for tag, _ in Reports.unsaved() { Log.line("cow {tag} has something unsaved, which is lost") }
+}
+
+// Records an orderly stop if nothing is unsaved, and returns whether it did.
+fn save_stop() -> Bool {
+  if not is_all_saved() { return false }
+  database.change(rules.no_caller(), (herd, tx) => {
+    tx.allow_when_full()
+    herd.tank.mark_stopped()
+  }) catch _ {
+    return false
+  }
+
+  true
+}
+
+fn is_all_saved() -> Bool {
+  tank = database.state().tank
+  backlog = Milkings.unsaved()
+  Reports.unsaved().is_empty() and tank.has_recorded(backlog.count, backlog.losses)
 }
 
 fn try_again() {

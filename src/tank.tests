@@ -3,7 +3,7 @@ test "milkings are removed with their load, and no sooner" (sizes: [u8; 70]) {
   for day, size in sizes {
     at = Moment.epoch() + 24h * day
     first = tank.log.count
-    tank.record(List.filled_by(size, i => Milking { number: first + i, tag: "12", at }))
+    tank.record(List.filled_by(size, i => Milking { number: first + i, tag: "12", at }), Losses())
     expect tank.empty(at + 1h) == day + 1
   }
 

@@ -7,7 +7,7 @@ import ./milk_log { Milking, MilkLog }
 import ./names { Tag }
 import ./reports { Unsaved }
 
-pub type Verdict = spoiled(List<Tag>) | suspect(List<Tag>) | clear
+pub type Verdict = spoiled(List<Tag>) | suspect(List<Tag>) | incomplete | clear
 
 pub data Finding { cows: Size, verdict: Verdict }
 
@@ -23,6 +23,8 @@ pub fn judge(load: Load, herd: Herd, reported: Unsaved, backlog: Backlog) -> Fin
     :spoiled(spoiled)
   } else if not suspect.is_empty() {
     :suspect(suspect)
+  } else if herd.tank.losses.affects(load) or backlog.losses.affects(load) {
+    :incomplete
   } else {
     :clear
   }
@@ -68,6 +70,7 @@ pub fn Finding.words(self) -> Text {
   match @verdict {
     :spoiled(tags) => "cows {@cows} spoiled {tags.join(" ")}"
     :suspect(tags) => "cows {@cows} suspect {tags.join(" ")}"
+    :incomplete => "cows {@cows} incomplete"
     :clear => "cows {@cows} clear"
   }
 }

@@ -1,4 +1,5 @@
 import ./cow { Report }
+import ./losses { Losses }
 
 const five = Moment.epoch() + 5h
 
@@ -25,7 +26,7 @@ test "a treatment spoils from the very microsecond of its first dose, until that
   // The date is set back twice.
   times = [five + 9h, five, five - 9h]
   milkings = List.filled_by(3, number => Milking { number, tag: "12", at: times[number] })
-  if each(true, false) { herd.tank.record(milkings) } else { backlog.milkings = milkings }
+  if each(true, false) { herd.tank.record(milkings, Losses()) } else { backlog.milkings = milkings }
 
   expect judge(herd.tank.loads.open, herd, reported, backlog).words()
     == if is_spoiled { "cows 1 spoiled 12" } else { "cows 1 clear" }
@@ -34,13 +35,32 @@ test "a treatment spoils from the very microsecond of its first dose, until that
 test "a milking at the very time of an emptying is in the next load" {
   var herd = Herd()
   expect herd.register("7") and herd.register("12")
-  herd.tank.record([
-    Milking { number: 0, tag: "7", at: five - 1us },
-    Milking { number: 1, tag: "12", at: five },
-  ])
+  herd.tank.record(
+    [Milking { number: 0, tag: "7", at: five - 1us }, Milking { number: 1, tag: "12", at: five }],
+    Losses(),
+  )
   expect herd.tank.empty(five) == 1
   expect herd.record("12", Report { treatments: [course(five, five, 1h)] })
   expect herd.tank.loads.kept()
       .map(load => judge(load, herd, Unsaved(), Backlog { count: 2 }).words())
     == ["cows 1 clear", "cows 1 spoiled 12"]
+}
+
+test "after a crash, a load is incomplete if it begins even a microsecond before the restart" {
+  var herd = Herd()
+  expect herd.tank.empty(five - 1h) == 1
+  herd.tank.mark_running()
+  herd.tank.record([], herd.backlog_at_start(five).losses)
+  for at in [five - 1us, five] { _ = herd.tank.empty(at) }
+  verdicts =
+    herd.tank.loads.kept().map(load => judge(load, herd, Unsaved(), Backlog { count: 0 }).verdict)
+  expect verdicts == [:clear, :incomplete, :incomplete, :clear]
+}
+
+test "records that have cows but no run are taken for a crash" {
+  var herd = Herd()
+  open = herd.tank.loads.open
+  expect judge(open, herd, Unsaved(), herd.backlog_at_start(five)).words() == "cows 0 clear"
+  expect herd.register("12")
+  expect judge(open, herd, Unsaved(), herd.backlog_at_start(five)).words() == "cows 0 incomplete"
 }
