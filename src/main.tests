@@ -338,7 +338,7 @@ test "a cow goes to the tank once she's registered, except during her withdrawal
     for tag in ["12", "13"] { register(tag) }
     expect ask("12") == "TANK 12"
 
-    expect send("manager", treat_12) == treated_12
+    expect send("manager", treat_12) == "{treated_12} spoils 1"
     expect send("stall", "MILK 12") == withheld_12
     expect send("stall", "MILK 13") == "TANK 13"
     expect send("manager", "REGISTER 12") == "OK 12 already-registered"
@@ -409,13 +409,16 @@ test "a treatment governs every answer after it's acknowledged, while other stal
     register("12")
     for i in 0..3 { open_session("stall-{i}") }
     simulate(only: [], () => {
-      _ = tasks.all(
+      (acknowledgement, answers) = tasks.all(
         () => {
-          expect send("manager", treat_12) == treated_12
+          reply = send("manager", treat_12)
           expect send("stall-2", "MILK 12") == withheld_12
+          reply
         },
         () => tasks.map_index(2, i => send("stall-{i}", "MILK 12")),
       )
+      expect acknowledgement
+        == if answers.has("TANK 12") { "{treated_12} spoils 1" } else { treated_12 }
     })
 
     for i in 0..3 { expect send("stall-{i}", "MILK 12") == withheld_12 }
@@ -930,7 +933,7 @@ fn late_treatments() {
   check("TREAT 7 oxytocin 04:00 1h", "OK 7 withdrawal-ended 05:00")
   check("LOAD", "OK load 1 open cows 3 clear")
   for _ in 0..2 {
-    check("TREAT 12 pen 05:10 4d", "OK 12 withdrawal-ends 2027-03-05T05:10:00.000Z")
+    check("TREAT 12 pen 05:10 4d", "OK 12 withdrawal-ends 2027-03-05T05:10:00.000Z spoils 1")
   }
 
   check("LOAD", "OK load 1 open cows 3 spoiled 12")
@@ -955,7 +958,7 @@ fn widened_course() {
   check("LOAD", "OK load 2 open cows 2 suspect 7")
   check("TREAT 7 pen 20:00 4d", treated_7)
   check("LOAD", "OK load 2 open cows 2 clear")
-  check("TREAT 7 pen 20:00 4d from 04:30", treated_7)
+  check("TREAT 7 pen 20:00 4d from 04:30", "{treated_7} spoils 1 2")
   check("TREAT 7 pen 20:00 4d", treated_7)
   restart()
   check("LOAD 1", "OK load 1 emptied 15:00 cows 3 spoiled 12 7")
@@ -1006,6 +1009,7 @@ fn many_emptyings() {
   check("LOAD", "OK load 62 open cows 0 clear")
   check("LOAD 1", "ERR unknown-load")
   check("LOAD 2", "OK load 2 emptied 16:30 cows 2 spoiled 7")
+  check("TREAT 7 pen 20:00 4d from 04:30", "{treated_7} spoils 2")
 }
 
 test "a day of milkings, late treatments, emptyings and failures" {
@@ -1369,7 +1373,9 @@ table Mistake | rest: Str                              | error: Str {
 type Step =
   | register_cow(CowNumber)
   | treat_cow(CowNumber, Hours)
+  | treat_with_course(CowNumber, Hours)
   | mistype(CowNumber, Mistake)
+  | empty_tank(hours_ago: DateChange)
   | hello
   | ping
   | pause
@@ -1380,8 +1386,16 @@ type Step =
   | break_disk(Fault)
   | mend_disk
 
-// A cow, and the last hour in which a treatment keeps her milk out.
-type Period { number: Int, last_hour: Int }
+// A cow, and the last hour in which a treatment keeps her milk out. It spoils her milkings from
+// `first_hour` on.
+type Period { number: Int, last_hour: Int, first_hour: Int = 1 }
+
+type Milked { number: Int, hour: Int, load: Int }
+type Crash { open_load: Int, restart_hour: Int }
+
+fn Period.spoils(self, milked: Milked) -> Bool {
+  milked.number == @number and @first_hour <= milked.hour <= @last_hour
+}
 
 // The rules of the spec and README.md, in whole hours since the scene began. It calls none of the
 // server's code.
@@ -1395,11 +1409,23 @@ type Farm {
   unsaved_doubts: Map<Int, Bool> = Map(),  // Whether she'll still be in doubt once all is saved.
   fault: Fault? = none,
   has_had_no_room: Bool = false,  // The server started on a full disk, which hasn't been mended.
-  pauses_since_heartbeat: Int? = none,  // This is none if there's no session.
+  heartbeat_ms: Int? = none,      // This is none if there's no session.
+  milkings: List<Milked> = [],
+  surely_saved: Int = 0,          // How many of them have had time to be saved.
+  emptied_hours: List<Int> = [],  // The tank is emptied on the hour, before that hour's milkings.
+  crashes: List<Crash> = [],
+  unsaved_crash: Crash? = none,
+  is_start_saved: Bool = true,
 }
 
-// A pause is 9 seconds, so a session outlasts one of them but not two.
-fn Farm.is_live(self) -> Bool { @pauses_since_heartbeat is some(pauses) and pauses < 2 }
+fn Farm.is_live(self) -> Bool {
+  @heartbeat_ms is some(at) and checkpoint().since - at < 15_000
+}
+
+// Each request takes about 0.15 s, so none is sent within a second of the session's end.
+fn Farm.keep_clear_of_expiry(self) {
+  if @heartbeat_ms is some(at) and 14_000 < checkpoint().since - at < 16_000 { wait(2s) }
+}
 
 fn Farm.is_in_doubt(self, number: Int) -> Bool {
   @saved_doubts.has(number) or @unsaved_doubts.has(number)
@@ -1413,7 +1439,7 @@ fn Farm.save_doubt(edit self, number: Int, is_in_doubt: Bool) {
 fn end_of(last_hour: Int) -> Text { "2027-03-01T{(9 + last_hour).zero_pad(2)}:30:00.000Z" }
 
 fn Farm.answer(self, number: Int) -> Text {
-  if @pauses_since_heartbeat is none { return "DIVERT {number} no-session" }
+  if @heartbeat_ms is none { return "DIVERT {number} no-session" }
   if not @is_live() { return "DIVERT {number} session-expired" }
   if not @registered.has(number) { return "DIVERT {number} unknown-cow" }
 
@@ -1421,13 +1447,95 @@ fn Farm.answer(self, number: Int) -> Text {
   periods = (@saved + @unsaved).filter(period => period.number == number)
   if periods.max_by(period => period.last_hour) is some(longest)
       and min(@hour, @counted_hour) <= longest.last_hour {
-    if not @saved.has(longest) { return "DIVERT {number} unsaved-treatment" }
+    is_saved =
+      @saved.any(period => period.number == number and period.last_hour == longest.last_hour)
+    if not is_saved { return "DIVERT {number} unsaved-treatment" }
     if @is_in_doubt(number) { return "DIVERT {number} refused-treatment" }
     if @hour > longest.last_hour { return "DIVERT {number} clock-jumped" }
     return "DIVERT {number} withheld {end_of(longest.last_hour)}"
   }
 
   if @is_in_doubt(number) { "DIVERT {number} refused-treatment" } else { "TANK {number}" }
+}
+
+fn Farm.open_load(self) -> Int { @emptied_hours.size + 1 }
+
+fn start_of(hour: Int) -> Text {
+  time.format(Moment.from_seconds(1_803_859_200) + 1h * (9 + hour))
+}
+
+fn Farm.is_incomplete(self, load: Int) -> Bool {
+  crashes = if @unsaved_crash is some(crash) { @crashes + [crash] } else { copy @crashes }
+  crashes.any(crash => {
+    load == crash.open_load
+      or (load > crash.open_load and @emptied_hours[load - 2] <= crash.restart_hour)
+  })
+}
+
+fn Farm.description(self, load: Int) -> Text {
+  milkings = @milkings.filter(milked => milked.load == load)
+  cows = [0, 1].filter(number => milkings.any(milked => milked.number == number))
+  periods = (@saved + @unsaved).filter(period => milkings.any(milked => period.spoils(milked)))
+  spoiled = cows.filter(number => periods.any(period => period.number == number))
+  suspect = cows.filter(number => @is_in_doubt(number))
+  verdict = if not spoiled.is_empty() {
+    "spoiled{listed(spoiled)}"
+  } else if not suspect.is_empty() {
+    "suspect{listed(suspect)}"
+  } else if @is_incomplete(load) {
+    "incomplete"
+  } else {
+    "clear"
+  }
+
+  state = if @emptied_hours.get(load - 1) is some(hour) {
+    "emptied {start_of(hour)}"
+  } else {
+    "open"
+  }
+
+  "OK load {load} {state} cows {cows.size} {verdict}"
+}
+
+fn listed(numbers: [Int]) -> Text { numbers.map(number => " {number}").join("") }
+
+fn Farm.check_loads(self) {
+  loads = List.filled_by(@open_load(), i => i + 1)
+  expect send("manager", loads.map(load => "LOAD {load}").join("\n"))
+    == loads.map(load => @description(load)).join("\n")
+}
+
+fn Farm.empty_tank(edit self, hour: Int) {
+  reply = send("manager", "EMPTIED {start_of(hour)}")
+  if @emptied_hours.last() != hour {
+    if hour > @hour or @emptied_hours.any(earlier => hour < earlier) {
+      expect reply == "ERR bad-time"
+      return
+    }
+
+    if @fault is not none {
+      expect reply == "ERR not-saved"
+      return
+    }
+
+    closed = @open_load()
+    for edit milked in @milkings {
+      if milked.load == closed and milked.hour >= hour { milked.load += 1 }
+    }
+
+    @emptied_hours.push(hour)
+    @save_milkings()
+  }
+
+  expect reply == @description(@emptied_hours.size)
+}
+
+// There has been time or cause to save the milkings, and the run's start.
+fn Farm.save_milkings(edit self) {
+  if @fault is not none { return }
+  @surely_saved = @milkings.size
+  @is_start_saved = true
+  if @unsaved_crash.take() is some(crash) { @crashes.push(crash) }
 }
 
 // Sends a command, and returns whether it was acknowledged. A repeat has nothing to write, so it
@@ -1446,14 +1554,18 @@ fn Farm.register_cow(edit self, number: Int) {
 }
 
 fn Farm.treat_cow(edit self, period: Period) {
-  command = "TREAT {period.number} drug 2027-03-01T09:30:00Z {period.last_hour}h"
+  course = if period.first_hour == 1 { "" } else { " from {start_of(period.first_hour)}" }
+  command = "TREAT {period.number} drug 2027-03-01T09:30:00Z {period.last_hour}h{course}"
   if not @registered.has(period.number) {
     expect send("manager", command) == "ERR unknown-cow"
     return
   }
 
   tense = if @hour <= period.last_hour { "ends" } else { "ended" }
-  acknowledgement = "OK {period.number} withdrawal-{tense} {end_of(period.last_hour)}"
+  var loads = @milkings.filter(milked => period.spoils(milked)).map(milked => milked.load).sorted()
+  loads.dedup()
+  spoils = if loads.is_empty() { "" } else { " spoils{listed(loads)}" }
+  acknowledgement = "OK {period.number} withdrawal-{tense} {end_of(period.last_hour)}{spoils}"
   was_in_doubt = @is_in_doubt(period.number)
   if @saves(command, acknowledgement, @saved.has(period) and not was_in_doubt) {
     @saved.push(period)
@@ -1474,7 +1586,7 @@ fn Farm.mistype(edit self, number: Int, mistake: Mistake) {
 fn Farm.reconnect(edit self) {
   connect_manager("manager")
   open_session("stall")
-  @pauses_since_heartbeat = 0
+  @heartbeat_ms = checkpoint().since
 }
 
 // Whatever was waiting for the disk is saved, with no help from the manager.
@@ -1482,6 +1594,7 @@ fn Farm.mend_disk(edit self) {
   set_disk_fault(:ok)
   @fault = none
   @has_had_no_room = false
+  @save_milkings()
   @saved += @unsaved
   @unsaved = []
   for number, is_in_doubt in replace(edit @unsaved_doubts, Map()) {
@@ -1495,18 +1608,33 @@ fn Farm.has_unsaved(self, number: Int) -> Bool {
 }
 
 // Starts the server after it has stopped. What was still unsaved is lost.
-fn Farm.start_again(edit self) {
+fn Farm.start_again(edit self, has_saved_all: Bool) {
   @unsaved = []
   @unsaved_doubts.clear()
+
+  // A run that could save nothing leaves no trace, but the crash before it still shows.
+  has_crashed = if @is_start_saved { not has_saved_all } else { @unsaved_crash is not none }
+  @unsaved_crash = if has_crashed {
+    Crash { open_load: @open_load(), restart_hour: @hour }
+  } else {
+    none
+  }
+
+  // The latest milkings may or may not have been saved.
+  count = saved_milkings("0") + saved_milkings("1")
+  expect @surely_saved <= count <= @milkings.size
+  @milkings.truncate(count)
 
   // The store doesn't start on a disk that can't sync, though it does on a full one.
   if @fault is some(:failing_syncs) { @mend_disk() }
   @has_had_no_room = @fault is some(:full)
+  @is_start_saved = false
+  @save_milkings()
 
   start([])
   connect_manager("manager")
   connect_to("stall", scenarios.port)
-  @pauses_since_heartbeat = none
+  @heartbeat_ms = none
   @counted_hour = @hour
 }
 
@@ -1515,28 +1643,32 @@ fn Farm.play(edit self, step: Step) {
   match step {
     :register_cow(number) => @register_cow(number)
     :treat_cow(number, last_hour) => @treat_cow(Period { number, last_hour })
+    :treat_with_course(number, last_hour) => @treat_cow(Period { number, last_hour, first_hour: 0 })
     :mistype(number, mistake) => @mistype(number, mistake)
+    :empty_tank(hours_ago) => @empty_tank(@hour - hours_ago)
     :hello => {
       expect send("stall", "HELLO stall") == "OK 15"
-      @pauses_since_heartbeat = 0
+      @heartbeat_ms = checkpoint().since
     }
     :ping => {
+      @keep_clear_of_expiry()
       expect (send("stall", "PING") == "OK 15") == @is_live()
-      if @is_live() { @pauses_since_heartbeat = 0 }
+      if @is_live() { @heartbeat_ms = checkpoint().since }
     }
     :pause => {
       wait(9s)
-      @pauses_since_heartbeat = @pauses_since_heartbeat.map(pauses => pauses + 1)
+      @save_milkings()
     }
     :next_hour => {
       wait(1h, jumps: 4)
+      @save_milkings()
       @hour += 1
       @counted_hour += 1
       @reconnect()
     }
     :power_cut => {
       power_loss()
-      @start_again()
+      @start_again(has_saved_all: false)
     }
     :orderly_stop(mends_disk) => {
       since = checkpoint()
@@ -1552,7 +1684,8 @@ fn Farm.play(edit self, step: Step) {
         expect since.was_logged(lost_for("{number}")) == @has_unsaved(number)
       }
 
-      @start_again()
+      @save_milkings()
+      @start_again(has_saved_all: @fault is none)
     }
     :change_date(hours) => {
       move_clock(1h * hours)
@@ -1569,15 +1702,20 @@ fn Farm.play(edit self, step: Step) {
     }
   }
 
+  @keep_clear_of_expiry()
   for number in 0..2 {
     since = checkpoint()
     answer = @answer(number)
     expect send("stall", "MILK {number}") == answer
     expect since.was_logged("was told \"{answer}\"")
+    if answer.starts_with("TANK") {
+      @milkings.push(Milked { number, hour: @hour, load: @open_load() })
+    }
   }
+
+  @check_loads()
 }
 
-// Each step takes about 0.3 s, so 16 of them and one pause are still within a session's 15 s.
 test "after any steps, the stall is told what the spec's rule says" (steps: [Step; 16]) {
   set_time_limit(120s)
   with_server(() => {
@@ -1605,6 +1743,10 @@ test "the same goes for a herd under treatment" (first: Hours, steps: [Step; 16]
   play_with_herd([Step.treat_cow(0, first)] + steps)
 }
 
+test "a treatment that's typed after her milking spoils its load, in the model too" {
+  play_with_herd([:next_hour, :treat_cow(0, 1), :empty_tank(0), :treat_with_course(1, 1)])
+}
+
 type Line = valid(CowNumber, Hours) | refused(CowNumber, Mistake)
 
 fn Line.step(self) -> Step {
@@ -1629,4 +1771,35 @@ test "the same goes for what's reported while the disk is broken" (
       + steps
       + [Step.mend_disk, :power_cut]
   )
+}
+
+type TankStep =
+  | empty(hours_ago: DateChange)
+  | course(CowNumber, Hours)
+  | next_hour
+  | change_date(hours: DateChange)
+  | power_cut
+  | orderly_stop
+  | break_disk(Fault)
+  | mend_disk
+
+fn TankStep.step(self) -> Step {
+  match self {
+    :empty(hours_ago) => :empty_tank(hours_ago)
+    :course(number, hours) => :treat_with_course(number, hours)
+    :next_hour => :next_hour
+    :change_date(hours) => :change_date(hours)
+    :power_cut => :power_cut
+    :orderly_stop => :orderly_stop(mends_disk: false)
+    :break_disk(fault) => :break_disk(fault)
+    :mend_disk => :mend_disk
+  }
+}
+
+// Random steps seldom leave milkings in several loads.
+test "the same goes for loads that are emptied late" (days: [(TankStep, TankStep, DateChange); 4]) {
+  set_time_limit(120s)
+  play_with_herd(days.flat_map(((first, second, hours_ago)) => {
+    [first.step(), :next_hour, second.step(), :empty_tank(hours_ago)]
+  }))
 }

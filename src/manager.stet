@@ -207,7 +207,14 @@ fn treat(tag: Tag, treatment: Treatment) -> Text {
 
   // A period that has ended already may come from a mistyped date, so the reply points it out.
   tense = if Clock.now() < treatment.ends() { "ends" } else { "ended" }
-  "OK {tag} withdrawal-{tense} {time.format(treatment.ends())}"
+  reply = "OK {tag} withdrawal-{tense} {time.format(treatment.ends())}"
+
+  loads = verdict.loads_spoiled_by(tag, treatment, database.state().tank, Milkings.unsaved())
+  if loads.is_empty() {
+    reply
+  } else {
+    "{reply} spoils {loads.map(number => "{number}").join(" ")}"
+  }
 }
 
 fn empty_tank(at: Moment) -> Text {

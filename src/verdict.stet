@@ -6,6 +6,7 @@ import ./milk_book { Backlog }
 import ./milk_log { Milking, MilkLog }
 import ./names { Tag }
 import ./reports { Unsaved }
+import ./tank { Tank }
 
 pub type Verdict = spoiled(List<Tag>) | suspect(List<Tag>) | incomplete | clear
 
@@ -64,6 +65,22 @@ fn covers_any(treatment: Treatment, in_order: [Moment]) -> Bool {
 fn is_suspect(herd: Herd, reported: Unsaved, tag: Tag) -> Bool {
   saved = herd.cows.read(tag, cow => cow.doubt) else panic("a registered cow is never removed")
   reports.is_in_doubt(reported, tag, saved)
+}
+
+// Returns the numbers of the kept loads that have a milking of this cow inside this treatment.
+pub fn loads_spoiled_by(tag: Tag, treatment: Treatment, tank: Tank, backlog: Backlog) -> List<Int> {
+  var inside = List<Milking>()
+  for row in tank.log.pages.all() {
+    inside += row.read(page => milkings_inside(tag, treatment, page))
+  }
+
+  inside += milkings_inside(tag, treatment, backlog.milkings)
+  spoiled = tank.loads.kept().filter(load => inside.any(milking => load.has(milking)))
+  spoiled.map(load => load.number)
+}
+
+fn milkings_inside(tag: Tag, treatment: Treatment, milkings: [Milking]) -> List<Milking> {
+  milkings.filter(milking => treatment.covers(milking.at) and milking.tag == tag)
 }
 
 pub fn Finding.words(self) -> Text {
