@@ -4,7 +4,7 @@ import ./losses { Losses }
 import ./milk_log { Milking }
 import ./names { Tag }
 
-pub shared port Milkings = MilkBook { add, forget_saved, unsaved }
+pub shared port Milkings = MilkBook { add, add_loss, forget_saved, unsaved }
 
 // Some of these may have been saved since the book was last cleared.
 pub data Backlog {
@@ -24,9 +24,17 @@ pub fn MilkBook.add(edit self, tag: Tag, at: Moment) {
   })
 }
 
+// Notes that a milking couldn't be kept.
+pub fn MilkBook.add_loss(edit self, open_load: Int, at: Moment) {
+  @backlog.edit_value(backlog => backlog.losses.add(open_load, at + 1us))
+}
+
 // `saved_count` is how many milkings have ever been saved.
 pub fn MilkBook.forget_saved(edit self, saved_count: Size) {
-  @backlog.edit_value(backlog => backlog.milkings.retain(milking => milking.number >= saved_count))
+  @backlog.edit_value(backlog => {
+    saved = backlog.milkings.partition_point(milking => milking.number < saved_count)
+    backlog.milkings.remove_range(0, saved)
+  })
 }
 
 // Don't hold the result across a wait, or the next milking has to copy it.

@@ -5,8 +5,8 @@ import ./names { Tag }
 // Milkings are numbered from 0, so that one whose save is repeated is still kept once.
 pub data Milking { number: Size, tag: Tag, at: Moment }
 
-// A row for each milking would make a restart too slow, so a page is added to until it has this
-// many.
+// A row for each milking would make a restart too slow, and a very long one would hold up the
+// stalls while it's written. So a page is added to until it has this many.
 const full_page_size = 64
 
 pub type MilkLog {
@@ -22,14 +22,17 @@ pub fn MilkLog.new() -> MilkLog { MilkLog {} }
 // Adds those that haven't been saved yet. They have to be in order, with none skipped.
 pub fn MilkLog.add(edit self, milkings: [Milking]) {
   fresh = milkings.filter(milking => milking.number >= @count)
-  if fresh.is_empty() { return }
   if not every i, milking in fresh { milking.number == @count + i } {
     panic("a milking was skipped")
   }
 
-  var page = @pages.get(@last_page) else []
+  for part in fresh.chunks(full_page_size) { @add_to_last_page(part) }
   @count += fresh.size
-  page.append(fresh)
+}
+
+fn MilkLog.add_to_last_page(edit self, milkings: [Milking]) {
+  var page = @pages.get(@last_page) else []
+  page.extend(milkings)
   is_full = page.size >= full_page_size
   @pages.put(@last_page, page)
   if is_full { @last_page += 1 }

@@ -16,3 +16,9 @@ test "milkings that are saved one by one share their pages" {
   for number in 0..130 { log.add([Milking { number, tag: "12", at: Moment.epoch() }]) }
   expect log.pages.all().values().map(page => page.size) == [64, 64, 2]
 }
+
+test "a long backlog is spread over short pages" {
+  var log = MilkLog()
+  log.add(List.filled_by(130, number => Milking { number, tag: "12", at: Moment.epoch() }))
+  expect log.pages.all().values().map(page => page.size) == [64, 64, 2]
+}

@@ -15,8 +15,8 @@ const last_try_timeout = 10s
 // The store syncs the changes that are under way together, so a long backlog needs few syncs.
 const max_saves_at_once = 256
 
-// This keeps one change to a few megabytes, however long the disk has been broken.
-const max_milkings_at_once = 50_000
+// This keeps one change to about a megabyte, however long the disk has been broken.
+const max_milkings_at_once = 25_000
 
 // Returns once the report is on disk. A report may be saved twice, or after a later one.
 pub fn save(tag: Tag, report: Report) {

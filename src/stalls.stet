@@ -1,16 +1,22 @@
 // Handles one stall's connection. Its session belongs to the connection, and ends with it.
 import net
+import server/config
 import server/listener { Connection }
 import server/saved_state
 import ./clocks
 import ./herd { database, Herd }
 import ./interlock
 import ./milk_book { Milkings }
+import ./names { Tag }
 import ./reports { Reports }
 import ./session { Session }
 import ./stall_protocol { Reason, Reply }
 
 const max_line_size = 256
+
+// The memory that's left free for saving milkings, and for their list to double while they wait.
+const spare_bytes = 16 << 20
+const spare_bytes_per_milking = 100
 
 // The connection outlasts an expired session, so that the stall can be told why and open another.
 pub const options: listener.Options = listener.Options {
@@ -86,6 +92,7 @@ pub fn handle_connection(edit connection: Connection, start: clocks.Start) {
     Connection.flush,
     Connection.mark_idle,
     saved_state.Store.state,
+    config.has_memory_for_growth,
   ]
 
   var session: Session? = none
@@ -99,13 +106,24 @@ pub fn handle_connection(edit connection: Connection, start: clocks.Start) {
 
     now = start.now()
     reply = interlock.respond(edit session, line, database.state(), Reports.unsaved(), now)
-    if reply is :tank(tag) { Milkings.add(tag, now.date) }
+    if reply is :tank(tag) { record_milking(tag, now.date) }
     send(edit connection, reply)
     if reply is not :alive { log_reply(session, reply) }
 
     // Noise can split one request into two lines. If both were answered, the stall would take each
     // later reply for the answer to the request after it.
     if reply is :divert(_, :garbled) { return }
+  }
+}
+
+// Running out of memory would leave stalls unanswered, so the record gives way first.
+fn record_milking(tag: Tag, at: Moment) {
+  waiting = Milkings.unsaved().milkings.size
+  if config.has_memory_for_growth(spare_bytes + waiting * spare_bytes_per_milking) {
+    Milkings.add(tag, at)
+  } else {
+    Milkings.add_loss(database.state().tank.loads.open.number, at)
+    Log.line("memory is short, so a milking of cow {tag} isn't kept")
   }
 }
 
