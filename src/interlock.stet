@@ -133,7 +133,7 @@ spec fn is_clear(herd: Herd, reported: Unsaved, tag: Tag, now: Now) -> Bool {
 }
 
 // She has a refusal, whether it was saved or only reported, that no saved treatment came after.
-spec fn is_in_doubt(herd: Herd, reported: Unsaved, tag: Tag) -> Bool {
+pub spec fn is_in_doubt(herd: Herd, reported: Unsaved, tag: Tag) -> Bool {
   unsaved_refusal = if reported.get(tag) is some(report) { report.doubt.refused } else { 0 }
 
   herd.cows.row(tag) is some(cow) and cow.doubt.corrected < max(cow.doubt.refused, unsaved_refusal)

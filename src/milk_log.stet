@@ -44,3 +44,7 @@ pub fn MilkLog.remove_old(edit self, is_old: fn(Milking) -> Bool) {
     if @pages.read(key, page => page.all(is_old)) == true { @pages.remove(key) }
   }
 }
+
+pub spec fn MilkLog.has(self, milking: Milking) -> Bool {
+  any key: Int { @pages.row(key) is some(page) and page.has(milking) }
+}
