@@ -30,11 +30,25 @@ pub Herd is saved_state.Stored {
 
     kept = tx.keeps_rule("no cow or treatment is ever removed or changed", keeps_records)
     proved require kept
+
+    keeps_losses =
+      tx.keeps_rule("no loss is ever forgotten", after.tank.losses.includes(before.tank.losses))
+    proved require keeps_losses
   }
 }
 
 // Returns what's unsaved when the server starts on these records.
 pub fn Herd.backlog_at_start(self, now: Moment) -> Backlog {
+  // Unless the last run stopped in order, or no cow can have been milked, the open load has a loss.
+  spec is_whole = @tank.run is :stopped or (@tank.run is :never_recorded and @cows.size() == 0)
+  claim if is_whole {
+    result.losses.ends.is_empty()
+  } else {
+    result.losses.ends.get(@tank.loads.open.number) == now
+  }
+
+  claim result.count == @tank.log.count and result.milkings.is_empty()
+
   may_have_lost_milkings = match @tank.run {
     :running => true
     :stopped => false

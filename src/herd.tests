@@ -1,5 +1,6 @@
 import ./cow { Treatment }
 import ./doubt { Doubt }
+import ./losses { Losses }
 
 const treatment = Treatment { drug: "drug", last_dose: Moment.epoch(), withdrawal: 96h }
 const dose = Report { treatments: [treatment], doubt: Doubt { refused: 1 } }
@@ -38,4 +39,17 @@ test "a doubt can be ended, but not erased" {
     herd.cows.put("12", Cow())
     _ = herd.record("12", Report { treatments: [treatment] })
   })
+}
+
+test "a loss can be added, but not forgotten" {
+  var before = Herd(), losses = Losses()
+  losses.add(1, Moment.epoch())
+  before.tank.record([], losses)
+
+  var after = copy before, tx = saved_state.fake_tx("", Moment.epoch())
+  is_forgotten = each(true, false)
+  losses.add(2, Moment.epoch())
+  if is_forgotten { after.tank = Tank() } else { after.tank.record([], losses) }
+  saved_state.run_rules(before, after, edit tx)
+  expect (tx.broken_rule is none) == not is_forgotten
 }

@@ -47,6 +47,21 @@ pub fn Loads.get(self, number: Int) -> Load? { @kept().first_where(load => load.
 pub fn Loads.last_emptied(self) -> Moment? { @open.began?.at }
 
 pub fn Loads.close(edit self, emptying: Emptying) {
+  require if @open.began is some(start) { start.at < emptying.at and start.count <= emptying.count }
+
+  // The open load is closed, and the others stay as they were, apart from the oldest of over 60.
+  claim @closed
+    == (old @closed + [Load { ..old @open, ended: emptying }])[
+      if (old @closed).size < 60 { 0 } else { 1 }..
+    ]
+  claim @open == Load { number: old @open.number + 1, began: emptying }
+
+  // Each of the open load's milkings ends up in exactly one of the two, and they gain no other.
+  claim every milking: Milking {
+    [@closed[@closed.size - 1], @open].count(load => load.has(milking))
+      == if (old @open).begins_after(milking) { 0 } else { 1 }
+  }
+
   @closed.push(Load { ..@open, ended: emptying })
   if @closed.size > max_closed { _ = @closed.remove(0) }
   @open = Load { number: @open.number + 1, began: emptying }

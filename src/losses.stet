@@ -15,10 +15,24 @@ pub fn Losses.add(edit self, load: Int, end: Moment) {
 }
 
 pub fn Losses.add_all(edit self, other: Losses) {
-  for load, end in other.ends { @add(load, end) }
+  claim @includes(old self) and @includes(other)
+
+  for load, end in other.ends {
+    invariant every done, its_end in other.ends {
+      _rest.has(done) or (@ends.get(done) is some(known) and known >= its_end)
+    }
+
+    @add(load, end)
+  }
 }
 
 pub fn Losses.includes(self, other: Losses) -> Bool {
+  claim if result {
+    every load: Load {
+      if other.affects(load) { @affects(load) }
+    }
+  }
+
   other.ends.all((load, end) => @ends.get(load) is some(known) and known >= end)
 }
 

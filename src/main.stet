@@ -30,6 +30,8 @@ claim never uses saved_state.Database.change except [
   saving.save_stop,
 ]
 
+claim never uses milk_book.MilkBook.add except [stalls.record_milking]
+claim never uses milk_book.MilkBook.forget_saved except [saving.save_milkings]
 claim never uses tank.Tank.mark_stopped except [saving.save_stop]
 claim never uses tank.Tank.empty except [manager.run]
 claim never uses herd.Herd.register except [manager.run]

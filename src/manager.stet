@@ -15,6 +15,7 @@ import ./milk_book { Milkings }
 import ./names { Tag }
 import ./reports { Reports }
 import ./saving
+import ./tank { Tank }
 import ./verdict
 
 const max_line_size = 1024
@@ -218,6 +219,9 @@ fn treat(tag: Tag, treatment: Treatment) -> Text {
 }
 
 fn empty_tank(at: Moment) -> Text {
+  // A load is closed only at the time that was typed, and only once its milkings have been saved.
+  claim before Tank.empty(_, time_given) { time_given == at and saving.save_milkings returned _ }
+
   // A repeat or a bad time is answered without the disk, which may be broken.
   loads = copy database.state().tank.loads
   if loads.last_emptied() is some(latest) and at <= latest {
@@ -235,6 +239,18 @@ fn empty_tank(at: Moment) -> Text {
 
 // Describes the open load if no number is given.
 fn describe_load(number: Int?) -> Text {
+  // The verdict is on the load that was asked for, and counts what's unsaved.
+  claim before verdict.judge(judged, records, reported, backlog) {
+    last saved_state.Database<Herd>.state returned saved
+      and identical(saved, records)
+      and saved.tank.loads.kept().has(judged)
+      and judged.number == (number else saved.tank.loads.open.number)
+      and last Reports.unsaved returned unsaved
+      and identical(unsaved, reported)
+      and last Milkings.unsaved returned waiting
+      and identical(waiting, backlog)
+  }
+
   herd = database.state()
   load = herd.tank.loads.get(number else herd.tank.loads.open.number) else fail Refusal.unknown_load
   finding = verdict.judge(load, herd, Reports.unsaved(), Milkings.unsaved())

@@ -14,10 +14,22 @@ pub data Backlog {
 }
 
 pub type MilkBook { backlog: Frozen<Backlog> }
+  // It has the latest milkings, in order and with none skipped.
+  claim every i, milking in @backlog.milkings {
+    milking.number == @backlog.count - @backlog.milkings.size + i
+  }
 
-pub fn MilkBook.new(take backlog: Backlog) -> MilkBook { MilkBook { backlog: Frozen.of(backlog) } }
+pub fn MilkBook.new(take backlog: Backlog) -> MilkBook {
+  require backlog.milkings.is_empty()
+
+  MilkBook { backlog: Frozen.of(backlog) }
+}
 
 pub fn MilkBook.add(edit self, tag: Tag, at: Moment) {
+  claim @backlog.milkings
+    == old @backlog.milkings + [Milking { number: old @backlog.count, tag, at }]
+  claim @backlog.count == old @backlog.count + 1
+
   @backlog.edit_value(backlog => {
     backlog.milkings.push(Milking { number: backlog.count, tag, at })
     backlog.count += 1
@@ -31,6 +43,10 @@ pub fn MilkBook.add_loss(edit self, open_load: Int, at: Moment) {
 
 // `saved_count` is how many milkings have ever been saved.
 pub fn MilkBook.forget_saved(edit self, saved_count: Size) {
+  claim every milking in old @backlog.milkings {
+    @backlog.milkings.has(milking) == (milking.number >= saved_count)
+  }
+
   @backlog.edit_value(backlog => {
     saved = backlog.milkings.partition_point(milking => milking.number < saved_count)
     backlog.milkings.remove_range(0, saved)

@@ -21,16 +21,41 @@ pub fn MilkLog.new() -> MilkLog { MilkLog {} }
 
 // Adds those that haven't been saved yet. They have to be in order, with none skipped.
 pub fn MilkLog.add(edit self, milkings: [Milking]) {
+  claim every milking: Milking {
+    @has(milking)
+      == ((old self).has(milking) or (milkings.has(milking) and milking.number >= old @count))
+  }
+
+  // The count moves past just the numbers that were added.
+  claim @count >= old @count
+  claim every number in old @count..@count {
+    any milking in milkings { milking.number == number }
+  }
+
   fresh = milkings.filter(milking => milking.number >= @count)
   if not every i, milking in fresh { milking.number == @count + i } {
     panic("a milking was skipped")
   }
 
-  for part in fresh.chunks(full_page_size) { @add_to_last_page(part) }
+  var done = 0
+  while done < fresh.size {
+    invariant every milking: Milking {
+      @has(milking) == ((old self).has(milking) or fresh[..done].has(milking))
+    }
+
+    part = fresh[done..].first_items(full_page_size)
+    @add_to_last_page(part)
+    done += part.size
+  }
+
   @count += fresh.size
 }
 
 fn MilkLog.add_to_last_page(edit self, milkings: [Milking]) {
+  claim every milking: Milking {
+    @has(milking) == ((old self).has(milking) or milkings.has(milking))
+  }
+
   var page = @pages.get(@last_page) else []
   page.extend(milkings)
   is_full = page.size >= full_page_size
@@ -39,7 +64,12 @@ fn MilkLog.add_to_last_page(edit self, milkings: [Milking]) {
 }
 
 // Removes each page that has nothing but old milkings.
-pub fn MilkLog.remove_old(edit self, is_old: fn(Milking) -> Bool) {
+pub fn MilkLog.remove_old(edit self, is_old: pure fn(Milking) -> Bool) {
+  claim every key: Int {
+    identical(@pages.row(key), (old self).pages.row(key))
+      or (@pages.row(key) is none and (old self).pages.row(key) is some(page) and page.all(is_old))
+  }
+
   for key in @pages.all().keys() {
     if @pages.read(key, page => page.all(is_old)) == true { @pages.remove(key) }
   }

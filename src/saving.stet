@@ -39,6 +39,11 @@ pub fn save(tag: Tag, report: Report) {
 
 // Returns once the run's start is on disk, with every milking and loss from before the call.
 pub fn save_milkings() {
+  // The book is only cleared by what the store has synced.
+  claim before Milkings.forget_saved(saved_count) {
+    last saved_state.Database<Herd>.state returned herd and herd.tank.log.count == saved_count
+  }
+
   count = Milkings.unsaved().count
   losses = copy Milkings.unsaved().losses
   while not database.state().tank.has_recorded(count, losses) {
@@ -76,6 +81,8 @@ pub fn try_before_stopping() {
 
 // Records an orderly stop if nothing is unsaved, and returns whether it did.
 fn save_stop() -> Bool {
+  claim before saved_state.Database.change { last is_all_saved returned true }
+
   if not is_all_saved() { return false }
   database.change(rules.no_caller(), (herd, tx) => {
     tx.allow_when_full()
@@ -88,6 +95,15 @@ fn save_stop() -> Bool {
 }
 
 fn is_all_saved() -> Bool {
+  claim if result {
+    last saved_state.Database<Herd>.state returned herd
+      and last Milkings.unsaved returned waiting
+      and last Reports.unsaved returned reported
+      and reported.is_empty()
+      and herd.tank.log.count >= waiting.count
+      and herd.tank.losses.includes(waiting.losses)
+  }
+
   tank = database.state().tank
   backlog = Milkings.unsaved()
   Reports.unsaved().is_empty() and tank.has_recorded(backlog.count, backlog.losses)

@@ -56,6 +56,22 @@ pub fn handle_connection(edit connection: Connection, start: clocks.Start) {
     if sent is :tank(_) { last interlock.respond returned sent }
   }
 
+  // Each TANK is recorded before it's sent, at the date of its decision, and no other answer is.
+  claim before send(_, sent) {
+    if sent is :tank(tag) {
+      after interlock.respond returned _ { record_milking(tag, _) returned _ }
+    }
+  }
+
+  claim before record_milking(tag, at) {
+    last interlock.respond(_, _, _, _, now) returned :tank(decided)
+      and decided == tag
+      and now.date == at
+  }
+
+  // A stall changes nothing else.
+  claim never uses saved_state.Database.change
+
   // What goes on the wire is the decision on the latest line, or a refusal of one that's cut short.
   claim before Connection.send(_, bytes) {
     if Connection.read_line failed _ {
@@ -118,6 +134,8 @@ pub fn handle_connection(edit connection: Connection, start: clocks.Start) {
 
 // Running out of memory would leave stalls unanswered, so the record gives way first.
 fn record_milking(tag: Tag, at: Moment) {
+  claim Milkings.add(tag, at) called or Milkings.add_loss(_, at) called
+
   waiting = Milkings.unsaved().milkings.size
   if config.has_memory_for_growth(spare_bytes + waiting * spare_bytes_per_milking) {
     Milkings.add(tag, at)
