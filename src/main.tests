@@ -14,7 +14,9 @@ const manager_port = 9000
 const token = "a-token-only-for-tests"
 
 // Starts the server, with a connection named "manager" to the manager's port.
-fn with_server(scene: fn()) {
+fn with_server(scene: fn()) { with_server_on([], scene) }
+
+fn with_server_on(files: [(Str, [u8])], scene: fn()) {
   settings = [
     "--stalls",
     "127.0.0.1:8090",
@@ -22,7 +24,7 @@ fn with_server(scene: fn()) {
     "127.0.0.1:9000",
     "MANAGER_TOKENS=ann:{token}",
   ]
-  scenarios.run(main, settings: settings, () => {
+  scenarios.run(main, settings: settings, files: files, () => {
     connect_manager("manager")
     scene()
   })
@@ -1150,6 +1152,19 @@ test "a stop that loses anything leaves the load incomplete" {
   })
 }
 
+test "an emptying whose sync failed isn't found after a restart" {
+  with_server(() => {
+    set_disk_fault(:error)
+    check("EMPTIED 08:00", "ERR not-saved")
+    wait(each(0s, 3s))
+    if each(true, false) { kill() } else { send_sigterm() }
+    set_disk_fault(:ok)
+    start([])
+    connect_manager("manager")
+    check("LOAD 1", "OK load 1 open cows 0 incomplete")
+  })
+}
+
 test "a crash counts while the disk is full, and isn't forgotten by the next stop" {
   with_server(() => {
     register("12")
@@ -1180,6 +1195,27 @@ test "a run that started on a full disk leaves a trace with the first thing that
     expect becomes_true(1m, () => send("manager", request).starts_with("OK"))
     kill_and_restart()
     expect send("manager", "LOAD").ends_with(" incomplete")
+  })
+}
+
+// The last build without loads wrote these, and then stopped in order. It had registered cows 12
+// to 14, acknowledged `treat_12` and refused a TREAT for cow 13.
+const old_records: [(Str, [u8])] = embed "old_records/"
+
+test "records from before loads were kept open as if after a crash" {
+  paths = old_records.map(((name, _)) => "data/{name}")
+  with_server_on(List.filled_by(paths.size, i => (paths[i][..], old_records[i].1)), () => {
+    for _ in 0..2 {
+      expect ask("12") == withheld_12
+      expect ask("13") == "DIVERT 13 refused-treatment"
+      check("LOAD", "OK load 1 open cows 0 incomplete")
+      restart()
+    }
+
+    milk(["14"])
+    set_time("10:00")
+    check("EMPTIED 10:00", "OK load 1 emptied 10:00 cows 1 incomplete")
+    check("LOAD", "OK load 2 open cows 0 clear")
   })
 }
 

@@ -1,0 +1,2 @@
+
+629988031 1622 9 2 1321
