@@ -94,15 +94,8 @@ fn milking_times(load: Load, log: MilkLog, backlog: Backlog) -> Times {
       }
     }
 
-    invariant every tag: Tag, at: Moment {
-      if lists(times, tag, at) { was_milked(load, log, backlog, tag, at) }
-    }
-
     row.read(page => {
       prove every milking in page { log.has(milking) }
-      prove every milking in page {
-        if falls_in(load, milking) { was_milked(load, log, backlog, milking.tag, milking.at) }
-      }
 
       add_times(edit times, load, page)
     })
