@@ -30,16 +30,18 @@ claim never uses saved_state.Database.change except [
   saving.save_stop,
 ]
 
-claim never uses milk_book.MilkBook.add except [stalls.record_milking]
-claim never uses milk_book.MilkBook.forget_saved except [saving.save_milkings]
-claim never uses tank.Tank.mark_stopped except [saving.save_stop]
-claim never uses tank.Tank.empty except [manager.run]
 claim never uses herd.Herd.register except [manager.run]
 claim never uses saving.save except [manager.run, manager.raise_doubt, saving.try_again_for]
 claim never uses herd.Herd.record except [saving.save]
 claim never uses reports.ReportBook.forget_saved except [saving.forget_saved]
 claim never uses manager.run except [manager.handle_connection]
 claim never uses manager.raise_doubt except [manager.handle_connection]
+
+// Only stalls add milkings, only the manager closes a load, and only a stop is recorded as one.
+claim never uses milk_book.MilkBook.add except [stalls.record_milking]
+claim never uses milk_book.MilkBook.forget_saved except [saving.save_milkings]
+claim never uses tank.Tank.mark_stopped except [saving.save_stop]
+claim never uses tank.Tank.empty except [manager.run]
 
 data Options is cli.Cli {
   stalls: net.Address,   // where the stalls connect

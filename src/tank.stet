@@ -37,6 +37,11 @@ pub fn Tank.mark_stopped(edit self) { @run = :stopped }
 // Returns the number of the load that was closed at this time, whether now or by the latest
 // emptying. Returns none, and changes nothing, if the time is earlier than that one.
 pub fn Tank.empty(edit self, at: Moment) -> Int? {
+  claim match result {
+    some(closed) => @loads.open.number == closed + 1 and @loads.open.began?.at == at
+    none => @loads == old @loads
+  }
+
   if @loads.last_emptied() is some(latest) and at <= latest {
     return if at == latest { @loads.open.number - 1 } else { none }
   }
