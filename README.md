@@ -1,6 +1,6 @@
 # Milk withholding interlock
 
-A TCP line server that tells milking stalls whether a cow's milk may enter the shared tank. It says yes only if she's registered, the stall's session is live, all of her withdrawal periods have ended and no refused treatment has left her in doubt. Otherwise it says to divert the milk, and why.
+A TCP line server that tells milking stalls whether a cow's milk may enter the shared tank. It says yes only if she's registered, the stall's session is live, all of her withdrawal periods have ended and no refused treatment has left her in doubt. Otherwise it says to divert the milk, and why. It also records each milking, so that it can tell the herd manager whether a load is fit to collect, even if a treatment was typed late.
 
 ## Running it
 Build it with `stet build`. Then make a token for the herd manager, and start the server:
@@ -20,10 +20,13 @@ Once it says that it's listening, try it from the same bash shell:
     stall MILK 12                                         # TANK 12
     manager TREAT 12 penicillin "$(date -u +%FT%TZ)" 4d   # OK 12 withdrawal-ends <in four days>
     stall MILK 12                                         # DIVERT 12 withheld <in four days>
+    manager LOAD                                          # OK load 1 open cows 1 clear
+
+If she was milked in the same second as that dose, the `OK` ends with `spoils 1`, and the load is `spoiled 12`.
 
 `MANAGER_TOKENS` holds `name:token` pairs, separated by commas. A token has to be one word. If any is under 16 bytes, the server doesn't start, and exits with 2. Stalls don't log in and nothing is encrypted, so keep both ports on the farm's own network.
 
-The records are kept in the `--data` folder. Don't move or replace it while the server runs. After the first start, set `DATA_THERE=1`, or a wrong path starts an empty herd, and a cow who's registered again has no treatments.
+The records are kept in the `--data` folder. Don't move or replace it while the server runs. After the first start, set `DATA_THERE=1`, or a wrong path starts an empty herd, and a cow who's registered again has no treatments. Records from before loads were kept open as if after a crash. The older build then refuses them, so take a backup first if you may go back.
 
 The log on standard error says what each stall was told about each cow. Its lines carry no time, and are dropped if nothing reads them.
 
@@ -59,6 +62,9 @@ The reasons in the last three rows have `?` for a tag, and the server then close
 | `LOGIN token` has to come first | `OK` |
 | `REGISTER tag` | `OK tag registered`, or `OK tag already-registered` |
 | `TREAT tag drug last-dose period` | `OK tag withdrawal-ends time`, or `OK tag withdrawal-ended time` if that's past, so check the date |
+| `TREAT tag drug last-dose period from first-dose` | The same, for a course of doses |
+| `LOAD`, or `LOAD n` | `OK load n open cows count verdict`, or `OK load n emptied time cows count verdict` |
+| `EMPTIED time` | As for `LOAD`, about the load that it closed |
 
 `last-dose` is an RFC 3339 time with its zone, such as `2027-03-01T08:00:00Z`, and `period` is whole hours or days, such as `96h` or `4d`. The time in the reply is when this treatment's period ends, and an earlier one may keep her milk out for longer. `OK` means that the change is on disk. After `ERR not-saved` or no reply, the request can be sent again until it gets `OK`. A repeat is harmless.
 
@@ -69,6 +75,31 @@ After `ERR not-saved`, the server keeps trying to save a treatment, and does so 
 **A refused `TREAT` puts the cow in doubt, which keeps her milk out.** That goes for any refused line from a logged-in manager whose first two words are `TREAT` and the tag of a registered cow, unless it's too long or cut short. The doubt is on disk before the `ERR` is sent, if the disk works. It ends when a valid `TREAT` for her that arrived later has been saved, even a repeat. If the tag was the mistake, clear her with a past dose and no period, as in `TREAT 13 none 2027-03-01T08:00:00Z 0h`.
 
 **The server can't tell whether that `TREAT` is the corrected one.** Any valid one ends the doubt, even for another drug, and one is enough however many were refused. So send each refused treatment again.
+
+### Loads
+Each `TANK` answer is a milking, at that moment by the machine's date. It's saved within 5 seconds, and a stall never waits for that. If the disk is broken, it's retried as a treatment is.
+
+A load is the milkings between two emptyings of the tank. Loads are numbered from 1. The latest is open, and the last 60 closed ones are kept. `LOAD` describes the open one, and `LOAD n` gets `ERR unknown-load` unless n is a kept load's number.
+
+`EMPTIED time` closes the open load at that time, which is written as a last dose is. It may be typed late, since milkings at or after that time go in the next load. The `OK` means that the emptying and that load's milkings are on disk. `ERR not-saved` closes nothing, and isn't retried. Repeating the latest time describes that load again, and an earlier, future or unreadable time gets `ERR bad-time`.
+
+The verdict is the first of these that applies. Unsaved milkings, treatments and doubts count at once. Each cow is counted and listed once, and tags are in ASCII order.
+
+| Verdict | Meaning |
+|-|-|
+| `spoiled 12 7` | These cows were milked into it inside a treatment, which is at or after its first dose and before its period ends |
+| `suspect 7` | These cows were milked into it, and are now in doubt |
+| `incomplete` | Milkings may have been lost. After a crash, or a stop that couldn't save everything, that goes for the load that was open and any later one that begins before the restart. It also goes for a load whose milkings there was no memory for. It never wears off |
+| `clear` | None of those |
+
+A treatment's first dose is its last, unless `from` gives another. One that's unreadable or after the last gets `ERR bad-time`, which puts her in doubt. It makes no difference to the stalls. Sending a treatment again with an earlier first dose widens it, and nothing narrows it. If any kept loads have a milking of hers inside the treatment as it was typed, its `OK` ends with their numbers, as in `spoils 1 2`.
+
+**A verdict has limits.**
+- It trusts the machine's date and the times that were typed. A milking that's dated wrongly can be missed by a treatment, or be put in the wrong load.
+- A run of the server that could save nothing at all leaves no trace. If it began after an orderly stop, its milkings are lost and the load can still be called `clear`.
+- It only knows of the treatments that have been typed so far, so a load that's `clear` can become `spoiled`.
+
+A million milkings take about 85 MB of memory. They're only removed with their load, so keep typing `EMPTIED`.
 
 ## What's proved
 src/grammar.stet says what each line means, apart from the code that parses it. The proofs assume that Stet's store, listener and token check work as they say, and take its word for what an RFC 3339 time means.
@@ -84,24 +115,34 @@ That proof starts at the line that the listener delivers, and stops where the re
 
 **The manager's requests**
 - No command runs until the token check has passed, and the reply to a `LOGIN` says only how that check came out.
-- Every valid `REGISTER` or `TREAT` parses, and nothing else does. The cow, drug, last dose and period that go to the records are the ones that were typed.
-- A `TREAT` adds that treatment to what's unsaved for that cow. A save or a retry adds just that to her record, apart from what she has already, and changes nothing else. A `REGISTER` adds a cow with no treatments, or changes nothing.
-- A command gets `OK` only after the store has saved a change that records it. A `TREAT` is turned away for an unknown cow only if she isn't registered.
+- Every valid `REGISTER`, `TREAT`, `EMPTIED` or `LOAD` parses, and nothing else does. The cow, drug, doses, period and time of emptying that go to the records are the ones that were typed.
+- A `TREAT` adds that treatment to what's unsaved for that cow. A save or a retry adds just that to her record, apart from what she has already, and changes no other cow. A `REGISTER` adds a cow with no treatments, or changes no cow.
+- A `REGISTER` or `TREAT` gets `OK` only after the store has saved a change that records it. A `TREAT` is turned away for an unknown cow only if she isn't registered.
 - A treatment is reported to the stalls before its save begins. A report is kept until it's found in her saved record, and never shortens her earlier ones or touches another cow's.
 - A line that has been read whole and doesn't parse isn't answered until the cow who was found in it, if she's registered, has been put in doubt and a save has been tried. Only a refused line from a logged-in manager does that, and to no other cow. Finding her tag in the line is only tested.
 - A treatment corrects only the refusals that were reported before it, and only once it's saved, in whatever order the saves finish.
 - No change to the records removes a cow, removes or alters a treatment, or lowers the count of her refusals. This is also checked on every write.
 
-The compiler checks that only the manager's lines add to the reports, that only they and the retries change the records, and that a stall's connection waits for nothing but its own reads and writes.
+**Loads**
+- The verdict is `spoiled` exactly when one of the load's recorded milkings is inside a treatment, and it names just those cows. Otherwise it's `suspect` exactly when one of its cows is in doubt, and names just those. Otherwise it's `incomplete` exactly when a recorded loss covers it. It's worked out for the load that was asked for, from both what's saved and what's unsaved.
+- The loads that are found for `spoils` are just the kept ones that have a milking of hers inside that treatment.
+- Before a `TANK` is sent, its milking has been handed to the record with the date of the decision, or a loss has been noted. No other answer is recorded. A save adds just the milkings that are new, and one is only dropped from what's unsaved once the disk's count has passed it.
+- An emptying puts each of the open load's milkings in exactly one of that load and the next. It leaves the closed loads as they were, apart from dropping the oldest of over 60.
+- A start notes a loss in the open load, unless the last run recorded an orderly stop or the records are new. A stop is only recorded as orderly if no treatment, doubt, milking or loss is unsaved. No change to the records forgets a loss, which is also checked on every write.
+
+The compiler checks that only the manager's lines add to the reports or close a load, that only they and the retries change a cow's record, and that a stall's connection never changes the store and waits for nothing but its own reads and writes.
 
 ## What's only tested
 - Which reason a `DIVERT` gives, beyond what's said above, and which `ERR` a bad command gets. Also the tags and times in the text of a `DIVERT` or an `OK`.
 - That a valid command is acknowledged whenever the disk works, and that a doubt is then on disk before its `ERR`.
+- The text of a load's description and of `spoils`, including the count of cows, the order of the tags and numbers, and that `spoils` is about the treatment as it was typed. Also which times an `EMPTIED` refuses, and that its `OK` comes once the load is on disk.
+- That milkings are saved within 5 seconds, that only those of dropped loads are removed, and that every crash is noticed and its loss saved. Also that the record gives way when memory is short, and that older records open.
 - That retries happen, within a minute and at an orderly stop, and that a stop logs just the cows for whom something is unsaved.
 - That an acknowledged treatment or a saved doubt governs later answers through races, crashes, power failures and disk faults, which are simulated. A real kill is tested too, and so is a stop after writes have really failed.
-- That the parts are joined up rightly: both ports share one store and one book of reports, and time is counted from startup. The whole server is compared with a model over random steps, which include typing mistakes, changes of the date, a full disk, failed syncs, orderly stops and power cuts.
+- That the parts are joined up rightly: both ports share one store and one book of reports, and time is counted from startup. The whole server is compared with a model over random steps, which include typing mistakes, late emptyings, changes of the date, a full disk, failed syncs, orderly stops and power cuts.
 - Reading a `LOGIN` line, `try-later`, that a short token stops the server from starting, and that a token is neither logged nor saved.
 - That the log has each answer about a cow, and that a connection which opens with HTTP, TLS or STUN is refused in words.
 - The limits on a line's length, on the time that it takes and on silence, and what's said at a shutdown.
 - `busy`, on the built server, and that the manager can still record a treatment when stalls have taken all of their room.
 - Size: test/run.py runs 10,000 cows and 200 stalls, with 1,000 cows' treatments waiting for the disk. By hand, it has been run with 500,000 cows and 4,000 treatments of one cow, and the retries with 10,000 cows and with 4,000 treatments of one.
+- Speed: test/loads.py keeps a million milkings of 5,000 cows, in 60 loads and then in one, and checks that the manager's requests take under a second and a restart under ten. By hand, it has been run with a million of one cow. The slowest request took about 0.1 s, and a restart 0.4 s. But an `EMPTIED` has to save any backlog first, which took 0.9 s for a million milkings on a fast disk.
