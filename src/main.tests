@@ -642,9 +642,14 @@ test "whatever the disk does, treatments that were answered are all saved a minu
     simulate(only: [:error], () => {
       _ = tasks.map_index(3, i => send("manager-{i}", requests[i]))
 
-      // A simulated fault lasts until `simulate` returns, which then kills the server.
-      set_disk_fault(:ok)
-      wait(1m)
+      // A simulated fault lasts until `simulate` returns, which then kills the server. A second
+      // one may strike a retry, and the minute of a working disk then starts again.
+      loop {
+        since = checkpoint()
+        set_disk_fault(:ok)
+        wait(1m)
+        if not since.was_logged("a write failed") { break }
+      }
     })
 
     power_loss()
