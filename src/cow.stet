@@ -32,11 +32,21 @@ pub fn Treatment.covers(self, at: Moment) -> Bool { @first_dose() <= at < @ends(
 // What the manager has said of a cow, on its way to her record.
 pub data Report { treatments: List<Treatment> = [], doubt: Doubt = Doubt {} }
 
-pub type Cow { pub readonly treatments: List<Treatment> = [], pub readonly doubt: Doubt = Doubt {} }
+// Her record outlasts her removal, since her milk may still be in a load. It then passes to the
+// next cow to wear her tag, who for all that the server knows is the same animal.
+pub type Cow {
+  pub readonly treatments: List<Treatment> = [],
+  pub readonly doubt: Doubt = Doubt {},
+  pub readonly is_removed: Bool = false,
+}
 
 pub Cow is store.Row
 
 pub fn Cow.new() -> Cow { Cow {} }
+
+pub fn Cow.remove(edit self) { @is_removed = true }
+
+pub fn Cow.hand_over(edit self) { @is_removed = false }
 
 // A treatment that's sent twice is kept once, so a manager who got no reply can send it again.
 // One with another first dose is kept beside it, so a repeat can widen it but never narrow it.
@@ -59,6 +69,7 @@ pub spec fn Cow.includes(self, report: Report) -> Bool {
 // doubt has moved no further than the report says.
 pub spec fn Cow.has_only_gained(self, earlier: Cow, report: Report) -> Bool {
   @doubt == earlier.doubt.merged(report.doubt)
+    and @is_removed == earlier.is_removed
     and @treatments.starts_with(earlier.treatments)
     and every i in earlier.treatments.size..@treatments.size {
       report.treatments.has(@treatments[i]) and not @treatments[..i].has(@treatments[i])

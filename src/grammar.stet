@@ -72,6 +72,14 @@ pub spec fn registers(line: [u8], tag: [u8]) -> Bool {
   is_registration(line) and spells(words(line)[1], tag)
 }
 
+pub spec fn is_removal(line: [u8]) -> Bool {
+  words(line) is [command, word] and command == "REMOVE" and is_tag(word)
+}
+
+pub spec fn removes(line: [u8], tag: [u8]) -> Bool {
+  is_removal(line) and spells(words(line)[1], tag)
+}
+
 // Returns the time of a TREAT's first dose, which is its last unless the line ends with another.
 spec fn first_dose_micros(line: [u8]) -> Int? {
   match words(line) {
@@ -130,6 +138,7 @@ pub spec fn load_asked_for(line: [u8]) -> Int? {
 
 pub spec fn is_command(line: [u8]) -> Bool {
   is_registration(line)
+    or is_removal(line)
     or is_treatment(line)
     or emptying_micros(line) is not none
     or asks_for_open_load(line)

@@ -28,7 +28,7 @@ pub Herd is saved_state.Stored {
       later is some(new_cow) and new_cow.keeps_records_of(old_cow)
     })
 
-    kept = tx.keeps_rule("no cow or treatment is ever removed or changed", keeps_records)
+    kept = tx.keeps_rule("no cow's record or treatment is ever erased or changed", keeps_records)
     proved require kept
 
     keeps_losses =
@@ -60,23 +60,44 @@ pub fn Herd.backlog_at_start(self, now: Moment) -> Backlog {
   backlog
 }
 
+// Returns the cow who wears this tag, or none if it isn't registered.
+pub fn Herd.wearer(self, tag: Tag) -> Cow? {
+  claim identical(result, if @is_registered(tag) { @cows.row(tag) } else { none })
+
+  found = try @cows.get(tag)
+  if found.is_removed { none } else { found }
+}
+
+pub spec fn Herd.is_registered(self, tag: Tag) -> Bool {
+  @cows.row(tag) is some(found) and not found.is_removed
+}
+
 // Returns false, and changes nothing, if she's registered already.
 pub fn Herd.register(edit self, tag: Tag) -> Bool {
-  claim result == not (old @cows).has(tag)
-  claim @cows.has(tag) and @cows.differs_only_at(old @cows, tag)
-  claim @cows.row(tag) is some(registered)
-    and if result {
-      registered.treatments.is_empty() and registered.doubt.refused == 0
-    } else {
-      (old @cows).row(tag) == registered
-    }
+  claim result == not (old self).is_registered(tag)
+  claim @is_registered(tag) and @cows.differs_only_at(old @cows, tag)
+  claim @cows.row(tag) is some(registered) and match (old @cows).row(tag) {
+    some(earlier) =>
+      registered.treatments == earlier.treatments and registered.doubt == earlier.doubt
+    none => registered.treatments.is_empty() and registered.doubt.refused == 0
+  }
 
-  if @cows.has(tag) { return false }
-  @cows.insert(tag, Cow())
+  if @wearer(tag) is not none { return false }
+  if not @cows.update(tag, removed => removed.hand_over()) { @cows.insert(tag, Cow()) }
   true
 }
 
 // Returns false, and changes nothing, if she isn't registered.
+pub fn Herd.remove(edit self, tag: Tag) -> Bool {
+  claim result == (old self).is_registered(tag)
+  claim not @is_registered(tag) and @cows.differs_only_at(old @cows, tag)
+
+  if @wearer(tag) is none { return false }
+  @cows.update(tag, sold => sold.remove())
+}
+
+// Returns false, and changes nothing, if the tag has never been registered. A report that was on
+// its way when she was removed is still recorded.
 pub fn Herd.record(edit self, tag: Tag, report: Report) -> Bool {
   claim result == (old @cows).has(tag)
   claim if result { @cows.row(tag) is some(treated) and treated.includes(report) }

@@ -23,13 +23,18 @@ test "cows and treatments can be added" {
   expect is_allowed(herd => { _ = herd.record("12", shorter_dose) })
 }
 
-test "a cow can't be removed, and nor can her treatment be removed or shortened" {
+test "a cow's record can't be erased, and nor can her treatment be removed or shortened" {
   expect not is_allowed(herd => herd.cows.remove("12"))
   expect not is_allowed(herd => herd.cows.put("12", Cow()))
   expect not is_allowed(herd => {
     herd.cows.put("12", Cow())
     _ = herd.record("12", shorter_dose)
   })
+}
+
+test "a cow can be removed, and her tag registered again" {
+  expect is_allowed(herd => { expect herd.remove("12") })
+  expect is_allowed(herd => { expect herd.remove("12") and herd.register("12") })
 }
 
 test "a doubt can be ended, but not erased" {

@@ -100,7 +100,7 @@ fn reason_to_divert(
   open = session else return :no_session
   if not open.is_live(now.monotonic) { return :session_expired }
 
-  cow = herd.cows.get(tag) else return :unknown_cow
+  cow = herd.wearer(tag) else return :unknown_cow
 
   // A reported period that outlasts her saved ones is missing from the disk. That's said first,
   // since it decides when she's clear, and a restart would forget it.
@@ -148,7 +148,10 @@ spec fn is_clear_at(herd: Herd, reported: Unsaved, tag: Tag, micros: Int) -> Boo
     true
   }
 
-  reports_have_ended and herd.cows.row(tag) is some(cow) and have_ended(cow.treatments, micros)
+  reports_have_ended
+    and herd.cows.row(tag) is some(cow)
+    and not cow.is_removed
+    and have_ended(cow.treatments, micros)
 }
 
 spec fn have_ended(treatments: [Treatment], micros: Int) -> Bool {

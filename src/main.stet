@@ -31,6 +31,7 @@ claim never uses saved_state.Database.change except [
 ]
 
 claim never uses herd.Herd.register except [manager.run]
+claim never uses herd.Herd.remove except [manager.run]
 claim never uses saving.save except [manager.run, manager.raise_doubt, saving.try_again_for]
 claim never uses herd.Herd.record except [saving.save]
 claim never uses reports.ReportBook.forget_saved except [saving.forget_saved]

@@ -1266,6 +1266,146 @@ test "whatever fails, a load that's clear has all of its cows, and an emptying's
   })
 }
 
+// ## Removing cows
+
+fn remove(tag: Str) { check("REMOVE {tag}", "OK {tag} removed") }
+
+fn first_sale() {
+  set_time("04:00")
+  for tag in ["7", "12", "13", "UK-5"] { register(tag) }
+  milk_at("05:00", ["7", "12"])
+  set_time("06:00")
+  remove("12")
+  expect send("stall", "MILK 12") == "DIVERT 12 unknown-cow"
+  expect send("stall", "MILK 7") == "TANK 7"
+  check("LOAD", "OK load 1 open cows 2 clear")
+}
+
+fn refused_removals() {
+  for tag in ["12", "99"] { check("REMOVE {tag}", "ERR unknown-cow") }
+  check("REMOVE 1_3", "ERR bad-tag")
+  for line in ["REMOVE", "REMOVE 13 sold"] {
+    reply = write_bytes("manager", "{line}\n", 1s)
+    expect reply.bytes() == "ERR garbled\n" and reply.is_closed()
+    connect_manager("manager")
+  }
+
+  connect_to("stranger", manager_port)
+  expect send("stranger", "REMOVE 13") == "ERR login-required"
+  expect send("stall", "REMOVE 13") == "DIVERT ? garbled"
+  milk(["13"])
+}
+
+fn sale_before_restart() {
+  check("REMOVE uk-5", "OK UK-5 removed")
+  check("TREAT UK-5 pen 06:00 4d", "ERR unknown-cow")
+  restart()
+  expect ask("UK-5") == "DIVERT UK-5 unknown-cow"
+  check("LOAD", "OK load 1 open cows 3 clear")
+}
+
+fn reused_collar() {
+  set_time("07:00")
+  register("12")
+  check("REGISTER 12", "OK 12 already-registered")
+  milk(["12"])
+  set_time("08:00")
+  check("EMPTIED 07:30", "OK load 1 emptied 07:30 cows 3 clear")
+  check("TREAT 12 pen 08:00 4d", "OK 12 withdrawal-ends {four_days_on}")
+  expect ask("12") == "DIVERT 12 withheld {four_days_on}"
+}
+
+fn unsaved_removal(fault: scenarios.DiskFault) {
+  set_disk_fault(fault)
+  check("REMOVE 13", "ERR not-saved")
+  for tag in ["UK-5", "99"] { check("REMOVE {tag}", "ERR unknown-cow") }
+  milk(["13"])
+  set_disk_fault(:ok)
+  wait(1m)
+  milk(["13"])
+}
+
+fn sale_before_crash() {
+  remove("13")
+  kill_and_restart()
+  expect ask("13") == "DIVERT 13 unknown-cow"
+  milk(["7"])
+  expect ask("12") == "DIVERT 12 withheld {four_days_on}"
+  register("13")
+  remove("13")
+}
+
+test "a day of sales, a reused collar and failures" {
+  with_server(() => {
+    first_sale()
+    refused_removals()
+    sale_before_restart()
+    reused_collar()
+    unsaved_removal(each(:full, :error))
+    sale_before_crash()
+  })
+}
+
+test "removing a cow and registering her again ends neither a period nor a doubt" {
+  with_server(() => {
+    for tag in ["12", "13"] { register(tag) }
+    check(treat_12, treated_12)
+    check("TREAT 13 pen 08:00 4", "ERR bad-period")
+    for tag in ["12", "13"] {
+      remove(tag)
+      expect ask(tag) == "DIVERT {tag} unknown-cow"
+      register(tag)
+    }
+
+    expect ask("12") == withheld_12
+    wait(2h, jumps: 4)
+    milk(["12"])
+    expect ask("13") == "DIVERT 13 refused-treatment"
+    connect_manager("manager")
+    check("TREAT 13 none 08:00 0h", "OK 13 withdrawal-ended 08:00")
+    milk(["13"])
+  })
+}
+
+test "a TREAT for a removed tag leaves nothing for its next cow" {
+  with_server(() => {
+    register("12")
+    remove("12")
+    check(treat_12, "ERR unknown-cow")
+    check("TREAT 12 pen 08:00 4", "ERR bad-period")
+    register("12")
+    milk(["12"])
+  })
+}
+
+test "when two managers remove a cow at once, only one is told that they did" {
+  with_server(() => {
+    register("12")
+    for i in 0..2 { connect_manager("manager-{i}") }
+    for i in 0..2 { open_session("stall-{i}") }
+    replies = simulate(only: [], () => tasks.map_index(2, i => {
+      reply = send("manager-{i}", "REMOVE 12")
+      expect send("stall-{i}", "MILK 12") == "DIVERT 12 unknown-cow"
+      reply
+    }))
+
+    expect replies.sorted() == ["ERR unknown-cow", "OK 12 removed"]
+  })
+}
+
+// This runs many times, with a crash, a power loss, a full disk or a failed sync at each write.
+test "whatever fails, an acknowledged removal is kept, and one that isn't saved removes nothing" {
+  with_server(() => {
+    for tag in ["12", "13"] { register(tag) }
+    reply = simulate(() => send("manager", "REMOVE 12"))
+    power_loss()
+    start([])
+    if reply == "OK 12 removed" { expect ask("12") == "DIVERT 12 unknown-cow" }
+    if reply == "ERR not-saved" { milk(["12"]) }
+    milk(["13"])
+  })
+}
+
 // ## Limits
 
 // Listens for this long, and returns what arrived and whether the connection was closed.

@@ -145,12 +145,14 @@ pub fn send_goodbye(socket: net.Conn, reason: listener.EndReason) {
 fn run(command: Command) -> Text {
   // The records and the reports get only what the command says.
   claim before Herd.register(_, tag) { command == :register(tag) }
+  claim before Herd.remove(_, tag) { command == :remove(tag) }
   claim before Reports.add_treatment(tag, treatment, _) { command == :treat(tag, treatment) }
   claim before saving.save(tag, report) { last Reports.add_treatment(tag, _, _) returned report }
 
   claim if succeeds {
     match command {
       :register(tag) => register(tag) returned result
+      :remove(tag) => remove(tag) returned result
       :treat(tag, treatment) => treat(tag, treatment) returned result
       :emptied(at) => empty_tank(at) returned result
       :load(number) => describe_load(number) returned result
@@ -159,6 +161,7 @@ fn run(command: Command) -> Text {
 
   match command {
     :register(tag) => register(tag)
+    :remove(tag) => remove(tag)
     :treat(tag, treatment) => treat(tag, treatment)
     :emptied(at) => empty_tank(at)
     :load(number) => describe_load(number)
@@ -171,12 +174,31 @@ fn register(tag: Tag) -> Text {
   }
 
   is_new = database.change(rules.no_caller(), (herd, _) => {
-    claim herd.cows.has(tag)
+    claim herd.is_registered(tag)
 
     herd.register(tag)
   })
 
   if is_new { "OK {tag} registered" } else { "OK {tag} already-registered" }
+}
+
+fn remove(tag: Tag) -> Text {
+  claim if succeeds {
+    saved_state.Database.change returned _ and Herd.remove(_, tag) returned true
+  }
+
+  // An unknown tag is answered without the disk, which may be broken.
+  if database.state().wearer(tag) is none { fail Refusal.unknown_cow }
+
+  // Another manager may have removed her in the meantime.
+  was_registered = database.change(rules.no_caller(), (herd, _) => {
+    claim not herd.is_registered(tag)
+
+    herd.remove(tag)
+  })
+
+  if not was_registered { fail Refusal.unknown_cow }
+  "OK {tag} removed"
 }
 
 fn treat(tag: Tag, treatment: Treatment) -> Text {
@@ -199,7 +221,7 @@ fn treat(tag: Tag, treatment: Treatment) -> Text {
   claim if fails Refusal(_) {
     Reports.add_treatment never called
       and last saved_state.Database<Herd>.state returned herd
-      and not herd.cows.has(tag)
+      and not herd.is_registered(tag)
   }
 
   saved = saved_doubt(tag) else fail Refusal.unknown_cow
@@ -288,7 +310,8 @@ fn raise_doubt(line: [u8]) {
 
 // Returns none if she isn't registered.
 fn saved_doubt(tag: Tag) -> Doubt? {
-  claim last saved_state.Database<Herd>.state returned herd and result == herd.cows.row(tag)?.doubt
+  claim last saved_state.Database<Herd>.state returned herd
+    and result == if herd.is_registered(tag) { herd.cows.row(tag)?.doubt } else { none }
 
-  database.state().cows.read(tag, cow => cow.doubt)
+  database.state().wearer(tag)?.doubt
 }

@@ -8,6 +8,7 @@ import ./request_line
 // With no number, the open load.
 pub type Command =
   | register(Tag)
+  | remove(Tag)
   | treat(Tag, Treatment)
   | emptied(Moment)
   | load(number: Int?)  // With no number, it's the open load.
@@ -37,6 +38,7 @@ pub fn parse(line: [u8]) -> Command fails Refusal {
   claim if succeeds {
     match result {
       :register(tag) => grammar.registers(line, tag)
+      :remove(tag) => grammar.removes(line, tag)
       :treat(tag, treatment) => grammar.reports(line, tag, treatment)
       :emptied(at) => grammar.emptying_micros(line) == at.micros()
       :load(none) => grammar.asks_for_open_load(line)
@@ -47,6 +49,7 @@ pub fn parse(line: [u8]) -> Command fails Refusal {
   words = request_line.words(line) else fail Refusal.garbled
   match words {
     ["REGISTER", tag] => :register(parse_tag(tag))
+    ["REMOVE", tag] => :remove(parse_tag(tag))
     ["TREAT", tag, drug, last_dose, period] =>
       :treat(parse_tag(tag), parse_treatment(drug, last_dose, period, first_word: last_dose))
     ["TREAT", tag, drug, last_dose, period, "from", first_dose] =>

@@ -2,6 +2,10 @@ expect parse("REGISTER uk12") == :register("UK12")
 expect parse("REGISTER 12?") fails :bad_tag
 expect parse(each("", "REGISTER", "REGISTER 1 2", "register 12", "TREAT 12 a 4d")) fails :garbled
 
+expect parse("REMOVE uk-5") == :remove("UK-5")
+expect parse("REMOVE 1_3") fails :bad_tag
+expect parse(each("REMOVE", "REMOVE 13 sold", "REMOVE 1_3 sold", "remove 13")) fails :garbled
+
 fn end_of(last_dose: Str, period: Str) -> Text {
   :treat(_, treatment) = parse("TREAT 12 drug {last_dose} {period}") else panic("not a treatment")
   time.format(treatment.ends())

@@ -33,7 +33,7 @@ pub fn save(tag: Tag, report: Report) {
     herd.record(tag, report)
   })
 
-  if not was_recorded { panic("a registered cow is never removed") }
+  if not was_recorded { panic("a cow's record is never erased") }
   forget_saved(tag)
 }
 
@@ -138,6 +138,6 @@ fn forget_saved(tag: Tag) {
       and herd.cows.row(tag) == saved
   }
 
-  saved = database.state().cows.get(tag) else panic("a registered cow is never removed")
+  saved = database.state().cows.get(tag) else panic("a cow's record is never erased")
   Reports.forget_saved(tag, saved)
 }

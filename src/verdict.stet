@@ -127,7 +127,7 @@ fn was_under_treatment(herd: Herd, reported: Unsaved, tag: Tag, times: [Moment])
   claim result == any at in times { is_treated(herd, reported, tag, at) }
 
   in_order = times.sorted()  // The date may have been set back.
-  cow = herd.cows.get(tag) else panic("a registered cow is never removed")
+  cow = herd.cows.get(tag) else panic("a cow's record is never erased")
   cow.treatments.any(treatment => covers_any(treatment, in_order))
     or (reported.get(tag) is some(report)
       and report.treatments.any(treatment => covers_any(treatment, in_order)))
@@ -143,7 +143,7 @@ fn covers_any(treatment: Treatment, in_order: [Moment]) -> Bool {
 }
 
 fn is_suspect(herd: Herd, reported: Unsaved, tag: Tag) -> Bool {
-  saved = herd.cows.read(tag, cow => cow.doubt) else panic("a registered cow is never removed")
+  saved = herd.cows.read(tag, cow => cow.doubt) else panic("a cow's record is never erased")
   reports.is_in_doubt(reported, tag, saved)
 }
 
