@@ -32,12 +32,24 @@ pub fn Treatment.covers(self, at: Moment) -> Bool { @first_dose() <= at < @ends(
 // What the manager has said of a cow, on its way to her record.
 pub data Report { treatments: List<Treatment> = [], doubt: Doubt = Doubt {} }
 
+// A cow who was removed, as she stood when her tag was registered again. Her milkings are known by
+// their numbers and not their times, since the date may be set back.
+pub data FormerCow {
+  first_milking: Size,  // The tag's milkings are hers from this number on,
+  end_milking: Size,    // up to but not including this one.
+  treatments: Size,     // How many the tag had had. Any after those are a later cow's.
+  was_in_doubt: Bool,
+}
+
+pub fn FormerCow.gave(self, milking: Size) -> Bool { @first_milking <= milking < @end_milking }
+
 // Her record outlasts her removal, since her milk may still be in a load. It then passes to the
 // next cow to wear her tag, who for all that the server knows is the same animal.
 pub type Cow {
   pub readonly treatments: List<Treatment> = [],
   pub readonly doubt: Doubt = Doubt {},
   pub readonly is_removed: Bool = false,
+  pub readonly predecessors: List<FormerCow> = [],  // Those who wore her tag, the earliest first.
 }
 
 pub Cow is store.Row
@@ -46,7 +58,33 @@ pub fn Cow.new() -> Cow { Cow {} }
 
 pub fn Cow.remove(edit self) { @is_removed = true }
 
-pub fn Cow.hand_over(edit self) { @is_removed = false }
+// Passes a removed cow's record to the tag's next cow. `milkings` is how many there have ever been.
+pub fn Cow.hand_over(edit self, milkings: Size) {
+  former = FormerCow {
+    first_milking: @first_milking(),
+    end_milking: milkings,
+    treatments: @treatments.size,
+    was_in_doubt: @doubt.is_open(),
+  }
+
+  @predecessors.push(former)
+  @is_removed = false
+}
+
+// Returns the lowest number that a milking of hers can have.
+pub fn Cow.first_milking(self) -> Size {
+  @predecessors.map(former => former.end_milking).max() else 0
+}
+
+// The same, for the cow who was given the treatment at this index.
+pub fn Cow.first_milking_for(self, index: Size) -> Size {
+  var first: Size = 0
+  for former in @predecessors {
+    if former.treatments <= index { first = max(first, former.end_milking) }
+  }
+
+  first
+}
 
 // A treatment that's sent twice is kept once, so a manager who got no reply can send it again.
 // One with another first dose is kept beside it, so a repeat can widen it but never narrow it.
@@ -70,23 +108,27 @@ pub spec fn Cow.includes(self, report: Report) -> Bool {
 pub spec fn Cow.has_only_gained(self, earlier: Cow, report: Report) -> Bool {
   @doubt == earlier.doubt.merged(report.doubt)
     and @is_removed == earlier.is_removed
+    and @predecessors == earlier.predecessors
     and @treatments.starts_with(earlier.treatments)
     and every i in earlier.treatments.size..@treatments.size {
       report.treatments.has(@treatments[i]) and not @treatments[..i].has(@treatments[i])
     }
 }
 
-// Returns whether she still has each treatment that she had earlier, unchanged, and each refusal.
+// Returns whether she still has each treatment and predecessor that she had earlier, unchanged, and
+// each refusal.
 pub fn Cow.keeps_records_of(self, earlier: Cow) -> Bool {
   claim if result {
     earlier.treatments.all(treatment => @treatments.has(treatment))
       and @doubt.refused >= earlier.doubt.refused
+      and earlier.predecessors.all(former => @predecessors.has(former))
   }
 
   count = earlier.treatments.size
   count <= @treatments.size
     and @treatments[..count] == earlier.treatments[..]
     and @doubt.includes(earlier.doubt)
+    and @predecessors.starts_with(earlier.predecessors)
 }
 
 // Returns when the last of her withdrawal periods ends, or none if they've all ended by `now`.

@@ -72,7 +72,14 @@ pub spec fn Herd.is_registered(self, tag: Tag) -> Bool {
   @cows.row(tag) is some(found) and not found.is_removed
 }
 
-// Returns false, and changes nothing, if she's registered already.
+// Returns how many times this tag has been removed.
+pub fn Herd.removals(self, tag: Tag) -> Int {
+  found = @cows.get(tag) else return 0
+  found.predecessors.size + if found.is_removed { 1 } else { 0 }
+}
+
+// Returns false, and changes nothing, if she's registered already. If the tag was a removed cow's,
+// all of that cow's reports and milkings have to be in the records first.
 pub fn Herd.register(edit self, tag: Tag) -> Bool {
   claim result == not (old self).is_registered(tag)
   claim @is_registered(tag) and @cows.differs_only_at(old @cows, tag)
@@ -83,7 +90,8 @@ pub fn Herd.register(edit self, tag: Tag) -> Bool {
   }
 
   if @wearer(tag) is not none { return false }
-  if not @cows.update(tag, removed => removed.hand_over()) { @cows.insert(tag, Cow()) }
+  milkings = @tank.log.count
+  if not @cows.update(tag, removed => removed.hand_over(milkings)) { @cows.insert(tag, Cow()) }
   true
 }
 

@@ -46,6 +46,16 @@ test "a doubt can be ended, but not erased" {
   })
 }
 
+test "a tag's earlier cows can't be forgotten" {
+  var before = Herd()
+  expect before.register("12") and before.remove("12") and before.register("12")
+
+  var after = copy before, tx = saved_state.fake_tx("", Moment.epoch())
+  after.cows.put("12", Cow())
+  saved_state.run_rules(before, after, edit tx)
+  expect tx.broken_rule is not none
+}
+
 test "a loss can be added, but not forgotten" {
   var before = Herd(), losses = Losses()
   losses.add(1, Moment.epoch())

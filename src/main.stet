@@ -25,14 +25,14 @@ claim never uses reports.ReportBook.add_refusal except [manager.raise_doubt]
 claim never uses saved_state.Database.change except [
   manager.run,
   manager.raise_doubt,
-  saving.try_again_for,
+  saving.save_reported,
   saving.save_milkings,
   saving.save_stop,
 ]
 
 claim never uses herd.Herd.register except [manager.run]
 claim never uses herd.Herd.remove except [manager.run]
-claim never uses saving.save except [manager.run, manager.raise_doubt, saving.try_again_for]
+claim never uses saving.save except [manager.run, manager.raise_doubt, saving.save_reported]
 claim never uses herd.Herd.record except [saving.save]
 claim never uses reports.ReportBook.forget_saved except [saving.forget_saved]
 claim never uses manager.run except [manager.handle_connection]

@@ -1406,6 +1406,134 @@ test "whatever fails, an acknowledged removal is kept, and one that isn't saved 
   })
 }
 
+// ## Two cows in one collar
+
+fn pass_on(tag: Str) {
+  remove(tag)
+  register(tag)
+}
+
+// This covers a milking at 05:00.
+const early_12 = "TREAT 12 pen 04:00 2h"
+const ended_12 = "OK 12 withdrawal-ended 06:00"
+
+test "a load keeps its verdict when its cow is sold, whatever the tag's next cow is given" {
+  with_server(() => {
+    register("12")
+    milk_at("05:00", ["12"])
+    set_time("09:00")
+    (line, reply, verdict) = each(
+      (early_12, "{ended_12} spoils 1", "spoiled 12"),
+      ("TREAT 12 pen 04:00 2", "ERR bad-period", "suspect 12"),
+    )
+    check(line, reply)
+    described = "OK load 1 emptied 08:00 cows 1 {verdict}"
+    remove("12")
+    check("EMPTIED 08:00", described)
+    register("12")
+    check("LOAD 1", described)
+
+    check("TREAT 12 none 08:00 0h", "OK 12 withdrawal-ended 08:00")
+    milk(["12"])
+    pass_on("12")
+    restart()
+    check("LOAD 1", described)
+    check("LOAD 2", "OK load 2 open cows 1 clear")
+  })
+}
+
+test "a heifer's treatments and doubts count against her own milk, and not the sold cow's" {
+  with_server(() => {
+    register("12")
+    milk_at("05:00", ["12"])
+    set_time("06:45")
+    pass_on("12")
+    check("TREAT 12 pen 04:00 2", "ERR bad-period")
+    check("LOAD", "OK load 1 open cows 1 clear")
+    set_disk_fault(:full)
+    check(early_12, "ERR not-saved")
+    check("LOAD", "OK load 1 open cows 1 clear")
+    set_disk_fault(:ok)
+    check(early_12, ended_12)
+    check("LOAD", "OK load 1 open cows 1 clear")
+
+    milk_at("07:00", ["12"])
+    check("TREAT 12 pen 04:00 4", "ERR bad-period")
+    check("LOAD", "OK load 1 open cows 1 suspect 12")
+    check("TREAT 12 pen 04:00 4h", "OK 12 withdrawal-ends 08:00 spoils 1")
+    check("LOAD", "OK load 1 open cows 1 spoiled 12")
+    check("EMPTIED 06:30", "OK load 1 emptied 06:30 cows 1 clear")
+    check("LOAD", "OK load 2 open cows 1 spoiled 12")
+  })
+}
+
+test "a heifer's milk is known for hers after a crash, and with the date set back" {
+  with_server(() => {
+    register("12")
+    open_session("stall")
+    expect write_bytes("stall", "MILK 12\nMILK 12\n", 10ms).bytes() == "TANK 12\nTANK 12\n"
+    remove("12")
+    if each(true, false) { kill_and_restart() }
+    register("12")
+    kill_and_restart()
+    milk_at("05:00", ["12"])
+    check(early_12, "OK 12 withdrawal-ends 06:00 spoils 1")
+    check("LOAD", "OK load 1 open cows 1 spoiled 12")
+  })
+}
+
+test "what was unsaved when she was sold is still saved as hers" {
+  with_server(() => {
+    register("12")
+    milk(["12"])
+    (line, reply, verdict, answer) = each(
+      (treat_12, "ERR not-saved", "spoiled 12", withheld_12),
+      ("TREAT 12 pen 08:00 3", "ERR bad-period", "suspect 12", "DIVERT 12 refused-treatment"),
+    )
+    set_disk_fault(:full)
+    check(line, reply)
+    set_disk_fault(:ok)
+    remove("12")
+    if each(true, false) {
+      wait(1m)
+      kill_and_restart()
+    }
+
+    register("12")
+    kill_and_restart()
+    check("LOAD", "OK load 1 open cows 1 {verdict}")
+    expect ask("12") == answer
+  })
+}
+
+test "a TREAT and a milking that come while her tag is changing hands are the sold cow's" {
+  with_server(() => {
+    register("12")
+    for name in ["seller", "buyer", "vet"] { connect_manager(name) }
+    open_session("stall")
+    (line, reply, verdict, answer) = each(
+      (treat_12, "{treated_12} spoils 1", "spoiled 12", withheld_12),
+      ("TREAT 12 pen {dose_time} 3", "ERR bad-period", "suspect 12", "DIVERT 12 refused-treatment"),
+    )
+
+    set_disk_fault(:slow(1s))
+    replies = simulate(only: [], () => {
+      expect write_bytes("seller", "REMOVE 12\n", 100ms).bytes() == ""
+      expect write_bytes("buyer", "REGISTER 12\n", 100ms).bytes() == ""
+      expect send("stall", "MILK 12") == "TANK 12"
+      expect write_bytes("vet", "{line}\n", 100ms).bytes() == ""
+      tasks.map(["seller", "buyer", "vet"], name => listen(name, 30s).0)
+    })
+
+    expect replies == ["OK 12 removed\n", "OK 12 registered\n", "{reply}\n"]
+
+    set_disk_fault(:ok)
+    kill_and_restart()
+    check("LOAD", "OK load 1 open cows 1 {verdict}")
+    expect ask("12") == answer
+  })
+}
+
 // ## Limits
 
 // Listens for this long, and returns what arrived and whether the connection was closed.

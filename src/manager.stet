@@ -7,8 +7,7 @@ import server/config
 import server/listener { Connection }
 import server/rules
 import server/saved_state
-import ./cow { Treatment }
-import ./doubt { Doubt }
+import ./cow { Cow, Treatment }
 import ./herd { database, Herd }
 import ./manager_protocol { Command, Refusal }
 import ./milk_book { Milkings }
@@ -173,13 +172,29 @@ fn register(tag: Tag) -> Text {
     saved_state.Database.change returned _ and Herd.register(_, tag) called
   }
 
-  is_new = database.change(rules.no_caller(), (herd, _) => {
-    claim herd.is_registered(tag)
+  loop {
+    removals = settle_removal(tag)
+    outcome: Bool? = database.change(rules.no_caller(), (herd, _) => {
+      claim result is none or herd.is_registered(tag)
 
-    herd.register(tag)
-  })
+      if herd.removals(tag) == removals { herd.register(tag) } else { none }
+    })
 
-  if is_new { "OK {tag} registered" } else { "OK {tag} already-registered" }
+    is_new = outcome else continue  // Another manager has removed her in the meantime.
+    return if is_new { "OK {tag} registered" } else { "OK {tag} already-registered" }
+  }
+}
+
+// If the tag's cow has been removed, this saves whatever is left of hers, which would otherwise be
+// taken for the next cow's. Nothing more can be added to that. Returns the tag's count of removals.
+fn settle_removal(tag: Tag) -> Int {
+  removals = database.state().removals(tag)
+  if database.state().cows.read(tag, cow => cow.is_removed) == true {
+    saving.save_reported(tag)
+    saving.save_milkings()
+  }
+
+  removals
 }
 
 fn remove(tag: Tag) -> Text {
@@ -188,7 +203,7 @@ fn remove(tag: Tag) -> Text {
   }
 
   // An unknown tag is answered without the disk, which may be broken.
-  if database.state().wearer(tag) is none { fail Refusal.unknown_cow }
+  if saved_record(tag) is none { fail Refusal.unknown_cow }
 
   // Another manager may have removed her in the meantime.
   was_registered = database.change(rules.no_caller(), (herd, _) => {
@@ -214,7 +229,7 @@ fn treat(tag: Tag, treatment: Treatment) -> Text {
   // It's numbered from her record as it is now, with no wait in which that could change.
   claim never uses tasks except [saving.save, saved_state.Store.state]
   claim before Reports.add_treatment(_, _, saved) {
-    last saved_doubt(tag) returned some(doubt) and doubt == saved
+    last saved_record(tag) returned some(cow) and cow.doubt == saved
   }
 
   // It's refused only if she isn't registered.
@@ -224,15 +239,21 @@ fn treat(tag: Tag, treatment: Treatment) -> Text {
       and not herd.is_registered(tag)
   }
 
-  saved = saved_doubt(tag) else fail Refusal.unknown_cow
-  report = Reports.add_treatment(tag, treatment, saved)
+  saved = saved_record(tag) else fail Refusal.unknown_cow
+  report = Reports.add_treatment(tag, treatment, saved.doubt)
   saving.save(tag, report)
 
   // A period that has ended already may come from a mistyped date, so the reply points it out.
   tense = if Clock.now() < treatment.ends() { "ends" } else { "ended" }
   reply = "OK {tag} withdrawal-{tense} {time.format(treatment.ends())}"
 
-  loads = verdict.loads_spoiled_by(tag, treatment, database.state().tank, Milkings.unsaved())
+  loads = verdict.loads_spoiled_by(
+    tag,
+    saved.first_milking(),
+    treatment,
+    database.state().tank,
+    Milkings.unsaved(),
+  )
   if loads.is_empty() {
     reply
   } else {
@@ -287,7 +308,7 @@ fn raise_doubt(line: [u8]) {
   // A save of the refusal has been tried, unless the line isn't a TREAT for a registered cow.
   claim last manager_protocol.treated_tag(line) returned named
     and if named is some(tag) {
-      saved_doubt(tag) returned none
+      saved_record(tag) returned none
         or (last Reports.add_refusal(tag, _) returned report and saving.save(tag, report) called)
     }
 
@@ -296,22 +317,22 @@ fn raise_doubt(line: [u8]) {
   claim before Reports.add_refusal(tag, saved) {
     last manager_protocol.treated_tag(line) returned some(named)
       and named == tag
-      and last saved_doubt(tag) returned some(doubt)
-      and doubt == saved
+      and last saved_record(tag) returned some(cow)
+      and cow.doubt == saved
   }
 
   claim before saving.save(tag, report) { last Reports.add_refusal(tag, _) returned report }
 
   tag = manager_protocol.treated_tag(line) else return
-  saved = saved_doubt(tag) else return
-  report = Reports.add_refusal(tag, saved)
+  saved = saved_record(tag) else return
+  report = Reports.add_refusal(tag, saved.doubt)
   saving.save(tag, report) catch e { Log.line("can't save the doubt about cow {tag}: {e}") }
 }
 
 // Returns none if she isn't registered.
-fn saved_doubt(tag: Tag) -> Doubt? {
+fn saved_record(tag: Tag) -> Cow? {
   claim last saved_state.Database<Herd>.state returned herd
-    and result == if herd.is_registered(tag) { herd.cows.row(tag)?.doubt } else { none }
+    and result == if herd.is_registered(tag) { herd.cows.row(tag) } else { none }
 
-  database.state().wearer(tag)?.doubt
+  database.state().wearer(tag)
 }

@@ -116,10 +116,13 @@ fn try_again() {
 
 fn try_reports_again() {
   tags = Reports.unsaved().keys()
-  _ = tasks.map(tags, max_tasks: max_saves_at_once, tag => try_again_for(tag))
+  _ = tasks.map(tags, max_tasks: max_saves_at_once, tag => {
+    save_reported(tag) catch _ {}  // It stays in the book, and the first failure has been logged.
+  })
 }
 
-fn try_again_for(tag: Tag) {
+// Returns once all that was reported of this cow before the call is on disk.
+pub fn save_reported(tag: Tag) {
   // Only what's waiting in the book is saved, and for the cow that it was reported of.
   claim before save(cow, report) {
     cow == tag and last Reports.unsaved returned unsaved and unsaved.get(tag) == report
@@ -127,7 +130,7 @@ fn try_again_for(tag: Tag) {
 
   forget_saved(tag)  // A repeat whose save failed may be on disk already.
   report = copy Reports.unsaved().get(tag) else return
-  save(tag, report) catch _ {}  // It stays in the book, and the first failure has been logged.
+  save(tag, report)
 }
 
 fn forget_saved(tag: Tag) {

@@ -1,5 +1,5 @@
 // Decides whether a load is fit to collect. Nothing here waits or uses a port.
-import ./cow { Treatment }
+import ./cow { Cow, Treatment }
 import ./herd { Herd }
 import ./loads { Load }
 import ./interlock { is_in_doubt }
@@ -14,37 +14,43 @@ pub type Verdict = spoiled(List<Tag>) | suspect(List<Tag>) | incomplete | clear
 
 pub data Finding { cows: Size, verdict: Verdict }
 
-// When each cow was milked.
-type Times = Map<Tag, List<Moment>>
+// A milking without its tag. Its number tells which of the tag's cows gave it.
+data Stamp { number: Size, at: Moment }
+
+// When each tag was milked.
+type Times = Map<Tag, List<Stamp>>
 
 pub fn judge(load: Load, herd: Herd, reported: Unsaved, backlog: Backlog) -> Finding {
   // Each cow with a milking in this load inside a treatment is named, and no other is.
   claim every milking: Milking {
     if is_in(load, herd.tank.log, backlog, milking)
-        and is_treated(herd, reported, milking.tag, milking.at) {
+        and is_treated(herd, reported, milking.tag, stamp_of(milking)) {
       result.verdict is :spoiled(tags) and tags.has(milking.tag)
     }
   }
 
   claim if result.verdict is :spoiled(tags) {
     not tags.is_empty() and every tag in tags {
-      any at: Moment {
-        was_milked(load, herd.tank.log, backlog, tag, at) and is_treated(herd, reported, tag, at)
+      any stamp: Stamp {
+        was_milked(load, herd.tank.log, backlog, tag, stamp)
+          and is_treated(herd, reported, tag, stamp)
       }
     }
   }
 
   // Otherwise each of its cows who's in doubt is named, and no other is.
   claim every milking: Milking {
-    if is_in(load, herd.tank.log, backlog, milking) and is_in_doubt(herd, reported, milking.tag) {
+    if is_in(load, herd.tank.log, backlog, milking)
+        and is_doubted(herd, reported, milking.tag, milking.number) {
       result.verdict is :spoiled(_) or (result.verdict is :suspect(tags) and tags.has(milking.tag))
     }
   }
 
   claim if result.verdict is :suspect(tags) {
     not tags.is_empty() and every tag in tags {
-      is_in_doubt(herd, reported, tag) and any milking: Milking {
-        milking.tag == tag and is_in(load, herd.tank.log, backlog, milking)
+      any stamp: Stamp {
+        was_milked(load, herd.tank.log, backlog, tag, stamp)
+          and is_doubted(herd, reported, tag, stamp.number)
       }
     }
   }
@@ -58,7 +64,7 @@ pub fn judge(load: Load, herd: Herd, reported: Unsaved, backlog: Backlog) -> Fin
   cows = times.keys().sorted()
   prove every tag in cows { lists(times, tag, times[tag][0]) }
   spoiled = cows.filter(tag => was_under_treatment(herd, reported, tag, times[tag]))
-  suspect = cows.filter(tag => is_suspect(herd, reported, tag))
+  suspect = cows.filter(tag => is_suspect(herd, reported, tag, times[tag]))
   verdict: Verdict = if not spoiled.is_empty() {
     :spoiled(spoiled)
   } else if not suspect.is_empty() {
@@ -75,21 +81,21 @@ pub fn judge(load: Load, herd: Herd, reported: Unsaved, backlog: Backlog) -> Fin
 // A milking may be both saved and still in the backlog, which does no harm.
 fn milking_times(load: Load, log: MilkLog, backlog: Backlog) -> Times {
   claim every milking: Milking {
-    if is_in(load, log, backlog, milking) { lists(result, milking.tag, milking.at) }
+    if is_in(load, log, backlog, milking) { lists(result, milking.tag, stamp_of(milking)) }
   }
 
-  claim every tag: Tag, at: Moment {
-    if lists(result, tag, at) { was_milked(load, log, backlog, tag, at) }
+  claim every tag: Tag, stamp: Stamp {
+    if lists(result, tag, stamp) { was_milked(load, log, backlog, tag, stamp) }
   }
 
-  claim every _, moments in result { not moments.is_empty() }
+  claim every _, stamps in result { not stamps.is_empty() }
 
   var times = Times()
   for row in log.pages.all() {
     invariant every key: Int {
       if not _rest.rows_left().has(key) and log.pages.row(key) is some(page) {
         every milking in page {
-          if falls_in(load, milking) { lists(times, milking.tag, milking.at) }
+          if falls_in(load, milking) { lists(times, milking.tag, stamp_of(milking)) }
         }
       }
     }
@@ -106,61 +112,99 @@ fn milking_times(load: Load, log: MilkLog, backlog: Backlog) -> Times {
 }
 
 fn add_times(edit times: Times, load: Load, milkings: [Milking]) {
-  claim every tag: Tag, at: Moment {
-    lists(times, tag, at)
-      == (lists(old times, tag, at) or any milking in milkings {
-        milking.tag == tag and milking.at == at and falls_in(load, milking)
+  claim every tag: Tag, stamp: Stamp {
+    lists(times, tag, stamp)
+      == (lists(old times, tag, stamp) or any milking in milkings {
+        milking.tag == tag and stamp_of(milking) == stamp and falls_in(load, milking)
       })
   }
 
-  claim if every _, moments in old times { not moments.is_empty() } {
-    every _, moments in times { not moments.is_empty() }
+  claim if every _, stamps in old times { not stamps.is_empty() } {
+    every _, stamps in times { not stamps.is_empty() }
   }
 
   for milking in milkings {
-    if load.has(milking) { times.get_or_insert(milking.tag, []).push(milking.at) }
+    if load.has(milking) {
+      times.get_or_insert(milking.tag, []).push(Stamp { number: milking.number, at: milking.at })
+    }
   }
 }
 
-// Returns whether any of these times is inside one of her saved or reported treatments.
-fn was_under_treatment(herd: Herd, reported: Unsaved, tag: Tag, times: [Moment]) -> Bool {
-  claim result == any at in times { is_treated(herd, reported, tag, at) }
+// Returns whether any of these milkings is inside a saved or reported treatment of the cow who gave
+// it.
+fn was_under_treatment(herd: Herd, reported: Unsaved, tag: Tag, stamps: [Stamp]) -> Bool {
+  claim result == any stamp in stamps { is_treated(herd, reported, tag, stamp) }
 
-  in_order = times.sorted()  // The date may have been set back.
   cow = herd.cows.get(tag) else panic("a cow's record is never erased")
-  cow.treatments.any(treatment => covers_any(treatment, in_order))
-    or (reported.get(tag) is some(report)
-      and report.treatments.any(treatment => covers_any(treatment, in_order)))
+  if cow.treatments.is_empty() and not reported.has(tag) { return false }
+
+  in_order = stamps.sorted_by(stamp => stamp.at)  // The date may have been set back.
+  for i, treatment in cow.treatments {
+    if covers_any(treatment, cow.first_milking_for(i), in_order) { return true }
+  }
+
+  report = reported.get(tag) else return false
+  first_milking = cow.first_milking()
+  report.treatments.any(treatment => covers_any(treatment, first_milking, in_order))
 }
 
-// This is a binary search, since a cow may have thousands of both treatments and milkings.
-fn covers_any(treatment: Treatment, in_order: [Moment]) -> Bool {
-  proved require in_order.is_sorted()
-  claim result == any at in in_order { is_inside(treatment, at) }
+// This starts with a binary search, since a cow may have thousands of both treatments and milkings.
+fn covers_any(treatment: Treatment, first_milking: Size, in_order: [Stamp]) -> Bool {
+  proved require every i in 0..in_order.size {
+    every j in 0..i { in_order[j].at <= in_order[i].at }
+  }
 
-  first = in_order.partition_point(at => at < treatment.first_dose())
-  first < in_order.size and treatment.covers(in_order[first])
+  claim result == any stamp in in_order {
+    stamp.number >= first_milking and is_inside(treatment, stamp.at)
+  }
+
+  first = in_order.partition_point(stamp => stamp.at < treatment.first_dose())
+  for i in first..in_order.size {
+    if not treatment.covers(in_order[i].at) { return false }
+    if in_order[i].number >= first_milking { return true }
+  }
+
+  false
 }
 
-fn is_suspect(herd: Herd, reported: Unsaved, tag: Tag) -> Bool {
-  saved = herd.cows.read(tag, cow => cow.doubt) else panic("a cow's record is never erased")
-  reports.is_in_doubt(reported, tag, saved)
+// Returns whether any of these milkings is of a cow who's in doubt, or was left in it.
+fn is_suspect(herd: Herd, reported: Unsaved, tag: Tag, stamps: [Stamp]) -> Bool {
+  claim result == any stamp in stamps { is_doubted(herd, reported, tag, stamp.number) }
+
+  cow = herd.cows.get(tag) else panic("a cow's record is never erased")
+  first_milking = cow.first_milking()
+  cow.predecessors.any(
+    former => former.was_in_doubt and stamps.any(stamp => former.gave(stamp.number))
+  )
+    or (reports.is_in_doubt(reported, tag, cow.doubt)
+      and stamps.any(stamp => stamp.number >= first_milking))
 }
 
 // Returns the numbers of the kept loads that have a milking of this cow inside this treatment.
-pub fn loads_spoiled_by(tag: Tag, treatment: Treatment, tank: Tank, backlog: Backlog) -> List<Int> {
+// The tag's milkings from before `first_milking` are those of earlier cows.
+pub fn loads_spoiled_by(
+  tag: Tag,
+  first_milking: Size,
+  treatment: Treatment,
+  tank: Tank,
+  backlog: Backlog,
+) -> List<Int> {
   claim every number in result {
     any load in tank.loads.kept() {
-      load.number == number and was_milked_inside(load, tank.log, backlog, tag, treatment)
+      load.number == number
+        and was_milked_inside(load, tank.log, backlog, tag, first_milking, treatment)
     }
   }
 
   claim every load in tank.loads.kept() {
-    if was_milked_inside(load, tank.log, backlog, tag, treatment) { result.has(load.number) }
+    if was_milked_inside(load, tank.log, backlog, tag, first_milking, treatment) {
+      result.has(load.number)
+    }
   }
 
   inside = milkings_inside(tag, treatment, tank.log, backlog)
-  spoiled = tank.loads.kept().filter(load => inside.any(milking => load.has(milking)))
+  spoiled = tank.loads.kept()
+    .filter(load => inside.any(milking => milking.number >= first_milking and load.has(milking)))
   spoiled.map(load => load.number)
 }
 
@@ -234,16 +278,41 @@ spec fn is_inside(treatment: Treatment, at: Moment) -> Bool {
   last_dose - treatment.course.micros() <= at.micros() < last_dose + treatment.withdrawal.micros()
 }
 
-// The moment is inside one of her treatments, whether that was saved or only reported.
-spec fn is_treated(herd: Herd, reported: Unsaved, tag: Tag, at: Moment) -> Bool {
-  (herd.cows.row(tag) is some(cow) and any treatment in cow.treatments { is_inside(treatment, at) })
-    or (reported.get(tag) is some(report)
-      and any treatment in report.treatments { is_inside(treatment, at) })
+// The milking is inside a treatment, whether that was saved or only reported. One doesn't count if
+// the tag passed to another cow after the milking and before the treatment was typed.
+spec fn is_treated(herd: Herd, reported: Unsaved, tag: Tag, stamp: Stamp) -> Bool {
+  cow = herd.cows.row(tag) else return false
+  is_inside_saved = any i, treatment in cow.treatments {
+    is_inside(treatment, stamp.at) and not any former in cow.predecessors {
+      stamp.number < former.end_milking and former.treatments <= i
+    }
+  }
+
+  is_inside_saved
+    or (is_by_latest(cow, stamp.number)
+      and reported.get(tag) is some(report)
+      and any treatment in report.treatments { is_inside(treatment, stamp.at) })
 }
 
-spec fn was_milked(load: Load, log: MilkLog, backlog: Backlog, tag: Tag, at: Moment) -> Bool {
+// The cow who gave the milking with this number is in doubt, or was when her tag was passed on.
+spec fn is_doubted(herd: Herd, reported: Unsaved, tag: Tag, number: Int) -> Bool {
+  cow = herd.cows.row(tag) else return false
+  (is_by_latest(cow, number) and is_in_doubt(herd, reported, tag))
+    or any former in cow.predecessors {
+      former.was_in_doubt and former.first_milking <= number < former.end_milking
+    }
+}
+
+// The tag hasn't been passed on since the milking with this number.
+spec fn is_by_latest(cow: Cow, number: Int) -> Bool {
+  every former in cow.predecessors { former.end_milking <= number }
+}
+
+spec fn stamp_of(milking: Milking) -> Stamp { Stamp { number: milking.number, at: milking.at } }
+
+spec fn was_milked(load: Load, log: MilkLog, backlog: Backlog, tag: Tag, stamp: Stamp) -> Bool {
   any milking: Milking {
-    milking.tag == tag and milking.at == at and is_in(load, log, backlog, milking)
+    milking.tag == tag and stamp_of(milking) == stamp and is_in(load, log, backlog, milking)
   }
 }
 
@@ -252,10 +321,14 @@ spec fn was_milked_inside(
   log: MilkLog,
   backlog: Backlog,
   tag: Tag,
+  first_milking: Int,
   treatment: Treatment,
 ) -> Bool {
   any milking: Milking {
-    milking.tag == tag and is_in(load, log, backlog, milking) and is_inside(treatment, milking.at)
+    milking.tag == tag
+      and milking.number >= first_milking
+      and is_in(load, log, backlog, milking)
+      and is_inside(treatment, milking.at)
   }
 }
 
@@ -266,6 +339,6 @@ spec fn may_be_missing(load: Load, losses: Losses) -> Bool {
   }
 }
 
-spec fn lists(times: Times, tag: Tag, at: Moment) -> Bool {
-  times.get(tag) is some(moments) and moments.has(at)
+spec fn lists(times: Times, tag: Tag, stamp: Stamp) -> Bool {
+  times.get(tag) is some(stamps) and stamps.has(stamp)
 }
