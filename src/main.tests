@@ -1681,6 +1681,7 @@ table Mistake | rest: Str                              | error: Str {
 
 type Step =
   | register_cow(CowNumber)
+  | remove_cow(CowNumber)
   | treat_cow(CowNumber, Hours)
   | treat_with_course(CowNumber, Hours)
   | mistype(CowNumber, Mistake)
@@ -1696,22 +1697,25 @@ type Step =
   | mend_disk
 
 // A cow, and the last hour in which a treatment keeps her milk out. It spoils her milkings from
-// `first_hour` on.
-type Period { number: Int, last_hour: Int, first_hour: Int = 1 }
+// `first_hour` on. `number` is her tag, and `animal` tells apart the cows who have worn it.
+type Period { number: Int, animal: Int, last_hour: Int, first_hour: Int }
 
-type Milked { number: Int, hour: Int, load: Int }
+type Milked { number: Int, animal: Int, hour: Int, load: Int }
 type Crash { open_load: Int, restart_hour: Int }
 
 fn Period.spoils(self, milked: Milked) -> Bool {
-  milked.number == @number and @first_hour <= milked.hour <= @last_hour
+  milked.animal == @animal and @first_hour <= milked.hour <= @last_hour
 }
 
 // The rules of the spec and README.md, in whole hours since the scene began. It calls none of the
 // server's code.
 type Farm {
-  hour: Int = 0,          // By the machine's date.
+  hour: Int = 0,  // By the machine's date.
   counted_hour: Int = 0,  // The date at startup, plus the hours that have really passed.
-  registered: Set<Int> = Set(),
+  animals: Int = 0,  // How many cows have ever been registered.
+  registered: Map<Int, Int> = Map(),  // The animal who wears each tag.
+  sold: Map<Int, Int> = Map(),  // The animal who last wore each free tag.
+  left_in_doubt: Set<Int> = Set(),  // The animals whose tags were passed on while in doubt.
   saved: List<Period> = [],
   unsaved: List<Period> = [],
   saved_doubts: Set<Int> = Set(),
@@ -1738,6 +1742,20 @@ fn Farm.keep_clear_of_expiry(self) {
 
 fn Farm.is_in_doubt(self, number: Int) -> Bool {
   @saved_doubts.has(number) or @unsaved_doubts.has(number)
+}
+
+fn Farm.is_doubted(self, milked: Milked) -> Bool {
+  latest = @registered.get(milked.number) else @sold[milked.number]
+  if milked.animal == latest {
+    @is_in_doubt(milked.number)
+  } else {
+    @left_in_doubt.has(milked.animal)
+  }
+}
+
+// It makes no difference here which of the tag's cows it was typed for.
+fn Farm.has_saved(self, period: Period) -> Bool {
+  @saved.any(saved => saved == Period { ..period, animal: saved.animal })
 }
 
 fn Farm.save_doubt(edit self, number: Int, is_in_doubt: Bool) {
@@ -1786,7 +1804,8 @@ fn Farm.description(self, load: Int) -> Text {
   cows = [0, 1].filter(number => milkings.any(milked => milked.number == number))
   periods = (@saved + @unsaved).filter(period => milkings.any(milked => period.spoils(milked)))
   spoiled = cows.filter(number => periods.any(period => period.number == number))
-  suspect = cows.filter(number => @is_in_doubt(number))
+  doubted = milkings.filter(milked => @is_doubted(milked))
+  suspect = cows.filter(number => doubted.any(milked => milked.number == number))
   verdict = if not spoiled.is_empty() {
     "spoiled{listed(spoiled)}"
   } else if not suspect.is_empty() {
@@ -1859,24 +1878,43 @@ fn Farm.saves(self, command: Str, acknowledgement: Str, is_repeat: Bool) -> Bool
 fn Farm.register_cow(edit self, number: Int) {
   is_repeat = @registered.has(number)
   outcome = if is_repeat { "already-registered" } else { "registered" }
-  if @saves("REGISTER {number}", "OK {number} {outcome}", is_repeat) { @registered.add(number) }
+  if not @saves("REGISTER {number}", "OK {number} {outcome}", is_repeat) or is_repeat { return }
+  @registered[number] = @animals
+  @animals += 1
+
+  // The tag keeps its periods and any doubt, for the stalls.
+  sold = @sold.swap_remove(number) else return
+  if @is_in_doubt(number) { @left_in_doubt.add(sold) }
+  @save_milkings()
 }
 
-fn Farm.treat_cow(edit self, period: Period) {
-  course = if period.first_hour == 1 { "" } else { " from {start_of(period.first_hour)}" }
-  command = "TREAT {period.number} drug 2027-03-01T09:30:00Z {period.last_hour}h{course}"
-  if not @registered.has(period.number) {
+fn Farm.remove_cow(edit self, number: Int) {
+  animal = @registered.get(number) else {
+    expect send("manager", "REMOVE {number}") == "ERR unknown-cow"
+    return
+  }
+
+  if not @saves("REMOVE {number}", "OK {number} removed", is_repeat: false) { return }
+  _ = @registered.swap_remove(number)
+  @sold[number] = animal
+}
+
+fn Farm.treat_cow(edit self, number: Int, last_hour: Int, first_hour: Int) {
+  course = if first_hour == 1 { "" } else { " from {start_of(first_hour)}" }
+  command = "TREAT {number} drug 2027-03-01T09:30:00Z {last_hour}h{course}"
+  animal = @registered.get(number) else {
     expect send("manager", command) == "ERR unknown-cow"
     return
   }
 
+  period = Period { number, animal, last_hour, first_hour }
   tense = if @hour <= period.last_hour { "ends" } else { "ended" }
   var loads = @milkings.filter(milked => period.spoils(milked)).map(milked => milked.load).sorted()
   loads.dedup()
   spoils = if loads.is_empty() { "" } else { " spoils{listed(loads)}" }
   acknowledgement = "OK {period.number} withdrawal-{tense} {end_of(period.last_hour)}{spoils}"
   was_in_doubt = @is_in_doubt(period.number)
-  if @saves(command, acknowledgement, @saved.has(period) and not was_in_doubt) {
+  if @saves(command, acknowledgement, @has_saved(period) and not was_in_doubt) {
     @saved.push(period)
     @save_doubt(period.number, false)
   } else {
@@ -1913,7 +1951,7 @@ fn Farm.mend_disk(edit self) {
 
 fn Farm.has_unsaved(self, number: Int) -> Bool {
   @unsaved_doubts.has(number)
-    or @unsaved.any(period => period.number == number and not @saved.has(period))
+    or @unsaved.any(period => period.number == number and not @has_saved(period))
 }
 
 // Starts the server after it has stopped. What was still unsaved is lost.
@@ -1951,8 +1989,9 @@ fn Farm.start_again(edit self, has_saved_all: Bool) {
 fn Farm.play(edit self, step: Step) {
   match step {
     :register_cow(number) => @register_cow(number)
-    :treat_cow(number, last_hour) => @treat_cow(Period { number, last_hour })
-    :treat_with_course(number, last_hour) => @treat_cow(Period { number, last_hour, first_hour: 0 })
+    :remove_cow(number) => @remove_cow(number)
+    :treat_cow(number, last_hour) => @treat_cow(number, last_hour, first_hour: 1)
+    :treat_with_course(number, last_hour) => @treat_cow(number, last_hour, first_hour: 0)
     :mistype(number, mistake) => @mistype(number, mistake)
     :empty_tank(hours_ago) => @empty_tank(@hour - hours_ago)
     :hello => {
@@ -2018,7 +2057,8 @@ fn Farm.play(edit self, step: Step) {
     expect send("stall", "MILK {number}") == answer
     expect since.was_logged("was told \"{answer}\"")
     if answer.starts_with("TANK") {
-      @milkings.push(Milked { number, hour: @hour, load: @open_load() })
+      animal = @registered[number]
+      @milkings.push(Milked { number, animal, hour: @hour, load: @open_load() })
     }
   }
 
@@ -2111,4 +2151,17 @@ test "the same goes for loads that are emptied late" (days: [(TankStep, TankStep
   play_with_herd(days.flat_map(((first, second, hours_ago)) => {
     [first.step(), :next_hour, second.step(), :empty_tank(hours_ago)]
   }))
+}
+
+// Random steps seldom pass a tag on, with lines for both of its cows.
+test "the same goes for a tag that passes from cow to cow" (
+  sales: [(Line, Step, Step); 3],
+  last: Line,
+) {
+  set_time_limit(120s)
+  steps = sales.flat_map(((line, while_free, afterwards)) => {
+    [line.step(), :remove_cow(0), while_free, :register_cow(0), afterwards]
+  })
+
+  play_with_herd(steps + [last.step()])
 }
