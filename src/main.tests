@@ -30,6 +30,11 @@ fn with_server_on(files: [(Str, [u8])], scene: fn()) {
   })
 }
 
+fn with_server_on_records(records: [(Str, [u8])], scene: fn()) {
+  paths = records.map(((name, _)) => "data/{name}")
+  with_server_on(List.filled_by(paths.size, i => (paths[i][..], records[i].1)), scene)
+}
+
 fn connect_manager(connection: Str) {
   connect_to(connection, manager_port)
   expect send(connection, "LOGIN {token}") == "OK"
@@ -1208,8 +1213,7 @@ test "a run that started on a full disk leaves a trace with the first thing that
 const old_records: [(Str, [u8])] = embed "old_records/"
 
 test "records from before loads were kept open as if after a crash" {
-  paths = old_records.map(((name, _)) => "data/{name}")
-  with_server_on(List.filled_by(paths.size, i => (paths[i][..], old_records[i].1)), () => {
+  with_server_on_records(old_records, () => {
     for _ in 0..2 {
       expect ask("12") == withheld_12
       expect ask("13") == "DIVERT 13 refused-treatment"
@@ -1403,6 +1407,27 @@ test "whatever fails, an acknowledged removal is kept, and one that isn't saved 
     if reply == "OK 12 removed" { expect ask("12") == "DIVERT 12 unknown-cow" }
     if reply == "ERR not-saved" { milk(["12"]) }
     milk(["13"])
+  })
+}
+
+// The last build without REMOVE wrote these, and then stopped in order. It had acknowledged
+// `TREAT 20 pen 2026-11-01T08:00:00Z 4d`, and milked cows 7 and 20 at 05:00.
+const records_before_removals: [(Str, [u8])] = embed "records_before_removals/"
+
+test "a cow can be removed from records that were written before REMOVE" {
+  with_server_on_records(records_before_removals, () => {
+    remove("20")
+    for _ in 0..2 {
+      expect ask("20") == "DIVERT 20 unknown-cow"
+      check("LOAD", "OK load 1 open cows 2 clear")
+      restart()
+    }
+
+    register("20")
+    milk(["7", "20"])
+    check("TREAT 20 pen 04:00 2h", "OK 20 withdrawal-ended 06:00")
+    check("TREAT 7 pen 04:00 2h", "OK 7 withdrawal-ended 06:00 spoils 1")
+    check("LOAD", "OK load 1 open cows 2 spoiled 7")
   })
 }
 
