@@ -81,6 +81,10 @@ class Server:
     def register(self, tags):
         self.manager.expect_all([(f"REGISTER {tag}", f"OK {tag} registered") for tag in tags])
 
+    def pass_on(self, tag):
+        self.manager.expect(f"REMOVE {tag}", f"OK {tag} removed")
+        self.manager.expect(f"REGISTER {tag}", f"OK {tag} registered")
+
     def milk(self, tags, count):
         for first in range(0, count, 1_000):
             batch = [tags[i % len(tags)] for i in range(first, min(first + 1_000, count))]
@@ -112,6 +116,8 @@ def check_sixty_loads():
             server.milk(TAGS, MILKINGS // 60 + 1)
             server.empty(load, "cows 5000 clear")
         server.treat(TAGS[7], range(1, 61))
+        for _ in range(200):
+            server.pass_on(TAGS[7])
 
     with Server("sixty") as server:
         server.manager.expect("LOAD", "OK load 61 open cows 0 incomplete")
@@ -123,17 +129,20 @@ def check_sixty_loads():
 def check_one_load(tags):
     data, cows = "one", f"cows {len(tags)}"
     with Server(data) as server:
-        server.register(tags)
+        server.register([*tags, "SOLD"])
         server.set_disk_working(False)
         server.milk(tags, MILKINGS)
         server.manager.expect("LOAD", f"OK load 1 open {cows} clear")
         server.manager.expect(f"EMPTIED {now()}", "ERR not-saved")
+        server.manager.expect("REMOVE SOLD", "ERR not-saved")
         server.set_disk_working(True)
+        server.manager.expect("REMOVE SOLD", "OK SOLD removed")
         server.stop()
 
     with Server(data) as server:
         server.empty(1, "cows 0 clear", LONG_AGO)
         server.treat(tags[0], [2])
+        server.pass_on(tags[0])
         server.empty(2, f"{cows} spoiled {tags[0]}")
         for load in range(3, 63):
             server.empty(load, "cows 0 clear")
