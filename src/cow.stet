@@ -60,6 +60,8 @@ pub fn Cow.remove(edit self) { @is_removed = true }
 
 // Passes a removed cow's record to the tag's next cow. `milkings` is how many there have ever been.
 pub fn Cow.hand_over(edit self, milkings: Size) {
+  claim @follows(old self, milkings)
+
   former = FormerCow {
     first_milking: @first_milking(),
     end_milking: milkings,
@@ -71,6 +73,16 @@ pub fn Cow.hand_over(edit self, milkings: Size) {
   @is_removed = false
 }
 
+// She has the sold cow's treatments and doubt, and that cow is her latest predecessor.
+pub spec fn Cow.follows(self, sold: Cow, milkings: Int) -> Bool {
+  @treatments == sold.treatments
+    and @doubt == sold.doubt
+    and @predecessors.last() is some(former)
+    and @predecessors == sold.predecessors + [former]
+    and former.end_milking == milkings
+    and former.treatments == sold.treatments.size
+}
+
 // Returns the lowest number that a milking of hers can have.
 pub fn Cow.first_milking(self) -> Size {
   @predecessors.map(former => former.end_milking).max() else 0
@@ -78,6 +90,13 @@ pub fn Cow.first_milking(self) -> Size {
 
 // The same, for the cow who was given the treatment at this index.
 pub fn Cow.first_milking_for(self, index: Size) -> Size {
+  claim every former in @predecessors {
+    if former.treatments <= index { former.end_milking <= result }
+  }
+
+  claim result == 0
+    or any former in @predecessors { former.treatments <= index and former.end_milking == result }
+
   var first: Size = 0
   for former in @predecessors {
     if former.treatments <= index { first = max(first, former.end_milking) }

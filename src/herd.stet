@@ -84,10 +84,14 @@ pub fn Herd.register(edit self, tag: Tag) -> Bool {
   claim result == not (old self).is_registered(tag)
   claim @is_registered(tag) and @cows.differs_only_at(old @cows, tag)
   claim @cows.row(tag) is some(registered) and match (old @cows).row(tag) {
-    some(earlier) =>
-      registered.treatments == earlier.treatments and registered.doubt == earlier.doubt
-    none => registered.treatments.is_empty() and registered.doubt.refused == 0
+    none => registered.treatments.is_empty()
+      and registered.doubt.refused == 0
+      and registered.predecessors.is_empty()
+    some(sold) if result => registered.follows(sold, @tank.log.count)
+    some(earlier) => registered == earlier
   }
+
+  claim identical(@tank, old @tank)
 
   if @wearer(tag) is not none { return false }
   milkings = @tank.log.count
@@ -99,6 +103,8 @@ pub fn Herd.register(edit self, tag: Tag) -> Bool {
 pub fn Herd.remove(edit self, tag: Tag) -> Bool {
   claim result == (old self).is_registered(tag)
   claim not @is_registered(tag) and @cows.differs_only_at(old @cows, tag)
+  claim identical(@tank, old @tank)
+  claim result or identical(self, old self)
 
   if @wearer(tag) is none { return false }
   @cows.update(tag, sold => sold.remove())

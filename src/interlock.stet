@@ -118,6 +118,47 @@ fn reason_to_divert(
   none
 }
 
+// After a removal, that tag is diverted, and the answer about any other is just as it was.
+pub fn removal_diverts_her_alone(
+  session: Session?,
+  sold: Tag,
+  asked: Tag,
+  herd: Herd,
+  reported: Unsaved,
+  now: Now,
+) -> Bool {
+  claim result
+
+  var later = copy herd
+
+  // allow(lost-edit): this is a dry run, for the claim.
+  _ = later.remove(sold)
+  reason = reason_to_divert(session, asked, later, reported, now)
+  if asked == sold {
+    reason is not none
+  } else {
+    reason == reason_to_divert(session, asked, herd, reported, now)
+  }
+}
+
+// Removing a cow and registering her tag again is no way around a period or a doubt.
+pub fn reuse_lets_no_more_milk_in(
+  session: Session?,
+  tag: Tag,
+  herd: Herd,
+  reported: Unsaved,
+  now: Now,
+) -> Bool {
+  claim result
+
+  var later = copy herd
+
+  // allow(lost-edit): this is a dry run, for the claim.
+  if later.remove(tag) { _ = later.register(tag) }
+  reason_to_divert(session, tag, later, reported, now)
+    == reason_to_divert(session, tag, herd, reported, now)
+}
+
 // ## The terms of the claims
 // These are written from the spec, and share no helper with the code that they check.
 

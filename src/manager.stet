@@ -146,7 +146,12 @@ fn run(command: Command) -> Text {
   claim before Herd.register(_, tag) { command == :register(tag) }
   claim before Herd.remove(_, tag) { command == :remove(tag) }
   claim before Reports.add_treatment(tag, treatment, _) { command == :treat(tag, treatment) }
-  claim before saving.save(tag, report) { last Reports.add_treatment(tag, _, _) returned report }
+  claim before saving.save(tag, report) {
+    last Reports.add_treatment(tag, _, _) returned report
+      or (command == :register(tag)
+        and last Reports.unsaved returned unsaved
+        and unsaved.get(tag) == report)
+  }
 
   claim if succeeds {
     match command {

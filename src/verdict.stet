@@ -1,5 +1,5 @@
 // Decides whether a load is fit to collect. Nothing here waits or uses a port.
-import ./cow { Cow, Treatment }
+import ./cow { Cow, Report, Treatment }
 import ./herd { Herd }
 import ./loads { Load }
 import ./interlock { is_in_doubt }
@@ -62,7 +62,12 @@ pub fn judge(load: Load, herd: Herd, reported: Unsaved, backlog: Backlog) -> Fin
 
   times = milking_times(load, herd.tank.log, backlog)
   cows = times.keys().sorted()
-  prove every tag in cows { lists(times, tag, times[tag][0]) }
+  prove every tag in cows {
+    every stamp in times[tag] {
+      lists(times, tag, stamp) and was_milked(load, herd.tank.log, backlog, tag, stamp)
+    }
+  }
+
   spoiled = cows.filter(tag => was_under_treatment(herd, reported, tag, times[tag]))
   suspect = cows.filter(tag => is_suspect(herd, reported, tag, times[tag]))
   verdict: Verdict = if not spoiled.is_empty() {
@@ -139,21 +144,42 @@ fn was_under_treatment(herd: Herd, reported: Unsaved, tag: Tag, stamps: [Stamp])
   if cow.treatments.is_empty() and not reported.has(tag) { return false }
 
   in_order = stamps.sorted_by(stamp => stamp.at)  // The date may have been set back.
+  saved_covers_any(cow, in_order)
+    or (reported.get(tag) is some(report) and reported_covers_any(cow, report, in_order))
+}
+
+fn saved_covers_any(cow: Cow, in_order: [Stamp]) -> Bool {
+  proved require is_in_order(in_order)
+  claim result == any stamp in in_order { is_inside_saved(cow, stamp) }
+
   for i, treatment in cow.treatments {
-    if covers_any(treatment, cow.first_milking_for(i), in_order) { return true }
+    invariant every done in 0..i {
+      every stamp in in_order { not is_inside_saved_at(cow, done, stamp) }
+    }
+
+    first_milking = cow.first_milking_for(i)
+    prove every stamp in in_order {
+      is_inside_saved_at(cow, i, stamp)
+        == (stamp.number >= first_milking and is_inside(treatment, stamp.at))
+    }
+
+    if covers_any(treatment, first_milking, in_order) { return true }
   }
 
-  report = reported.get(tag) else return false
+  false
+}
+
+fn reported_covers_any(cow: Cow, report: Report, in_order: [Stamp]) -> Bool {
+  proved require is_in_order(in_order)
+  claim result == any stamp in in_order { is_inside_reported(cow, report, stamp) }
+
   first_milking = cow.first_milking()
   report.treatments.any(treatment => covers_any(treatment, first_milking, in_order))
 }
 
 // This starts with a binary search, since a cow may have thousands of both treatments and milkings.
 fn covers_any(treatment: Treatment, first_milking: Size, in_order: [Stamp]) -> Bool {
-  proved require every i in 0..in_order.size {
-    every j in 0..i { in_order[j].at <= in_order[i].at }
-  }
-
+  proved require is_in_order(in_order)
   claim result == any stamp in in_order {
     stamp.number >= first_milking and is_inside(treatment, stamp.at)
   }
@@ -257,6 +283,39 @@ pub fn Finding.words(self) -> Text {
   }
 }
 
+// A removal changes nothing that a verdict says of any milking.
+pub fn removal_keeps_verdicts(
+  herd: Herd,
+  reported: Unsaved,
+  sold: Tag,
+  milking: Milking,
+) -> ProofOnly<Bool> {
+  claim result
+
+  var later = copy herd
+
+  // allow(lost-edit): this is a dry run, for the claim.
+  _ = later.remove(sold)
+  proof_only(is_judged_alike(herd, later, reported, milking))
+}
+
+// Nor does passing a tag on, once its reports and the milking have been saved.
+pub fn reuse_keeps_verdicts(
+  herd: Herd,
+  reported: Unsaved,
+  tag: Tag,
+  milking: Milking,
+) -> ProofOnly<Bool> {
+  require not reported.has(tag) and milking.number < herd.tank.log.count
+  claim result
+
+  var later = copy herd
+
+  // allow(lost-edit): this is a dry run, for the claim.
+  _ = later.register(tag)
+  proof_only(is_judged_alike(herd, later, reported, milking))
+}
+
 // ## The terms of the claims
 // These are written from the ticket, and share no helper with the code that they check.
 
@@ -282,16 +341,25 @@ spec fn is_inside(treatment: Treatment, at: Moment) -> Bool {
 // the tag passed to another cow after the milking and before the treatment was typed.
 spec fn is_treated(herd: Herd, reported: Unsaved, tag: Tag, stamp: Stamp) -> Bool {
   cow = herd.cows.row(tag) else return false
-  is_inside_saved = any i, treatment in cow.treatments {
-    is_inside(treatment, stamp.at) and not any former in cow.predecessors {
-      stamp.number < former.end_milking and former.treatments <= i
-    }
-  }
+  is_inside_saved(cow, stamp)
+    or (reported.get(tag) is some(report) and is_inside_reported(cow, report, stamp))
+}
 
-  is_inside_saved
-    or (is_by_latest(cow, stamp.number)
-      and reported.get(tag) is some(report)
-      and any treatment in report.treatments { is_inside(treatment, stamp.at) })
+spec fn is_inside_saved(cow: Cow, stamp: Stamp) -> Bool {
+  any i in 0..cow.treatments.size { is_inside_saved_at(cow, i, stamp) }
+}
+
+spec fn is_inside_saved_at(cow: Cow, index: Int, stamp: Stamp) -> Bool {
+  cow.treatments.get(index) is some(treatment)
+    and is_inside(treatment, stamp.at)
+    and not any former in cow.predecessors {
+      stamp.number < former.end_milking and former.treatments <= index
+    }
+}
+
+spec fn is_inside_reported(cow: Cow, report: Report, stamp: Stamp) -> Bool {
+  is_by_latest(cow, stamp.number)
+    and any treatment in report.treatments { is_inside(treatment, stamp.at) }
 }
 
 // The cow who gave the milking with this number is in doubt, or was when her tag was passed on.
@@ -303,9 +371,22 @@ spec fn is_doubted(herd: Herd, reported: Unsaved, tag: Tag, number: Int) -> Bool
     }
 }
 
+spec fn is_judged_alike(a: Herd, b: Herd, reported: Unsaved, milking: Milking) -> Bool {
+  tag = milking.tag
+  stamp = stamp_of(milking)
+  is_treated(a, reported, tag, stamp) == is_treated(b, reported, tag, stamp)
+    and is_doubted(a, reported, tag, stamp.number) == is_doubted(b, reported, tag, stamp.number)
+}
+
 // The tag hasn't been passed on since the milking with this number.
 spec fn is_by_latest(cow: Cow, number: Int) -> Bool {
   every former in cow.predecessors { former.end_milking <= number }
+}
+
+spec fn is_in_order(stamps: [Stamp]) -> Bool {
+  every i in 0..stamps.size {
+    every j in 0..i { stamps[j].at <= stamps[i].at }
+  }
 }
 
 spec fn stamp_of(milking: Milking) -> Stamp { Stamp { number: milking.number, at: milking.at } }
