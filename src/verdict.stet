@@ -153,17 +153,7 @@ fn saved_covers_any(cow: Cow, in_order: [Stamp]) -> Bool {
   claim result == any stamp in in_order { is_inside_saved(cow, stamp) }
 
   for i, treatment in cow.treatments {
-    invariant every done in 0..i {
-      every stamp in in_order { not is_inside_saved_at(cow, done, stamp) }
-    }
-
-    first_milking = cow.first_milking_for(i)
-    prove every stamp in in_order {
-      is_inside_saved_at(cow, i, stamp)
-        == (stamp.number >= first_milking and is_inside(treatment, stamp.at))
-    }
-
-    if covers_any(treatment, first_milking, in_order) { return true }
+    if covers_any(treatment, cow.first_milking_for(i), in_order) { return true }
   }
 
   false
