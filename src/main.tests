@@ -1410,6 +1410,30 @@ test "whatever fails, an acknowledged removal is kept, and one that isn't saved 
   })
 }
 
+test "a removal whose sync failed isn't found after a restart" {
+  with_server(() => {
+    register("12")
+    set_disk_fault(:error)
+    check("REMOVE 12", "ERR not-saved")
+    wait(each(0s, 3s))
+    if each(true, false) { kill() } else { send_sigterm() }
+    set_disk_fault(:ok)
+    start([])
+    milk(["12"])
+  })
+}
+
+test "a removal waits for a disk that has all but hung, and isn't called unsaved" {
+  with_server(() => {
+    register("12")
+    set_disk_fault(:slow(5m))
+    expect write_bytes("manager", "REMOVE 12\n", 4m).bytes() == ""
+    set_disk_fault(:ok)
+    expect listen("manager", 10m) == ("OK 12 removed\n", false)
+    expect ask("12") == "DIVERT 12 unknown-cow"
+  })
+}
+
 // The last build without REMOVE wrote these, and then stopped in order. It had acknowledged
 // `TREAT 20 pen 2026-11-01T08:00:00Z 4d`, and milked cows 7 and 20 at 05:00.
 const records_before_removals: [(Str, [u8])] = embed "records_before_removals/"
