@@ -2,7 +2,7 @@
 
 ## Open questions about the spec
 The server can't tell a heifer in a sold cow's collar from a cow who was removed by mistake and registered again.
-- **Should a reused tag be free of a period that's still running, or of a doubt?** The ticket for `REMOVE` says that the next cow starts afresh, but `REMOVE` and `REGISTER` would then undo a treatment, against rules 1, 5 and 8. The rules win, so she's diverted until the tag's periods have ended, and until a valid `TREAT` ends any doubt. That can cost a heifer's good milk, which another collar avoids.
+- **Should a reused tag be free of a period that's still running, or of a doubt?** The ticket for `REMOVE` says that the next cow starts afresh, but `REMOVE` and `REGISTER` would then undo a treatment, against rules 1, 5 and 8. The rules win, so she's diverted until the tag's periods have ended, and until a valid `TREAT` ends any doubt. For rule 6, what's in doubt meanwhile is which cow she is. That can cost a heifer's good milk, which another collar avoids.
 - **Should there be a way to type a treatment for a cow who has been removed?** There's none. `TREAT` gets `ERR unknown-cow`, and after a `REGISTER` it's about the next cow, so it doesn't spoil the milk that was taken before.
 
 ## Rules that must always hold
@@ -11,7 +11,7 @@ The server can't tell a heifer in a sold cow's collar from a cow who was removed
 3. A stall whose session isn't live is never told to use the tank.
 4. A request that the server can't understand gets a diversion and a reason.
 5. Once a treatment is acknowledged, it governs every later answer, even after a crash or a power failure. Nothing removes or shortens it.
-6. Good milk isn't thrown away: a registered cow whose periods have all ended goes to the tank, if the session is live and nothing is in doubt. In rules 1 and 5 to 8, the periods and any doubt that her tag came with count as hers.
+6. Good milk isn't thrown away: a registered cow whose periods have all ended goes to the tank, if the session is live and nothing is in doubt.
 7. A restart doesn't forget a treatment that got `ERR not-saved`, if the disk has since worked for a minute.
 8. Once a `TREAT` for a registered cow is refused, her milk stays out of the tank until a later valid one is saved and all of her periods have ended.
 9. Neither a refused line nor a retry shortens a period, or affects another cow.
@@ -27,7 +27,7 @@ The server can't tell a heifer in a sold cow's collar from a cow who was removed
 - A newly registered cow is clear at once, unless her tag came with a period or a doubt, so one who arrives under treatment gets `TANK` between her `REGISTER` and her `TREAT`.
 - A treatment can't be withdrawn, so a mistyped period that's too long keeps her milk out until it ends.
 - A cow's treatments and doubts don't count against milk that an earlier cow gave under her tag.
-- If a cow is removed while she's in doubt, her loads stay `suspect` for good. A `TREAT` for the tag's next cow doesn't clear them.
+- If a cow is removed while she's in doubt, her loads stay `suspect` for good, unless the correction had arrived and is then saved. A `TREAT` for the tag's next cow doesn't clear them.
 - What's unsaved for a cow is still retried after she's removed. A `REGISTER` of her tag saves that first, and any unsaved milkings.
 - A `TREAT` that arrives while her removal is being saved still counts as hers, whether it's valid or refused.
 - A `REMOVE` of a tag that isn't registered gets `ERR unknown-cow` even on a broken disk.

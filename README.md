@@ -26,7 +26,7 @@ If she was milked in the same second as that dose, the `OK` ends with `spoils 1`
 
 `MANAGER_TOKENS` holds `name:token` pairs, separated by commas. A token has to be one word. If any is under 16 bytes, the server doesn't start, and exits with 2. Stalls don't log in and nothing is encrypted, so keep both ports on the farm's own network.
 
-The records are kept in the `--data` folder. Don't move or replace it while the server runs. After the first start, set `DATA_THERE=1`, or a wrong path starts an empty herd, and a cow who's registered again has no treatments. Records from before loads were kept open as if after a crash. The older build then refuses them, so take a backup first if you may go back.
+The records are kept in the `--data` folder. Don't move or replace it while the server runs. After the first start, set `DATA_THERE=1`, or a wrong path starts an empty herd, and a cow who's registered again has no treatments. Older records still open, and those from before loads were kept do so as if after a crash. An older build then refuses them, so take a backup first if you may go back.
 
 The log on standard error says what each stall was told about each cow. Its lines carry no time, and are dropped if nothing reads them.
 
@@ -45,7 +45,7 @@ Each request is one line of words, ending in LF or CR LF, and gets one line back
 | Reason | Meaning |
 |-|-|
 | `no-session`, `session-expired` | Send `HELLO`. A late `PING` doesn't revive a session, and `MILK` isn't a heartbeat |
-| `unknown-cow` | She isn't registered |
+| `unknown-cow` | She isn't registered, or has been removed |
 | `refused-treatment` | A `TREAT` for her was refused, and no valid one that came after it has been saved. This is said in place of `withheld` or `clock-jumped`, and the other reasons come before it |
 | `withheld time` | The last of her withdrawal periods ends at that time |
 | `clock-jumped` | Her period has ended only because the machine's date jumped forward. If the new date is right, restart the server |
@@ -61,20 +61,30 @@ The reasons in the last three rows have `?` for a tag, and the server then close
 |-|-|
 | `LOGIN token` has to come first | `OK` |
 | `REGISTER tag` | `OK tag registered`, or `OK tag already-registered` |
+| `REMOVE tag` | `OK tag removed`, or `ERR unknown-cow` if she isn't registered or has been removed already |
 | `TREAT tag drug last-dose period` | `OK tag withdrawal-ends time`, or `OK tag withdrawal-ended time` if that's past, so check the date |
 | `TREAT tag drug last-dose period from first-dose` | The same, for a course of doses |
 | `LOAD`, or `LOAD n` | `OK load n open cows count verdict`, or `OK load n emptied time cows count verdict` |
 | `EMPTIED time` | As for `LOAD`, about the load that it closed |
 
-`last-dose` is an RFC 3339 time with its zone, such as `2027-03-01T08:00:00Z`, and `period` is whole hours or days, such as `96h` or `4d`. The time in the reply is when this treatment's period ends, and an earlier one may keep her milk out for longer. `OK` means that the change is on disk. After `ERR not-saved` or no reply, the request can be sent again until it gets `OK`. A repeat is harmless.
+`last-dose` is an RFC 3339 time with its zone, such as `2027-03-01T08:00:00Z`, and `period` is whole hours or days, such as `96h` or `4d`. The time in the reply is when this treatment's period ends, and an earlier one may keep her milk out for longer. `OK` means that the change is on disk. After `ERR not-saved` or no reply, the request can be sent again until it gets `OK`. A repeat is harmless, except for `REMOVE` (below).
 
-After `ERR not-saved`, the server keeps trying to save a treatment, and does so within a minute of the disk's working again. The same goes for a doubt (below), which diverts her meanwhile. It doesn't retry a `REGISTER`. An orderly stop (SIGTERM or SIGINT) tries once more, and logs `cow 12 has something unsaved, which is lost` for each cow that's left. **What's still unsaved at a stop or a crash is lost,** so send it again after the restart. If the server was started on a full disk, give it a minute after making room before you stop it.
+After `ERR not-saved`, the server keeps trying to save a treatment, and does so within a minute of the disk's working again. The same goes for a doubt (below), which diverts her meanwhile. It doesn't retry a `REGISTER` or a `REMOVE`. An orderly stop (SIGTERM or SIGINT) tries once more, and logs `cow 12 has something unsaved, which is lost` for each cow that's left. **What's still unsaved at a stop or a crash is lost,** so send it again after the restart. If the server was started on a full disk, give it a minute after making room before you stop it.
 
-`ERR unknown-cow`, `bad-tag`, `bad-drug`, `bad-time` and `bad-period` record no cow or treatment. Nor do `ERR garbled`, `login-required`, `bad-token` and `try-later`, which also close the connection.
+`ERR unknown-cow`, `bad-tag`, `bad-drug`, `bad-time` and `bad-period` record no cow, removal or treatment. Nor do `ERR garbled`, `login-required`, `bad-token` and `try-later`, which also close the connection.
 
 **A refused `TREAT` puts the cow in doubt, which keeps her milk out.** That goes for any refused line from a logged-in manager whose first two words are `TREAT` and the tag of a registered cow, unless it's too long or cut short. The doubt is on disk before the `ERR` is sent, if the disk works. It ends when a valid `TREAT` for her that arrived later has been saved, even a repeat. If the tag was the mistake, clear her with a past dose and no period, as in `TREAT 13 none 2027-03-01T08:00:00Z 0h`.
 
 **The server can't tell whether that `TREAT` is the corrected one.** Any valid one ends the doubt, even for another drug, and one is enough however many were refused. So send each refused treatment again.
+
+### Selling a cow
+`REMOVE tag` takes her off the herd. From its `OK` on, `MILK` gets `DIVERT tag unknown-cow` in every session, and `TREAT` gets `ERR unknown-cow`. `ERR not-saved` removes nothing. If there was no reply, send it again before you reuse the tag, and `ERR unknown-cow` then means that she's gone.
+
+She still counts in the loads that she was milked into, and still spoils them or makes them suspect. **So type her treatments, and correct any that were refused, before you remove her.** There's no way to afterwards, even if the same cow is registered again.
+
+`REGISTER` gives the tag to another cow, any number of times. Her treatments and doubts don't count against the sold cow's milk, and her `TREAT` doesn't clear the sold cow's loads. A load counts and lists each tag once, even if two cows wore it.
+
+**A period that's still running, or a doubt, stays with the tag.** The server can't tell a new cow from one who was removed by mistake. So the stalls divert her until that period ends, and until a valid `TREAT` ends the doubt. If you can't wait, give her another collar.
 
 ### Loads
 Each `TANK` answer is a milking, at that moment by the machine's date. It's saved within 5 seconds, and a stall never waits for that. If the disk is broken, it's retried as a treatment is.
@@ -99,7 +109,7 @@ A treatment's first dose is its last, unless `from` gives another. One that's un
 - A run of the server that could save nothing at all leaves no trace. If it began after an orderly stop, its milkings are lost and the load can still be called `clear`.
 - It only knows of the treatments that have been typed so far, so a load that's `clear` can become `spoiled`.
 
-A million milkings take about 85 MB of memory. They're only removed with their load, so keep typing `EMPTIED`.
+A million milkings take about 85 MB of memory, and some 10 MB more to judge if they're all in one load. They're only removed with their load, so keep typing `EMPTIED`.
 
 ## What's proved
 src/grammar.stet says what each line means, apart from the code that parses it. The proofs assume that Stet's store, listener and token check work as they say, and take its word for what an RFC 3339 time means.
@@ -108,6 +118,7 @@ src/grammar.stet says what each line means, apart from the code that parses it. 
 - The answer is `TANK` exactly when the line asks about that cow, she's registered, the session was opened or renewed in the last 15 seconds, she isn't in doubt, and all of her saved and reported periods have ended, both by the machine's date and by the time counted since startup. Any other question about a cow is answered `DIVERT`.
 - The time that's chosen for `withheld` is when the last of her saved and reported periods ends, and `clock-jumped` is only chosen if they've all ended by the machine's date. Neither is chosen for a cow who's in doubt, and `refused-treatment` is chosen for no other.
 - A line that has been read whole gets `DIVERT ? garbled` exactly when it isn't a `HELLO`, `PING` or `MILK` as described above. Nothing more is then read.
+- Once a cow is removed from the records, her tag is diverted and the answer about every other tag is as it was. Removing her and registering the tag again leaves the answer about it as it was, so that's no way around a period or a doubt.
 - A connection starts with no session. Each `HELLO`, and each `PING` that's in time, starts its 15 seconds again, and nothing else does.
 - Each decision is given the line that has just been read, and the records, reports and time as they were after it arrived. Its reply is written to the connection as exactly one line, with no wait in between and before the next line is read. Anything that the server says unasked, as it drops a connection, is a `DIVERT`.
 
@@ -115,34 +126,36 @@ That proof starts at the line that the listener delivers, and stops where the re
 
 **The manager's requests**
 - No command runs until the token check has passed, and the reply to a `LOGIN` says only how that check came out.
-- Every valid `REGISTER`, `TREAT`, `EMPTIED` or `LOAD` parses, and nothing else does. The cow, drug, doses, period and time of emptying that go to the records are the ones that were typed.
-- A `TREAT` adds that treatment to what's unsaved for that cow. A save or a retry adds just that to her record, apart from what she has already, and changes no other cow. A `REGISTER` adds a cow with no treatments, or changes no cow.
-- A `REGISTER` or `TREAT` gets `OK` only after the store has saved a change that records it. A `TREAT` is turned away for an unknown cow only if she isn't registered.
+- Every valid `REGISTER`, `REMOVE`, `TREAT`, `EMPTIED` or `LOAD` parses, and nothing else does. The cow, drug, doses, period and time of emptying that go to the records are the ones that were typed.
+- A `TREAT` adds that treatment to what's unsaved for that cow. A save or a retry adds just that to her record, apart from what she has already, and changes no other cow. A `REGISTER` adds a new tag with no treatments, passes on a removed one with just the treatments and doubt that it had, or changes no cow.
+- A `REGISTER`, `REMOVE` or `TREAT` gets `OK` only after the store has saved a change that records it. A `TREAT` is turned away for an unknown cow only if she isn't registered.
 - A treatment is reported to the stalls before its save begins. A report is kept until it's found in her saved record, and never shortens her earlier ones or touches another cow's.
 - A line that has been read whole and doesn't parse isn't answered until the cow who was found in it, if she's registered, has been put in doubt and a save has been tried. Only a refused line from a logged-in manager does that, and to no other cow. Finding her tag in the line is only tested.
 - A treatment corrects only the refusals that were reported before it, and only once it's saved, in whatever order the saves finish.
-- No change to the records removes a cow, removes or alters a treatment, or lowers the count of her refusals. This is also checked on every write.
+- No change to the records, even a `REMOVE`, erases a tag's record or its earlier cows, removes or alters a treatment, or lowers the count of its refusals. This is also checked on every write.
 
 **Loads**
-- The verdict is `spoiled` exactly when one of the load's recorded milkings is inside a treatment, and it names just those cows. Otherwise it's `suspect` exactly when one of its cows is in doubt, and names just those. Otherwise it's `incomplete` exactly when a recorded loss covers it. It's worked out for the load that was asked for, from both what's saved and what's unsaved.
-- The loads that are found for `spoils` are just the kept ones that have a milking of hers inside that treatment.
+- The verdict is `spoiled` exactly when one of the load's recorded milkings is inside a treatment, other than one that was typed for a later cow with that tag, and it names just those cows. Otherwise it's `suspect` exactly when one of its cows is in doubt, or was when her tag was passed on, and names just those. Otherwise it's `incomplete` exactly when a recorded loss covers it. It's worked out for the load that was asked for, from both what's saved and what's unsaved.
+- A removal doesn't change whether any milking is inside a treatment or in doubt. Nor does registering the tag again, if that milking and the tag's reports have been saved. That a `REGISTER` saves them first is only tested.
+- The loads that are found for `spoils` are just the kept ones that have a milking of hers inside that treatment. Finding where her milkings begin, if her tag was another cow's, is only tested.
 - Before a `TANK` is sent, its milking has been handed to the record with the date of the decision, or a loss has been noted. No other answer is recorded. A save adds just the milkings that are new, and one is only dropped from what's unsaved once the disk's count has passed it.
 - An emptying puts each of the open load's milkings in exactly one of that load and the next. It leaves the closed loads as they were, apart from dropping the oldest of over 60.
 - A start notes a loss in the open load, unless the last run recorded an orderly stop or the records are new. A stop is only recorded as orderly if no treatment, doubt, milking or loss is unsaved. No change to the records forgets a loss, which is also checked on every write.
 
-The compiler checks that only the manager's lines add to the reports or close a load, that only they and the retries change a cow's record, and that a stall's connection never changes the store and waits for nothing but its own reads and writes.
+The compiler checks that only the manager's lines add to the reports, remove a cow or close a load, that only they and the retries change a cow's record, and that a stall's connection never changes the store and waits for nothing but its own reads and writes.
 
 ## What's only tested
 - Which reason a `DIVERT` gives, beyond what's said above, and which `ERR` a bad command gets. Also the tags and times in the text of a `DIVERT` or an `OK`.
 - That a valid command is acknowledged whenever the disk works, and that a doubt is then on disk before its `ERR`.
 - The text of a load's description and of `spoils`, including the count of cows, the order of the tags and numbers, and that `spoils` is about the treatment as it was typed. Also which times an `EMPTIED` refuses, and that its `OK` comes once the load is on disk.
 - That milkings are saved within 5 seconds, that only those of dropped loads are removed, and that every crash is noticed and its loss saved. Also that the record gives way when memory is short, and that older records open.
+- That an acknowledged removal outlasts a crash, that `ERR not-saved` removes nothing, and that milkings and lines go to the right cow while a tag changes hands.
 - That retries happen, within a minute and at an orderly stop, and that a stop logs just the cows for whom something is unsaved.
 - That an acknowledged treatment or a saved doubt governs later answers through races, crashes, power failures and disk faults, which are simulated. A real kill is tested too, and so is a stop after writes have really failed.
-- That the parts are joined up rightly: both ports share one store and one book of reports, and time is counted from startup. The whole server is compared with a model over random steps, which include typing mistakes, late emptyings, changes of the date, a full disk, failed syncs, orderly stops and power cuts.
+- That the parts are joined up rightly: both ports share one store and one book of reports, and time is counted from startup. The whole server is compared with a model over random steps, which include typing mistakes, sales, reused tags, late emptyings, changes of the date, a full disk, failed syncs, orderly stops and power cuts.
 - Reading a `LOGIN` line, `try-later`, that a short token stops the server from starting, and that a token is neither logged nor saved.
 - That the log has each answer about a cow, and that a connection which opens with HTTP, TLS or STUN is refused in words.
 - The limits on a line's length, on the time that it takes and on silence, and what's said at a shutdown.
 - `busy`, on the built server, and that the manager can still record a treatment when stalls have taken all of their room.
 - Size: test/run.py runs 10,000 cows and 200 stalls, with 1,000 cows' treatments waiting for the disk. By hand, it has been run with 500,000 cows and 4,000 treatments of one cow, and the retries with 10,000 cows and with 4,000 treatments of one.
-- Speed: test/loads.py keeps a million milkings of 5,000 cows, in 60 loads and then in one, and checks that the manager's requests take under a second and a restart under ten. By hand, it has been run with a million of one cow. The slowest request took about 0.1 s, and a restart 0.4 s. But an `EMPTIED` has to save any backlog first, which took 0.9 s for a million milkings on a fast disk.
+- Speed: test/loads.py keeps a million milkings of 5,000 cows, in 60 loads and then in one, and checks that the manager's requests take under a second and a restart under ten. By hand, it has been run with a million of one cow. The slowest request took about 0.1 s, and a restart 0.4 s. But an `EMPTIED` has to save any backlog first, which took 0.9 s for a million milkings on a fast disk. So does a `REGISTER` of a removed tag. A `REMOVE` doesn't, and took about 3 ms or less, even of a tag that had been reused 10,000 times.
