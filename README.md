@@ -114,6 +114,8 @@ A million milkings take about 85 MB of memory, and some 10 MB more to judge if t
 ## What's proved
 src/grammar.stet says what each line means, apart from the code that parses it. The proofs assume that Stet's store, listener and token check work as they say, and take its word for what an RFC 3339 time means.
 
+Below, the *records* are what's on disk. A *report* is a treatment or a doubt that has arrived and is waiting to be saved. A *loss* is a note that a load may be missing some milkings.
+
 **A stall's answer**
 - The answer is `TANK` exactly when the line asks about that cow, she's registered, the session was opened or renewed in the last 15 seconds, she isn't in doubt, and all of her saved and reported periods have ended, both by the machine's date and by the time counted since startup. Any other question about a cow is answered `DIVERT`.
 - The time that's chosen for `withheld` is when the last of her saved and reported periods ends, and `clock-jumped` is only chosen if they've all ended by the machine's date. Neither is chosen for a cow who's in doubt, and `refused-treatment` is chosen for no other.
@@ -127,20 +129,25 @@ That proof starts at the line that the listener delivers, and stops where the re
 **The manager's requests**
 - No command runs until the token check has passed, and the reply to a `LOGIN` says only how that check came out.
 - Every valid `REGISTER`, `REMOVE`, `TREAT`, `EMPTIED` or `LOAD` parses, and nothing else does. The cow, drug, doses, period and time of emptying that go to the records are the ones that were typed.
-- A `TREAT` adds that treatment to what's unsaved for that cow. A save or a retry adds just that to her record, apart from what she has already, and changes no other cow. A `REGISTER` adds a new tag with no treatments, passes on a removed one with just the treatments and doubt that it had, or changes no cow.
-- A `REGISTER`, `REMOVE` or `TREAT` gets `OK` only after the store has saved a change that records it. A `TREAT` is turned away for an unknown cow only if she isn't registered.
+- A `TREAT` adds that treatment to what's unsaved for that cow. A save or a retry adds just that to her record, apart from what she has already, and changes no other cow.
+- A `REGISTER` gives a new tag no treatments, and leaves a removed tag with just the treatments and doubt that it had. A repeat changes no cow.
+- A `REGISTER`, `REMOVE` or `TREAT` gets `OK` only after the store has saved a change that records it. A `TREAT` is turned away for an unknown cow only if she isn't registered. It isn't proved that `ERR not-saved` means nothing was saved, and REVIEWS.md has cases where something was.
 - A treatment is reported to the stalls before its save begins. A report is kept until it's found in her saved record, and never shortens her earlier ones or touches another cow's.
-- A line that has been read whole and doesn't parse isn't answered until the cow who was found in it, if she's registered, has been put in doubt and a save has been tried. Only a refused line from a logged-in manager does that, and to no other cow. Finding her tag in the line is only tested.
+- If a `TREAT` for a registered cow has been read whole and doesn't parse, she's put in doubt and a save is tried before it's answered. Only a refused line from a logged-in manager does that, and to no other cow. Finding her tag in the line is only tested.
 - A treatment corrects only the refusals that were reported before it, and only once it's saved, in whatever order the saves finish.
 - No change to the records, even a `REMOVE`, erases a tag's record or its earlier cows, removes or alters a treatment, or lowers the count of its refusals. This is also checked on every write.
 
 **Loads**
-- The verdict is `spoiled` exactly when one of the load's recorded milkings is inside a treatment, other than one that was typed for a later cow with that tag, and it names just those cows. Otherwise it's `suspect` exactly when one of its cows is in doubt, or was when her tag was passed on, and names just those. Otherwise it's `incomplete` exactly when a recorded loss covers it. It's worked out for the load that was asked for, from both what's saved and what's unsaved.
+- A load is `spoiled` exactly when one of its recorded milkings is inside a treatment, and just those cows are named. A treatment that was typed for a later cow with that tag doesn't count.
+- Otherwise it's `suspect` exactly when one of its cows is in doubt, or was when her tag was passed on, and just those are named. Otherwise it's `incomplete` if a recorded loss covers it, and `clear` if none does.
+- `LOAD` judges the load that was asked for, and counts unsaved treatments and doubts too.
 - A removal doesn't change whether any milking is inside a treatment or in doubt. Nor does registering the tag again, if that milking and the tag's reports have been saved. That a `REGISTER` saves them first is only tested.
 - The loads that are found for `spoils` are just the kept ones that have a milking of hers inside that treatment. Finding where her milkings begin, if her tag was another cow's, is only tested.
-- Before a `TANK` is sent, its milking has been handed to the record with the date of the decision, or a loss has been noted. No other answer is recorded. A save adds just the milkings that are new, and one is only dropped from what's unsaved once the disk's count has passed it.
-- An emptying puts each of the open load's milkings in exactly one of that load and the next. It leaves the closed loads as they were, apart from dropping the oldest of over 60.
-- A start notes a loss in the open load, unless the last run recorded an orderly stop or the records are new. A stop is only recorded as orderly if no treatment, doubt, milking or loss is unsaved. No change to the records forgets a loss, which is also checked on every write.
+- Before a `TANK` is sent, its milking is queued for saving, with the date of the decision, or is given up as lost. No other answer is recorded. A save adds just the milkings that are new, and one only leaves the queue once the records count it as saved.
+- An emptying puts each of the open load's milkings in exactly one of that load and the next. It doesn't move where a closed load begins or ends, and drops only the oldest of over 60. That the closed load gets all of those from before the typed time, and that clearing out old milkings spares the kept loads, is only tested.
+- A start finds a loss in the open load, unless the last run recorded an orderly stop or the records are new. A stop is only recorded as orderly if no treatment, doubt, milking or loss is unsaved. No change to the records forgets a loss, which is also checked on every write.
+
+**So the reply `clear` rests partly on tests.** The verdict is proved right for the milkings and losses that it's given. It's only tested that unsaved milkings reach it, and that a crash or a milking that was given up marks the right load. So is the wording of the reply, and that an `EMPTIED` describes the load that it closed.
 
 The compiler checks that only the manager's lines add to the reports, remove a cow or close a load, that only they and the retries change a cow's record, and that a stall's connection never changes the store and waits for nothing but its own reads and writes.
 
