@@ -1583,6 +1583,52 @@ test "a TREAT and a milking that come while her tag is changing hands are the so
   })
 }
 
+// ## Late treatments and slips
+
+const treated_5 = "OK 5 withdrawal-ends 2027-03-05T04:30:00.000Z"
+
+fn late_treatment_of_sold_cow() {
+  set_time("04:00")
+  for tag in ["1", "5", "6", "7", "12", "13", "14"] { register(tag) }
+  milk_at("05:00", ["5", "6", "7"])
+  set_time("06:00")
+  remove("5")
+  check("TREAT 5 pen 04:30 4d", "ERR unknown-cow")
+  register("5")
+  check("TREAT 5 pen 05:01 4d", "OK 5 withdrawal-ends 2027-03-05T05:01:00.000Z")
+  check("LOAD", "OK load 1 open cows 3 clear")
+  check("TREAT 5 pen 04:30 4d", "{treated_5} suspects 1")
+  check("LOAD", "OK load 1 open cows 3 suspect 5")
+
+  check("TREAT 5 none 05:30 0h", "OK 5 withdrawal-ended 05:30")
+  remove("5")
+  restart()
+  check("LOAD", "OK load 1 open cows 3 suspect 5")
+}
+
+fn course_across_two_cows() {
+  set_time("07:00")
+  check("EMPTIED 06:30", "OK load 1 emptied 06:30 cows 3 suspect 5")
+  milk(["6"])
+  set_time("08:00")
+  pass_on("6")
+  milk(["6"])
+  set_time("09:00")
+  check(
+    "TREAT 6 pen 08:30 4d from 04:30",
+    "OK 6 withdrawal-ends 2027-03-05T08:30:00.000Z spoils 2 suspects 1",
+  )
+  check("LOAD 1", "OK load 1 emptied 06:30 cows 3 suspect 5 6")
+  check("LOAD", "OK load 2 open cows 1 spoiled 6")
+}
+
+test "a morning of late treatments and slips in typing" {
+  with_server(() => {
+    late_treatment_of_sold_cow()
+    course_across_two_cows()
+  })
+}
+
 // ## Limits
 
 // Listens for this long, and returns what arrived and whether the connection was closed.
