@@ -1802,6 +1802,11 @@ fn Period.spoils(self, milked: Milked) -> Bool {
   milked.animal == @animal and @first_hour <= milked.hour <= @last_hour
 }
 
+// It was typed for a later cow with that tag.
+fn Period.suspects(self, milked: Milked) -> Bool {
+  milked.number == @number and milked.animal < @animal and @first_hour <= milked.hour <= @last_hour
+}
+
 // The rules of the spec and README.md, in whole hours since the scene began. It calls none of the
 // server's code.
 type Farm {
@@ -1899,7 +1904,10 @@ fn Farm.description(self, load: Int) -> Text {
   cows = [0, 1].filter(number => milkings.any(milked => milked.number == number))
   periods = (@saved + @unsaved).filter(period => milkings.any(milked => period.spoils(milked)))
   spoiled = cows.filter(number => periods.any(period => period.number == number))
-  doubted = milkings.filter(milked => @is_doubted(milked))
+  doubted = milkings.filter(milked => {
+    @is_doubted(milked) or (@saved + @unsaved).any(period => period.suspects(milked))
+  })
+
   suspect = cows.filter(number => doubted.any(milked => milked.number == number))
   verdict = if not spoiled.is_empty() {
     "spoiled{listed(spoiled)}"
@@ -1994,6 +2002,12 @@ fn Farm.remove_cow(edit self, number: Int) {
   @sold[number] = animal
 }
 
+fn Farm.loads_with(self, is_wanted: fn(Milked) -> Bool) -> List<Int> {
+  var loads = @milkings.filter(is_wanted).map(milked => milked.load).sorted()
+  loads.dedup()
+  loads
+}
+
 fn Farm.treat_cow(edit self, number: Int, last_hour: Int, first_hour: Int) {
   course = if first_hour == 1 { "" } else { " from {start_of(first_hour)}" }
   command = "TREAT {number} drug 2027-03-01T09:30:00Z {last_hour}h{course}"
@@ -2004,10 +2018,11 @@ fn Farm.treat_cow(edit self, number: Int, last_hour: Int, first_hour: Int) {
 
   period = Period { number, animal, last_hour, first_hour }
   tense = if @hour <= period.last_hour { "ends" } else { "ended" }
-  var loads = @milkings.filter(milked => period.spoils(milked)).map(milked => milked.load).sorted()
-  loads.dedup()
-  spoils = if loads.is_empty() { "" } else { " spoils{listed(loads)}" }
-  acknowledgement = "OK {period.number} withdrawal-{tense} {end_of(period.last_hour)}{spoils}"
+  spoiled = @loads_with(milked => period.spoils(milked))
+  suspect = @loads_with(milked => period.suspects(milked)).filter(load => not spoiled.has(load))
+  spoils = if spoiled.is_empty() { "" } else { " spoils{listed(spoiled)}" }
+  suspects = if suspect.is_empty() { "" } else { " suspects{listed(suspect)}" }
+  acknowledgement = "OK {number} withdrawal-{tense} {end_of(last_hour)}{spoils}{suspects}"
   was_in_doubt = @is_in_doubt(period.number)
   if @saves(command, acknowledgement, @has_saved(period) and not was_in_doubt) {
     @saved.push(period)
@@ -2259,4 +2274,20 @@ test "the same goes for a tag that passes from cow to cow" (
   })
 
   play_with_herd(steps + [last.step()])
+}
+
+test "the same goes for a treatment that's typed after the tag was passed on" (
+  earlier: [TankStep; 3],
+  meanwhile: [TankStep; 2],
+  hours: Hours,
+  later: [Step; 2],
+) {
+  set_time_limit(120s)
+  play_with_herd(
+    earlier.map(step => step.step())
+      + [Step.remove_cow(0), :register_cow(0)]
+      + meanwhile.map(step => step.step())
+      + [Step.treat_with_course(0, hours)]
+      + later
+  )
 }

@@ -21,6 +21,13 @@ data Stamp { number: Size, at: Moment }
 type Times = Map<Tag, List<Stamp>>
 
 pub fn judge(load: Load, herd: Herd, reported: Unsaved, backlog: Backlog) -> Finding {
+  // Treated milk is never called clear, whichever of a tag's cows the treatment was typed for.
+  claim every milking: Milking {
+    if result.verdict is :clear and is_in(load, herd.tank.log, backlog, milking) {
+      not is_inside_any(herd, reported, milking.tag, milking.at)
+    }
+  }
+
   // Each cow with a milking in this load inside a treatment is named, and no other is.
   claim every milking: Milking {
     if is_in(load, herd.tank.log, backlog, milking)
@@ -325,6 +332,14 @@ spec fn falls_in(load: Load, milking: Milking) -> Bool {
 spec fn is_inside(treatment: Treatment, at: Moment) -> Bool {
   last_dose = treatment.last_dose.micros()
   last_dose - treatment.course.micros() <= at.micros() < last_dose + treatment.withdrawal.micros()
+}
+
+// The moment is inside a treatment that was typed for this tag, whoever wore it then.
+spec fn is_inside_any(herd: Herd, reported: Unsaved, tag: Tag, at: Moment) -> Bool {
+  cow = herd.cows.row(tag) else return false
+  (any treatment in cow.treatments { is_inside(treatment, at) })
+    or (reported.get(tag) is some(report)
+      and any treatment in report.treatments { is_inside(treatment, at) })
 }
 
 // The milking is inside a treatment, whether that was saved or only reported. One doesn't count if
