@@ -1,9 +1,7 @@
 # Notes
 
 ## Open questions about the spec
-The server can't tell a heifer in a sold cow's collar from a cow who was removed by mistake and registered again.
-- **Should a reused tag be free of a period that's still running, or of a doubt?** The ticket for `REMOVE` says that the next cow starts afresh, but `REMOVE` and `REGISTER` would then undo a treatment, against rules 1, 5 and 8. The rules win, so she's diverted until the tag's periods have ended, and until a valid `TREAT` ends any doubt. For rule 6, what's in doubt meanwhile is which cow she is. That can cost a heifer's good milk, which another collar avoids.
-- **Should there be a way to type a treatment for a cow who has been removed?** There's none. `TREAT` gets `ERR unknown-cow`, and after a `REGISTER` it's about the next cow, so it doesn't spoil the milk that was taken before.
+None.
 
 ## Rules that must always hold
 1. A treated cow's milk never goes to the tank until every one of her withdrawal periods has ended.
@@ -11,22 +9,23 @@ The server can't tell a heifer in a sold cow's collar from a cow who was removed
 3. A stall whose session isn't live is never told to use the tank.
 4. A request that the server can't understand gets a diversion and a reason.
 5. Once a treatment is acknowledged, it governs every later answer, even after a crash or a power failure. Nothing removes or shortens it.
-6. Good milk isn't thrown away: a registered cow whose periods have all ended goes to the tank, if the session is live and nothing is in doubt.
+6. Good milk isn't thrown away: a registered cow whose periods have all ended goes to the tank, if the session is live and nothing is in doubt. Her tag's periods and doubt count as hers (rule 17).
 7. A restart doesn't forget a treatment that got `ERR not-saved`, if the disk has since worked for a minute.
 8. Once a `TREAT` for a registered cow is refused, her milk stays out of the tank until a later valid one is saved and all of her periods have ended.
 9. Neither a refused line nor a retry shortens a period, or affects another cow.
-10. A load is never called `clear` if it has a milking inside a treatment, has milk from a cow in doubt, or may have lost a milking.
+10. A load is never called `clear` if one of its milkings is inside any treatment that was typed for that tag, whichever cow wore it then. Nor is it if it has milk from a cow in doubt, or may have lost a milking.
 11. A cow is named as spoiling a load only if she was milked into it inside a treatment.
 12. Keeping the record of milkings never changes a stall's answer, and a stall never waits for the disk.
 13. An `EMPTIED` is acknowledged only once it's on disk, with that load's milkings. A load that's `incomplete` never becomes `clear`.
 14. Once a removal is acknowledged, that tag never gets `TANK` until it's registered again, even after a crash.
 15. Removing a cow changes no stall's answer about any other tag.
 16. Neither removing a cow nor reusing her tag changes a load's count or its verdict.
+17. A period that's still running, or a doubt, stays with a tag that's reused.
 
 ## Other rules
 - A newly registered cow is clear at once, unless her tag came with a period or a doubt, so one who arrives under treatment gets `TANK` between her `REGISTER` and her `TREAT`.
 - A treatment can't be withdrawn, so a mistyped period that's too long keeps her milk out until it ends.
-- A cow's treatments and doubts don't count against milk that an earlier cow gave under her tag.
+- A treatment that's typed again for a tag's next cow says `suspects` of the earlier cow's loads, even of one that it has already spoiled.
 - If a cow is removed while she's in doubt, her loads stay `suspect` for good, unless the correction had arrived and is then saved. A `TREAT` for the tag's next cow doesn't clear them.
 - What's unsaved for a cow is still retried after she's removed. A `REGISTER` of her tag saves that first, and any unsaved milkings.
 - A `TREAT` that arrives while her removal is being saved still counts as hers, whether it's valid or refused.

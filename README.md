@@ -80,9 +80,11 @@ After `ERR not-saved`, the server keeps trying to save a treatment, and does so 
 ### Selling a cow
 `REMOVE tag` takes her off the herd. From its `OK` on, `MILK` gets `DIVERT tag unknown-cow` in every session, and `TREAT` gets `ERR unknown-cow`. `ERR not-saved` removes nothing. If there was no reply, send it again before you reuse the tag, and `ERR unknown-cow` then means that she's gone.
 
-She still counts in the loads that she was milked into, and still spoils them or makes them suspect. **So type her treatments, and correct any that were refused, before you remove her.** There's no way to afterwards, even if the same cow is registered again.
+She still counts in the loads that she was milked into, and still spoils them or makes them suspect. **So type her treatments, and correct any that were refused, before you remove her.** A doubt can't be corrected afterwards, even if the same cow is registered again.
 
-`REGISTER` gives the tag to another cow, any number of times. Her treatments and doubts don't count against the sold cow's milk, and her `TREAT` doesn't clear the sold cow's loads. A load counts and lists each tag once, even if two cows wore it.
+**To type a sold cow's late treatment, send `REGISTER`, `TREAT` and `REMOVE`.** If another cow has her tag by then, send just the `TREAT`, which counts against that cow too. The server can't know which cow you mean. So if a milking is inside a treatment that was typed for a later cow with that tag, its load is `suspect` for good. That also means that a heifer's own earlier treatment, from before she had the collar, can make a good load suspect.
+
+`REGISTER` gives the tag to another cow, any number of times. Her doubts don't count against the sold cow's milk, and her `TREAT` doesn't clear the sold cow's loads. A load counts and lists each tag once, even if two cows wore it.
 
 **A period that's still running, or a doubt, stays with the tag.** The server can't tell a new cow from one who was removed by mistake. So the stalls divert her until that period ends, and until a valid `TREAT` ends the doubt. If you can't wait, give her another collar.
 
@@ -98,16 +100,16 @@ The verdict is the first of these that applies. Unsaved milkings, treatments and
 | Verdict | Meaning |
 |-|-|
 | `spoiled 12 7` | These cows were milked into it inside a treatment, which is at or after its first dose and before its period ends |
-| `suspect 7` | These cows were milked into it, and are now in doubt |
+| `suspect 7` | These cows were milked into it, and are now in doubt. Or they were milked inside a treatment that was typed for a later cow with that tag, which never wears off |
 | `incomplete` | Milkings may have been lost. After a crash, or a stop that couldn't save everything, that goes for the load that was open and any later one that begins before the restart. It also goes for a load whose milkings there was no memory for. It never wears off |
 | `clear` | None of those |
 
-A treatment's first dose is its last, unless `from` gives another. One that's unreadable or after the last gets `ERR bad-time`, which puts her in doubt. It makes no difference to the stalls. Sending a treatment again with an earlier first dose widens it, and nothing narrows it. If any kept loads have a milking of hers inside the treatment as it was typed, its `OK` ends with their numbers, as in `spoils 1 2`.
+A treatment's first dose is its last, unless `from` gives another. One that's unreadable or after the last gets `ERR bad-time`, which puts her in doubt. It makes no difference to the stalls. Sending a treatment again with an earlier first dose widens it, and nothing narrows it. If any kept loads have a milking of hers inside the treatment as it was typed, its `OK` ends with their numbers, as in `spoils 1 2`. Any others that have an earlier cow's milking inside it come next, in order, as in `spoils 2 suspects 1` or just `suspects 1`.
 
 **A verdict has limits.**
 - It trusts the machine's date and the times that were typed. A milking that's dated wrongly can be missed by a treatment, or be put in the wrong load.
 - A run of the server that could save nothing at all leaves no trace. If it began after an orderly stop, its milkings are lost and the load can still be called `clear`.
-- It only knows of the treatments that have been typed so far, so a load that's `clear` can become `spoiled`.
+- It only knows of the treatments that have been typed so far, so a load that's `clear` can become `spoiled` or `suspect`.
 
 A million milkings take about 85 MB of memory, and some 10 MB more to judge if they're all in one load. They're only removed with their load, so keep typing `EMPTIED`.
 
@@ -138,11 +140,12 @@ That proof starts at the line that the listener delivers, and stops where the re
 - No change to the records, even a `REMOVE`, erases a tag's record or its earlier cows, removes or alters a treatment, or lowers the count of its refusals. This is also checked on every write.
 
 **Loads**
+- A load is never `clear` if one of its recorded milkings is inside any saved or reported treatment of that tag, whichever cow wore it.
 - A load is `spoiled` exactly when one of its recorded milkings is inside a treatment, and just those cows are named. A treatment that was typed for a later cow with that tag doesn't count.
-- Otherwise it's `suspect` exactly when one of its cows is in doubt, or was when her tag was passed on, and just those are named. Otherwise it's `incomplete` if a recorded loss covers it, and `clear` if none does.
+- Otherwise it's `suspect` exactly when one of its cows is in doubt, or was when her tag was passed on, or was milked inside a later cow's treatment, and just those are named. Otherwise it's `incomplete` if a recorded loss covers it, and `clear` if none does.
 - `LOAD` judges the load that was asked for, and counts unsaved treatments and doubts too.
 - A removal doesn't change whether any milking is inside a treatment or in doubt. Nor does registering the tag again, if that milking and the tag's reports have been saved. That a `REGISTER` saves them first is only tested.
-- The loads that are found for `spoils` are just the kept ones that have a milking of hers inside that treatment. Finding where her milkings begin, if her tag was another cow's, is only tested.
+- The loads that are found for `spoils` are just the kept ones that have a milking of hers inside that treatment, and those for `suspects` are just the others that have a milking of that tag inside it. Finding where her milkings begin, if her tag was another cow's, is only tested.
 - Before a `TANK` is sent, its milking is queued for saving, with the date of the decision, or is given up as lost. No other answer is recorded. A save adds just the milkings that are new, and one only leaves the queue once the records count it as saved.
 - An emptying puts each of the open load's milkings in exactly one of that load and the next. It doesn't move where a closed load begins or ends, and drops only the oldest of over 60. That the closed load gets all of those from before the typed time, and that clearing out old milkings spares the kept loads, is only tested.
 - A start finds a loss in the open load, unless the last run recorded an orderly stop or the records are new. A stop is only recorded as orderly if no treatment, doubt, milking or loss is unsaved. No change to the records forgets a loss, which is also checked on every write.
@@ -154,7 +157,7 @@ The compiler checks that only the manager's lines add to the reports, remove a c
 ## What's only tested
 - Which reason a `DIVERT` gives, beyond what's said above, and which `ERR` a bad command gets. Also the tags and times in the text of a `DIVERT` or an `OK`.
 - That a valid command is acknowledged whenever the disk works, and that a doubt is then on disk before its `ERR`.
-- The text of a load's description and of `spoils`, including the count of cows, the order of the tags and numbers, and that `spoils` is about the treatment as it was typed. Also which times an `EMPTIED` refuses, and that its `OK` comes once the load is on disk.
+- The text of a load's description and of `spoils` and `suspects`, including the count of cows, the order of the tags and numbers, and that those two are about the treatment as it was typed. Also which times an `EMPTIED` refuses, and that its `OK` comes once the load is on disk.
 - That milkings are saved within 5 seconds, that only those of dropped loads are removed, and that every crash is noticed and its loss saved. Also that the record gives way when memory is short, and that older records open.
 - That an acknowledged removal outlasts a crash, that `ERR not-saved` removes nothing, and that milkings and lines go to the right cow while a tag changes hands.
 - That retries happen, within a minute and at an orderly stop, and that a stop logs just the cows for whom something is unsaved.

@@ -1449,7 +1449,8 @@ test "a cow can be removed from records that were written before REMOVE" {
 
     register("20")
     milk(["7", "20"])
-    check("TREAT 20 pen 04:00 2h", "OK 20 withdrawal-ended 06:00")
+    check("TREAT 20 pen 04:00 2h", "OK 20 withdrawal-ended 06:00 suspects 1")
+    check("LOAD", "OK load 1 open cows 2 suspect 20")
     check("TREAT 7 pen 04:00 2h", "OK 7 withdrawal-ended 06:00 spoils 1")
     check("LOAD", "OK load 1 open cows 2 spoiled 7")
   })
@@ -1466,7 +1467,7 @@ fn pass_on(tag: Str) {
 const early_12 = "TREAT 12 pen 04:00 2h"
 const ended_12 = "OK 12 withdrawal-ended 06:00"
 
-test "a load keeps its verdict when its cow is sold, whatever the tag's next cow is given" {
+test "a load keeps its verdict when its cow is sold, and the tag's next cow can't clear it" {
   with_server(() => {
     register("12")
     milk_at("05:00", ["12"])
@@ -1491,7 +1492,7 @@ test "a load keeps its verdict when its cow is sold, whatever the tag's next cow
   })
 }
 
-test "a heifer's treatments and doubts count against her own milk, and not the sold cow's" {
+test "the sold cow's milk is untouched by a heifer's doubt, and only suspect for her treatment" {
   with_server(() => {
     register("12")
     milk_at("05:00", ["12"])
@@ -1501,18 +1502,28 @@ test "a heifer's treatments and doubts count against her own milk, and not the s
     check("LOAD", "OK load 1 open cows 1 clear")
     set_disk_fault(:full)
     check(early_12, "ERR not-saved")
-    check("LOAD", "OK load 1 open cows 1 clear")
+    check("LOAD", "OK load 1 open cows 1 suspect 12")
     set_disk_fault(:ok)
-    check(early_12, ended_12)
-    check("LOAD", "OK load 1 open cows 1 clear")
+    check(early_12, "{ended_12} suspects 1")
+    check("LOAD", "OK load 1 open cows 1 suspect 12")
 
     milk_at("07:00", ["12"])
-    check("TREAT 12 pen 04:00 4", "ERR bad-period")
-    check("LOAD", "OK load 1 open cows 1 suspect 12")
     check("TREAT 12 pen 04:00 4h", "OK 12 withdrawal-ends 08:00 spoils 1")
     check("LOAD", "OK load 1 open cows 1 spoiled 12")
-    check("EMPTIED 06:30", "OK load 1 emptied 06:30 cows 1 clear")
+    check("EMPTIED 06:30", "OK load 1 emptied 06:30 cows 1 suspect 12")
     check("LOAD", "OK load 2 open cows 1 spoiled 12")
+  })
+}
+
+test "a heifer's doubt counts against her own milk" {
+  with_server(() => {
+    register("12")
+    milk_at("05:00", ["12"])
+    pass_on("12")
+    milk_at("07:00", ["12"])
+    check("TREAT 12 pen 04:00 4", "ERR bad-period")
+    check("EMPTIED 06:30", "OK load 1 emptied 06:30 cows 1 clear")
+    check("LOAD", "OK load 2 open cows 1 suspect 12")
   })
 }
 

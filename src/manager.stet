@@ -250,20 +250,14 @@ fn treat(tag: Tag, treatment: Treatment) -> Text {
 
   // A period that has ended already may come from a mistyped date, so the reply points it out.
   tense = if Clock.now() < treatment.ends() { "ends" } else { "ended" }
-  reply = "OK {tag} withdrawal-{tense} {time.format(treatment.ends())}"
-
-  loads = verdict.loads_spoiled_by(
+  affected = verdict.loads_affected_by(
     tag,
     saved.first_milking(),
     treatment,
     database.state().tank,
     Milkings.unsaved(),
   )
-  if loads.is_empty() {
-    reply
-  } else {
-    "{reply} spoils {loads.map(number => "{number}").join(" ")}"
-  }
+  "OK {tag} withdrawal-{tense} {time.format(treatment.ends())}{affected.words()}"
 }
 
 fn empty_tank(at: Moment) -> Text {

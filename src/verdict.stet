@@ -14,6 +14,9 @@ pub type Verdict = spoiled(List<Tag>) | suspect(List<Tag>) | incomplete | clear
 
 pub data Finding { cows: Size, verdict: Verdict }
 
+// The numbers of the loads that one treatment spoils, and of the others that it makes suspect.
+pub data Affected { spoiled: List<Int>, suspect: List<Int> }
+
 // A milking without its tag. Its number tells which of the tag's cows gave it.
 data Stamp { number: Size, at: Moment }
 
@@ -45,10 +48,11 @@ pub fn judge(load: Load, herd: Herd, reported: Unsaved, backlog: Backlog) -> Fin
     }
   }
 
-  // Otherwise each of its cows who's in doubt is named, and no other is.
+  // Otherwise each tag is named whose cow is in doubt, or was milked inside a later cow's
+  // treatment, and no other is.
   claim every milking: Milking {
     if is_in(load, herd.tank.log, backlog, milking)
-        and is_doubted(herd, reported, milking.tag, milking.number) {
+        and is_suspected(herd, reported, milking.tag, stamp_of(milking)) {
       result.verdict is :spoiled(_) or (result.verdict is :suspect(tags) and tags.has(milking.tag))
     }
   }
@@ -57,7 +61,7 @@ pub fn judge(load: Load, herd: Herd, reported: Unsaved, backlog: Backlog) -> Fin
     not tags.is_empty() and every tag in tags {
       any stamp: Stamp {
         was_milked(load, herd.tank.log, backlog, tag, stamp)
-          and is_doubted(herd, reported, tag, stamp.number)
+          and is_suspected(herd, reported, tag, stamp)
       }
     }
   }
@@ -76,7 +80,10 @@ pub fn judge(load: Load, herd: Herd, reported: Unsaved, backlog: Backlog) -> Fin
   }
 
   spoiled = cows.filter(tag => was_under_treatment(herd, reported, tag, times[tag]))
-  suspect = cows.filter(tag => is_suspect(herd, reported, tag, times[tag]))
+  suspect = cows.filter(tag => {
+    is_suspect(herd, reported, tag, times[tag]) or was_tag_treated(herd, reported, tag, times[tag])
+  })
+
   verdict: Verdict = if not spoiled.is_empty() {
     :spoiled(spoiled)
   } else if not suspect.is_empty() {
@@ -155,6 +162,19 @@ fn was_under_treatment(herd: Herd, reported: Unsaved, tag: Tag, stamps: [Stamp])
     or (reported.get(tag) is some(report) and reported_covers_any(cow, report, in_order))
 }
 
+// The same, for a treatment of any cow who has worn the tag.
+fn was_tag_treated(herd: Herd, reported: Unsaved, tag: Tag, stamps: [Stamp]) -> Bool {
+  claim result == any stamp in stamps { is_inside_any(herd, reported, tag, stamp.at) }
+
+  cow = herd.cows.get(tag) else panic("a cow's record is never erased")
+  if cow.treatments.is_empty() and not reported.has(tag) { return false }
+
+  in_order = stamps.sorted_by(stamp => stamp.at)
+  cow.treatments.any(treatment => covers_any(treatment, 0, in_order))
+    or (reported.get(tag) is some(report)
+      and report.treatments.any(treatment => covers_any(treatment, 0, in_order)))
+}
+
 fn saved_covers_any(cow: Cow, in_order: [Stamp]) -> Bool {
   proved require is_in_order(in_order)
   claim result == any stamp in in_order { is_inside_saved(cow, stamp) }
@@ -203,16 +223,16 @@ fn is_suspect(herd: Herd, reported: Unsaved, tag: Tag, stamps: [Stamp]) -> Bool 
       and stamps.any(stamp => stamp.number >= first_milking))
 }
 
-// Returns the numbers of the kept loads that have a milking of this cow inside this treatment.
-// The tag's milkings from before `first_milking` are those of earlier cows.
-pub fn loads_spoiled_by(
+// Returns the kept loads that have a milking of this tag inside this treatment. The milkings from
+// before `first_milking` are those of earlier cows, so they only make a load suspect.
+pub fn loads_affected_by(
   tag: Tag,
   first_milking: Size,
   treatment: Treatment,
   tank: Tank,
   backlog: Backlog,
-) -> List<Int> {
-  claim every number in result {
+) -> Affected {
+  claim every number in result.spoiled {
     any load in tank.loads.kept() {
       load.number == number
         and was_milked_inside(load, tank.log, backlog, tag, first_milking, treatment)
@@ -221,14 +241,29 @@ pub fn loads_spoiled_by(
 
   claim every load in tank.loads.kept() {
     if was_milked_inside(load, tank.log, backlog, tag, first_milking, treatment) {
-      result.has(load.number)
+      result.spoiled.has(load.number)
+    }
+  }
+
+  claim every number in result.suspect {
+    not result.spoiled.has(number) and any load in tank.loads.kept() {
+      load.number == number and was_milked_inside(load, tank.log, backlog, tag, 0, treatment)
+    }
+  }
+
+  claim every load in tank.loads.kept() {
+    if was_milked_inside(load, tank.log, backlog, tag, 0, treatment) {
+      result.spoiled.has(load.number) or result.suspect.has(load.number)
     }
   }
 
   inside = milkings_inside(tag, treatment, tank.log, backlog)
-  spoiled = tank.loads.kept()
+  affected = tank.loads.kept().filter(load => inside.any(milking => load.has(milking)))
+  spoiled = affected
     .filter(load => inside.any(milking => milking.number >= first_milking and load.has(milking)))
-  spoiled.map(load => load.number)
+    .map(load => load.number)
+  suspect = affected.map(load => load.number).filter(number => not spoiled.has(number))
+  Affected { spoiled, suspect }
 }
 
 fn milkings_inside(
@@ -278,6 +313,13 @@ pub fn Finding.words(self) -> Text {
     :incomplete => "cows {@cows} incomplete"
     :clear => "cows {@cows} clear"
   }
+}
+
+// What's added to a TREAT's OK, which is empty or begins with a space.
+pub fn Affected.words(self) -> Text { listed("spoils", @spoiled) + listed("suspects", @suspect) }
+
+fn listed(word: Str, loads: [Int]) -> Text {
+  if loads.is_empty() { "" } else { " {word} {loads.map(number => "{number}").join(" ")}" }
 }
 
 // A removal changes nothing that a verdict says of any milking.
@@ -367,6 +409,10 @@ spec fn is_inside_reported(cow: Cow, report: Report, stamp: Stamp) -> Bool {
     and any treatment in report.treatments { is_inside(treatment, stamp.at) }
 }
 
+spec fn is_suspected(herd: Herd, reported: Unsaved, tag: Tag, stamp: Stamp) -> Bool {
+  is_doubted(herd, reported, tag, stamp.number) or is_inside_any(herd, reported, tag, stamp.at)
+}
+
 // The cow who gave the milking with this number is in doubt, or was when her tag was passed on.
 spec fn is_doubted(herd: Herd, reported: Unsaved, tag: Tag, number: Int) -> Bool {
   cow = herd.cows.row(tag) else return false
@@ -381,6 +427,7 @@ spec fn is_judged_alike(a: Herd, b: Herd, reported: Unsaved, milking: Milking) -
   stamp = stamp_of(milking)
   is_treated(a, reported, tag, stamp) == is_treated(b, reported, tag, stamp)
     and is_doubted(a, reported, tag, stamp.number) == is_doubted(b, reported, tag, stamp.number)
+    and is_inside_any(a, reported, tag, stamp.at) == is_inside_any(b, reported, tag, stamp.at)
 }
 
 // The tag hasn't been passed on since the milking with this number.
