@@ -102,4 +102,8 @@ class Server:
 # Returns a time that's after every milking so far, and before the next.
 def now():
     time.sleep(0.002)
-    return datetime.now(timezone.utc).isoformat(timespec="milliseconds").replace("+00:00", "Z")
+    return written(datetime.now(timezone.utc))
+
+
+def written(moment):
+    return moment.isoformat(timespec="milliseconds").replace("+00:00", "Z")
