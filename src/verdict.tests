@@ -1,3 +1,4 @@
+import tasks
 import ./cow { Report }
 import ./losses { Losses }
 
@@ -63,4 +64,36 @@ test "records that have cows but no run are taken for a crash" {
   expect judge(open, herd, Unsaved(), herd.backlog_at_start(five)).words() == "cows 0 clear"
   expect herd.register("12")
   expect judge(open, herd, Unsaved(), herd.backlog_at_start(five)).words() == "cows 0 incomplete"
+}
+
+// ## Memory
+
+const many_milkings = 400_000
+
+// This is less than 8 bytes a milking, so nothing that's kept for each of them fits.
+const little_memory = tasks.Limits { memory: 3 << 20 }
+
+test "a load is judged in little memory, however many milkings and cows it has" {
+  set_time_limit(120s)
+  tags = List.filled_by(each(1, 2_000), i => Tag.of("{i}") else panic("not a tag"))
+  treatment = course(five, five, 1h)
+  var herd = Herd(), backlog = Backlog { count: many_milkings }
+  for tag in tags { expect herd.register(tag) }
+  expect herd.record("0", Report { treatments: [treatment] })
+  milkings = List.filled_by(many_milkings, number => Milking {
+    number,
+    tag: tags[number % tags.size],
+    at: five + 1us * number,
+  })
+
+  if each(true, false) { herd.tank.record(milkings, Losses()) } else { backlog.milkings = milkings }
+
+  (finding, affected) = tasks.isolated(
+    limits: little_memory,
+    () => (
+      judge(herd.tank.loads.open, herd, Unsaved(), backlog),
+      loads_affected_by("0", 0, treatment, herd.tank, backlog),
+    ),
+  )
+  expect finding.words() == "cows {tags.size} spoiled 0" and affected.words() == " spoils 1"
 }
