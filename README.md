@@ -111,7 +111,7 @@ A treatment's first dose is its last, unless `from` gives another. One that's un
 - A run of the server that could save nothing at all leaves no trace. If it began after an orderly stop, its milkings are lost and the load can still be called `clear`.
 - It only knows of the treatments that have been typed so far, so a load that's `clear` can become `spoiled` or `suspect`.
 
-A million milkings take about 85 MB of memory, and some 10 MB more to judge if they're all in one load. They're only removed with their load, so keep typing `EMPTIED`.
+A million milkings take about 85 MB of memory. Judging a load takes about 5 MB more, whatever its size, and the record gives way before that's used up. Milkings are only removed with their load, so keep typing `EMPTIED`.
 
 ## What's proved
 src/grammar.stet says what each line means, apart from the code that parses it. The proofs assume that Stet's store, listener and token check work as they say, and take its word for what an RFC 3339 time means.
@@ -158,7 +158,7 @@ The compiler checks that only the manager's lines add to the reports, remove a c
 - Which reason a `DIVERT` gives, beyond what's said above, and which `ERR` a bad command gets. Also the tags and times in the text of a `DIVERT` or an `OK`.
 - That a valid command is acknowledged whenever the disk works, and that a doubt is then on disk before its `ERR`.
 - The text of a load's description and of `spoils` and `suspects`, including the count of cows, the order of the tags and numbers, and that those two are about the treatment as it was typed. Also which times an `EMPTIED` refuses, and that its `OK` comes once the load is on disk.
-- That milkings are saved within 5 seconds, that only those of dropped loads are removed, and that every crash is noticed and its loss saved. Also that the record gives way when memory is short, and that older records open.
+- That milkings are saved within 5 seconds, that only those of dropped loads are removed, and that every crash is noticed and its loss saved. Also that the record gives way when memory is short, that `LOAD` and `TREAT` are still answered then, and that older records open.
 - That an acknowledged removal outlasts a crash, that `ERR not-saved` removes nothing, and that milkings and lines go to the right cow while a tag changes hands.
 - That retries happen, within a minute and at an orderly stop, and that a stop logs just the cows for whom something is unsaved.
 - That an acknowledged treatment or a saved doubt governs later answers through races, crashes, power failures and disk faults, which are simulated. A real kill is tested too, and so is a stop after writes have really failed.

@@ -1,4 +1,5 @@
-// Decides whether a load is fit to collect. Nothing here waits or uses a port.
+// Decides whether a load is fit to collect. Nothing here waits or uses a port. The record may have
+// all but filled the memory, so its milkings are looked at a few at a time.
 import ./cow { Cow, Report, Treatment }
 import ./herd { Herd }
 import ./loads { Load }
@@ -9,6 +10,13 @@ import ./milk_log { Milking, MilkLog }
 import ./names { Tag }
 import ./reports { Unsaved }
 import ./tank { Tank }
+
+// These keep a batch to about 5 MB. Each of its cows is looked up once, so smaller ones are slower.
+const full_batch_milkings = 100_000
+const full_batch_cows = 10_000
+
+// The unsaved milkings are added to a batch this many at a time.
+const backlog_part_size = 1_000
 
 pub type Verdict = spoiled(List<Tag>) | suspect(List<Tag>) | incomplete | clear
 
@@ -22,6 +30,18 @@ data Stamp { number: Size, at: Moment }
 
 // When each tag was milked.
 type Times = Map<Tag, List<Stamp>>
+
+// The worst that's known of some milkings.
+type Harm = spoiled | suspect | harmless
+
+// What has been found in a load so far, and the batch of its milkings that's still to be judged.
+type Tally {
+  is_counted: List<Bool>,  // One for each tag, in the herd's order. A Set would be far larger.
+  spoiled: Set<Tag> = Set(),
+  suspect: Set<Tag> = Set(),
+  batch: Times = Times(),
+  batch_milkings: Size = 0,  // This counts other loads' too.
+}
 
 pub fn judge(load: Load, herd: Herd, reported: Unsaved, backlog: Backlog) -> Finding {
   // Treated milk is never called clear, whichever of a tag's cows the treatment was typed for.
@@ -71,63 +91,95 @@ pub fn judge(load: Load, herd: Herd, reported: Unsaved, backlog: Backlog) -> Fin
   claim if result.verdict is :clear { not has_lost }
   claim if result.verdict is :incomplete { has_lost }
 
-  times = milking_times(load, herd.tank.log, backlog)
-  cows = times.keys().sorted()
-  prove every tag in cows {
-    every stamp in times[tag] {
-      lists(times, tag, stamp) and was_milked(load, herd.tank.log, backlog, tag, stamp)
-    }
-  }
-
-  spoiled = cows.filter(tag => was_under_treatment(herd, reported, tag, times[tag]))
-  suspect = cows.filter(tag => {
-    is_suspect(herd, reported, tag, times[tag]) or was_tag_treated(herd, reported, tag, times[tag])
-  })
-
-  verdict: Verdict = if not spoiled.is_empty() {
-    :spoiled(spoiled)
-  } else if not suspect.is_empty() {
-    :suspect(suspect)
+  tally = tally_load(load, herd, reported, backlog)
+  verdict: Verdict = if not tally.spoiled.is_empty() {
+    :spoiled(tally.spoiled.keys().sorted())
+  } else if not tally.suspect.is_empty() {
+    :suspect(tally.suspect.keys().sorted())
   } else if herd.tank.losses.affects(load) or backlog.losses.affects(load) {
     :incomplete
   } else {
     :clear
   }
 
-  Finding { cows: cows.size, verdict }
+  Finding { cows: tally.is_counted.count(is_counted => is_counted), verdict }
 }
 
 // A milking may be both saved and still in the backlog, which does no harm.
-fn milking_times(load: Load, log: MilkLog, backlog: Backlog) -> Times {
+fn tally_load(load: Load, herd: Herd, reported: Unsaved, backlog: Backlog) -> Tally {
   claim every milking: Milking {
-    if is_in(load, log, backlog, milking) { lists(result, milking.tag, stamp_of(milking)) }
+    if is_in(load, herd.tank.log, backlog, milking) {
+      result.has_judged(herd, reported, milking.tag, stamp_of(milking))
+    }
   }
 
-  claim every tag: Tag, stamp: Stamp {
-    if lists(result, tag, stamp) { was_milked(load, log, backlog, tag, stamp) }
-  }
+  claim result.is_fair(load, herd, reported, backlog)
 
-  claim every _, stamps in result { not stamps.is_empty() }
-
-  var times = Times()
+  log = herd.tank.log
+  var tally = Tally { is_counted: List.filled(herd.cows.size(), false) }
   for row in log.pages.all() {
+    invariant tally.is_fair(load, herd, reported, backlog)
     invariant every key: Int {
       if not _rest.rows_left().has(key) and log.pages.row(key) is some(page) {
         every milking in page {
-          if falls_in(load, milking) { lists(times, milking.tag, stamp_of(milking)) }
+          if falls_in(load, milking) { tally.has(herd, reported, milking.tag, stamp_of(milking)) }
         }
       }
     }
 
     row.read(page => {
+      prove log.pages.row(row.key()) is some(saved) and identical(saved, page)
       prove every milking in page { log.has(milking) }
 
-      add_times(edit times, load, page)
+      tally.add(load, herd, reported, backlog, page)
     })
   }
 
-  add_times(edit times, load, backlog.milkings)
-  times
+  var done = 0
+  while done < backlog.milkings.size {
+    invariant 0 <= done <= backlog.milkings.size and tally.is_fair(load, herd, reported, backlog)
+    invariant every milking: Milking {
+      if (log.has(milking) or backlog.milkings[..done].has(milking)) and falls_in(load, milking) {
+        tally.has(herd, reported, milking.tag, stamp_of(milking))
+      }
+    }
+
+    part = backlog.milkings[done..].first_items(backlog_part_size)
+    tally.add(load, herd, reported, backlog, part)
+    done += part.size
+  }
+
+  tally.judge_batch(herd, reported)
+  tally
+}
+
+fn Tally.add(
+  edit self,
+  load: Load,
+  herd: Herd,
+  reported: Unsaved,
+  backlog: Backlog,
+  milkings: [Milking],
+) {
+  proved require @is_fair(load, herd, reported, backlog)
+  proved require every milking in milkings {
+    herd.tank.log.has(milking) or backlog.milkings.has(milking)
+  }
+
+  claim @is_fair(load, herd, reported, backlog)
+  claim every tag: Tag, stamp: Stamp {
+    if (old self).has(herd, reported, tag, stamp) { @has(herd, reported, tag, stamp) }
+  }
+
+  claim every milking in milkings {
+    if falls_in(load, milking) { @has(herd, reported, milking.tag, stamp_of(milking)) }
+  }
+
+  add_times(edit @batch, load, milkings)
+  @batch_milkings += milkings.size
+  if @batch_milkings >= full_batch_milkings or @batch.size >= full_batch_cows {
+    @judge_batch(herd, reported)
+  }
 }
 
 fn add_times(edit times: Times, load: Load, milkings: [Milking]) {
@@ -138,10 +190,6 @@ fn add_times(edit times: Times, load: Load, milkings: [Milking]) {
       })
   }
 
-  claim if every _, stamps in old times { not stamps.is_empty() } {
-    every _, stamps in times { not stamps.is_empty() }
-  }
-
   for milking in milkings {
     if load.has(milking) {
       times.get_or_insert(milking.tag, []).push(Stamp { number: milking.number, at: milking.at })
@@ -149,30 +197,52 @@ fn add_times(edit times: Times, load: Load, milkings: [Milking]) {
   }
 }
 
-// Returns whether any of these milkings is inside a saved or reported treatment of the cow who gave
-// it.
-fn was_under_treatment(herd: Herd, reported: Unsaved, tag: Tag, stamps: [Stamp]) -> Bool {
-  claim result == any stamp in stamps { is_treated(herd, reported, tag, stamp) }
+fn Tally.judge_batch(edit self, herd: Herd, reported: Unsaved) {
+  claim @batch.is_empty()
+  claim every tag: Tag {
+    @spoiled.has(tag)
+      == ((old @spoiled).has(tag)
+        or ((old @batch).get(tag) is some(stamps) and any_treated(herd, reported, tag, stamps)))
+  }
 
-  cow = herd.cows.get(tag) else panic("a cow's record is never erased")
-  if cow.treatments.is_empty() and not reported.has(tag) { return false }
+  claim every tag: Tag {
+    @suspect.has(tag)
+      == ((old @suspect).has(tag)
+        or ((old @batch).get(tag) is some(stamps)
+          and not any_treated(herd, reported, tag, stamps)
+          and any_suspected(herd, reported, tag, stamps)))
+  }
 
-  in_order = stamps.sorted_by(stamp => stamp.at)  // The date may have been set back.
-  saved_covers_any(cow, in_order)
-    or (reported.get(tag) is some(report) and reported_covers_any(cow, report, in_order))
+  for tag, stamps in @batch {
+    match harm_of(herd, reported, tag, stamps) {
+      :spoiled => _ = @spoiled.add(tag)
+      :suspect => _ = @suspect.add(tag)
+      :harmless => {}
+    }
+
+    @is_counted[herd.cows.all().before(tag).count()] = true
+  }
+
+  @batch.clear()
+  @batch_milkings = 0
 }
 
-// The same, for a treatment of any cow who has worn the tag.
-fn was_tag_treated(herd: Herd, reported: Unsaved, tag: Tag, stamps: [Stamp]) -> Bool {
-  claim result == any stamp in stamps { is_inside_any(herd, reported, tag, stamp.at) }
+fn harm_of(herd: Herd, reported: Unsaved, tag: Tag, stamps: [Stamp]) -> Harm {
+  claim (result is :spoiled) == any_treated(herd, reported, tag, stamps)
+  claim result is :spoiled or (result is :suspect) == any_suspected(herd, reported, tag, stamps)
 
   cow = herd.cows.get(tag) else panic("a cow's record is never erased")
-  if cow.treatments.is_empty() and not reported.has(tag) { return false }
+  if not cow.treatments.is_empty() or reported.has(tag) {
+    report = reported.get(tag) else Report {}
+    in_order = stamps.sorted_by(stamp => stamp.at)  // The date may have been set back.
+    if any_covers(cow.treatments, 0, in_order) or any_covers(report.treatments, 0, in_order) {
+      is_her_own = saved_covers_any(cow, in_order)
+        or any_covers(report.treatments, cow.first_milking(), in_order)
+      return if is_her_own { :spoiled } else { :suspect }
+    }
+  }
 
-  in_order = stamps.sorted_by(stamp => stamp.at)
-  cow.treatments.any(treatment => covers_any(treatment, 0, in_order))
-    or (reported.get(tag) is some(report)
-      and report.treatments.any(treatment => covers_any(treatment, 0, in_order)))
+  if has_doubted(cow, reported, tag, stamps) { :suspect } else { :harmless }
 }
 
 fn saved_covers_any(cow: Cow, in_order: [Stamp]) -> Bool {
@@ -186,12 +256,13 @@ fn saved_covers_any(cow: Cow, in_order: [Stamp]) -> Bool {
   false
 }
 
-fn reported_covers_any(cow: Cow, report: Report, in_order: [Stamp]) -> Bool {
+fn any_covers(treatments: [Treatment], first_milking: Size, in_order: [Stamp]) -> Bool {
   proved require is_in_order(in_order)
-  claim result == any stamp in in_order { is_inside_reported(cow, report, stamp) }
+  claim result == any stamp in in_order {
+    stamp.number >= first_milking and any treatment in treatments { is_inside(treatment, stamp.at) }
+  }
 
-  first_milking = cow.first_milking()
-  report.treatments.any(treatment => covers_any(treatment, first_milking, in_order))
+  treatments.any(treatment => covers_any(treatment, first_milking, in_order))
 }
 
 // This starts with a binary search, since a cow may have thousands of both treatments and milkings.
@@ -211,10 +282,7 @@ fn covers_any(treatment: Treatment, first_milking: Size, in_order: [Stamp]) -> B
 }
 
 // Returns whether any of these milkings is of a cow who's in doubt, or was left in it.
-fn is_suspect(herd: Herd, reported: Unsaved, tag: Tag, stamps: [Stamp]) -> Bool {
-  claim result == any stamp in stamps { is_doubted(herd, reported, tag, stamp.number) }
-
-  cow = herd.cows.get(tag) else panic("a cow's record is never erased")
+fn has_doubted(cow: Cow, reported: Unsaved, tag: Tag, stamps: [Stamp]) -> Bool {
   first_milking = cow.first_milking()
   cow.predecessors.any(
     former => former.was_in_doubt and stamps.any(stamp => former.gave(stamp.number))
@@ -257,53 +325,89 @@ pub fn loads_affected_by(
     }
   }
 
-  inside = milkings_inside(tag, treatment, tank.log, backlog)
-  affected = tank.loads.kept().filter(load => inside.any(milking => load.has(milking)))
-  spoiled = affected
-    .filter(load => inside.any(milking => milking.number >= first_milking and load.has(milking)))
-    .map(load => load.number)
-  suspect = affected.map(load => load.number).filter(number => not spoiled.has(number))
-  Affected { spoiled, suspect }
+  spoiled = loads_milked_inside(tag, first_milking, treatment, tank, backlog)
+  if first_milking == 0 { return Affected { spoiled, suspect: [] } }
+  reached = loads_milked_inside(tag, 0, treatment, tank, backlog)
+  Affected { spoiled, suspect: reached.filter(number => not spoiled.has(number)) }
 }
 
-fn milkings_inside(
+// Only the tag's milkings from `first_milking` on count.
+fn loads_milked_inside(
   tag: Tag,
+  first_milking: Size,
   treatment: Treatment,
-  log: MilkLog,
+  tank: Tank,
   backlog: Backlog,
-) -> List<Milking> {
-  claim every milking in result {
-    (log.has(milking) or backlog.milkings.has(milking))
-      and milking.tag == tag
-      and is_inside(treatment, milking.at)
-  }
-
-  claim every milking: Milking {
-    if (log.has(milking) or backlog.milkings.has(milking))
-        and milking.tag == tag
-        and is_inside(treatment, milking.at) {
-      result.has(milking)
+) -> List<Int> {
+  claim every number in result {
+    any load in tank.loads.kept() {
+      load.number == number
+        and was_milked_inside(load, tank.log, backlog, tag, first_milking, treatment)
     }
   }
 
-  var inside = select_inside(tag, treatment, backlog.milkings)
+  claim every load in tank.loads.kept() {
+    if was_milked_inside(load, tank.log, backlog, tag, first_milking, treatment) {
+      result.has(load.number)
+    }
+  }
+
+  loads = tank.loads.kept()
+  log = tank.log
+  var is_found = List.filled(loads.size, false)
   for row in log.pages.all() {
+    invariant is_found.size == loads.size
+    invariant every i, load in loads {
+      if is_found[i] {
+        was_milked_inside(load, log, backlog, tag, first_milking, treatment)
+      }
+    }
+
     invariant every key: Int {
       if not _rest.rows_left().has(key) and log.pages.row(key) is some(page) {
-        every milking in page {
-          if milking.tag == tag and is_inside(treatment, milking.at) { inside.has(milking) }
+        every i, load in loads {
+          if any_inside(load, page, tag, first_milking, treatment) { is_found[i] }
         }
       }
     }
 
-    inside += row.read(page => select_inside(tag, treatment, page))
+    row.read(page => {
+      prove every milking in page { log.has(milking) }
+
+      mark_loads(edit is_found, loads, page, tag, first_milking, treatment)
+    })
   }
 
-  inside
+  mark_loads(edit is_found, loads, backlog.milkings, tag, first_milking, treatment)
+  var numbers = List<Int>()
+  for i, load in loads {
+    if is_found[i] { numbers.push(load.number) }
+  }
+
+  numbers
 }
 
-fn select_inside(tag: Tag, treatment: Treatment, milkings: [Milking]) -> List<Milking> {
-  milkings.filter(milking => treatment.covers(milking.at) and milking.tag == tag)
+fn mark_loads(
+  edit is_found: List<Bool>,
+  loads: [Load],
+  milkings: [Milking],
+  tag: Tag,
+  first_milking: Size,
+  treatment: Treatment,
+) {
+  proved require is_found.size == loads.size
+  claim is_found.size == loads.size
+  claim every i, load in loads {
+    is_found[i] == ((old is_found)[i] or any_inside(load, milkings, tag, first_milking, treatment))
+  }
+
+  for milking in milkings {
+    if treatment.covers(milking.at) and milking.number >= first_milking and milking.tag == tag {
+      for i, load in loads {
+        if load.has(milking) { is_found[i] = true }
+      }
+    }
+  }
 }
 
 pub fn Finding.words(self) -> Text {
@@ -474,4 +578,57 @@ spec fn may_be_missing(load: Load, losses: Losses) -> Bool {
 
 spec fn lists(times: Times, tag: Tag, stamp: Stamp) -> Bool {
   times.get(tag) is some(stamps) and stamps.has(stamp)
+}
+
+spec fn any_inside(
+  load: Load,
+  milkings: [Milking],
+  tag: Tag,
+  first_milking: Int,
+  treatment: Treatment,
+) -> Bool {
+  any milking in milkings {
+    milking.tag == tag
+      and milking.number >= first_milking
+      and falls_in(load, milking)
+      and is_inside(treatment, milking.at)
+  }
+}
+
+spec fn any_treated(herd: Herd, reported: Unsaved, tag: Tag, stamps: [Stamp]) -> Bool {
+  any stamp in stamps { is_treated(herd, reported, tag, stamp) }
+}
+
+spec fn any_suspected(herd: Herd, reported: Unsaved, tag: Tag, stamps: [Stamp]) -> Bool {
+  any stamp in stamps { is_suspected(herd, reported, tag, stamp) }
+}
+
+// The tag is named for whatever is wrong with this milking.
+spec fn Tally.has_judged(self, herd: Herd, reported: Unsaved, tag: Tag, stamp: Stamp) -> Bool {
+  @spoiled.has(tag)
+    or (not is_treated(herd, reported, tag, stamp)
+      and (@suspect.has(tag) or not is_suspected(herd, reported, tag, stamp)))
+}
+
+spec fn Tally.has(self, herd: Herd, reported: Unsaved, tag: Tag, stamp: Stamp) -> Bool {
+  lists(@batch, tag, stamp) or @has_judged(herd, reported, tag, stamp)
+}
+
+// Each tag is named for a milking in this load, and the batch has no other load's.
+spec fn Tally.is_fair(self, load: Load, herd: Herd, reported: Unsaved, backlog: Backlog) -> Bool {
+  (every tag in @spoiled {
+    any stamp: Stamp {
+      was_milked(load, herd.tank.log, backlog, tag, stamp)
+        and is_treated(herd, reported, tag, stamp)
+    }
+  })
+    and (every tag in @suspect {
+      any stamp: Stamp {
+        was_milked(load, herd.tank.log, backlog, tag, stamp)
+          and is_suspected(herd, reported, tag, stamp)
+      }
+    })
+    and every tag: Tag, stamp: Stamp {
+      if lists(@batch, tag, stamp) { was_milked(load, herd.tank.log, backlog, tag, stamp) }
+    }
 }

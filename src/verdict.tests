@@ -68,14 +68,14 @@ test "records that have cows but no run are taken for a crash" {
 
 // ## Memory
 
-const many_milkings = 400_000
+const many_milkings = 1_000_000
 
 // This is less than 8 bytes a milking, so nothing that's kept for each of them fits.
-const little_memory = tasks.Limits { memory: 3 << 20 }
+const little_memory = tasks.Limits { memory: 7 << 20 }
 
 test "a load is judged in little memory, however many milkings and cows it has" {
   set_time_limit(120s)
-  tags = List.filled_by(each(1, 2_000), i => Tag.of("{i}") else panic("not a tag"))
+  tags = List.filled_by(each(1, 50_000), i => Tag.of("{i}") else panic("not a tag"))
   treatment = course(five, five, 1h)
   var herd = Herd(), backlog = Backlog { count: many_milkings }
   for tag in tags { expect herd.register(tag) }
