@@ -1633,10 +1633,38 @@ fn course_across_two_cows() {
   check("LOAD", "OK load 2 open cows 1 spoiled 6")
 }
 
+fn check_garbled(request: Str) {
+  reply = write_bytes("manager", "{request}\n", 1s)
+  expect reply.bytes() == "ERR garbled\n" and reply.is_closed()
+  connect_manager("manager")
+}
+
+const pen_at_nine = "pen 2027-03-01T09:00:00Z 4d"
+
+fn treat_in_lower_case() {
+  check_garbled("treat 12 {pen_at_nine}")
+  expect ask("12") == "DIVERT 12 refused-treatment"
+  kill_and_restart()
+  expect ask("12") == "DIVERT 12 refused-treatment"
+  check("TREAT 12 {pen_at_nine}", "OK 12 withdrawal-ends 2027-03-05T09:00:00.000Z")
+  expect ask("12") == "DIVERT 12 withheld 2027-03-05T09:00:00.000Z"
+}
+
+fn slips_after_tag() {
+  for word in ["13,", "1_4"] { check("TREAT {word} {pen_at_nine}", "ERR bad-tag") }
+  check_garbled("TREAT 7\u{a0}{pen_at_nine}")
+  check_garbled("treated 14 {pen_at_nine}")
+  for tag in ["1", "7", "13"] { expect ask(tag) == "DIVERT {tag} refused-treatment" }
+  milk(["14"])
+  check("LOAD 1", "OK load 1 emptied 06:30 cows 3 suspect 5 6 7")
+}
+
 test "a morning of late treatments and slips in typing" {
   with_server(() => {
     late_treatment_of_sold_cow()
     course_across_two_cows()
+    treat_in_lower_case()
+    slips_after_tag()
   })
 }
 
