@@ -809,6 +809,34 @@ test "whatever follows her tag, the ERR means that she alone is in doubt, and on
   })
 }
 
+// Any byte that can't be part of a tag, and doesn't end the line.
+type Separator = u8 where not (it.is_letter() or it.is_digit() or it == '-' or it == '\n')
+
+test "however TREAT and her tag are spelled and set apart, she alone is in doubt" (
+  indent: List<Separator>,
+  gaps: [(Separator, List<Separator>); 2],
+  is_upper_case: [Bool; 10],
+  rest: List<u8>,
+) {
+  with_server(() => {
+    for tag in ["UK", "UK-1", "UK-12"] { register(tag) }
+    letters =
+      List.filled_by(10, i => if is_upper_case[i] { "TREATUK-12"[i] } else { "treatuk-12"[i] })
+    var line = List<u8>()
+    for byte in indent.first_items(100) { line.push(byte) }
+    for i, (first, more) in gaps {
+      line.extend(letters[5 * i..5 * i + 5])
+      line.push(first)
+      for byte in more.first_items(100) { line.push(byte) }
+    }
+
+    line.extend(rest.filter(c => c != '\n').first_items(500))
+    expect write_bytes("manager", concat([line, "\n"]), 1s).bytes().starts_with("ERR")
+    expect ask("UK-12") == "DIVERT UK-12 refused-treatment"
+    milk(["UK", "UK-1"])
+  })
+}
+
 // This runs many times, with a crash or a power loss at each write.
 test "a doubt outlasts any crash that comes after the ERR" {
   with_server(() => {
@@ -1810,6 +1838,7 @@ table Mistake | rest: Str                              | error: Str {
   no_zone     | " drug 2027-03-01T08:00:00 4d"         | "bad-time"
   no_unit     | " drug 2027-03-01T08:00:00Z 4"         | "bad-period"
   late_start  | " drug 2027-03-01T08:00:00Z 4d from 2027-03-01T08:00:01Z" | "bad-time"
+  comma       | ", drug 2027-03-01T08:00:00Z 4d"       | "bad-tag"
   nothing     | ""                                     | "garbled"
 }
 
