@@ -12,7 +12,7 @@ None.
 6. Good milk isn't thrown away: a registered cow whose periods have all ended goes to the tank, if the session is live and nothing is in doubt. Her tag's periods and doubt count as hers (rule 17).
 7. A restart doesn't forget a treatment that got `ERR not-saved`, if the disk has since worked for a minute.
 8. Once a `TREAT` for a registered cow is refused, her milk stays out of the tank until a later valid one is saved and all of her periods have ended.
-9. Neither a refused line nor a retry shortens a period, or affects another cow.
+9. Neither a refused line nor a retry shortens a period, or affects any cow but the one that it names.
 10. A load is never called `clear` if one of its milkings is inside any treatment that was typed for that tag, whichever cow wore it then. Nor is it if it has milk from a cow in doubt, or may have lost a milking.
 11. A cow is named as spoiling a load only if she was milked into it inside a treatment.
 12. Keeping the record of milkings never changes a stall's answer, and a stall never waits for the disk.
@@ -41,7 +41,7 @@ None.
 - What's unsaved is tried again every second. The try at an orderly stop gets 10 seconds, and the exit status doesn't say how it went.
 - A `TREAT` also saves whatever else is unsaved for that cow, and only gets `OK` once all of it is on disk.
 - A line has arrived when the server reads it, which is after it has answered the earlier lines on that connection. That's the order that counts between a refused `TREAT` and a valid one.
-- In a refused line too, only spaces and tabs separate words, so a tag that runs into a control character names no cow.
+- A refused line's words are never empty, so anything but letters, digits and hyphens may come before its `TREAT`.
 - Zeros at the start of a tag count, so `012` and `12` are different cows. In a load's number they don't.
 - A `TANK` is a milking once it has been decided, even if the stall never reads it.
 - A closed load never gains a milking. If the date is set back to before the latest emptying, new milkings still go in the open load.
@@ -50,7 +50,7 @@ None.
 - Records from before loads were kept count as a crash only if they have a cow, since nothing can have been milked otherwise.
 - If memory is short, a stall still gets its `TANK`, but the milking isn't kept and its load is `incomplete`.
 - A `TREAT` with several mistakes gets the `ERR` for the leftmost. `from` is in lower case, and any other word there garbles the line.
-- Commands are in upper case, and an empty line is garbled.
+- Commands are only run in upper case, and an empty line is garbled.
 - The manager's connection is closed after 30 minutes of silence, a line that takes over a minute to arrive, or one of over 1,024 bytes.
 - The limits on a line's length don't count its ending.
 - A public address gets `ERR try-later` after about 30 wrong tokens, and then one more try every 2 seconds. Local addresses, and guesses of 16 bytes or more, aren't limited.

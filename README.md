@@ -73,7 +73,9 @@ After `ERR not-saved`, the server keeps trying to save a treatment, and does so 
 
 `ERR unknown-cow`, `bad-tag`, `bad-drug`, `bad-time` and `bad-period` record no cow, removal or treatment. Nor do `ERR garbled`, `login-required`, `bad-token` and `try-later`, which also close the connection.
 
-**A refused `TREAT` puts the cow in doubt, which keeps her milk out.** That goes for any refused line from a logged-in manager whose first two words are `TREAT` and the tag of a registered cow, unless it's too long or cut short. The doubt is on disk before the `ERR` is sent, if the disk works. It ends when a valid `TREAT` for her that arrived later has been saved, even a repeat. If the tag was the mistake, clear her with a past dose and no period, as in `TREAT 13 none 2027-03-01T08:00:00Z 0h`.
+**A refused `TREAT` puts the cow in doubt, which keeps her milk out.** That goes for any refused line from a logged-in manager whose first two words are `TREAT`, in any mix of cases, and the tag of a registered cow. For this, words are split at everything but ASCII letters, digits and hyphens, so `treat 12, …` is about cow 12. The doubt is on disk before the `ERR` is sent, if the disk works. It ends when a valid `TREAT` for her that arrived later has been saved, even a repeat. If the tag was the mistake, clear her with a past dose and no period, as in `TREAT 13 none 2027-03-01T08:00:00Z 0h`.
+
+That has limits. `TREAT 1_4 …` is about cow 1, and not cow 14. No doubt comes from a line that's too long or cut short, from another first word such as `treated` or `TREAT12`, or from a second word that isn't a registered tag.
 
 **The server can't tell whether that `TREAT` is the corrected one.** Any valid one ends the doubt, even for another drug, and one is enough however many were refused. So send each refused treatment again.
 

@@ -61,12 +61,12 @@ pub fn parse(line: [u8]) -> Command fails Refusal {
   }
 }
 
-// Returns the tag if the line's first two words are TREAT and a tag, whatever bytes follow them.
+// Returns the tag if the line's first two words are TREAT and a tag. This is for a line that was
+// refused, so the case doesn't matter, and any byte that can't be in a tag separates words.
 pub fn treated_tag(line: [u8]) -> Tag? {
-  // Noise spoils only the word that it's in.
-  legible: List<u8> = line.map(c => if c is '\t' | ' '..='~' { c } else { '?' })
-  ["TREAT", tag, ..] = (try request_line.words(legible)) else return none
-  names.parse_tag(tag)
+  spaced: List<u8> = line.map(c => if c.is_letter() or c.is_digit() or c == '-' { c } else { ' ' })
+  [command, tag, ..] = (try request_line.words(spaced)) else return none
+  if command.equals_no_case_ascii("TREAT") { names.parse_tag(tag) } else { none }
 }
 
 fn parse_tag(word: Str) -> Tag fails Refusal { names.parse_tag(word) else fail Refusal.bad_tag }

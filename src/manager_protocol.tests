@@ -90,10 +90,11 @@ expect parse(each("LOAD 1 2", "load")) fails :garbled
 
 test "only a line that begins with TREAT and a whole tag names a treated cow" {
   expect treated_tag(each("TREAT uk12", " TREAT\tUK12 \r", "TREAT uk12 é 13")) == "UK12"
-  expect treated_tag(each("", "TREAT", "treat 12", "TREAT12 1", "REGISTER 12", "x TREAT 12"))
-    is none
-  expect treated_tag(each("TREAT 12?", "TREAT 1é2", "TREAT 1\r2", "TREAT\r12", "TREAT x! 12"))
-    is none
+  expect treated_tag(each("treat uk12", "TREAT UK12?", "TREAT\rUK12", "\u{feff}Treat:uk12"))
+    == "UK12"
+  expect treated_tag(each("TREAT 1é2", "TREAT 1\r2", "TREAT 1_2", "TREAT 1! 12")) == "1"
+  expect treated_tag(each("", "TREAT", "TREAT ?", "TREAT12 1", "TREAT-12 1", "treated 12")) is none
+  expect treated_tag(each("REGISTER 12", "x TREAT 12", "TREAT {"1".repeat(33)}")) is none
 }
 
 test "any bytes are either a command or refused" (line: List<u8>, last_dose: Text, period: Text) {
