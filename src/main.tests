@@ -1696,6 +1696,47 @@ test "a morning of late treatments and slips in typing" {
   })
 }
 
+// ## Changes that may have been saved
+
+table Request  | line: Str                      | acknowledgement: Str {
+  removal      | "REMOVE 13"                    | "OK 13 removed"
+  emptying     | "EMPTIED 2027-03-01T09:00:00Z" | "OK load 1 emptied 2027-03-01T09:00:00.000Z cows 1 clear"
+  registration | "REGISTER 99"                  | "OK 99 registered"
+}
+
+fn with_milked_cow(scene: fn()) {
+  with_server(() => {
+    register("13")
+    milk_at("08:00", ["13"])
+    set_time("09:00")
+    wait(2s)
+    scene()
+  })
+}
+
+fn Request.has_taken_effect(self) -> Bool {
+  match self {
+    :removal => ask("13") != "TANK 13"
+    :emptying => not send("manager", "LOAD").starts_with("OK load 1 open")
+    :registration => ask("99") != "DIVERT 99 unknown-cow"
+  }
+}
+
+test "a change that a stop interrupts on a slow disk isn't called unsaved" {
+  with_milked_cow(() => {
+    request = each(Request.all)
+    set_disk_fault(:slow(7s))
+    expect write_bytes("manager", "{request.line}\n", 500ms).bytes() == ""
+    send_sigterm()
+    expect listen("manager", 1s) == ("ERR maybe-saved\n", true)
+
+    set_disk_fault(:ok)
+    start([])
+    connect_manager("manager")
+    expect request.has_taken_effect()
+  })
+}
+
 // ## Limits
 
 // Listens for this long, and returns what arrived and whether the connection was closed.

@@ -1,10 +1,13 @@
 # What the scripts share for driving the built server. The test runner sets PROGRAM and PORT.
 import os
 import resource
+import shutil
 import signal
 import socket
 import subprocess
+import sys
 import time
+from contextlib import contextmanager
 from datetime import datetime, timezone
 
 STALL_PORT = int(os.environ["PORT"])
@@ -19,6 +22,10 @@ class Client:
     def __init__(self, port):
         self.socket = socket.create_connection(("127.0.0.1", port), timeout=30)
         self.replies = self.socket.makefile("r")
+
+    def ask(self, request):
+        self.socket.sendall(f"{request}\n".encode())
+        return self.replies.readline().removesuffix("\n")
 
     def expect_all(self, exchanges):
         self.socket.sendall("".join(f"{request}\n" for request, _ in exchanges).encode())
@@ -74,6 +81,23 @@ class Server:
         _, most = resource.prlimit(self.process.pid, resource.RLIMIT_FSIZE)
         resource.prlimit(self.process.pid, resource.RLIMIT_FSIZE, (most if is_working else 0, most))
 
+    # Has strace delay or fail the server's system calls, as each of `faults` says.
+    @contextmanager
+    def disk_faults(self, *faults):
+        injections = [f"--inject={fault}" for fault in faults]
+        command = ["strace", "-f", "-o", os.devnull, "-p", str(self.process.pid), *injections]
+        if not shutil.which("strace"):
+            skip("there's no strace")
+        tracer = subprocess.Popen(command, stderr=subprocess.PIPE, text=True)
+        try:
+            greeting = tracer.stderr.readline()
+            if "attached" not in greeting:
+                skip(greeting)
+            yield
+        finally:
+            tracer.terminate()
+            tracer.wait()
+
     def register(self, tags):
         self.manager.expect_all([(f"REGISTER {tag}", f"OK {tag} registered") for tag in tags])
 
@@ -97,6 +121,12 @@ class Server:
             f"TREAT {tag} drug {FAR_OFF} 0h from {LONG_AGO}",
             f"OK {tag} withdrawal-ends {FAR_OFF} spoils {' '.join(map(str, loads))}",
         )
+
+
+def skip(reason):
+    with open(os.environ["SKIP_FILE"], "w") as file:
+        file.write(reason)
+    sys.exit(0)
 
 
 # Returns a time that's after every milking so far, and before the next.
