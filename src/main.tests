@@ -1737,6 +1737,49 @@ test "a change that a stop interrupts on a slow disk isn't called unsaved" {
   })
 }
 
+type Seconds = Int where 0 <= it <= 20
+type Trouble = full | failing_syncs | slow(Seconds)
+type Ending = stop | crash | power_cut
+
+test "whatever the disk does and however the run ends, the last reply to a change is true" (
+  request: Request,
+  tries: [(Trouble, Seconds, Bool); 2],
+  ending: Ending,
+) {
+  set_time_limit(120s)
+  with_milked_cow(() => {
+    var reply = Text()
+    for (trouble, patience, milks_first) in tries {
+      fault: scenarios.DiskFault = match trouble {
+        :full => :full
+        :failing_syncs => :error
+        :slow(seconds) => :slow(1s * seconds)
+      }
+
+      set_disk_fault(fault, optional: true)
+      if milks_first { milk(["13"]) }
+      reply = write_bytes("manager", "{request.line}\n", 1s * patience + 100ms).bytes().utf8_lossy()
+      if not reply.starts_with("ERR") { break }
+    }
+
+    match ending {
+      :stop => send_sigterm()
+      :crash => kill()
+      :power_cut => power_loss()
+    }
+
+    reply += listen("manager", 1s).0
+    set_disk_fault(:ok)
+    start([])
+    connect_manager("manager")
+    match reply.trim_end() {
+      "ERR not-saved" => expect not request.has_taken_effect()
+      "ERR maybe-saved" | "" => {}
+      else => expect reply.trim_end() == request.acknowledgement and request.has_taken_effect()
+    }
+  })
+}
+
 // ## Limits
 
 // Listens for this long, and returns what arrived and whether the connection was closed.

@@ -1,7 +1,7 @@
 #!/usr/bin/env python3
 # Runs the built server on a disk that fails its syncs and turns read-only, so that a change which
 # has been written can be neither saved nor taken back.
-from harness import Server
+from harness import LONG_AGO, Server
 
 READ_ONLY = ["fsync,fdatasync:error=EIO", "ftruncate:error=EROFS"]
 
@@ -23,6 +23,33 @@ def check_read_only_disk():
         check_milk(server, "DIVERT 13 unknown-cow")
 
 
+# The first try is left in the records, so no repeat may be called unsaved. Any other change is.
+def check_repeats():
+    requests = ["REMOVE 13", "REGISTER 99", "REGISTER SOLD", f"EMPTIED {LONG_AGO}"]
+    for number, request in enumerate(requests):
+        with Server(f"repeats-{number}") as server:
+            server.register(["13", "SOLD"])
+            server.manager.expect("REMOVE SOLD", "OK SOLD removed")
+            with server.disk_faults(*READ_ONLY):
+                server.manager.expect(request, "ERR maybe-saved")
+                for _ in range(2):
+                    for other in requests:
+                        word = "maybe-saved" if other == request else "not-saved"
+                        server.manager.expect(other, f"ERR {word}")
+                    check_milk(server, "TANK 13")  # An unsaved milking makes some fail sooner.
+                server.stop()
+
+        with Server(f"repeats-{number}") as server:
+            server.stall.expect("HELLO stall", "OK 15")
+            effects = [
+                server.stall.ask("MILK 13") != "TANK 13",
+                server.stall.ask("MILK 99") == "TANK 99",
+                server.stall.ask("MILK SOLD") == "TANK SOLD",
+                server.manager.ask("LOAD").startswith("OK load 2"),
+            ]
+            assert effects == [other == request for other in requests], f"{request}: {effects}"
+
+
 def check_full_disk():
     with Server("full") as server:
         server.register(["13"])
@@ -36,4 +63,5 @@ def check_full_disk():
 
 
 check_read_only_disk()
+check_repeats()
 check_full_disk()
