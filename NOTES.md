@@ -21,6 +21,7 @@ None.
 15. Removing a cow changes no stall's answer about any other tag.
 16. Neither removing a cow nor reusing her tag changes a load's count or its verdict.
 17. A period that's still running, or a doubt, stays with a tag that's reused.
+18. A `REGISTER`, `REMOVE` or `EMPTIED` that got `ERR not-saved` never takes effect, even after a restart.
 
 ## Other rules
 - A newly registered cow is clear at once, unless her tag came with a period or a doubt, so one who arrives under treatment gets `TANK` between her `REGISTER` and her `TREAT`.
@@ -29,6 +30,7 @@ None.
 - If a cow is removed while she's in doubt, her loads stay `suspect` for good, unless the correction had arrived and is then saved. A `TREAT` for the tag's next cow doesn't clear them.
 - What's unsaved for a cow is still retried after she's removed. A `REGISTER` of her tag saves that first, and any unsaved milkings.
 - A `TREAT` that arrives while her removal is being saved still counts as hers, whether it's valid or refused.
+- Until a change that got `ERR maybe-saved` is known to be saved, stalls and loads are answered as if it weren't. It can then take effect at the next start.
 - A `REMOVE` of a tag that isn't registered gets `ERR unknown-cow` even on a broken disk.
 - A `TANK` that has been decided isn't taken back, so a stall that's slow to read can get one after a treatment was acknowledged.
 - The machine's clock is believed at startup. If it's ahead then, periods end early by as much. If it's behind and is then corrected, a cow whose period ended in the gap gets `clock-jumped` until a restart.

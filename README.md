@@ -67,9 +67,11 @@ The reasons in the last three rows have `?` for a tag, and the server then close
 | `LOAD`, or `LOAD n` | `OK load n open cows count verdict`, or `OK load n emptied time cows count verdict` |
 | `EMPTIED time` | As for `LOAD`, about the load that it closed |
 
-`last-dose` is an RFC 3339 time with its zone, such as `2027-03-01T08:00:00Z`, and `period` is whole hours or days, such as `96h` or `4d`. The time in the reply is when this treatment's period ends, and an earlier one may keep her milk out for longer. `OK` means that the change is on disk. After `ERR not-saved` or no reply, the request can be sent again until it gets `OK`. A repeat is harmless, except for `REMOVE` (below).
+`last-dose` is an RFC 3339 time with its zone, such as `2027-03-01T08:00:00Z`, and `period` is whole hours or days, such as `96h` or `4d`. The time in the reply is when this treatment's period ends, and an earlier one may keep her milk out for longer. `OK` means that the change is on disk. After `ERR not-saved`, `ERR maybe-saved` or no reply, the request can be sent again until it gets `OK`. A repeat is harmless, except for `REMOVE` (below).
 
-After `ERR not-saved`, the server keeps trying to save a treatment, and does so within a minute of the disk's working again. The same goes for a doubt (below), which diverts her meanwhile. It doesn't retry a `REGISTER` or a `REMOVE`. An orderly stop (SIGTERM or SIGINT) tries once more, and logs `cow 12 has something unsaved, which is lost` for each cow that's left. **What's still unsaved at a stop or a crash is lost,** so send it again after the restart. If the server was started on a full disk, give it a minute after making room before you stop it.
+For a `REGISTER`, `REMOVE` or `EMPTIED`, `ERR not-saved` means that the change will never take effect, and is what a full disk gets. **If the server can't be sure, it says `ERR maybe-saved`, so send the request again,** as after no reply. That happens if a sync fails, or a stop interrupts the save. The connection stays open, and a repeat gets `ERR maybe-saved` too for as long as the first try could still take effect. The server retries none of those three.
+
+A `TREAT` never gets `ERR maybe-saved`. After `ERR not-saved`, the server keeps trying to save a treatment, and does so within a minute of the disk's working again. The same goes for a doubt (below), which diverts her meanwhile. An orderly stop (SIGTERM or SIGINT) tries once more, and logs `cow 12 has something unsaved, which is lost` for each cow that's left. **What's still unsaved at a stop or a crash is lost,** so send it again after the restart. If the server was started on a full disk, give it a minute after making room before you stop it.
 
 `ERR unknown-cow`, `bad-tag`, `bad-drug`, `bad-time` and `bad-period` record no cow, removal or treatment. Nor do `ERR garbled`, `login-required`, `bad-token` and `try-later`, which also close the connection.
 
@@ -80,7 +82,7 @@ That has limits. `TREAT 1_4 …` is about cow 1, and not cow 14. No doubt comes 
 **The server can't tell whether that `TREAT` is the corrected one.** Any valid one ends the doubt, even for another drug, and one is enough however many were refused. So send each refused treatment again.
 
 ### Selling a cow
-`REMOVE tag` takes her off the herd. From its `OK` on, `MILK` gets `DIVERT tag unknown-cow` in every session, and `TREAT` gets `ERR unknown-cow`. `ERR not-saved` removes nothing. If there was no reply, send it again before you reuse the tag, and `ERR unknown-cow` then means that she's gone.
+`REMOVE tag` takes her off the herd. From its `OK` on, `MILK` gets `DIVERT tag unknown-cow` in every session, and `TREAT` gets `ERR unknown-cow`. `ERR not-saved` removes nothing. After `ERR maybe-saved` or no reply, send it again before you reuse the tag, and `ERR unknown-cow` then means that she's gone.
 
 She still counts in the loads that she was milked into, and still spoils them or makes them suspect. **So type her treatments, and correct any that were refused, before you remove her.** A doubt can't be corrected afterwards, even if the same cow is registered again.
 
@@ -95,7 +97,7 @@ Each `TANK` answer is a milking, at that moment by the machine's date. It's save
 
 A load is the milkings between two emptyings of the tank. Loads are numbered from 1. The latest is open, and the last 60 closed ones are kept. `LOAD` describes the open one, and `LOAD n` gets `ERR unknown-load` unless n is a kept load's number.
 
-`EMPTIED time` closes the open load at that time, which is written as a last dose is. It may be typed late, since milkings at or after that time go in the next load. The `OK` means that the emptying and that load's milkings are on disk. `ERR not-saved` closes nothing, and isn't retried. Repeating the latest time describes that load again, and an earlier, future or unreadable time gets `ERR bad-time`.
+`EMPTIED time` closes the open load at that time, which is written as a last dose is. It may be typed late, since milkings at or after that time go in the next load. The `OK` means that the emptying and that load's milkings are on disk. `ERR not-saved` closes nothing. Repeating the latest time describes that load again, and an earlier, future or unreadable time gets `ERR bad-time`.
 
 The verdict is the first of these that applies. Unsaved milkings, treatments and doubts count at once. Each cow is counted and listed once, and tags are in ASCII order.
 
@@ -135,7 +137,7 @@ That proof starts at the line that the listener delivers, and stops where the re
 - Every valid `REGISTER`, `REMOVE`, `TREAT`, `EMPTIED` or `LOAD` parses, and nothing else does. The cow, drug, doses, period and time of emptying that go to the records are the ones that were typed.
 - A `TREAT` adds that treatment to what's unsaved for that cow. A save or a retry adds just that to her record, apart from what she has already, and changes no other cow.
 - A `REGISTER` gives a new tag no treatments, and leaves a removed tag with just the treatments and doubt that it had. A repeat changes no cow.
-- A `REGISTER`, `REMOVE` or `TREAT` gets `OK` only after the store has saved a change that records it. A `TREAT` is turned away for an unknown cow only if she isn't registered. It isn't proved that `ERR not-saved` means nothing was saved, and REVIEWS.md has cases where something was.
+- A `REGISTER`, `REMOVE` or `TREAT` gets `OK` only after the store has saved a change that records it. A `TREAT` is turned away for an unknown cow only if she isn't registered.
 - A treatment is reported to the stalls before its save begins. A report is kept until it's found in her saved record, and never shortens her earlier ones or touches another cow's.
 - If a `TREAT` for a registered cow has been read whole and doesn't parse, she's put in doubt and a save is tried before it's answered. Only a refused line from a logged-in manager does that, and to no other cow. Finding her tag in the line is only tested.
 - A treatment corrects only the refusals that were reported before it, and only once it's saved, in whatever order the saves finish.
@@ -161,7 +163,8 @@ The compiler checks that only the manager's lines add to the reports, remove a c
 - That a valid command is acknowledged whenever the disk works, and that a doubt is then on disk before its `ERR`.
 - The text of a load's description and of `spoils` and `suspects`, including the count of cows, the order of the tags and numbers, and that those two are about the treatment as it was typed. Also which times an `EMPTIED` refuses, and that its `OK` comes once the load is on disk.
 - That milkings are saved within 5 seconds, that only those of dropped loads are removed, and that every crash is noticed and its loss saved. Also that the record gives way when memory is short, that `LOAD` and `TREAT` are still answered then, and that older records open.
-- That an acknowledged removal outlasts a crash, that `ERR not-saved` removes nothing, and that milkings and lines go to the right cow while a tag changes hands.
+- That a `REGISTER`, `REMOVE` or `EMPTIED` that got `ERR not-saved` never takes effect. test/failed_sync.py tries that, and their repeats, on a disk that really turns read-only.
+- That an acknowledged removal outlasts a crash, and that milkings and lines go to the right cow while a tag changes hands.
 - That retries happen, within a minute and at an orderly stop, and that a stop logs just the cows for whom something is unsaved.
 - That an acknowledged treatment or a saved doubt governs later answers through races, crashes, power failures and disk faults, which are simulated. A real kill is tested too, and so is a stop after writes have really failed.
 - That the parts are joined up rightly: both ports share one store and one book of reports, and time is counted from startup. The whole server is compared with a model over random steps, which include typing mistakes, sales, reused tags, late emptyings, changes of the date, a full disk, failed syncs, orderly stops and power cuts.

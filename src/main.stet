@@ -16,6 +16,7 @@ import ./saving
 import ./stalls
 import ./tank
 import ./tokens
+import ./uncertain { Uncertain, UncertainRequests }
 
 // Only the manager's lines add to the reports. Only they and the retries change a cow's record, and
 // a report is only forgotten by comparing it with those.
@@ -28,6 +29,7 @@ claim never uses saved_state.Database.change except [
   saving.save_reported,
   saving.save_milkings,
   saving.save_stop,
+  saving.settle_uncertain,
 ]
 
 claim never uses herd.Herd.register except [manager.run]
@@ -95,7 +97,9 @@ fn main() {
   options = cli.read<Options>("interlock")
   manager_tokens = tokens.from_env()
   folder: Path = options.data?.path() else "data"
-  with saved_state.Store = database.open_in(folder), Reports = ReportBook() {
+  with saved_state.Store = database.open_in(folder),
+      Reports = ReportBook(),
+      Uncertain = UncertainRequests() {
     with Milkings = MilkBook(database.state().backlog_at_start(Clock.now())) {
       database.upkeep().run(() => {
         saving.try_at_start()

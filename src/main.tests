@@ -1068,10 +1068,16 @@ test "a repeated or bad EMPTIED needs no disk, and one that isn't saved closes n
   with_server(() => {
     register("12")
     check("EMPTIED 08:00", "OK load 1 emptied 08:00 cows 0 clear")
-    set_disk_fault(each(:full, :error))
+    fault: scenarios.DiskFault = each(:full, :error)
+    set_disk_fault(fault)
     cows = each(0, 1)
     if cows == 1 { milk(["12"]) }
-    check("EMPTIED 08:30", "ERR not-saved")
+
+    // If the milking can't be saved, the emptying is never written.
+    check(
+      "EMPTIED 08:30",
+      if fault is :error and cows == 0 { "ERR maybe-saved" } else { "ERR not-saved" },
+    )
     check("EMPTIED 08:00", "OK load 1 emptied 08:00 cows 0 clear")
     for word in ["07:00", "10:00"] { check("EMPTIED {word}", "ERR bad-time") }
     check("LOAD", "OK load 2 open cows {cows} clear")
@@ -1193,7 +1199,7 @@ test "a stop that loses anything leaves the load incomplete" {
 test "an emptying whose sync failed isn't found after a restart" {
   with_server(() => {
     set_disk_fault(:error)
-    check("EMPTIED 08:00", "ERR not-saved")
+    check("EMPTIED 08:00", "ERR maybe-saved")
     wait(each(0s, 3s))
     if each(true, false) { kill() } else { send_sigterm() }
     set_disk_fault(:ok)
@@ -1349,7 +1355,7 @@ fn reused_collar() {
 
 fn unsaved_removal(fault: scenarios.DiskFault) {
   set_disk_fault(fault)
-  check("REMOVE 13", "ERR not-saved")
+  check("REMOVE 13", if fault is :full { "ERR not-saved" } else { "ERR maybe-saved" })
   for tag in ["UK-5", "99"] { check("REMOVE {tag}", "ERR unknown-cow") }
   milk(["13"])
   set_disk_fault(:ok)
@@ -1442,7 +1448,7 @@ test "a removal whose sync failed isn't found after a restart" {
   with_server(() => {
     register("12")
     set_disk_fault(:error)
-    check("REMOVE 12", "ERR not-saved")
+    check("REMOVE 12", "ERR maybe-saved")
     wait(each(0s, 3s))
     if each(true, false) { kill() } else { send_sigterm() }
     set_disk_fault(:ok)
@@ -1722,6 +1728,29 @@ fn Request.has_taken_effect(self) -> Bool {
   }
 }
 
+test "a change that may have been saved isn't retried, and nor is its repeat called unsaved" {
+  with_milked_cow(() => {
+    request = each(Request.all)
+    set_disk_fault(:error)
+    for _ in 0..3 {
+      check(request.line, "ERR maybe-saved")
+      milk(["13"])
+      wait(2s)
+    }
+
+    check("REGISTER 98", "ERR not-saved")
+    check("TREAT 13 none 07:00 0h", "ERR not-saved")
+    set_disk_fault(:ok)
+    wait(1m)
+    expect not request.has_taken_effect()
+
+    set_disk_fault(:full)
+    check(request.line, "ERR not-saved")
+    set_disk_fault(:ok)
+    check(request.line, request.acknowledgement)
+  })
+}
+
 test "a change that a stop interrupts on a slow disk isn't called unsaved" {
   with_milked_cow(() => {
     request = each(Request.all)
@@ -1980,6 +2009,7 @@ type Farm {
   emptied_hours: List<Int> = [],  // The tank is emptied on the hour, before that hour's milkings.
   crashes: List<Crash> = [],
   unsaved_crash: Crash? = none,
+  uncertain: List<Text> = [],  // What has had ERR maybe-saved since the disk last worked.
   is_start_saved: Bool = true,
 }
 
@@ -2089,17 +2119,15 @@ fn Farm.check_loads(self) {
 }
 
 fn Farm.empty_tank(edit self, hour: Int) {
-  reply = send("manager", "EMPTIED {start_of(hour)}")
+  command = "EMPTIED {start_of(hour)}"
+  reply = send("manager", command)
   if @emptied_hours.last() != hour {
     if hour > @hour or @emptied_hours.any(earlier => hour < earlier) {
       expect reply == "ERR bad-time"
       return
     }
 
-    if @fault is not none {
-      expect reply == "ERR not-saved"
-      return
-    }
+    if @fault is not none { return @check_unsaved(command, reply) }
 
     closed = @open_load()
     for edit milked in @milkings {
@@ -2121,12 +2149,28 @@ fn Farm.save_milkings(edit self) {
   if @unsaved_crash.take() is some(crash) { @crashes.push(crash) }
 }
 
+// Checks the reply to a REGISTER, REMOVE or EMPTIED that wasn't acknowledged. A failing sync only
+// leaves the first write unsure, and that may have been a retry's. The simulated disk always lets
+// such a write be cut off again, so none takes effect.
+fn Farm.check_unsaved(edit self, command: Str, reply: Str) {
+  is_first = @fault is some(:failing_syncs) and @uncertain.is_empty()
+  if is_first and reply == "ERR maybe-saved" { @uncertain.push(command) }
+  expect reply == if @uncertain.has(command) { "ERR maybe-saved" } else { "ERR not-saved" }
+}
+
 // Sends a command, and returns whether it was acknowledged. A repeat has nothing to write, so it
 // may be acknowledged even on a broken disk.
-fn Farm.saves(self, command: Str, acknowledgement: Str, is_repeat: Bool) -> Bool {
+fn Farm.saves(edit self, command: Str, acknowledgement: Str, is_repeat: Bool) -> Bool {
   reply = send("manager", command)
-  was_saved = @fault is none or (is_repeat and reply != "ERR not-saved")
-  expect reply == if was_saved { acknowledgement } else { "ERR not-saved" }
+  was_saved = @fault is none or (is_repeat and not reply.starts_with("ERR"))
+  if was_saved {
+    expect reply == acknowledgement
+  } else if command.starts_with("TREAT") {
+    expect reply == "ERR not-saved"
+  } else {
+    @check_unsaved(command, reply)
+  }
+
   was_saved
 }
 
@@ -2203,6 +2247,7 @@ fn Farm.mend_disk(edit self) {
   set_disk_fault(:ok)
   @fault = none
   @has_had_no_room = false
+  @uncertain = []
   @save_milkings()
   @saved += @unsaved
   @unsaved = []
@@ -2220,6 +2265,7 @@ fn Farm.has_unsaved(self, number: Int) -> Bool {
 fn Farm.start_again(edit self, has_saved_all: Bool) {
   @unsaved = []
   @unsaved_doubts.clear()
+  @uncertain = []
 
   // A run that could save nothing leaves no trace, but the crash before it still shows.
   has_crashed = if @is_start_saved { not has_saved_all } else { @unsaved_crash is not none }
@@ -2304,6 +2350,12 @@ fn Farm.play(edit self, step: Step) {
     :break_disk(fault) => {
       set_disk_fault(if fault is :full { :full } else { :error }, optional: true)
       @fault = fault
+
+      // A full disk can sync, so the server soon finds out what became of an uncertain change.
+      if fault is :full and not @uncertain.is_empty() {
+        wait(2s)
+        @uncertain = []
+      }
     }
     :mend_disk => {
       @mend_disk()
@@ -2356,6 +2408,12 @@ test "the same goes for a herd under treatment" (first: Hours, steps: [Step; 16]
 
 test "a treatment that's typed after her milking spoils its load, in the model too" {
   play_with_herd([:next_hour, :treat_cow(0, 1), :empty_tank(0), :treat_with_course(1, 1)])
+}
+
+test "a full disk ends the uncertainty that failing syncs began, in the model too" {
+  request = each(Step.remove_cow(0), :empty_tank(0))
+  failing = Step.break_disk(:failing_syncs)
+  play_with_herd([:pause, failing, request, request, :break_disk(:full), request, failing, request])
 }
 
 type Line = valid(CowNumber, Hours) | refused(CowNumber, Mistake)

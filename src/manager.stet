@@ -15,6 +15,7 @@ import ./names { Tag }
 import ./reports { Reports }
 import ./saving
 import ./tank { Tank }
+import ./uncertain { Uncertain }
 import ./verdict
 
 const max_line_size = 1024
@@ -25,6 +26,12 @@ pub const options: listener.Options = listener.Options {
   shutdown_timeout: 4s,
   // A line of HTTP needs its reply too. It isn't a LOGIN, so nothing after it is read.
   http: true,
+}
+
+// Why a valid request wasn't acknowledged. The manager gets "ERR" and the word.
+table SaveFailure | word: Str {
+  not_saved       | "not-saved"
+  maybe_saved     | "maybe-saved"
 }
 
 pub fn handle_connection(edit connection: Connection, tokens: config.Tokens) {
@@ -79,10 +86,7 @@ pub fn handle_connection(edit connection: Connection, tokens: config.Tokens) {
           if refusal is :garbled { return connection.send("ERR garbled\n") }
           "ERR {refusal.word}"
         }
-        error.Error(failure) => {
-          Log.line("can't save a change: {failure}")
-          "ERR not-saved"
-        }
+        SaveFailure(failure) => "ERR {failure.word}"
       }
     }
 
@@ -169,6 +173,17 @@ fn run(command: Command) -> Text {
     :treat(tag, treatment) => treat(tag, treatment)
     :emptied(at) => empty_tank(at)
     :load(number) => describe_load(number)
+  } catch error.Error(failure) {
+    Log.line("can't save a change: {failure}")
+    fail if Uncertain.has(command) { SaveFailure.maybe_saved } else { SaveFailure.not_saved }
+  }
+}
+
+// Makes the change that a REGISTER, REMOVE or EMPTIED asks for, as opposed to any that comes first.
+fn attempt<T: Owned>(command: Command, make_change: fn() -> T fails error.Error) -> T {
+  make_change() catch failure {
+    if not failure.had_no_effect() { Uncertain.add(command) }
+    fail failure
   }
 }
 
@@ -179,11 +194,11 @@ fn register(tag: Tag) -> Text {
 
   loop {
     removals = settle_removal(tag)
-    outcome: Bool? = database.change(rules.no_caller(), (herd, _) => {
+    outcome: Bool? = attempt(:register(tag), () => database.change(rules.no_caller(), (herd, _) => {
       claim result is none or herd.is_registered(tag)
 
       if herd.removals(tag) == removals { herd.register(tag) } else { none }
-    })
+    }))
 
     is_new = outcome else continue  // Another manager has removed her in the meantime.
     return if is_new { "OK {tag} registered" } else { "OK {tag} already-registered" }
@@ -211,11 +226,11 @@ fn remove(tag: Tag) -> Text {
   if saved_record(tag) is none { fail Refusal.unknown_cow }
 
   // Another manager may have removed her in the meantime.
-  was_registered = database.change(rules.no_caller(), (herd, _) => {
+  was_registered = attempt(:remove(tag), () => database.change(rules.no_caller(), (herd, _) => {
     claim not herd.is_registered(tag)
 
     herd.remove(tag)
-  })
+  }))
 
   if not was_registered { fail Refusal.unknown_cow }
   "OK {tag} removed"
@@ -275,7 +290,10 @@ fn empty_tank(at: Moment) -> Text {
   saving.save_milkings()
 
   // Another manager may have emptied the tank in the meantime.
-  closed = database.change(rules.no_caller(), (herd, _) => herd.tank.empty(at))
+  closed = attempt(
+    :emptied(at),
+    () => database.change(rules.no_caller(), (herd, _) => herd.tank.empty(at)),
+  )
   describe_load(closed else fail Refusal.bad_time)
 }
 

@@ -8,6 +8,7 @@ import ./herd { database, Herd }
 import ./milk_book { Milkings }
 import ./names { Tag }
 import ./reports { Reports }
+import ./uncertain { Uncertain }
 
 const retry_interval = 1s
 const last_try_timeout = 10s
@@ -64,7 +65,23 @@ pub fn try_at_start() {
 
 // Runs until it's canceled.
 pub fn keep_trying() {
-  while tasks.sleep(retry_interval) is :woke { try_again() }
+  while tasks.sleep(retry_interval) is :woke {
+    try_again()
+    settle_uncertain() catch _ {}  // The store has logged why.
+  }
+}
+
+// Once the store takes any change, even an empty one, each earlier one is either saved or gone.
+fn settle_uncertain() {
+  claim before Uncertain.forget_first(count) {
+    last Uncertain.count returned count
+      and after Uncertain.count returned _ { saved_state.Database.change returned _ }
+  }
+
+  count = Uncertain.count()
+  if count == 0 { return }
+  database.change(rules.no_caller(), (_, tx) => tx.allow_when_full())
+  Uncertain.forget_first(count)
 }
 
 // The try has a time limit, so that the tags are logged even if the disk has hung.
