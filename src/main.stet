@@ -82,6 +82,11 @@ fn serve_manager(address: net.Address, manager_tokens: config.Tokens) {
 
 // Returns false if either port couldn't be opened, which closes the other.
 fn serve(options: Options, manager_tokens: config.Tokens) -> Bool {
+  // A call on a file holds up its whole core, and the store makes them while it holds its lock. So
+  // nothing that shares a core with the stalls may touch either, even to read.
+  claim never uses saved_state.Store
+  claim never uses files
+
   _ = tasks.all(
     () => serve_stalls(options.stalls),
     () => serve_manager(options.manager, manager_tokens),
