@@ -15,7 +15,7 @@ None.
 9. Neither a refused line nor a retry shortens a period, or affects any cow but the one that it names.
 10. A load is never called `clear` if one of its milkings is inside any treatment that was typed for that tag, whichever cow wore it then. Nor is it if it has milk from a cow in doubt, or may have lost a milking.
 11. A cow is named as spoiling a load only if she was milked into it inside a treatment.
-12. Keeping the record of milkings never changes a stall's answer, and a stall never waits for the disk.
+12. Keeping the record of milkings never changes a stall's answer, and a stall never waits for the records to be written or synced.
 13. An `EMPTIED` is acknowledged only once it's on disk, with that load's milkings. A load that's `incomplete` never becomes `clear`.
 14. Once a removal is acknowledged, that tag never gets `TANK` until it's registered again, even after a crash.
 15. Removing a cow changes no stall's answer about any other tag.

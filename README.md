@@ -28,7 +28,7 @@ If she was milked in the same second as that dose, the `OK` ends with `spoils 1`
 
 The records are kept in the `--data` folder. Don't move or replace it while the server runs. After the first start, set `DATA_THERE=1`, or a wrong path starts an empty herd, and a cow who's registered again has no treatments. Older records still open, and those from before loads were kept do so as if after a crash. An older build then refuses them, so take a backup first if you may go back.
 
-The log on standard error says what each stall was told about each cow. Its lines carry no time, and are dropped if nothing reads them.
+The log on standard error says what each stall was told about each cow. Its lines carry no time, and are dropped if nothing reads them. **A slow log can hold the stalls up,** as when it goes to a file on a slow disk, though slow records can't.
 
 ## The protocol
 Each request is one line of words, ending in LF or CR LF, and gets one line back. Spaces or tabs separate the words, and any other control character garbles the line. A tag is 1 to 32 letters, digits and hyphens, and is turned to upper case. The name of a stall or a drug is one word of up to 64 printable ASCII characters.
@@ -118,9 +118,9 @@ A treatment's first dose is its last, unless `from` gives another. One that's un
 A million milkings take about 85 MB of memory. Judging a load takes about 5 MB more, whatever its size, and the record gives way before that's used up. Milkings are only removed with their load, so keep typing `EMPTIED`.
 
 ## What's proved
-src/grammar.stet says what each line means, apart from the code that parses it. The proofs assume that Stet's store, listener and token check work as they say, and take its word for what an RFC 3339 time means.
+src/grammar.stet says what each line means, apart from the code that parses it. The proofs assume that Stet's store, listener, mailbox and token check work as they say, and take its word for what an RFC 3339 time means.
 
-Below, the *records* are what's on disk. A *report* is a treatment or a doubt that has arrived and is waiting to be saved. A *loss* is a note that a load may be missing some milkings.
+Below, the *records* are what's on disk. The store runs on a core of its own, and the rest of the server sends it changes through the mailbox and reads a snapshot of the records. It's proved that a change is only reported as saved once the snapshot has been renewed from the store. A *report* is a treatment or a doubt that has arrived and is waiting to be saved. A *loss* is a note that a load may be missing some milkings.
 
 **A stall's answer**
 - The answer is `TANK` exactly when the line asks about that cow, she's registered, the session was opened or renewed in the last 15 seconds, she isn't in doubt, and all of her saved and reported periods have ended, both by the machine's date and by the time counted since startup. Any other question about a cow is answered `DIVERT`.
@@ -156,7 +156,7 @@ That proof starts at the line that the listener delivers, and stops where the re
 
 **So the reply `clear` rests partly on tests.** The verdict is proved right for the milkings and losses that it's given. It's only tested that unsaved milkings reach it, and that a crash or a milking that was given up marks the right load. So is the wording of the reply, and that an `EMPTIED` describes the load that it closed.
 
-The compiler checks that only the manager's lines add to the reports, remove a cow or close a load, that only they and the retries change a cow's record, and that a stall's connection never changes the store and waits for nothing but its own reads and writes.
+The compiler checks that only the manager's lines add to the reports, remove a cow or close a load, that only they and the retries change a cow's record, and that a stall's connection never changes the store and waits for nothing but its own reads and writes and the log. It also checks that the code which serves the two ports never touches the store or a file, apart from the log.
 
 ## What's only tested
 - Which reason a `DIVERT` gives, beyond what's said above, and which `ERR` a bad command gets. Also the tags and times in the text of a `DIVERT` or an `OK`.
@@ -165,9 +165,10 @@ The compiler checks that only the manager's lines add to the reports, remove a c
 - That milkings are saved within 5 seconds, that only those of dropped loads are removed, and that every crash is noticed and its loss saved. Also that the record gives way when memory is short, that `LOAD` and `TREAT` are still answered then, and that older records open.
 - That a `REGISTER`, `REMOVE` or `EMPTIED` that got `ERR not-saved` never takes effect. test/failed_sync.py tries that, and their repeats, on a disk that really turns read-only.
 - That an acknowledged removal outlasts a crash, and that milkings and lines go to the right cow while a tag changes hands.
+- That the store has its core to itself, so that stalls are answered and a `TREAT` counts while a write is slow. test/slow_write.py shows that on the built server.
 - That retries happen, within a minute and at an orderly stop, and that a stop logs just the cows for whom something is unsaved.
 - That an acknowledged treatment or a saved doubt governs later answers through races, crashes, power failures and disk faults, which are simulated. A real kill is tested too, and so is a stop after writes have really failed.
-- That the parts are joined up rightly: both ports share one store and one book of reports, and time is counted from startup. The whole server is compared with a model over random steps, which include typing mistakes, sales, reused tags, late emptyings, changes of the date, a full disk, failed syncs, orderly stops and power cuts.
+- That the parts are joined up rightly: both ports share one snapshot of the store and one book of reports, and time is counted from startup. The whole server is compared with a model over random steps, which include typing mistakes, sales, reused tags, late emptyings, changes of the date, a full disk, failed syncs, orderly stops and power cuts.
 - Reading a `LOGIN` line, `try-later`, that a short token stops the server from starting, and that a token is neither logged nor saved.
 - That the log has each answer about a cow, and that a connection which opens with HTTP, TLS or STUN is refused in words.
 - The limits on a line's length, on the time that it takes and on silence, and what's said at a shutdown.

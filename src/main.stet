@@ -1,16 +1,21 @@
 // A server that tells milking stalls whether a cow's milk may enter the tank. README.md describes
 // its protocol.
 import cli
+import cores
 import net
 import system
 import tasks
 import server/config
 import server/listener
+import server/mailbox
 import server/saved_state
+import ./changes
 import ./clocks
 import ./herd { database }
+import ./keeper { Changes, Records, Snapshot }
 import ./manager
 import ./milk_book { MilkBook, Milkings }
+import ./records
 import ./reports { ReportBook, Reports }
 import ./saving
 import ./stalls
@@ -23,19 +28,10 @@ import ./uncertain { Uncertain, UncertainRequests }
 claim never uses reports.ReportBook.add_treatment except [manager.run]
 claim never uses reports.ReportBook.add_refusal except [manager.raise_doubt]
 
-claim never uses saved_state.Database.change except [
-  manager.run,
-  manager.raise_doubt,
-  saving.save_reported,
-  saving.save_milkings,
-  saving.save_stop,
-  saving.settle_uncertain,
-]
-
-claim never uses herd.Herd.register except [manager.run]
-claim never uses herd.Herd.remove except [manager.run]
+claim never uses records.register except [manager.run]
+claim never uses records.remove except [manager.run]
 claim never uses saving.save except [manager.run, manager.raise_doubt, saving.save_reported]
-claim never uses herd.Herd.record except [saving.save]
+claim never uses records.add_report except [saving.save]
 claim never uses reports.ReportBook.forget_saved except [saving.forget_saved]
 claim never uses manager.run except [manager.handle_connection]
 claim never uses manager.raise_doubt except [manager.handle_connection]
@@ -43,8 +39,31 @@ claim never uses manager.raise_doubt except [manager.handle_connection]
 // Only stalls add milkings, only the manager closes a load, and only a stop is recorded as one.
 claim never uses milk_book.MilkBook.add except [stalls.record_milking]
 claim never uses milk_book.MilkBook.forget_saved except [saving.save_milkings]
-claim never uses tank.Tank.mark_stopped except [saving.save_stop]
-claim never uses tank.Tank.empty except [manager.run]
+claim never uses records.add_milkings except [saving.save_milkings]
+claim never uses records.mark_stopped except [saving.save_stop]
+claim never uses records.empty_tank except [manager.run]
+
+// There's no other way to the store, or to the snapshot of it.
+claim never uses mailbox.call except [records.commit]
+
+claim never uses records.commit except [
+  records.register,
+  records.remove,
+  records.add_report,
+  records.add_milkings,
+  records.empty_tank,
+  records.mark_stopped,
+  records.change_nothing,
+]
+
+claim never uses saved_state.Database.change except [keeper.save]
+claim never uses keeper.save except [keeper.run]
+claim never uses keeper.Snapshot.publish except [keeper.save]
+claim never uses herd.Herd.register except [changes.Change.apply]
+claim never uses herd.Herd.remove except [changes.Change.apply]
+claim never uses herd.Herd.record except [changes.Change.apply]
+claim never uses tank.Tank.mark_stopped except [changes.Change.apply]
+claim never uses tank.Tank.empty except [changes.Change.apply]
 
 data Options is cli.Cli {
   stalls: net.Address,   // where the stalls connect
@@ -82,11 +101,6 @@ fn serve_manager(address: net.Address, manager_tokens: config.Tokens) {
 
 // Returns false if either port couldn't be opened, which closes the other.
 fn serve(options: Options, manager_tokens: config.Tokens) -> Bool {
-  // A call on a file holds up its whole core, and the store makes them while it holds its lock. So
-  // nothing that shares a core with the stalls may touch either, even to read.
-  claim never uses saved_state.Store
-  claim never uses files
-
   _ = tasks.all(
     () => serve_stalls(options.stalls),
     () => serve_manager(options.manager, manager_tokens),
@@ -97,20 +111,35 @@ fn serve(options: Options, manager_tokens: config.Tokens) -> Bool {
   true
 }
 
+// Does all of the server's work but the keeper's, and then lets the keeper stop.
+fn run_interlock(options: Options, manager_tokens: config.Tokens) {
+  // A call on a file holds up its whole core, and the store makes them while it holds its lock. So
+  // nothing that shares a core with the stalls may touch either, even to read.
+  claim never uses saved_state.Store
+  claim never uses files
+
+  backlog = Records.saved().backlog_at_start(Clock.now())
+
+  // allow(per-core-state): only this core has any use for them.
+  with Reports = ReportBook(), Milkings = MilkBook(backlog), Uncertain = UncertainRequests() {
+    saving.try_at_start()
+    has_served = serve(options, manager_tokens)
+    saving.try_before_stopping()
+    if not has_served { tasks.quit(1) }
+  }
+
+  Changes.close()
+}
+
 fn main() {
   system.private_file_modes()
   options = cli.read<Options>("interlock")
   manager_tokens = tokens.from_env()
   folder: Path = options.data?.path() else "data"
-  with saved_state.Store = database.open_in(folder),
-      Reports = ReportBook(),
-      Uncertain = UncertainRequests() {
-    with Milkings = MilkBook(database.state().backlog_at_start(Clock.now())) {
-      database.upkeep().run(() => {
-        saving.try_at_start()
-        has_served = serve(options, manager_tokens)
-        saving.try_before_stopping()
-        if not has_served { tasks.quit(1) }
+  with saved_state.Store = database.open_in(folder) {
+    with Records = Snapshot(database.state()), Changes = mailbox.new() {
+      cores.each(2, core => {
+        if core == 0 { keeper.run() } else { run_interlock(options, manager_tokens) }
       })
     }
   }

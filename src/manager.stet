@@ -5,16 +5,14 @@ import time
 import server/auth_throttle
 import server/config
 import server/listener { Connection }
-import server/rules
-import server/saved_state
 import ./cow { Cow, Treatment }
-import ./herd { database, Herd }
+import ./keeper { Records }
 import ./manager_protocol { Command, Refusal }
 import ./milk_book { Milkings }
 import ./names { Tag }
+import ./records
 import ./reports { Reports }
 import ./saving
-import ./tank { Tank }
 import ./uncertain { Uncertain }
 import ./verdict
 
@@ -147,8 +145,8 @@ pub fn send_goodbye(socket: net.Conn, reason: listener.EndReason) {
 
 fn run(command: Command) -> Text {
   // The records and the reports get only what the command says.
-  claim before Herd.register(_, tag) { command == :register(tag) }
-  claim before Herd.remove(_, tag) { command == :remove(tag) }
+  claim before records.register(tag, _) { command == :register(tag) }
+  claim before records.remove(tag) { command == :remove(tag) }
   claim before Reports.add_treatment(tag, treatment, _) { command == :treat(tag, treatment) }
   claim before saving.save(tag, report) {
     last Reports.add_treatment(tag, _, _) returned report
@@ -188,18 +186,11 @@ fn attempt<T: Owned>(command: Command, make_change: fn() -> T fails error.Error)
 }
 
 fn register(tag: Tag) -> Text {
-  claim if succeeds {
-    saved_state.Database.change returned _ and Herd.register(_, tag) called
-  }
+  claim if succeeds { records.register(tag, _) returned some(_) }
 
   loop {
     removals = settle_removal(tag)
-    outcome: Bool? = attempt(:register(tag), () => database.change(rules.no_caller(), (herd, _) => {
-      claim result is none or herd.is_registered(tag)
-
-      if herd.removals(tag) == removals { herd.register(tag) } else { none }
-    }))
-
+    outcome = attempt(:register(tag), () => records.register(tag, removals))
     is_new = outcome else continue  // Another manager has removed her in the meantime.
     return if is_new { "OK {tag} registered" } else { "OK {tag} already-registered" }
   }
@@ -208,8 +199,9 @@ fn register(tag: Tag) -> Text {
 // If the tag's cow has been removed, this saves whatever is left of hers, which would otherwise be
 // taken for the next cow's. Nothing more can be added to that. Returns the tag's count of removals.
 fn settle_removal(tag: Tag) -> Int {
-  removals = database.state().removals(tag)
-  if database.state().cows.read(tag, cow => cow.is_removed) == true {
+  // If she's removed between these two reads, the count is out of date, and the caller tries again.
+  removals = Records.saved().removals(tag)
+  if Records.saved().cows.read(tag, cow => cow.is_removed) == true {
     saving.save_reported(tag)
     saving.save_milkings()
   }
@@ -218,21 +210,13 @@ fn settle_removal(tag: Tag) -> Int {
 }
 
 fn remove(tag: Tag) -> Text {
-  claim if succeeds {
-    saved_state.Database.change returned _ and Herd.remove(_, tag) returned true
-  }
+  claim if succeeds { records.remove(tag) returned true }
 
   // An unknown tag is answered without the disk, which may be broken.
   if saved_record(tag) is none { fail Refusal.unknown_cow }
 
   // Another manager may have removed her in the meantime.
-  was_registered = attempt(:remove(tag), () => database.change(rules.no_caller(), (herd, _) => {
-    claim not herd.is_registered(tag)
-
-    herd.remove(tag)
-  }))
-
-  if not was_registered { fail Refusal.unknown_cow }
+  if not attempt(:remove(tag), () => records.remove(tag)) { fail Refusal.unknown_cow }
   "OK {tag} removed"
 }
 
@@ -244,10 +228,10 @@ fn treat(tag: Tag, treatment: Treatment) -> Text {
   }
 
   // It's in the book before the save begins, which may be slow or fail.
-  claim before saved_state.Database.change { Reports.add_treatment(tag, treatment, _) called }
+  claim before records.commit { Reports.add_treatment(tag, treatment, _) called }
 
   // It's numbered from her record as it is now, with no wait in which that could change.
-  claim never uses tasks except [saving.save, saved_state.Store.state]
+  claim never uses tasks except [saving.save]
   claim before Reports.add_treatment(_, _, saved) {
     last saved_record(tag) returned some(cow) and cow.doubt == saved
   }
@@ -255,7 +239,7 @@ fn treat(tag: Tag, treatment: Treatment) -> Text {
   // It's refused only if she isn't registered.
   claim if fails Refusal(_) {
     Reports.add_treatment never called
-      and last saved_state.Database<Herd>.state returned herd
+      and last Records.saved returned herd
       and not herd.is_registered(tag)
   }
 
@@ -269,7 +253,7 @@ fn treat(tag: Tag, treatment: Treatment) -> Text {
     tag,
     saved.first_milking(),
     treatment,
-    database.state().tank,
+    Records.saved().tank,
     Milkings.unsaved(),
   )
   "OK {tag} withdrawal-{tense} {time.format(treatment.ends())}{affected.words()}"
@@ -277,10 +261,12 @@ fn treat(tag: Tag, treatment: Treatment) -> Text {
 
 fn empty_tank(at: Moment) -> Text {
   // A load is closed only at the time that was typed, and only once its milkings have been saved.
-  claim before Tank.empty(_, time_given) { time_given == at and saving.save_milkings returned _ }
+  claim before records.empty_tank(time_given) {
+    time_given == at and saving.save_milkings returned _
+  }
 
   // A repeat or a bad time is answered without the disk, which may be broken.
-  loads = copy database.state().tank.loads
+  loads = copy Records.saved().tank.loads
   if loads.last_emptied() is some(latest) and at <= latest {
     if at < latest { fail Refusal.bad_time }
     return describe_load(loads.open.number - 1)
@@ -290,19 +276,16 @@ fn empty_tank(at: Moment) -> Text {
   saving.save_milkings()
 
   // Another manager may have emptied the tank in the meantime.
-  closed = attempt(
-    :emptied(at),
-    () => database.change(rules.no_caller(), (herd, _) => herd.tank.empty(at)),
-  )
+  closed = attempt(:emptied(at), () => records.empty_tank(at))
   describe_load(closed else fail Refusal.bad_time)
 }
 
 // Describes the open load if no number is given.
 fn describe_load(number: Int?) -> Text {
   // The verdict is on the load that was asked for, and counts what's unsaved.
-  claim before verdict.judge(judged, records, reported, backlog) {
-    last saved_state.Database<Herd>.state returned saved
-      and identical(saved, records)
+  claim before verdict.judge(judged, herd_given, reported, backlog) {
+    last Records.saved returned saved
+      and identical(saved, herd_given)
       and saved.tank.loads.kept().has(judged)
       and judged.number == (number else saved.tank.loads.open.number)
       and last Reports.unsaved returned unsaved
@@ -311,7 +294,7 @@ fn describe_load(number: Int?) -> Text {
       and identical(waiting, backlog)
   }
 
-  herd = database.state()
+  herd = Records.saved()
   load = herd.tank.loads.get(number else herd.tank.loads.open.number) else fail Refusal.unknown_load
   finding = verdict.judge(load, herd, Reports.unsaved(), Milkings.unsaved())
   match load.ended {
@@ -330,7 +313,7 @@ fn raise_doubt(line: [u8]) {
     }
 
   // It's for that cow alone, and is numbered from her record as it is now.
-  claim never uses tasks except [saving.save, saved_state.Store.state]
+  claim never uses tasks except [saving.save]
   claim before Reports.add_refusal(tag, saved) {
     last manager_protocol.treated_tag(line) returned some(named)
       and named == tag
@@ -348,8 +331,8 @@ fn raise_doubt(line: [u8]) {
 
 // Returns none if she isn't registered.
 fn saved_record(tag: Tag) -> Cow? {
-  claim last saved_state.Database<Herd>.state returned herd
+  claim last Records.saved returned herd
     and result == if herd.is_registered(tag) { herd.cows.row(tag) } else { none }
 
-  database.state().wearer(tag)
+  Records.saved().wearer(tag)
 }

@@ -1,12 +1,11 @@
 // Moves what the manager has reported, and the milkings, to the disk, and keeps trying if that
 // fails.
 import tasks
-import server/rules
-import server/saved_state
 import ./cow { Report }
-import ./herd { database, Herd }
+import ./keeper { Records }
 import ./milk_book { Milkings }
 import ./names { Tag }
+import ./records
 import ./reports { Reports }
 import ./uncertain { Uncertain }
 
@@ -21,20 +20,10 @@ const max_milkings_at_once = 25_000
 
 // Returns once the report is on disk. A report may be saved twice, or after a later one.
 pub fn save(tag: Tag, report: Report) {
-  claim if succeeds {
-    any saved_state.Database<Herd>.change<Bool>(_, _) returned saved { saved }
-  }
+  claim if succeeds { records.add_report(tag, report) returned _ }
+  claim before records.add_report(changed, added) { changed == tag and added == report }
 
-  claim if succeeds { Herd.record(_, tag, report) returned true }
-  claim before Herd.record(_, changed, added) { changed == tag and added == report }
-
-  was_recorded = database.change(rules.no_caller(), (herd, _) => {
-    claim if result { herd.cows.row(tag) is some(saved) and saved.includes(report) }
-
-    herd.record(tag, report)
-  })
-
-  if not was_recorded { panic("a cow's record is never erased") }
+  records.add_report(tag, report)
   forget_saved(tag)
 }
 
@@ -42,19 +31,15 @@ pub fn save(tag: Tag, report: Report) {
 pub fn save_milkings() {
   // The book is only cleared by what the store has synced.
   claim before Milkings.forget_saved(saved_count) {
-    last saved_state.Database<Herd>.state returned herd and herd.tank.log.count == saved_count
+    last Records.saved returned herd and herd.tank.log.count == saved_count
   }
 
   count = Milkings.unsaved().count
   losses = copy Milkings.unsaved().losses
-  while not database.state().tank.has_recorded(count, losses) {
+  while not Records.saved().tank.has_recorded(count, losses) {
     oldest = copy Milkings.unsaved().milkings.first_items(max_milkings_at_once)
-    database.change(rules.no_caller(), (herd, tx) => {
-      if oldest.is_empty() { tx.allow_when_full() }
-      herd.tank.record(oldest, losses)
-    })
-
-    Milkings.forget_saved(database.state().tank.log.count)
+    records.add_milkings(oldest, losses)
+    Milkings.forget_saved(Records.saved().tank.log.count)
   }
 }
 
@@ -75,12 +60,12 @@ pub fn keep_trying() {
 fn settle_uncertain() {
   claim before Uncertain.forget_first(count) {
     last Uncertain.count returned count
-      and after Uncertain.count returned _ { saved_state.Database.change returned _ }
+      and after Uncertain.count returned _ { records.change_nothing returned _ }
   }
 
   count = Uncertain.count()
   if count == 0 { return }
-  database.change(rules.no_caller(), (_, tx) => tx.allow_when_full())
+  records.change_nothing()
   Uncertain.forget_first(count)
 }
 
@@ -98,22 +83,16 @@ pub fn try_before_stopping() {
 
 // Records an orderly stop if nothing is unsaved, and returns whether it did.
 fn save_stop() -> Bool {
-  claim before saved_state.Database.change { last is_all_saved returned true }
+  claim before records.mark_stopped { last is_all_saved returned true }
 
   if not is_all_saved() { return false }
-  database.change(rules.no_caller(), (herd, tx) => {
-    tx.allow_when_full()
-    herd.tank.mark_stopped()
-  }) catch _ {
-    return false
-  }
-
+  records.mark_stopped() catch _ { return false }
   true
 }
 
 fn is_all_saved() -> Bool {
   claim if result {
-    last saved_state.Database<Herd>.state returned herd
+    last Records.saved returned herd
       and last Milkings.unsaved returned waiting
       and last Reports.unsaved returned reported
       and reported.is_empty()
@@ -121,7 +100,7 @@ fn is_all_saved() -> Bool {
       and herd.tank.losses.includes(waiting.losses)
   }
 
-  tank = database.state().tank
+  tank = Records.saved().tank
   backlog = Milkings.unsaved()
   Reports.unsaved().is_empty() and tank.has_recorded(backlog.count, backlog.losses)
 }
@@ -153,11 +132,9 @@ pub fn save_reported(tag: Tag) {
 fn forget_saved(tag: Tag) {
   // The book is only cleared by her own record, as the store has synced it.
   claim before Reports.forget_saved(cow, saved) {
-    cow == tag
-      and last saved_state.Database<Herd>.state returned herd
-      and herd.cows.row(tag) == saved
+    cow == tag and last Records.saved returned herd and herd.cows.row(tag) == saved
   }
 
-  saved = database.state().cows.get(tag) else panic("a cow's record is never erased")
+  saved = Records.saved().cows.get(tag) else panic("a cow's record is never erased")
   Reports.forget_saved(tag, saved)
 }

@@ -2,10 +2,9 @@
 import net
 import server/config
 import server/listener { Connection }
-import server/saved_state
 import ./clocks
-import ./herd { database, Herd }
 import ./interlock
+import ./keeper { Records }
 import ./milk_book { Milkings }
 import ./names { Tag }
 import ./reports { Reports }
@@ -34,7 +33,7 @@ pub fn handle_connection(edit connection: Connection, start: clocks.Start) {
     last Connection.read_line returned received
       and received == line
       and after Connection.read_line returned _ {
-        last saved_state.Database<Herd>.state returned saved
+        last Records.saved returned saved
           and identical(saved, herd)
           and last Reports.unsaved returned unsaved
           and identical(unsaved, reported)
@@ -70,7 +69,7 @@ pub fn handle_connection(edit connection: Connection, start: clocks.Start) {
   }
 
   // A stall changes nothing else.
-  claim never uses saved_state.Database.change
+  claim never uses keeper.Changes
 
   // What goes on the wire is the decision on the latest line, or a refusal of one that's cut short.
   claim before Connection.send(_, bytes) {
@@ -107,7 +106,6 @@ pub fn handle_connection(edit connection: Connection, start: clocks.Start) {
     Connection.send,
     Connection.flush,
     Connection.mark_idle,
-    saved_state.Store.state,
     config.has_memory_for_growth,
   ]
 
@@ -121,7 +119,7 @@ pub fn handle_connection(edit connection: Connection, start: clocks.Start) {
     }
 
     now = start.now()
-    reply = interlock.respond(edit session, line, database.state(), Reports.unsaved(), now)
+    reply = interlock.respond(edit session, line, Records.saved(), Reports.unsaved(), now)
     if reply is :tank(tag) { record_milking(tag, now.date) }
     send(edit connection, reply)
     if reply is not :alive { log_reply(session, reply) }
@@ -140,7 +138,7 @@ fn record_milking(tag: Tag, at: Moment) {
   if config.has_memory_for_growth(spare_bytes + waiting * spare_bytes_per_milking) {
     Milkings.add(tag, at)
   } else {
-    Milkings.add_loss(database.state().tank.loads.open.number, at)
+    Milkings.add_loss(Records.saved().tank.loads.open.number, at)
     Log.line("memory is short, so a milking of cow {tag} isn't kept")
   }
 }

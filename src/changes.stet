@@ -1,0 +1,63 @@
+// The changes that can be made to the records. They're data, so that another core can be sent them.
+import ./cow { Report }
+import ./herd { Herd }
+import ./losses { Losses }
+import ./milk_log { Milking }
+import ./names { Tag }
+import ./tank { Tank }
+
+pub type Change =
+  | register(Tag, removals: Int)  // How many times the tag was known to have been removed.
+  | remove(Tag)
+  | report(Tag, Report)
+  | milkings(List<Milking>, Losses)
+  | empty(at: Moment)
+  | stop
+  | nothing
+
+// A change is `overtaken`, and does nothing, if the records no longer allow it.
+pub type Outcome = done | already_done | closed(load: Int) | overtaken
+
+pub fn Change.apply(self, edit herd: Herd) -> Outcome {
+  // The records get only what the change says.
+  claim before Herd.register(_, tag) { self is :register(named, _) and named == tag }
+  claim before Herd.remove(_, tag) { self == :remove(tag) }
+  claim before Herd.record(_, tag, report) { self == :report(tag, report) }
+  claim before Tank.empty(_, at) { self == :empty(at) }
+  claim before Tank.record { self is :milkings(_, _) }
+  claim before Tank.mark_stopped { self is :stop }
+
+  claim match self {
+    :register(tag, _) =>
+      result is :overtaken or (herd.is_registered(tag) and Herd.register(_, tag) called)
+    :remove(tag) =>
+      not herd.is_registered(tag) and (result is :overtaken or Herd.remove(_, tag) returned true)
+    :report(tag, report) => result is :overtaken
+      or (herd.cows.row(tag) is some(saved)
+        and saved.includes(report)
+        and Herd.record(_, tag, report) returned true)
+    :milkings(_, _) | :empty(_) | :stop | :nothing => true
+  }
+
+  match self {
+    :register(tag, removals) => {
+      if herd.removals(tag) != removals { return :overtaken }
+      if herd.register(tag) { :done } else { :already_done }
+    }
+    :remove(tag) => if herd.remove(tag) { :done } else { :overtaken }
+    :report(tag, report) => if herd.record(tag, report) { :done } else { :overtaken }
+    :milkings(milkings, losses) => {
+      herd.tank.record(milkings, losses)
+      :done
+    }
+    :empty(at) => :closed(herd.tank.empty(at) else return :overtaken)
+    :stop => {
+      herd.tank.mark_stopped()
+      :done
+    }
+    :nothing => :done
+  }
+}
+
+// Returns whether this at most notes a start, a loss or a stop, which has to work on a full disk.
+pub fn Change.is_note(self) -> Bool { self is :milkings([], _) | :stop | :nothing }
