@@ -115,7 +115,7 @@ A treatment's first dose is its last, unless `from` gives another. One that's un
 - A run of the server that could save nothing at all leaves no trace. If it began after an orderly stop, its milkings are lost and the load can still be called `clear`.
 - It only knows of the treatments that have been typed so far, so a load that's `clear` can become `spoiled` or `suspect`.
 
-A million milkings take about 85 MB of memory. Judging a load takes about 5 MB more, whatever its size, and the record gives way before that's used up. Milkings are only removed with their load, so keep typing `EMPTIED`.
+A million milkings take about 85 MB of memory. Judging a load takes under 8 MB more, however many it has, and the record gives way before that's used up. If cows and treatments have filled the rest, it's judged more slowly in under 1 MB. Milkings are only removed with their load, so keep typing `EMPTIED`.
 
 ## What's proved
 src/grammar.stet says what each line means, apart from the code that parses it. The proofs assume that Stet's store, listener, mailbox and token check work as they say, and take its word for what an RFC 3339 time means.

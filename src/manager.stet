@@ -14,7 +14,7 @@ import ./records
 import ./reports { Reports }
 import ./saving
 import ./uncertain { Uncertain }
-import ./verdict
+import ./verdict { BatchSize }
 
 const max_line_size = 1024
 
@@ -283,7 +283,7 @@ fn empty_tank(at: Moment) -> Text {
 // Describes the open load if no number is given.
 fn describe_load(number: Int?) -> Text {
   // The verdict is on the load that was asked for, and counts what's unsaved.
-  claim before verdict.judge(judged, herd_given, reported, backlog) {
+  claim before verdict.judge(judged, herd_given, reported, backlog, _) {
     last Records.saved returned saved
       and identical(saved, herd_given)
       and saved.tank.loads.kept().has(judged)
@@ -296,7 +296,15 @@ fn describe_load(number: Int?) -> Text {
 
   herd = Records.saved()
   load = herd.tank.loads.get(number else herd.tank.loads.open.number) else fail Refusal.unknown_load
-  finding = verdict.judge(load, herd, Reports.unsaved(), Milkings.unsaved())
+
+  // The record of milkings leaves room for large batches, but treatments may have taken it since.
+  batch_size: BatchSize = if config.has_memory_for_growth(BatchSize.large.bytes) {
+    :large
+  } else {
+    :small
+  }
+
+  finding = verdict.judge(load, herd, Reports.unsaved(), Milkings.unsaved(), batch_size)
   match load.ended {
     some(emptying) => "OK load {load.number} emptied {time.format(emptying.at)} {finding.words()}"
     none => "OK load {load.number} open {finding.words()}"

@@ -11,9 +11,12 @@ import ./names { Tag }
 import ./reports { Unsaved }
 import ./tank { Tank }
 
-// These keep a batch to about 5 MB. Each of its cows is looked up once, so smaller ones are slower.
-const full_batch_milkings = 100_000
-const full_batch_cows = 10_000
+// How large a batch of milkings may get. Each of its cows is looked up once, so small ones are
+// slow.
+pub table BatchSize | milkings: Size | cows: Size | bytes: Size {
+  large             | 100_000        | 25_000     | 8 << 20
+  small             | 10_000         | 2_000      | 1 << 20
+}
 
 // The unsaved milkings are added to a batch this many at a time.
 const backlog_part_size = 1_000
@@ -36,6 +39,7 @@ type Harm = spoiled | suspect | harmless
 
 // What has been found in a load so far, and the batch of its milkings that's still to be judged.
 type Tally {
+  batch_size: BatchSize,
   is_counted: List<Bool>,  // One for each tag, in the herd's order. A Set would be far larger.
   spoiled: Set<Tag> = Set(),
   suspect: Set<Tag> = Set(),
@@ -43,7 +47,13 @@ type Tally {
   batch_milkings: Size = 0,  // This counts other loads' too.
 }
 
-pub fn judge(load: Load, herd: Herd, reported: Unsaved, backlog: Backlog) -> Finding {
+pub fn judge(
+  load: Load,
+  herd: Herd,
+  reported: Unsaved,
+  backlog: Backlog,
+  batch_size: BatchSize = :large,
+) -> Finding {
   // Treated milk is never called clear, whichever of a tag's cows the treatment was typed for.
   claim every milking: Milking {
     if result.verdict is :clear and is_in(load, herd.tank.log, backlog, milking) {
@@ -91,7 +101,7 @@ pub fn judge(load: Load, herd: Herd, reported: Unsaved, backlog: Backlog) -> Fin
   claim if result.verdict is :clear { not has_lost }
   claim if result.verdict is :incomplete { has_lost }
 
-  tally = tally_load(load, herd, reported, backlog)
+  tally = tally_load(load, herd, reported, backlog, batch_size)
   verdict: Verdict = if not tally.spoiled.is_empty() {
     :spoiled(tally.spoiled.keys().sorted())
   } else if not tally.suspect.is_empty() {
@@ -106,7 +116,13 @@ pub fn judge(load: Load, herd: Herd, reported: Unsaved, backlog: Backlog) -> Fin
 }
 
 // A milking may be both saved and still in the backlog, which does no harm.
-fn tally_load(load: Load, herd: Herd, reported: Unsaved, backlog: Backlog) -> Tally {
+fn tally_load(
+  load: Load,
+  herd: Herd,
+  reported: Unsaved,
+  backlog: Backlog,
+  batch_size: BatchSize,
+) -> Tally {
   claim every milking: Milking {
     if is_in(load, herd.tank.log, backlog, milking) {
       result.has_judged(herd, reported, milking.tag, stamp_of(milking))
@@ -116,7 +132,7 @@ fn tally_load(load: Load, herd: Herd, reported: Unsaved, backlog: Backlog) -> Ta
   claim result.is_fair(load, herd, reported, backlog)
 
   log = herd.tank.log
-  var tally = Tally { is_counted: List.filled(herd.cows.size(), false) }
+  var tally = Tally { batch_size, is_counted: List.filled(herd.cows.size(), false) }
   for row in log.pages.all() {
     invariant tally.is_fair(load, herd, reported, backlog)
     invariant every key: Int {
@@ -177,7 +193,7 @@ fn Tally.add(
 
   add_times(edit @batch, load, milkings)
   @batch_milkings += milkings.size
-  if @batch_milkings >= full_batch_milkings or @batch.size >= full_batch_cows {
+  if @batch_milkings >= @batch_size.milkings or @batch.size >= @batch_size.cows {
     @judge_batch(herd, reported)
   }
 }

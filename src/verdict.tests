@@ -70,9 +70,6 @@ test "records that have cows but no run are taken for a crash" {
 
 const many_milkings = 1_000_000
 
-// This is less than 8 bytes a milking, so nothing that's kept for each of them fits.
-const little_memory = tasks.Limits { memory: 7 << 20 }
-
 test "a load is judged in little memory, however many milkings and cows it has" {
   set_time_limit(120s)
   tags = List.filled_by(each(1, 50_000), i => Tag.of("{i}") else panic("not a tag"))
@@ -88,12 +85,15 @@ test "a load is judged in little memory, however many milkings and cows it has" 
 
   if each(true, false) { herd.tank.record(milkings, Losses()) } else { backlog.milkings = milkings }
 
-  (finding, affected) = tasks.isolated(
-    limits: little_memory,
-    () => (
-      judge(herd.tank.loads.open, herd, Unsaved(), backlog),
-      loads_affected_by("0", 0, treatment, herd.tank, backlog),
-    ),
-  )
-  expect finding.words() == "cows {tags.size} spoiled 0" and affected.words() == " spoils 1"
+  // Even the larger limit is about 8 bytes a milking, so nothing that's kept for each of them fits.
+  for size in BatchSize.all {
+    (finding, affected) = tasks.isolated(
+      limits: tasks.Limits { memory: size.bytes },
+      () => (
+        judge(herd.tank.loads.open, herd, Unsaved(), backlog, size),
+        loads_affected_by("0", 0, treatment, herd.tank, backlog),
+      ),
+    )
+    expect finding.words() == "cows {tags.size} spoiled 0" and affected.words() == " spoils 1"
+  }
 }
