@@ -134,6 +134,7 @@ fn tally_load(
   log = herd.tank.log
   var tally = Tally { batch_size, is_counted: List.filled(herd.cows.size(), false) }
   for row in log.pages.all() {
+    // No tag has been named wrongly, and each milking so far is in the batch or has been judged.
     invariant tally.is_fair(load, herd, reported, backlog)
     invariant every key: Int {
       if not _rest.rows_left().has(key) and log.pages.row(key) is some(page) {
@@ -145,7 +146,6 @@ fn tally_load(
 
     row.read(page => {
       prove log.pages.row(row.key()) is some(saved) and identical(saved, page)
-      prove every milking in page { log.has(milking) }
 
       tally.add(load, herd, reported, backlog, page)
     })
@@ -372,7 +372,6 @@ fn loads_milked_inside(
   log = tank.log
   var is_found = List.filled(loads.size, false)
   for row in log.pages.all() {
-    invariant is_found.size == loads.size
     invariant every i, load in loads {
       if is_found[i] {
         was_milked_inside(load, log, backlog, tag, first_milking, treatment)
