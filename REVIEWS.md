@@ -1,4 +1,5 @@
 # Reviews
+Bugs 1 to 3 below have since been fixed, and so have the gaps about a sold cow's late treatment, `treat` and a no-break space. Bug 4 is open.
 
 ## 2027-01-06, of e77b4b5
 

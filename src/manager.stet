@@ -230,7 +230,7 @@ fn treat(tag: Tag, treatment: Treatment) -> Text {
   // It's in the book before the save begins, which may be slow or fail.
   claim before records.commit { Reports.add_treatment(tag, treatment, _) called }
 
-  // It's numbered from her record as it is now, with no wait in which that could change.
+  // It's numbered from her record as it is now, with no wait in which a report could be forgotten.
   claim never uses tasks except [saving.save]
   claim before Reports.add_treatment(_, _, saved) {
     last saved_record(tag) returned some(cow) and cow.doubt == saved
