@@ -84,7 +84,7 @@ That has limits. `TREAT 1_4 …` is about cow 1, and not cow 14. No doubt comes 
 ### Selling a cow
 `REMOVE tag` takes her off the herd. From its `OK` on, `MILK` gets `DIVERT tag unknown-cow` in every session, and `TREAT` gets `ERR unknown-cow`. `ERR not-saved` removes nothing. After `ERR maybe-saved` or no reply, send it again before you reuse the tag, and `ERR unknown-cow` then means that she's gone.
 
-She still counts in the loads that she was milked into, and still spoils them or makes them suspect. **So type her treatments, and correct any that were refused, before you remove her.** A doubt can't be corrected afterwards, even if the same cow is registered again.
+She still counts in the loads that she was milked into, and still spoils them or makes them suspect. **So type her treatments, and correct any that were refused, before you remove her.** If she's removed while in doubt, her loads stay `suspect`, even if the same cow is registered again.
 
 **To type a sold cow's late treatment, send `REGISTER`, `TREAT` and `REMOVE`.** If another cow has her tag by then, send just the `TREAT`, which counts against that cow too. The server can't know which cow you mean. So if a milking is inside a treatment that was typed for a later cow with that tag, its load is `suspect` for good. That also means that a heifer's own earlier treatment, from before she had the collar, can make a good load suspect.
 
@@ -174,5 +174,5 @@ The compiler checks that only the manager's lines add to the reports, remove a c
 - The limits on a line's length, on the time that it takes and on silence, and what's said at a shutdown.
 - `busy`, on the built server, and that the manager can still record a treatment when stalls have taken all of their room.
 - Size: test/run.py runs 10,000 cows and 200 stalls, with 1,000 cows' treatments waiting for the disk. By hand, it has been run with 500,000 cows and 4,000 treatments of one cow, and the retries with 10,000 cows and with 4,000 treatments of one.
-- Speed: test/loads.py keeps a million milkings of 5,000 cows, in 60 loads and then in one, and checks that the manager's requests take under a second and a restart under ten. By hand, it has been run with a million of one cow. The slowest request took about 0.2 s, and a restart 0.5 s. Judging a million milkings of 200,000 cows took 0.7 s, and the stalls wait while a load is judged. But an `EMPTIED` has to save any backlog first, which took 0.9 s for a million milkings on a fast disk. So does a `REGISTER` of a removed tag. A `REMOVE` doesn't, and took about 3 ms or less, even of a tag that had been reused 10,000 times.
+- Speed: test/loads.py keeps a million milkings of 5,000 cows, in 60 loads and then in one, and checks that the manager's requests take under a second and a restart under ten. By hand, it has been run with a million of one cow. The slowest request took about 0.2 s, and a restart 0.5 s. But an `EMPTIED` has to save any backlog first, which took 0.9 s for a million milkings on a fast disk. So does a `REGISTER` of a removed tag. A `REMOVE` doesn't, and took about 3 ms or less, even of a tag that had been reused 10,000 times. Judging a million milkings of 200,000 cows took 0.7 s, and the stalls wait while a load is judged.
 - Memory: test/memory.py fills 128 MB with milkings, of 5,000 cows and then of one. By hand, `LOAD` has been answered in 40 MB that 30,000 cows and their treatments had filled.
