@@ -4,24 +4,19 @@
 None.
 
 ## Rules that must always hold
-1. A treated cow's milk never goes to the tank until every one of her withdrawal periods has ended.
-2. Milk from a cow that isn't registered never goes to the tank.
+1. A treated cow's milk never goes to the tank until every one of her withdrawal periods has ended. Once a treatment is acknowledged, it governs every later answer, even after a crash or a power failure. Nothing removes or shortens it, not even giving her tag to another cow.
+2. Milk from a cow who isn't registered never goes to the tank. Once a removal is acknowledged, that goes for her tag until it's registered again, even after a crash.
 3. A stall whose session isn't live is never told to use the tank.
 4. A request that the server can't understand gets a diversion and a reason.
-5. Once a treatment is acknowledged, it governs every later answer, even after a crash or a power failure. Nothing removes or shortens it.
-6. Good milk isn't thrown away: a registered cow whose periods have all ended goes to the tank, if the session is live and nothing is in doubt. Her tag's periods and doubt count as hers (rule 17).
-7. A restart doesn't forget a treatment that got `ERR not-saved`, if the disk has since worked for a minute.
-8. Once a `TREAT` for a registered cow is refused, her milk stays out of the tank until a later valid one is saved and all of her periods have ended.
-9. Neither a refused line nor a retry shortens a period, or affects any cow but the one that it names.
+5. Once a `TREAT` for a registered cow is refused, her milk stays out of the tank until a later valid one is saved. That doubt stays with a tag that's reused.
+6. Good milk isn't thrown away. A registered cow goes to the tank if the session is live, all of her tag's periods have ended and it isn't in doubt.
+7. A refused line, a retry or a removal affects no tag but the one that it names.
+8. A restart doesn't forget a treatment that got `ERR not-saved`, if the disk has since worked for a minute.
+9. A `REGISTER`, `REMOVE` or `EMPTIED` that got `ERR not-saved` never takes effect, even after a restart.
 10. A load is never called `clear` if one of its milkings is inside any treatment that was typed for that tag, whichever cow wore it then. Nor is it if it has milk from a cow in doubt, or may have lost a milking.
-11. A cow is named as spoiling a load only if she was milked into it inside a treatment.
+11. A cow is named as spoiling a load only if she was milked into it inside a treatment. Neither removing her nor reusing her tag changes a load's count or its verdict.
 12. Keeping the record of milkings never changes a stall's answer, and a stall never waits for the records to be written or synced.
-13. An `EMPTIED` is acknowledged only once it's on disk, with that load's milkings. A load that's `incomplete` never becomes `clear`.
-14. Once a removal is acknowledged, that tag never gets `TANK` until it's registered again, even after a crash.
-15. Removing a cow changes no stall's answer about any other tag.
-16. Neither removing a cow nor reusing her tag changes a load's count or its verdict.
-17. A period that's still running, or a doubt, stays with a tag that's reused.
-18. A `REGISTER`, `REMOVE` or `EMPTIED` that got `ERR not-saved` never takes effect, even after a restart.
+13. An `EMPTIED` is acknowledged only once it's on disk, with that load's milkings. A load that's `incomplete` never becomes `clear`, with one exception. If memory runs short while its `EMPTIED` is being saved, a load that lost nothing can be called `incomplete`, and be `clear` after a crash.
 
 ## Other rules
 - A newly registered cow is clear at once, unless her tag came with a period or a doubt, so one who arrives under treatment gets `TANK` between her `REGISTER` and her `TREAT`.
@@ -42,7 +37,7 @@ None.
 - The server starts on a full disk and answers stalls, but may go on refusing changes for half a minute after there's room. A stop in that time can't save anything either. It doesn't start on a disk that can't sync.
 - What's unsaved is tried again every second. The try at an orderly stop gets 10 seconds, and the exit status doesn't say how it went.
 - A `TREAT` also saves whatever else is unsaved for that cow, and only gets `OK` once all of it is on disk.
-- A line has arrived when the server reads it, which is after it has answered the earlier lines on that connection. That's the order that counts between a refused `TREAT` and a valid one.
+- A `TREAT` counts only once the earlier lines on its connection have been answered, which also sets the order between a refused one and a valid one. Behind a garbled line, it gets no reply and raises no doubt.
 - A refused line's words are never empty, so anything but letters, digits and hyphens may come before its `TREAT`.
 - Zeros at the start of a tag count, so `012` and `12` are different cows. In a load's number they don't.
 - A `TANK` is a milking once it has been decided, even if the stall never reads it.
@@ -56,3 +51,9 @@ None.
 - The manager's connection is closed after 30 minutes of silence, a line that takes over a minute to arrive, or one of over 1,024 bytes.
 - The limits on a line's length don't count its ending.
 - A public address gets `ERR try-later` after about 30 wrong tokens, and then one more try every 2 seconds. Local addresses, and guesses of 16 bytes or more, aren't limited.
+- A course with no `from` doesn't spoil the milk from before its last dose.
+- After a power cut, a start with the date behind can leave a later load `clear` although it lost a milking.
+- If a crash loses an unsaved treatment, a closed load that it spoiled is `clear` until it's sent again.
+- If memory runs short after the tank was emptied but before that's typed, the closed load is `incomplete` although it lost nothing.
+- The server starts with no tokens (`MANAGER_TOKENS={}`), or with one that has spaces or is too long for a line, and nobody can log in with it.
+- On a very slow disk, a stop can log that the load is incomplete when it isn't.
