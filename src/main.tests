@@ -6,65 +6,14 @@ import server/scenarios {
   becomes_true, checkpoint, close, connect_to, count_writes_containing, kill, move_clock,
   power_loss, send_sigterm, set_disk_fault, start, wait, write_bytes,
 }
+import ./scenes/steps {
+  ask, check, check_garbled, connect_manager, dose_time, four_days_on, kill_and_restart, listen,
+  lost_for, manager_port, milk, milk_at, open_session, pass_on, register, remove, restart,
+  saved_milkings, send, set_time, token, treat_12, treated_12, with_dates, with_server,
+  with_server_on_records, withheld_12,
+}
 
 with scenarios
-
-// A connection goes to the stalls' port, 8090, unless it's told otherwise.
-const manager_port = 9000
-const token = "a-token-only-for-tests"
-
-// Starts the server, with a connection named "manager" to the manager's port.
-fn with_server(scene: fn()) { with_server_on([], scene) }
-
-fn with_server_on(files: [(Str, [u8])], scene: fn()) {
-  settings = [
-    "--stalls",
-    "127.0.0.1:8090",
-    "--manager",
-    "127.0.0.1:9000",
-    "MANAGER_TOKENS=ann:{token}",
-  ]
-  scenarios.run(main, settings: settings, files: files, () => {
-    connect_manager("manager")
-    scene()
-  })
-}
-
-fn with_server_on_records(records: [(Str, [u8])], scene: fn()) {
-  paths = records.map(((name, _)) => "data/{name}")
-  with_server_on(List.filled_by(paths.size, i => (paths[i][..], records[i].1)), scene)
-}
-
-fn connect_manager(connection: Str) {
-  connect_to(connection, manager_port)
-  expect send(connection, "LOGIN {token}") == "OK"
-}
-
-fn open_session(connection: Str) {
-  connect_to(connection, scenarios.port)
-  expect send(connection, "HELLO {connection}") == "OK 15"
-}
-
-// Sends a line on the named connection, which stays open. Returns the reply, which is empty if
-// there wasn't one.
-fn send(connection: Str, request: Str) -> Text {
-  write_bytes(connection, "{request}\n", 10s).bytes().utf8_lossy().trim_end()
-}
-
-// Asks about a cow in a new session.
-fn ask(tag: Str) -> Text {
-  open_session("stall")
-  send("stall", "MILK {tag}")
-}
-
-fn register(tag: Str) {
-  expect send("manager", "REGISTER {tag}") == "OK {tag} registered"
-}
-
-// A scene starts just after 09:00 on 2027-03-01, so this ends a little under two hours into it.
-const treat_12 = "TREAT 12 penicillin 2027-03-01T08:00:00Z 3h"
-const treated_12 = "OK 12 withdrawal-ends 2027-03-01T11:00:00.000Z"
-const withheld_12 = "DIVERT 12 withheld 2027-03-01T11:00:00.000Z"
 
 // ## Logging in
 
@@ -554,9 +503,6 @@ test "her milk is diverted at once while a slow disk is still saving her treatme
 
 // ## Saving again
 
-// What the log says of a cow at a stop, if something of hers is lost.
-fn lost_for(tag: Str) -> Text { "cow {tag} has something unsaved" }
-
 test "a treatment that couldn't be saved is saved within a minute, but a registration isn't" {
   with_server(() => {
     register("12")
@@ -665,15 +611,6 @@ test "whatever the disk does, treatments that were answered are all saved a minu
 }
 
 // ## Refused treatments
-
-const dose_time = "2027-03-01T08:00:00Z"
-const four_days_on = "2027-03-05T08:00:00.000Z"
-
-fn kill_and_restart() {
-  kill()
-  start([])
-  connect_manager("manager")
-}
 
 test "a refused treatment keeps her milk out until a valid one is saved, even a repeat" {
   with_server(() => {
@@ -875,15 +812,6 @@ test "when two managers' saves overlap, the line that arrived last decides" {
 
 // ## Milkings
 
-fn milk(tags: [Str]) {
-  for tag in tags { expect ask(tag) == "TANK {tag}" }
-}
-
-// Returns how many milkings of this cow a restart would find.
-fn saved_milkings(tag: Str) -> Int {
-  scenarios.stored_rows().sum(row => row.value.count("\"tag\":\"{tag}\""))
-}
-
 test "each TANK is saved within 5 seconds, and no other answer is" {
   with_server(() => {
     for tag in ["12", "13"] { register(tag) }
@@ -924,38 +852,6 @@ test "a stall doesn't wait for a slow disk" {
 }
 
 // ## Loads
-
-// Writes out each time of day in a line, such as 05:10, as a time on 2027-03-01 with this ending.
-fn with_dates(line: Str, ending: Str) -> Text {
-  line.words()
-    .map(word => if word.size == 5 and word[2] == ':' { "2027-03-01T{word}{ending}" } else { word })
-    .join(" ")
-}
-
-fn check(request: Str, reply: Str) {
-  expect send("manager", with_dates(request, ":00Z")) == with_dates(reply, ":00.000Z")
-}
-
-// Sets the machine's date. A request then takes a millisecond or two to arrive, so the tests of
-// exact ties are in verdict.tests.
-fn set_time(time_of_day: Str) {
-  moment = time.parse(with_dates(time_of_day, ":00Z")) else panic("not a time of day")
-  move_clock(moment - Moment.from_ms(checkpoint().at))
-}
-
-fn milk_at(time_of_day: Str, tags: [Str]) {
-  open_session("stall")
-  for tag in tags {
-    set_time(time_of_day)
-    expect send("stall", "MILK {tag}") == "TANK {tag}"
-  }
-}
-
-fn restart() {
-  send_sigterm()
-  start([])
-  connect_manager("manager")
-}
 
 fn first_milking() {
   set_time("04:00")
@@ -1306,8 +1202,6 @@ test "whatever fails, a load that's clear has all of its cows, and an emptying's
 
 // ## Removing cows
 
-fn remove(tag: Str) { check("REMOVE {tag}", "OK {tag} removed") }
-
 fn first_sale() {
   set_time("04:00")
   for tag in ["7", "12", "13", "UK-5"] { register(tag) }
@@ -1492,11 +1386,6 @@ test "a cow can be removed from records that were written before REMOVE" {
 
 // ## Two cows in one collar
 
-fn pass_on(tag: Str) {
-  remove(tag)
-  register(tag)
-}
-
 // This covers a milking at 05:00.
 const early_12 = "TREAT 12 pen 04:00 2h"
 const ended_12 = "OK 12 withdrawal-ended 06:00"
@@ -1667,12 +1556,6 @@ fn course_across_two_cows() {
   check("LOAD", "OK load 2 open cows 1 spoiled 6")
 }
 
-fn check_garbled(request: Str) {
-  reply = write_bytes("manager", "{request}\n", 1s)
-  expect reply.bytes() == "ERR garbled\n" and reply.is_closed()
-  connect_manager("manager")
-}
-
 const pen_at_nine = "pen 2027-03-01T09:00:00Z 4d"
 
 fn treat_in_lower_case() {
@@ -1810,12 +1693,6 @@ test "whatever the disk does and however the run ends, the last reply to a chang
 }
 
 // ## Limits
-
-// Listens for this long, and returns what arrived and whether the connection was closed.
-fn listen(connection: Str, timeout: Duration) -> (Text, Bool) {
-  reply = write_bytes(connection, "", timeout)
-  (reply.bytes().utf8_lossy(), reply.is_closed())
-}
 
 test "a stall's line may have 256 bytes besides its ending, and no more" {
   with_server(() => {
