@@ -44,8 +44,8 @@ test "the manager's token is neither logged nor saved" {
     since = checkpoint()
     connect_manager("manager")
     register("12")
-    expect send("manager", treat_12) == treated_12
-    expect send("manager", "LOGIN {token}") == "ERR garbled"
+    check(treat_12, treated_12)
+    check("LOGIN {token}", "ERR garbled")
     expect send("stall", "LOGIN {token}") == "DIVERT ? garbled"
     expect since.places_reached(token) == []
     expect count_writes_containing(token) == 0
@@ -63,7 +63,7 @@ fn check_start(setting: Str, tokens: [Text], should_start: Bool) {
     if should_start {
       for given in tokens {
         connect_to("manager", manager_port)
-        expect send("manager", "LOGIN {given}") == "OK"
+        check("LOGIN {given}", "OK")
       }
     } else {
       expect since.was_logged("MANAGER_TOKENS") and not since.was_logged("listening")
@@ -125,11 +125,11 @@ test "however the tokens are written, the server starts exactly when each has 16
 
 test "a cow is registered once, however her tag is spelled, and outlasts a power failure" {
   with_server(() => {
-    expect send("manager", "REGISTER uk12") == "OK UK12 registered"
+    check("REGISTER uk12", "OK UK12 registered")
     power_loss()
     start([])
     connect_manager("manager")
-    expect send("manager", "REGISTER Uk12") == "OK UK12 already-registered"
+    check("REGISTER Uk12", "OK UK12 already-registered")
   })
 }
 
@@ -158,11 +158,13 @@ test "a garbled line closes the manager's connection, and the lines after it are
 
 test "a treatment is recorded only for a registered cow, and the reply says when it ends" {
   with_server(() => {
-    expect send("manager", treat_12) == "ERR unknown-cow"
-    expect send("manager", "REGISTER 12") == "OK 12 registered"
-    expect send("manager", treat_12) == treated_12
-    expect send("manager", "TREAT 12 penicillin 2026-03-01T08:00:00Z 4d")
-      == "OK 12 withdrawal-ended 2026-03-05T08:00:00.000Z"
+    check(treat_12, "ERR unknown-cow")
+    register("12")
+    check(treat_12, treated_12)
+    check(
+      "TREAT 12 penicillin 2026-03-01T08:00:00Z 4d",
+      "OK 12 withdrawal-ended 2026-03-05T08:00:00.000Z",
+    )
   })
 }
 
@@ -170,8 +172,7 @@ test "a period is saved to the microsecond, and for the cow that was named alone
   with_server(() => {
     for tag in ["UK-12", "UK-012"] { register(tag) }
     ends = "2027-03-05T02:30:00.000250Z"
-    expect send("manager", "TREAT uk-12 drug 2027-03-01T08:00:00.000250+05:30 4d")
-      == "OK UK-12 withdrawal-ends {ends}"
+    check("TREAT uk-12 drug 2027-03-01T08:00:00.000250+05:30 4d", "OK UK-12 withdrawal-ends {ends}")
 
     power_loss()
     start([])
@@ -183,11 +184,11 @@ test "a period is saved to the microsecond, and for the cow that was named alone
 test "a first dose doesn't change what a stall is told, even while it's unsaved" {
   with_server(() => {
     register("12")
-    expect send("manager", "{treat_12} from 2027-02-27T08:00:00Z") == treated_12
+    check("{treat_12} from 2027-02-27T08:00:00Z", treated_12)
     expect ask("12") == withheld_12
 
     set_disk_fault(:full)
-    expect send("manager", "{treat_12} from 2027-02-26T08:00:00Z") == "ERR not-saved"
+    check("{treat_12} from 2027-02-26T08:00:00Z", "ERR not-saved")
     expect ask("12") == withheld_12
   })
 }
@@ -263,7 +264,7 @@ test "a control character in place of a space garbles a request" {
 
     noise = Char(each(u8('\r'), 0x0b, 0x0c))
     expect send("stall", "MILK{noise}7") == "DIVERT ? garbled"
-    expect send("manager", "REGISTER{noise}8") == "ERR garbled"
+    check("REGISTER{noise}8", "ERR garbled")
     expect ask("8") == "DIVERT 8 unknown-cow"
   })
 }
@@ -294,10 +295,10 @@ test "a cow goes to the tank once she's registered, except during her withdrawal
     for tag in ["12", "13"] { register(tag) }
     expect ask("12") == "TANK 12"
 
-    expect send("manager", treat_12) == "{treated_12} spoils 1"
+    check(treat_12, "{treated_12} spoils 1")
     expect send("stall", "MILK 12") == withheld_12
     expect send("stall", "MILK 13") == "TANK 13"
-    expect send("manager", "REGISTER 12") == "OK 12 already-registered"
+    check("REGISTER 12", "OK 12 already-registered")
     wait(119m)
     expect ask("12") == withheld_12
     wait(1m)
@@ -324,7 +325,7 @@ test "a request is judged when it ends, and not when it began to arrive" {
     wait(12s)
     expect write_bytes("stall", "MILK 1", 100ms).bytes() == ""
     if each(true, false) {
-      expect send("manager", treat_12) == treated_12
+      check(treat_12, treated_12)
       expect send("stall", "2") == withheld_12
     } else {
       wait(3s)
@@ -336,7 +337,7 @@ test "a request is judged when it ends, and not when it began to arrive" {
 test "requests that arrive together get one reply each, in order" {
   with_server(() => {
     for tag in ["12", "13"] { register(tag) }
-    expect send("manager", treat_12) == treated_12
+    check(treat_12, treated_12)
     expect send("stall", "MILK 13\nHELLO a\nMILK 12\nMILK 13\nMILK 14").lines()
       == ["DIVERT 13 no-session", "OK 15", withheld_12, "TANK 13", "DIVERT 14 unknown-cow"]
   })
@@ -403,7 +404,7 @@ test "whatever fails, an acknowledged treatment is kept, and any other can be se
     reply = simulate(() => send("manager", treat_12))
     if reply != treated_12 {
       connect_manager("manager")
-      expect send("manager", treat_12) == treated_12
+      check(treat_12, treated_12)
     }
 
     expect ask("12") == withheld_12
@@ -418,7 +419,7 @@ test "whatever fails, an acknowledged treatment is kept, and any other can be se
 test "setting the date forward doesn't end a withdrawal period early" {
   with_server(() => {
     for tag in ["12", "13"] { register(tag) }
-    expect send("manager", treat_12) == treated_12
+    check(treat_12, treated_12)
     move_clock(24h)
     expect ask("12") == "DIVERT 12 clock-jumped"
     expect ask("13") == "TANK 13"
@@ -432,7 +433,7 @@ test "setting the date forward doesn't end a withdrawal period early" {
 test "a restart accepts a date that was set forward" {
   with_server(() => {
     register("12")
-    expect send("manager", treat_12) == treated_12
+    check(treat_12, treated_12)
     move_clock(24h)
     send_sigterm()
     start([])
@@ -443,7 +444,7 @@ test "a restart accepts a date that was set forward" {
 test "setting the date back withholds milk for longer" {
   with_server(() => {
     register("12")
-    expect send("manager", treat_12) == treated_12
+    check(treat_12, treated_12)
     wait(2h)
     move_clock(-1h)
     expect ask("12") == withheld_12
@@ -454,15 +455,15 @@ test "a treatment that can't be saved isn't acknowledged, but still keeps her mi
   with_server(() => {
     for tag in ["12", "13"] { register(tag) }
     set_disk_fault(:full)
-    expect send("manager", treat_12) == "ERR not-saved"
-    expect send("manager", "TREAT 12 ointment 2027-03-01T08:00:00Z 0h") == "ERR not-saved"
-    expect send("manager", "REGISTER 14") == "ERR not-saved"
+    check(treat_12, "ERR not-saved")
+    check("TREAT 12 ointment 2027-03-01T08:00:00Z 0h", "ERR not-saved")
+    check("REGISTER 14", "ERR not-saved")
     expect ask("12") == "DIVERT 12 unsaved-treatment"
     expect ask("13") == "TANK 13"
     expect ask("14") == "DIVERT 14 unknown-cow"
 
     set_disk_fault(:ok)
-    expect send("manager", treat_12) == treated_12
+    check(treat_12, treated_12)
     expect ask("12") == withheld_12
   })
 }
@@ -471,7 +472,7 @@ test "an unsaved treatment ends when its period has really passed" {
   with_server(() => {
     register("12")
     set_disk_fault(:full)
-    expect send("manager", treat_12) == "ERR not-saved"
+    check(treat_12, "ERR not-saved")
     move_clock(24h)
     expect ask("12") == "DIVERT 12 unsaved-treatment"
     wait(2h)
@@ -482,9 +483,9 @@ test "an unsaved treatment ends when its period has really passed" {
 test "a shorter saved treatment doesn't hide an unsaved one" {
   with_server(() => {
     register("12")
-    expect send("manager", treat_12) == treated_12
+    check(treat_12, treated_12)
     set_disk_fault(:full)
-    expect send("manager", "TREAT 12 ointment 2027-03-01T08:00:00Z 30d") == "ERR not-saved"
+    check("TREAT 12 ointment 2027-03-01T08:00:00Z 30d", "ERR not-saved")
     move_clock(each(0h, 24h))
     expect ask("12") == "DIVERT 12 unsaved-treatment"
   })
@@ -507,8 +508,8 @@ test "a treatment that couldn't be saved is saved within a minute, but a registr
   with_server(() => {
     register("12")
     set_disk_fault(each(:full, :error))
-    expect send("manager", treat_12) == "ERR not-saved"
-    expect send("manager", "REGISTER 13") == "ERR not-saved"
+    check(treat_12, "ERR not-saved")
+    check("REGISTER 13", "ERR not-saved")
     close("manager")
     wait(each(0s, 5m))
 
@@ -526,7 +527,7 @@ test "an orderly stop saves a treatment if the disk has only just recovered" {
   with_server(() => {
     register("12")
     set_disk_fault(each(:full, :error))
-    expect send("manager", treat_12) == "ERR not-saved"
+    check(treat_12, "ERR not-saved")
 
     since = checkpoint()
     set_disk_fault(:ok)
@@ -557,7 +558,7 @@ fn fail_to_treat_after_starting_on_full_disk() {
   power_loss()
   start([])
   connect_manager("manager")
-  expect send("manager", treat_12) == "ERR not-saved"
+  check(treat_12, "ERR not-saved")
 }
 
 test "a treatment is saved within a minute even if the server started on a full disk" {
@@ -615,23 +616,21 @@ test "whatever the disk does, treatments that were answered are all saved a minu
 test "a refused treatment keeps her milk out until a valid one is saved, even a repeat" {
   with_server(() => {
     for tag in ["12", "13"] { register(tag) }
-    expect send("manager", "TREAT 12 pénicilline {dose_time} 4d") == "ERR bad-drug"
+    check("TREAT 12 pénicilline {dose_time} 4d", "ERR bad-drug")
     expect ask("12") == "DIVERT 12 refused-treatment"
     expect ask("13") == "TANK 13"
-    expect send("manager", "REGISTER 12") == "OK 12 already-registered"
+    check("REGISTER 12", "OK 12 already-registered")
     kill_and_restart()
     expect ask("12") == "DIVERT 12 refused-treatment"
     expect ask("13") == "TANK 13"
 
     corrected = "TREAT 12 penicillin {dose_time} 4d"
-    expect send("manager", corrected) == "OK 12 withdrawal-ends {four_days_on}"
+    check(corrected, "OK 12 withdrawal-ends {four_days_on}")
     expect ask("12") == "DIVERT 12 withheld {four_days_on}"
 
-    reply = write_bytes("manager", "TREAT 12 penicillin {dose_time} 4 days\n", 1s)
-    expect reply.bytes() == "ERR garbled\n" and reply.is_closed()
+    check_garbled("TREAT 12 penicillin {dose_time} 4 days")
     expect ask("12") == "DIVERT 12 refused-treatment"
-    connect_manager("manager")
-    expect send("manager", corrected) == "OK 12 withdrawal-ends {four_days_on}"
+    check(corrected, "OK 12 withdrawal-ends {four_days_on}")
     expect ask("12") == "DIVERT 12 withheld {four_days_on}"
   })
 }
@@ -639,10 +638,9 @@ test "a refused treatment keeps her milk out until a valid one is saved, even a 
 test "a cow who was named by mistake is cleared by a past dose with no period" {
   with_server(() => {
     register("13")
-    expect send("manager", "TREAT 13 penicillin 2027-03-01 4d") == "ERR bad-time"
+    check("TREAT 13 penicillin 2027-03-01 4d", "ERR bad-time")
     expect ask("13") == "DIVERT 13 refused-treatment"
-    expect send("manager", "TREAT 13 none {dose_time} 0h")
-      == "OK 13 withdrawal-ended 2027-03-01T08:00:00.000Z"
+    check("TREAT 13 none {dose_time} 0h", "OK 13 withdrawal-ended 2027-03-01T08:00:00.000Z")
     expect ask("13") == "TANK 13"
     kill_and_restart()
     expect ask("13") == "TANK 13"
@@ -657,7 +655,7 @@ test "no doubt comes from a stranger, or is kept for a cow who isn't registered 
     expect send("stall", "TREAT 14 penicillin {dose_time} 4") == "DIVERT ? garbled"
     expect ask("14") == "TANK 14"
 
-    expect send("manager", "TREAT 99 penicillin {dose_time} 4") == "ERR bad-period"
+    check("TREAT 99 penicillin {dose_time} 4", "ERR bad-period")
     register("99")
     expect ask("99") == "TANK 99"
   })
@@ -667,7 +665,7 @@ test "no doubt comes from a line that's too long or cut short" {
   with_server(() => {
     register("12")
     if each(true, false) {
-      expect send("manager", "TREAT 12 drug".pad_end(1025)) == "ERR garbled"
+      check("TREAT 12 drug".pad_end(1025), "ERR garbled")
     } else {
       expect write_bytes("manager", "TREAT 12 drug", each(100ms, 61s)).bytes() == ""
       close("manager")
@@ -681,9 +679,9 @@ test "a doubt that can't be saved diverts her meanwhile, and is saved later" {
   with_server(() => {
     for tag in ["14", "15"] { register(tag) }
     set_disk_fault(each(:full, :error))
-    expect send("manager", "TREAT 14 penicillin {dose_time} 4d") == "ERR not-saved"
+    check("TREAT 14 penicillin {dose_time} 4d", "ERR not-saved")
     expect ask("14") == "DIVERT 14 unsaved-treatment"
-    expect send("manager", "TREAT 15 penicillin {dose_time} 4") == "ERR bad-period"
+    check("TREAT 15 penicillin {dose_time} 4", "ERR bad-period")
     expect ask("15") == "DIVERT 15 refused-treatment"
 
     close("manager")
@@ -699,8 +697,8 @@ test "a treatment that arrived before the refused one doesn't end the doubt by b
   with_server(() => {
     register("16")
     set_disk_fault(each(:full, :error))
-    expect send("manager", "TREAT 16 penicillin {dose_time} 4d") == "ERR not-saved"
-    expect send("manager", "TREAT 16 oxytet {dose_time} 7") == "ERR bad-period"
+    check("TREAT 16 penicillin {dose_time} 4d", "ERR not-saved")
+    check("TREAT 16 oxytet {dose_time} 7", "ERR bad-period")
     expect ask("16") == "DIVERT 16 unsaved-treatment"
 
     set_disk_fault(:ok)
@@ -708,8 +706,7 @@ test "a treatment that arrived before the refused one doesn't end the doubt by b
     expect ask("16") == "DIVERT 16 refused-treatment"
     kill_and_restart()
     expect ask("16") == "DIVERT 16 refused-treatment"
-    expect send("manager", "TREAT 16 oxytet {dose_time} 1d")
-      == "OK 16 withdrawal-ends 2027-03-02T08:00:00.000Z"
+    check("TREAT 16 oxytet {dose_time} 1d", "OK 16 withdrawal-ends 2027-03-02T08:00:00.000Z")
     expect ask("16") == "DIVERT 16 withheld {four_days_on}"
   })
 }
@@ -815,7 +812,7 @@ test "when two managers' saves overlap, the line that arrived last decides" {
 test "each TANK is saved within 5 seconds, and no other answer is" {
   with_server(() => {
     for tag in ["12", "13"] { register(tag) }
-    expect send("manager", treat_12) == treated_12
+    check(treat_12, treated_12)
     expect send("stall", "MILK 13") == "DIVERT 13 no-session"
     expect ask("12") == withheld_12
     milk(["13", "13"])
@@ -1189,7 +1186,7 @@ test "whatever fails, a load that's clear has all of its cows, and an emptying's
     })
 
     connect_manager("manager")
-    if reply.starts_with("OK") { expect send("manager", "LOAD 1") == reply }
+    if reply.starts_with("OK") { check("LOAD 1", reply) }
     expect becomes_true(1m, () => send("manager", emptied).starts_with("OK"))
     for i, answer in [first, second] {
       described = send("manager", "LOAD {i + 1}")
@@ -1216,11 +1213,7 @@ fn first_sale() {
 fn refused_removals() {
   for tag in ["12", "99"] { check("REMOVE {tag}", "ERR unknown-cow") }
   check("REMOVE 1_3", "ERR bad-tag")
-  for line in ["REMOVE", "REMOVE 13 sold"] {
-    reply = write_bytes("manager", "{line}\n", 1s)
-    expect reply.bytes() == "ERR garbled\n" and reply.is_closed()
-    connect_manager("manager")
-  }
+  for line in ["REMOVE", "REMOVE 13 sold"] { check_garbled(line) }
 
   connect_to("stranger", manager_port)
   expect send("stranger", "REMOVE 13") == "ERR login-required"
@@ -1707,14 +1700,14 @@ test "a stall's line may have 256 bytes besides its ending, and no more" {
 test "the manager's line may have 1,024 bytes besides its ending, and no more" {
   with_server(() => {
     ending = each("", "\r")
-    expect send("manager", "REGISTER 12".pad_end(1024) + ending) == "OK 12 registered"
-    expect send("manager", "REGISTER 13".pad_end(1025) + ending) == "ERR garbled"
+    check("REGISTER 12".pad_end(1024) + ending, "OK 12 registered")
+    check("REGISTER 13".pad_end(1025) + ending, "ERR garbled")
     expect ask("13") == "DIVERT 13 unknown-cow"
 
     connect_to("manager", manager_port)
-    expect send("manager", "LOGIN {token}".pad_end(1024) + ending) == "OK"
+    check("LOGIN {token}".pad_end(1024) + ending, "OK")
     connect_to("manager", manager_port)
-    expect send("manager", "LOGIN {token}".pad_end(1025) + ending) == "ERR garbled"
+    check("LOGIN {token}".pad_end(1025) + ending, "ERR garbled")
   })
 }
 
@@ -1991,8 +1984,8 @@ fn listed(numbers: [Int]) -> Text { numbers.map(number => " {number}").join("") 
 
 fn Farm.check_loads(self) {
   loads = List.filled_by(@open_load(), i => i + 1)
-  expect send("manager", loads.map(load => "LOAD {load}").join("\n"))
-    == loads.map(load => @description(load)).join("\n")
+  requests = loads.map(load => "LOAD {load}").join("\n")
+  check(requests, loads.map(load => @description(load)).join("\n"))
 }
 
 fn Farm.empty_tank(edit self, hour: Int) {
@@ -2066,7 +2059,7 @@ fn Farm.register_cow(edit self, number: Int) {
 
 fn Farm.remove_cow(edit self, number: Int) {
   animal = @registered.get(number) else {
-    expect send("manager", "REMOVE {number}") == "ERR unknown-cow"
+    check("REMOVE {number}", "ERR unknown-cow")
     return
   }
 
@@ -2085,7 +2078,7 @@ fn Farm.treat_cow(edit self, number: Int, last_hour: Int, first_hour: Int) {
   course = if first_hour == 1 { "" } else { " from {start_of(first_hour)}" }
   command = "TREAT {number} drug 2027-03-01T09:30:00Z {last_hour}h{course}"
   animal = @registered.get(number) else {
-    expect send("manager", command) == "ERR unknown-cow"
+    check(command, "ERR unknown-cow")
     return
   }
 
@@ -2107,7 +2100,7 @@ fn Farm.treat_cow(edit self, number: Int, last_hour: Int, first_hour: Int) {
 }
 
 fn Farm.mistype(edit self, number: Int, mistake: Mistake) {
-  expect send("manager", "TREAT {number}{mistake.rest}") == "ERR {mistake.error}"
+  check("TREAT {number}{mistake.rest}", "ERR {mistake.error}")
   if mistake.error == "garbled" { @reconnect() }
   if not @registered.has(number) { return }
   if @fault is none { @save_doubt(number, true) } else { @unsaved_doubts[number] = true }

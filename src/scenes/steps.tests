@@ -90,11 +90,14 @@ pub fn listen(connection: Str, timeout: Duration) -> (Text, Bool) {
 // ## Times of day
 
 // Writes out each time of day in a line, such as 05:10, as a time on 2027-03-01 with this ending.
+// Every other byte is kept, since some scenes are about padding and noise.
 pub fn with_dates(line: Str, ending: Str) -> Text {
-  line.words()
+  line.split(' ')
     .map(word => if word.size == 5 and word[2] == ':' { "2027-03-01T{word}{ending}" } else { word })
     .join(" ")
 }
+
+expect with_dates(" a\t\r  05:10 ", ":00Z") == " a\t\r  2027-03-01T05:10:00Z "
 
 // Sets the machine's date. A request then takes a millisecond or two to arrive, so the tests of
 // exact ties are in src/verdict.tests.
@@ -118,9 +121,7 @@ pub fn check_garbled(request: Str) {
   connect_manager("manager")
 }
 
-pub fn register(tag: Str) {
-  expect send("manager", "REGISTER {tag}") == "OK {tag} registered"
-}
+pub fn register(tag: Str) { check("REGISTER {tag}", "OK {tag} registered") }
 
 pub fn remove(tag: Str) { check("REMOVE {tag}", "OK {tag} removed") }
 
