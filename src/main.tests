@@ -7,10 +7,10 @@ import server/scenarios {
   power_loss, send_sigterm, set_disk_fault, start, wait, write_bytes,
 }
 import ./scenes/steps {
-  ask, check, check_garbled, connect_manager, dose_time, four_days_on, kill_and_restart, listen,
-  lost_for, manager_port, milk, milk_at, open_session, pass_on, register, remove, restart,
-  saved_milkings, send, set_time, token, treat_12, treated_12, with_dates, with_server,
-  with_server_on_records, withheld_12,
+  ask, check, check_garbled, connect_manager, dose_time, Fault, four_days_on, kill_and_restart,
+  listen, lost_for, manager_port, milk, milk_at, open_session, pass_on, register, remove, restart,
+  saved_milkings, Seconds, send, set_drawn_fault, set_time, token, treat_12, treated_12, with_dates,
+  with_server, with_server_on_records, withheld_12,
 }
 
 with scenarios
@@ -1642,26 +1642,18 @@ test "a change that a stop interrupts on a slow disk isn't called unsaved" {
   })
 }
 
-type Seconds = Int where 0 <= it <= 20
-type Trouble = full | failing_syncs | slow(Seconds)
 type Ending = stop | crash | power_cut
 
 test "whatever the disk does and however the run ends, the last reply to a change is true" (
   request: Request,
-  tries: [(Trouble, Seconds, Bool); 2],
+  tries: [(Fault, Seconds, Bool); 2],
   ending: Ending,
 ) {
   set_time_limit(120s)
   with_milked_cow(() => {
     var reply = Text()
-    for (trouble, patience, milks_first) in tries {
-      fault: scenarios.DiskFault = match trouble {
-        :full => :full
-        :failing_syncs => :error
-        :slow(seconds) => :slow(1s * seconds)
-      }
-
-      set_disk_fault(fault, optional: true)
+    for (fault, patience, milks_first) in tries {
+      set_drawn_fault(fault)
       if milks_first { milk(["13"]) }
       reply = write_bytes("manager", "{request.line}\n", 1s * patience + 100ms).bytes().utf8_lossy()
       if not reply.starts_with("ERR") { break }
@@ -1813,7 +1805,9 @@ test "whatever a connection opens with, it's refused in words and nothing after 
 type CowNumber = Int where 0 <= it <= 1
 type Hours = Int where 0 <= it <= 3
 type DateChange = Int where -2 <= it <= 2
-type Fault = full | failing_syncs
+
+// The model has no slow disk, since it expects each reply before the next step.
+type Breakage = Fault where it is not :slow(_)
 
 // What follows the tag in a mistyped TREAT, and the ERR that it gets.
 table Mistake | rest: Str                              | error: Str {
@@ -1839,7 +1833,7 @@ type Step =
   | power_cut
   | orderly_stop(mends_disk: Bool)
   | change_date(hours: DateChange)
-  | break_disk(Fault)
+  | break_disk(Breakage)
   | mend_disk
 
 // A cow, and the last hour in which a treatment keeps her milk out. It spoils her milkings from
@@ -1871,7 +1865,7 @@ type Farm {
   unsaved: List<Period> = [],
   saved_doubts: Set<Int> = Set(),
   unsaved_doubts: Map<Int, Bool> = Map(),  // Whether she'll still be in doubt once all is saved.
-  fault: Fault? = none,
+  fault: Breakage? = none,
   has_had_no_room: Bool = false,  // The server started on a full disk, which hasn't been mended.
   heartbeat_ms: Int? = none,      // This is none if there's no session.
   milkings: List<Milked> = [],
@@ -2218,7 +2212,7 @@ fn Farm.play(edit self, step: Step) {
       @hour += hours
     }
     :break_disk(fault) => {
-      set_disk_fault(if fault is :full { :full } else { :error }, optional: true)
+      set_drawn_fault(fault)
       @fault = fault
 
       // A full disk can sync, so the server soon finds out what became of an uncertain change.
@@ -2298,7 +2292,7 @@ fn Line.step(self) -> Step {
 // Random steps seldom leave something unsaved, and then mend the disk or stop the server.
 test "the same goes for what's reported while the disk is broken" (
   earlier: [Line; 2],
-  fault: Fault,
+  fault: Breakage,
   meanwhile: [Line; 4],
   steps: [Step; 6],
 ) {
@@ -2319,7 +2313,7 @@ type TankStep =
   | change_date(hours: DateChange)
   | power_cut
   | orderly_stop
-  | break_disk(Fault)
+  | break_disk(Breakage)
   | mend_disk
 
 fn TankStep.step(self) -> Step {

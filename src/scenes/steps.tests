@@ -2,7 +2,7 @@
 // network, disk and clock.
 import time
 import server/scenarios {
-  checkpoint, connect_to, kill, move_clock, send_sigterm, start, write_bytes,
+  checkpoint, connect_to, kill, move_clock, send_sigterm, set_disk_fault, start, write_bytes,
 }
 import ../main
 
@@ -61,6 +61,22 @@ pub fn lost_for(tag: Str) -> Text { "cow {tag} has something unsaved" }
 // Returns how many milkings of this cow a restart would find.
 pub fn saved_milkings(tag: Str) -> Int {
   scenarios.stored_rows().sum(row => row.value.count("\"tag\":\"{tag}\""))
+}
+
+// ## Disk faults that a test draws
+
+pub type Seconds = Int where 0 <= it <= 20
+pub type Fault = full | failing_syncs | slow(Seconds)
+
+// A drawn fault needn't strike before the scene ends.
+pub fn set_drawn_fault(fault: Fault) {
+  disk_fault: scenarios.DiskFault = match fault {
+    :full => :full
+    :failing_syncs => :error
+    :slow(seconds) => :slow(1s * seconds)
+  }
+
+  set_disk_fault(disk_fault, optional: true)
 }
 
 // ## Connections
