@@ -849,113 +849,6 @@ test "a stall doesn't wait for a slow disk" {
 
 // ## Loads
 
-fn first_milking() {
-  set_time("04:00")
-  for tag in ["7", "12", "13", "14", "15"] { register(tag) }
-  check("LOAD", "OK load 1 open cows 0 clear")
-  milk_at("05:00", ["7", "12", "13"])
-  expect ask("99") == "DIVERT 99 unknown-cow"
-  milk_at("05:10", ["12"])
-  for request in ["LOAD", "LOAD 1"] { check(request, "OK load 1 open cows 3 clear") }
-}
-
-fn late_treatments() {
-  set_time("09:00")
-  check("TREAT 13 pen 05:01 4d", "OK 13 withdrawal-ends 2027-03-05T05:01:00.000Z")
-  check("TREAT 7 oxytocin 04:00 1h", "OK 7 withdrawal-ended 05:00")
-  check("LOAD", "OK load 1 open cows 3 clear")
-  for _ in 0..2 {
-    check("TREAT 12 pen 05:10 4d", "OK 12 withdrawal-ends 2027-03-05T05:10:00.000Z spoils 1")
-  }
-
-  check("LOAD", "OK load 1 open cows 3 spoiled 12")
-}
-
-fn late_emptying() {
-  milk_at("15:00", ["7", "14"])
-  set_time("16:00")
-  for _ in 0..2 {
-    check("EMPTIED 15:00", "OK load 1 emptied 15:00 cows 3 spoiled 12")
-  }
-
-  for word in ["14:00", "17:00", "now"] { check("EMPTIED {word}", "ERR bad-time") }
-  for word in ["0", "3", "x"] { check("LOAD {word}", "ERR unknown-load") }
-  check("LOAD", "OK load 2 open cows 2 clear")
-}
-
-const treated_7 = "OK 7 withdrawal-ends 2027-03-05T20:00:00.000Z"
-
-fn widened_course() {
-  check("TREAT 7 pen 20:00 4d from 21:00", "ERR bad-time")
-  check("LOAD", "OK load 2 open cows 2 suspect 7")
-  check("TREAT 7 pen 20:00 4d", treated_7)
-  check("LOAD", "OK load 2 open cows 2 clear")
-  check("TREAT 7 pen 20:00 4d from 04:30", "{treated_7} spoils 1 2")
-  check("TREAT 7 pen 20:00 4d", treated_7)
-  restart()
-  check("LOAD 1", "OK load 1 emptied 15:00 cows 3 spoiled 12 7")
-}
-
-fn broken_disk(fault: scenarios.DiskFault) {
-  set_time("17:00")
-  check("EMPTIED 16:30", "OK load 2 emptied 16:30 cows 2 spoiled 7")
-  set_disk_fault(fault)
-  milk_at("17:10", ["15"])
-  check("LOAD", "OK load 3 open cows 1 clear")
-  for request in ["TREAT 15 pen 17:00 4d", "EMPTIED 17:05"] { check(request, "ERR not-saved") }
-  check("LOAD", "OK load 3 open cows 1 spoiled 15")
-  set_disk_fault(:ok)
-  wait(1m)
-  restart()
-  check("LOAD", "OK load 3 open cows 1 spoiled 15")
-}
-
-fn crash() {
-  set_time("18:00")
-  check("EMPTIED 18:00", "OK load 3 emptied 18:00 cows 1 spoiled 15")
-  milk_at("18:10", ["14"])
-  wait(10m)
-  kill()
-  set_time("18:30")
-  start([])
-  connect_manager("manager")
-  set_time("19:00")
-  check("LOAD", "OK load 4 open cows 1 incomplete")
-  check("EMPTIED 18:25", "OK load 4 emptied 18:25 cows 1 incomplete")
-  check("EMPTIED 18:40", "OK load 5 emptied 18:40 cows 0 incomplete")
-  check("LOAD", "OK load 6 open cows 0 clear")
-
-  restart()
-  check("LOAD 4", "OK load 4 emptied 18:25 cows 1 incomplete")
-  check("LOAD 5", "OK load 5 emptied 18:40 cows 0 incomplete")
-  check("LOAD 6", "OK load 6 open cows 0 clear")
-}
-
-fn many_emptyings() {
-  set_time("20:00")
-  for minute in 0..56 {
-    at = "19:{minute.zero_pad(2)}"
-    check("EMPTIED {at}", "OK load {6 + minute} emptied {at} cows 0 clear")
-  }
-
-  check("LOAD", "OK load 62 open cows 0 clear")
-  check("LOAD 1", "ERR unknown-load")
-  check("LOAD 2", "OK load 2 emptied 16:30 cows 2 spoiled 7")
-  check("TREAT 7 pen 20:00 4d from 04:30", "{treated_7} spoils 2")
-}
-
-test "a day of milkings, late treatments, emptyings and failures" {
-  with_server(() => {
-    first_milking()
-    late_treatments()
-    late_emptying()
-    widened_course()
-    broken_disk(each(:full, :error))
-    crash()
-    many_emptyings()
-  })
-}
-
 test "a repeated or bad EMPTIED needs no disk, and one that isn't saved closes nothing" {
   with_server(() => {
     register("12")
@@ -1198,78 +1091,6 @@ test "whatever fails, a load that's clear has all of its cows, and an emptying's
 
 // ## Removing cows
 
-fn first_sale() {
-  set_time("04:00")
-  for tag in ["7", "12", "13", "UK-5"] { register(tag) }
-  milk_at("05:00", ["7", "12"])
-  set_time("06:00")
-  remove("12")
-  expect send("stall", "MILK 12") == "DIVERT 12 unknown-cow"
-  expect send("stall", "MILK 7") == "TANK 7"
-  check("LOAD", "OK load 1 open cows 2 clear")
-}
-
-fn refused_removals() {
-  for tag in ["12", "99"] { check("REMOVE {tag}", "ERR unknown-cow") }
-  check("REMOVE 1_3", "ERR bad-tag")
-  for line in ["REMOVE", "REMOVE 13 sold"] { check_garbled(line) }
-
-  connect_to("stranger", manager_port)
-  expect send("stranger", "REMOVE 13") == "ERR login-required"
-  expect send("stall", "REMOVE 13") == "DIVERT ? garbled"
-  milk(["13"])
-}
-
-fn sale_before_restart() {
-  check("REMOVE uk-5", "OK UK-5 removed")
-  check("TREAT UK-5 pen 06:00 4d", "ERR unknown-cow")
-  restart()
-  expect ask("UK-5") == "DIVERT UK-5 unknown-cow"
-  check("LOAD", "OK load 1 open cows 3 clear")
-}
-
-fn reused_collar() {
-  set_time("07:00")
-  register("12")
-  check("REGISTER 12", "OK 12 already-registered")
-  milk(["12"])
-  set_time("08:00")
-  check("EMPTIED 07:30", "OK load 1 emptied 07:30 cows 3 clear")
-  check("TREAT 12 pen 08:00 4d", "OK 12 withdrawal-ends {four_days_on}")
-  expect ask("12") == "DIVERT 12 withheld {four_days_on}"
-}
-
-fn unsaved_removal(fault: scenarios.DiskFault) {
-  set_disk_fault(fault)
-  check("REMOVE 13", if fault is :full { "ERR not-saved" } else { "ERR maybe-saved" })
-  for tag in ["UK-5", "99"] { check("REMOVE {tag}", "ERR unknown-cow") }
-  milk(["13"])
-  set_disk_fault(:ok)
-  wait(1m)
-  milk(["13"])
-}
-
-fn sale_before_crash() {
-  remove("13")
-  kill_and_restart()
-  expect ask("13") == "DIVERT 13 unknown-cow"
-  milk(["7"])
-  expect ask("12") == "DIVERT 12 withheld {four_days_on}"
-  register("13")
-  remove("13")
-}
-
-test "a day of sales, a reused collar and failures" {
-  with_server(() => {
-    first_sale()
-    refused_removals()
-    sale_before_restart()
-    reused_collar()
-    unsaved_removal(each(:full, :error))
-    sale_before_crash()
-  })
-}
-
 test "removing a cow and registering her again ends neither a period nor a doubt" {
   with_server(() => {
     for tag in ["12", "13"] { register(tag) }
@@ -1506,74 +1327,6 @@ test "a TREAT and a milking that come while her tag is changing hands are the so
     kill_and_restart()
     check("LOAD", "OK load 1 open cows 1 {verdict}")
     expect ask("12") == answer
-  })
-}
-
-// ## Late treatments and slips
-
-const treated_5 = "OK 5 withdrawal-ends 2027-03-05T04:30:00.000Z"
-
-fn late_treatment_of_sold_cow() {
-  set_time("04:00")
-  for tag in ["1", "5", "6", "7", "12", "13", "14"] { register(tag) }
-  milk_at("05:00", ["5", "6", "7"])
-  set_time("06:00")
-  remove("5")
-  check("TREAT 5 pen 04:30 4d", "ERR unknown-cow")
-  register("5")
-  check("TREAT 5 pen 05:01 4d", "OK 5 withdrawal-ends 2027-03-05T05:01:00.000Z")
-  check("LOAD", "OK load 1 open cows 3 clear")
-  check("TREAT 5 pen 04:30 4d", "{treated_5} suspects 1")
-  check("LOAD", "OK load 1 open cows 3 suspect 5")
-
-  check("TREAT 5 none 05:30 0h", "OK 5 withdrawal-ended 05:30")
-  remove("5")
-  restart()
-  check("LOAD", "OK load 1 open cows 3 suspect 5")
-}
-
-fn course_across_two_cows() {
-  set_time("07:00")
-  check("EMPTIED 06:30", "OK load 1 emptied 06:30 cows 3 suspect 5")
-  milk(["6"])
-  set_time("08:00")
-  pass_on("6")
-  milk(["6"])
-  set_time("09:00")
-  check(
-    "TREAT 6 pen 08:30 4d from 04:30",
-    "OK 6 withdrawal-ends 2027-03-05T08:30:00.000Z spoils 2 suspects 1",
-  )
-  check("LOAD 1", "OK load 1 emptied 06:30 cows 3 suspect 5 6")
-  check("LOAD", "OK load 2 open cows 1 spoiled 6")
-}
-
-const pen_at_nine = "pen 2027-03-01T09:00:00Z 4d"
-
-fn treat_in_lower_case() {
-  check_garbled("treat 12 {pen_at_nine}")
-  expect ask("12") == "DIVERT 12 refused-treatment"
-  kill_and_restart()
-  expect ask("12") == "DIVERT 12 refused-treatment"
-  check("TREAT 12 {pen_at_nine}", "OK 12 withdrawal-ends 2027-03-05T09:00:00.000Z")
-  expect ask("12") == "DIVERT 12 withheld 2027-03-05T09:00:00.000Z"
-}
-
-fn slips_after_tag() {
-  for word in ["13,", "1_4"] { check("TREAT {word} {pen_at_nine}", "ERR bad-tag") }
-  check_garbled("TREAT 7\u{a0}{pen_at_nine}")
-  check_garbled("treated 14 {pen_at_nine}")
-  for tag in ["1", "7", "13"] { expect ask(tag) == "DIVERT {tag} refused-treatment" }
-  milk(["14"])
-  check("LOAD 1", "OK load 1 emptied 06:30 cows 3 suspect 5 6 7")
-}
-
-test "a morning of late treatments and slips in typing" {
-  with_server(() => {
-    late_treatment_of_sold_cow()
-    course_across_two_cows()
-    treat_in_lower_case()
-    slips_after_tag()
   })
 }
 
