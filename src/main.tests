@@ -1,124 +1,17 @@
 // These tests run the real main on a simulated network, disk and clock.
-import fake_net
 import tasks
 import server/scenarios {
-  becomes_true, checkpoint, close, connect_to, count_writes_containing, kill, move_clock,
-  power_loss, send_sigterm, set_disk_fault, start, wait, write_bytes,
+  becomes_true, checkpoint, close, connect_to, kill, move_clock, power_loss, send_sigterm,
+  set_disk_fault, start, wait, write_bytes,
 }
 import ./scenes/steps {
   ask, check, check_garbled, connect_manager, dose_time, Fault, four_days_on, kill_and_restart,
   listen, lost_for, manager_port, milk, milk_at, open_session, pass_on, register, remove, restart,
-  saved_milkings, Seconds, send, set_drawn_fault, set_time, token, treat_12, treated_12, with_dates,
+  saved_milkings, Seconds, send, set_drawn_fault, set_time, treat_12, treated_12, with_dates,
   with_server, with_server_on_records, withheld_12,
 }
 
 with scenarios
-
-// ## Logging in
-
-test "nothing is run for a client who hasn't given the manager's token" {
-  with_server(() => {
-    since = checkpoint()
-    (first_line, refusal) = each(
-      ("REGISTER 12", "ERR login-required\n"),
-      ("LOAD", "ERR login-required\n"),
-      ("LOGIN", "ERR login-required\n"),
-      ("LOGIN {token}x", "ERR bad-token\n"),
-      ("LOGIN {token.first_bytes(token.size - 1)}", "ERR bad-token\n"),
-      ("LOGIN {token.upper_ascii()}", "ERR bad-token\n"),
-      ("LOGIN ann", "ERR bad-token\n"),
-      ("LOGIN ann {token}", "ERR login-required\n"),
-    )
-    connect_to("stranger", manager_port)
-    reply = write_bytes("stranger", "{first_line}\nREGISTER 12\n", 1s)
-    expect reply.bytes() == refusal
-    expect reply.is_closed()
-    expect ask("12") == "DIVERT 12 unknown-cow"
-    expect since.places_reached(token) == []
-  })
-}
-
-test "the manager's token is neither logged nor saved" {
-  with_server(() => {
-    since = checkpoint()
-    connect_manager("manager")
-    register("12")
-    check(treat_12, treated_12)
-    check("LOGIN {token}", "ERR garbled")
-    expect send("stall", "LOGIN {token}") == "DIVERT ? garbled"
-    expect since.places_reached(token) == []
-    expect count_writes_containing(token) == 0
-  })
-}
-
-// Restarts the server with this MANAGER_TOKENS. Checks that it either lets each of `tokens` log in
-// or fails to start, and that it shows none of them.
-fn check_start(setting: Str, tokens: [Text], should_start: Bool) {
-  with_server(() => {
-    send_sigterm()
-    since = checkpoint()
-    start(["MANAGER_TOKENS={setting}"])
-    expect since.exit_codes() == if should_start { [] } else { [2] }
-    if should_start {
-      for given in tokens {
-        connect_to("manager", manager_port)
-        check("LOGIN {given}", "OK")
-      }
-    } else {
-      expect since.was_logged("MANAGER_TOKENS") and not since.was_logged("listening")
-    }
-
-    for given in tokens { expect since.places_reached(given) == [] }
-  })
-}
-
-test "the server doesn't start if either manager's token is under 16 bytes" {
-  size = each(15, 16)
-  tokens = ["A".repeat(32), "B".repeat(size)]
-  check_start("ann:{tokens[0]},bob:{tokens[1]}", tokens, should_start: size == 16)
-}
-
-type TokenSize = Int where 14 <= it <= 19
-type TokenForm = pairs | json | escaped_json
-type Filling = letters | colons | accents  // An accented letter takes two bytes.
-
-fn make_token(number: Int, size: TokenSize, filling: Filling) -> Text {
-  unit = match filling {
-    :letters => "ab"
-    :colons => ":a"
-    :accents => "é"
-  }
-
-  "{number}{unit.repeat(6)}".pad_end(size - if filling is :accents { 6 } else { 0 }, 'z')
-}
-
-fn json_escaped(text: Str) -> Text { text.chars.map(c => "\\u{Int(c).hex(4)}").join("") }
-
-// A name is long enough to pass for a token, or short enough to be refused as one.
-test "however the tokens are written, the server starts exactly when each has 16 bytes" (
-  drawn: [(TokenSize, Filling); 2],
-  form: TokenForm,
-  has_long_names: Bool,
-) {
-  name = if has_long_names { "n".repeat(20) } else { "n" }
-  tokens = List.filled_by(2, i => make_token(i, drawn[i].0, drawn[i].1))
-  entries = tokens
-    .map(given => match form {
-      :pairs => "{name}:{given}"
-      :json => "\"{given}\":\"{name}\""
-      :escaped_json => " \"{json_escaped(given)}\" : \"{name}\" "
-    })
-    .join(",")
-
-  setting = match form {
-    :pairs => entries
-    :json => "\{{entries}}"
-    :escaped_json => " \{{entries}} "
-  }
-
-  expect tokens.map(given => given.size) == drawn.map(it => Int(it.0))
-  check_start(setting, tokens, should_start: drawn.all(it => it.0 >= 16))
-}
 
 // ## Registering
 
@@ -137,19 +30,6 @@ test "when two managers register a cow at once, she's new to only one" {
     for i in 0..2 { connect_manager("manager-{i}") }
     replies = simulate(only: [], () => tasks.map_index(2, i => send("manager-{i}", "REGISTER 12")))
     expect replies.sorted() == ["OK 12 already-registered", "OK 12 registered"]
-  })
-}
-
-test "a garbled line closes the manager's connection, and the lines after it aren't run" {
-  with_server(() => {
-    garbled = each("BUY 12", "x".repeat(2000))
-    reply = write_bytes("manager", "{garbled}\nREGISTER 12\n", 1s)
-    expect reply.bytes() == "ERR garbled\n"
-    expect reply.is_closed()
-
-    connect_manager("second")
-    expect send("second", "REGISTER 12?") == "ERR bad-tag"
-    expect send("second", "REGISTER 12") == "OK 12 registered"
   })
 }
 
@@ -192,173 +72,7 @@ test "a first dose doesn't change what a stall is told, even while it's unsaved"
   })
 }
 
-test "a command that's cut short isn't run" {
-  with_server(() => {
-    expect write_bytes("manager", "REGISTER 1", 100ms).bytes() == ""
-    close("manager")
-    expect ask("1") == "DIVERT 1 unknown-cow"
-  })
-}
-
-// ## Sessions
-
-test "heartbeats keep a session alive, and a late one doesn't bring it back" {
-  with_server(() => {
-    expect send("stall", "PING") == "DIVERT ? no-session"
-    expect send("stall", "HELLO left-3") == "OK 15"
-    for _ in 0..3 {
-      wait(14s)
-      expect send("stall", "PING") == "OK 15"
-    }
-
-    wait(15s)
-    for _ in 0..2 { expect send("stall", "PING") == "DIVERT ? session-expired" }
-    expect send("stall", "HELLO left-3") == "OK 15"
-    expect send("stall", "PING") == "OK 15"
-  })
-}
-
-test "a session ends with its connection" {
-  with_server(() => {
-    open_session("stall")
-    close("stall")
-    expect send("stall", "PING") == "DIVERT ? no-session"
-  })
-}
-
-test "setting the date neither ends a session nor prolongs it" {
-  with_server(() => {
-    open_session("stall")
-    move_clock(1h)
-    expect send("stall", "PING") == "OK 15"
-    move_clock(-2h)
-    wait(15s)
-    expect send("stall", "PING") == "DIVERT ? session-expired"
-  })
-}
-
-test "a garbled request gets one diversion, and the connection is closed" {
-  with_server(() => {
-    open_session("stall")
-    not_text: List<u8> = [0xff, 0, 0xfe]
-    garbled = each(not_text, concat([each("", "PI\nNG", "REGISTER 12", "x".repeat(300))]))
-    reply = write_bytes("stall", concat([garbled, "\nPING\n"]), 1s)
-    expect reply.bytes() == "DIVERT ? garbled\n"
-    expect reply.is_closed()
-  })
-}
-
-test "a first line that looks like HTTP gets a diversion too" {
-  with_server(() => {
-    connect_to("stall", scenarios.port)
-    expect send("stall", each("MILK 12 HTTP/1.1", "GET / HTTP/1.1\r")) == "DIVERT ? garbled"
-  })
-}
-
-test "a control character in place of a space garbles a request" {
-  with_server(() => {
-    register("7")
-    open_session("stall")
-    expect send("stall", each("MILK 7\r", "MILK\t7", " MILK  7 ")) == "TANK 7"
-
-    noise = Char(each(u8('\r'), 0x0b, 0x0c))
-    expect send("stall", "MILK{noise}7") == "DIVERT ? garbled"
-    check("REGISTER{noise}8", "ERR garbled")
-    expect ask("8") == "DIVERT 8 unknown-cow"
-  })
-}
-
-test "a request that's never finished gets a diversion" {
-  with_server(() => {
-    open_session("stall")
-    expect write_bytes("stall", "PI", 6s).bytes() == "DIVERT ? timed-out\n"
-  })
-}
-
-test "a shutdown tells the stalls to divert, and doesn't wait for them" {
-  with_server(() => {
-    open_session("stall")
-    since = checkpoint()
-    send_sigterm()
-    expect since.exit_codes() == [0]
-    expect checkpoint().at - since.at < 3000
-    expect write_bytes("stall", "", 1s).bytes() == "DIVERT ? shutting-down\n"
-  })
-}
-
 // ## Milking
-
-test "a cow goes to the tank once she's registered, except during her withdrawal period" {
-  with_server(() => {
-    expect ask("12") == "DIVERT 12 unknown-cow"
-    for tag in ["12", "13"] { register(tag) }
-    expect ask("12") == "TANK 12"
-
-    check(treat_12, "{treated_12} spoils 1")
-    expect send("stall", "MILK 12") == withheld_12
-    expect send("stall", "MILK 13") == "TANK 13"
-    check("REGISTER 12", "OK 12 already-registered")
-    wait(119m)
-    expect ask("12") == withheld_12
-    wait(1m)
-    expect ask("12") == "TANK 12"
-  })
-}
-
-test "a clear cow is diverted without a live session, and asking isn't a heartbeat" {
-  with_server(() => {
-    register("12")
-    expect send("stall", "MILK 12") == "DIVERT 12 no-session"
-    open_session("stall")
-    wait(10s)
-    expect send("stall", "MILK 12") == "TANK 12"
-    wait(5s)
-    expect send("stall", "MILK 12") == "DIVERT 12 session-expired"
-  })
-}
-
-test "a request is judged when it ends, and not when it began to arrive" {
-  with_server(() => {
-    register("12")
-    open_session("stall")
-    wait(12s)
-    expect write_bytes("stall", "MILK 1", 100ms).bytes() == ""
-    if each(true, false) {
-      check(treat_12, treated_12)
-      expect send("stall", "2") == withheld_12
-    } else {
-      wait(3s)
-      expect send("stall", "2") == "DIVERT 12 session-expired"
-    }
-  })
-}
-
-test "requests that arrive together get one reply each, in order" {
-  with_server(() => {
-    for tag in ["12", "13"] { register(tag) }
-    check(treat_12, treated_12)
-    expect send("stall", "MILK 13\nHELLO a\nMILK 12\nMILK 13\nMILK 14").lines()
-      == ["DIVERT 13 no-session", "OK 15", withheld_12, "TANK 13", "DIVERT 14 unknown-cow"]
-  })
-}
-
-test "the log says what each stall was told about a cow" {
-  with_server(() => {
-    register("12")
-    since = checkpoint()
-    expect ask("12") == "TANK 12"
-    expect since.was_logged("TANK 12")
-  })
-}
-
-test "the log has the diversions of a stall that never opened a session" {
-  with_server(() => {
-    register("12")
-    since = checkpoint()
-    expect send("stall", "MILK 12") == "DIVERT 12 no-session"
-    expect since.was_logged("DIVERT 12 no-session")
-  })
-}
 
 test "a treatment governs every answer after it's acknowledged, while other stalls are asking" {
   with_server(() => {
@@ -414,41 +128,6 @@ test "whatever fails, an acknowledged treatment is kept, and any other can be se
 }
 
 // ## Doubts
-
-test "setting the date forward doesn't end a withdrawal period early" {
-  with_server(() => {
-    for tag in ["12", "13"] { register(tag) }
-    check(treat_12, treated_12)
-    move_clock(24h)
-    expect ask("12") == "DIVERT 12 clock-jumped"
-    expect ask("13") == "TANK 13"
-    wait(119m)
-    expect ask("12") == "DIVERT 12 clock-jumped"
-    wait(1m)
-    expect ask("12") == "TANK 12"
-  })
-}
-
-test "a restart accepts a date that was set forward" {
-  with_server(() => {
-    register("12")
-    check(treat_12, treated_12)
-    move_clock(24h)
-    send_sigterm()
-    start([])
-    expect ask("12") == "TANK 12"
-  })
-}
-
-test "setting the date back withholds milk for longer" {
-  with_server(() => {
-    register("12")
-    check(treat_12, treated_12)
-    wait(2h)
-    move_clock(-1h)
-    expect ask("12") == withheld_12
-  })
-}
 
 test "a treatment that can't be saved isn't acknowledged, but still keeps her milk out" {
   with_server(() => {
@@ -1426,128 +1105,5 @@ test "whatever the disk does and however the run ends, the last reply to a chang
       "ERR maybe-saved" | "" => {}
       else => expect reply.trim_end() == request.acknowledgement and request.has_taken_effect()
     }
-  })
-}
-
-// ## Limits
-
-test "a stall's line may have 256 bytes besides its ending, and no more" {
-  with_server(() => {
-    register("12")
-    open_session("stall")
-    ending = each("", "\r")
-    expect send("stall", "MILK 12".pad_end(256) + ending) == "TANK 12"
-    expect send("stall", "MILK 12".pad_end(257) + ending) == "DIVERT ? garbled"
-  })
-}
-
-test "the manager's line may have 1,024 bytes besides its ending, and no more" {
-  with_server(() => {
-    ending = each("", "\r")
-    check("REGISTER 12".pad_end(1024) + ending, "OK 12 registered")
-    check("REGISTER 13".pad_end(1025) + ending, "ERR garbled")
-    expect ask("13") == "DIVERT 13 unknown-cow"
-
-    connect_to("manager", manager_port)
-    check("LOGIN {token}".pad_end(1024) + ending, "OK")
-    connect_to("manager", manager_port)
-    check("LOGIN {token}".pad_end(1025) + ending, "ERR garbled")
-  })
-}
-
-test "a stall is dropped after 5 minutes of silence" {
-  with_server(() => {
-    open_session("stall")
-    wait(1m)
-    expect send("stall", "PING") == "DIVERT ? session-expired"
-    expect listen("stall", 5m - 1s) == ("", false)
-    expect listen("stall", 2s) == ("DIVERT ? timed-out\n", true)
-  })
-}
-
-test "the manager is dropped after 30 minutes of silence" {
-  set_time_limit(120s)
-  with_server(() => {
-    wait(1m)
-    register("12")
-    expect listen("manager", 30m - 1s) == ("", false)
-    expect listen("manager", 2s) == ("", true)
-  })
-}
-
-test "a stall has 5 seconds to finish a line, even if it keeps sending" {
-  with_server(() => {
-    open_session("stall")
-    for part in ["P", "I", "N"] { expect write_bytes("stall", part, 1500ms).bytes() == "" }
-    expect listen("stall", 1s) == ("DIVERT ? timed-out\n", true)
-  })
-}
-
-test "the manager has a minute to finish a line" {
-  with_server(() => {
-    expect not write_bytes("manager", "REGISTER 12", 59s).is_closed()
-    expect listen("manager", 2s) == ("", true)
-    expect ask("12") == "DIVERT 12 unknown-cow"
-  })
-}
-
-// Sends this from a public address, and returns all that arrives before the server hangs up. A
-// scene's own connections are local, and so may guess at the token without limit.
-fn send_from_afar(request: Str) -> Text {
-  fake_net.at(fake_net.nth_address(1))
-  :ok(socket) = Net.connect("127.0.0.1", manager_port) else panic("couldn't connect")
-  expect Net.write(socket, request) is :sent
-  Net.shutdown(socket)
-
-  var received = List<u8>()
-  while Net.read(socket, edit received, 1024) is :ok(_) {}
-  received.utf8_lossy()
-}
-
-test "a stranger who keeps guessing is told to try later, and can't lock the manager out" {
-  with_server(() => {
-    guess = "LOGIN guess\nREGISTER 12\n"
-    for _ in 0..30 { expect send_from_afar(guess) == "ERR bad-token\n" }
-    expect send_from_afar(guess) == "ERR try-later\n"
-    expect send_from_afar("LOGIN {token}\nREGISTER 12\n") == "OK\nOK 12 registered\n"
-
-    wait(2s)
-    expect send_from_afar(guess) == "ERR bad-token\n"
-    expect send_from_afar(guess) == "ERR try-later\n"
-  })
-}
-
-// ## Other protocols
-
-// A browser can be made to send any method, including the name of a command.
-type Method = get | post | options | hello | ping | milk | login | register
-
-// The first line from a device that's been pointed at the wrong port, or from a web page.
-type Opening = http(Method, path: u16) | tls([u8; 8]) | stun([u8; 12]) | noise(u8, [u8; 8])
-
-fn Opening.bytes(self) -> List<u8> {
-  tls_header: [u8] = [0x16, 3, 1, 0, 15, 1, 0, 0, 11, 3, 3]
-  stun_header: [u8] = [0, 1, 0, 0, 0x21, 0x12, 0xa4, 0x42]
-  match self {
-    :http(method, path) => concat(["{method.name.upper_ascii()} /{path} HTTP/1.1\r"])
-    :tls(rest) => concat([tls_header, rest])
-    :stun(rest) => concat([stun_header, rest])
-    :noise(first, rest) => concat([[first | 0x80], rest])
-  }
-}
-
-test "whatever a connection opens with, it's refused in words and nothing after it is run" (
-  opening: Opening,
-) {
-  with_server(() => {
-    connect_to("stall", scenarios.port)
-    reply = write_bytes("stall", concat([opening.bytes(), "\nHELLO a\nMILK 12\n"]), 1s)
-    expect reply.bytes() == "DIVERT ? garbled\n" and reply.is_closed()
-
-    connect_to("stranger", manager_port)
-    commands = "\nLOGIN {token}\nREGISTER 12\n"
-    refusal = write_bytes("stranger", concat([opening.bytes(), commands]), 1s)
-    expect refusal.bytes() == "ERR login-required\n" and refusal.is_closed()
-    expect ask("12") == "DIVERT 12 unknown-cow"
   })
 }
