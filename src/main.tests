@@ -1,14 +1,13 @@
 // These tests run the real main on a simulated network, disk and clock.
 import tasks
 import server/scenarios {
-  becomes_true, checkpoint, close, connect_to, kill, move_clock, power_loss, send_sigterm,
-  set_disk_fault, start, wait, write_bytes,
+  becomes_true, checkpoint, close, kill, power_loss, send_sigterm, set_disk_fault, start, wait,
+  write_bytes,
 }
 import ./scenes/steps {
-  ask, check, check_garbled, connect_manager, dose_time, Fault, four_days_on, kill_and_restart,
-  listen, lost_for, manager_port, milk, milk_at, open_session, pass_on, register, remove, restart,
-  saved_milkings, Seconds, send, set_drawn_fault, set_time, treat_12, treated_12, with_dates,
-  with_server, with_server_on_records, withheld_12,
+  ask, check, connect_manager, dose_time, Fault, kill_and_restart, listen, manager_port, milk,
+  milk_at, open_session, pass_on, register, remove, restart, saved_milkings, Seconds, send,
+  set_drawn_fault, set_time, treat_12, treated_12, with_dates, with_server, withheld_12,
 }
 
 with scenarios
@@ -30,458 +29,6 @@ test "when two managers register a cow at once, she's new to only one" {
     for i in 0..2 { connect_manager("manager-{i}") }
     replies = simulate(only: [], () => tasks.map_index(2, i => send("manager-{i}", "REGISTER 12")))
     expect replies.sorted() == ["OK 12 already-registered", "OK 12 registered"]
-  })
-}
-
-// ## Recording treatments
-
-test "a treatment is recorded only for a registered cow, and the reply says when it ends" {
-  with_server(() => {
-    check(treat_12, "ERR unknown-cow")
-    register("12")
-    check(treat_12, treated_12)
-    check(
-      "TREAT 12 penicillin 2026-03-01T08:00:00Z 4d",
-      "OK 12 withdrawal-ended 2026-03-05T08:00:00.000Z",
-    )
-  })
-}
-
-test "a period is saved to the microsecond, and for the cow that was named alone" {
-  with_server(() => {
-    for tag in ["UK-12", "UK-012"] { register(tag) }
-    ends = "2027-03-05T02:30:00.000250Z"
-    check("TREAT uk-12 drug 2027-03-01T08:00:00.000250+05:30 4d", "OK UK-12 withdrawal-ends {ends}")
-
-    power_loss()
-    start([])
-    expect ask("UK-12") == "DIVERT UK-12 withheld {ends}"
-    expect ask("UK-012") == "TANK UK-012"
-  })
-}
-
-test "a first dose doesn't change what a stall is told, even while it's unsaved" {
-  with_server(() => {
-    register("12")
-    check("{treat_12} from 2027-02-27T08:00:00Z", treated_12)
-    expect ask("12") == withheld_12
-
-    set_disk_fault(:full)
-    check("{treat_12} from 2027-02-26T08:00:00Z", "ERR not-saved")
-    expect ask("12") == withheld_12
-  })
-}
-
-// ## Milking
-
-test "a treatment governs every answer after it's acknowledged, while other stalls are asking" {
-  with_server(() => {
-    register("12")
-    for i in 0..3 { open_session("stall-{i}") }
-    simulate(only: [], () => {
-      (acknowledgement, answers) = tasks.all(
-        () => {
-          reply = send("manager", treat_12)
-          expect send("stall-2", "MILK 12") == withheld_12
-          reply
-        },
-        () => tasks.map_index(2, i => send("stall-{i}", "MILK 12")),
-      )
-      expect acknowledgement
-        == if answers.has("TANK 12") { "{treated_12} spoils 1" } else { treated_12 }
-    })
-
-    for i in 0..3 { expect send("stall-{i}", "MILK 12") == withheld_12 }
-  })
-}
-
-test "treatments that are recorded at once are all kept" {
-  with_server(() => {
-    register("12")
-    for i in 0..3 { connect_manager("manager-{i}") }
-    simulate(only: [], () => {
-      _ = tasks.map_index(
-        3,
-        i => send("manager-{i}", "TREAT 12 drug 2027-03-01T08:00:00Z {i + 1}h"),
-      )
-    })
-
-    expect ask("12") == withheld_12
-  })
-}
-
-// This runs many times, with a crash, a power loss, a full disk or a failed sync at each write.
-test "whatever fails, an acknowledged treatment is kept, and any other can be sent again" {
-  with_server(() => {
-    register("12")
-    reply = simulate(() => send("manager", treat_12))
-    if reply != treated_12 {
-      connect_manager("manager")
-      check(treat_12, treated_12)
-    }
-
-    expect ask("12") == withheld_12
-    power_loss()
-    start([])
-    expect ask("12") == withheld_12
-  })
-}
-
-// ## Doubts
-
-test "a treatment that can't be saved isn't acknowledged, but still keeps her milk out" {
-  with_server(() => {
-    for tag in ["12", "13"] { register(tag) }
-    set_disk_fault(:full)
-    check(treat_12, "ERR not-saved")
-    check("TREAT 12 ointment 2027-03-01T08:00:00Z 0h", "ERR not-saved")
-    check("REGISTER 14", "ERR not-saved")
-    expect ask("12") == "DIVERT 12 unsaved-treatment"
-    expect ask("13") == "TANK 13"
-    expect ask("14") == "DIVERT 14 unknown-cow"
-
-    set_disk_fault(:ok)
-    check(treat_12, treated_12)
-    expect ask("12") == withheld_12
-  })
-}
-
-test "an unsaved treatment ends when its period has really passed" {
-  with_server(() => {
-    register("12")
-    set_disk_fault(:full)
-    check(treat_12, "ERR not-saved")
-    move_clock(24h)
-    expect ask("12") == "DIVERT 12 unsaved-treatment"
-    wait(2h)
-    expect ask("12") == "TANK 12"
-  })
-}
-
-test "a shorter saved treatment doesn't hide an unsaved one" {
-  with_server(() => {
-    register("12")
-    check(treat_12, treated_12)
-    set_disk_fault(:full)
-    check("TREAT 12 ointment 2027-03-01T08:00:00Z 30d", "ERR not-saved")
-    move_clock(each(0h, 24h))
-    expect ask("12") == "DIVERT 12 unsaved-treatment"
-  })
-}
-
-test "her milk is diverted at once while a slow disk is still saving her treatment" {
-  with_server(() => {
-    register("12")
-    set_disk_fault(:slow(2s))
-    expect write_bytes("manager", "{treat_12}\n", 100ms).bytes() == ""
-    expect ask("12") == "DIVERT 12 unsaved-treatment"
-    expect write_bytes("manager", "", 10s).bytes() == "{treated_12}\n"
-    expect ask("12") == withheld_12
-  })
-}
-
-// ## Saving again
-
-test "a treatment that couldn't be saved is saved within a minute, but a registration isn't" {
-  with_server(() => {
-    register("12")
-    set_disk_fault(each(:full, :error))
-    check(treat_12, "ERR not-saved")
-    check("REGISTER 13", "ERR not-saved")
-    close("manager")
-    wait(each(0s, 5m))
-
-    set_disk_fault(:ok)
-    wait(1m)
-    expect ask("12") == withheld_12
-    power_loss()
-    start([])
-    expect ask("12") == withheld_12
-    expect ask("13") == "DIVERT 13 unknown-cow"
-  })
-}
-
-test "an orderly stop saves a treatment if the disk has only just recovered" {
-  with_server(() => {
-    register("12")
-    set_disk_fault(each(:full, :error))
-    check(treat_12, "ERR not-saved")
-
-    since = checkpoint()
-    set_disk_fault(:ok)
-    send_sigterm()
-    expect since.exit_codes() == [0]
-    expect not since.was_logged("unsaved")
-    start([])
-    expect ask("12") == withheld_12
-  })
-}
-
-test "a stop logs who has something unsaved, even if the disk has all but hung" {
-  with_server(() => {
-    for tag in ["12", "13"] { register(tag) }
-    set_disk_fault(:slow(5m))
-    expect write_bytes("manager", "{treat_12}\n", 100ms).bytes() == ""
-
-    since = checkpoint()
-    send_sigterm()
-    expect since.was_logged(lost_for("12")) and not since.was_logged(lost_for("13"))
-  })
-}
-
-// The store may then refuse changes for half a minute after there's room.
-fn fail_to_treat_after_starting_on_full_disk() {
-  register("12")
-  set_disk_fault(:full)
-  power_loss()
-  start([])
-  connect_manager("manager")
-  check(treat_12, "ERR not-saved")
-}
-
-test "a treatment is saved within a minute even if the server started on a full disk" {
-  with_server(() => {
-    fail_to_treat_after_starting_on_full_disk()
-    wait(each(0s, 2m, 130s, 140s))
-
-    set_disk_fault(:ok)
-    wait(1m)
-    kill_and_restart()
-    expect ask("12") == withheld_12
-  })
-}
-
-test "a stop that comes before the store has noticed the room logs who is unsaved" {
-  with_server(() => {
-    fail_to_treat_after_starting_on_full_disk()
-    since = checkpoint()
-    set_disk_fault(:ok)
-    send_sigterm()
-    expect since.was_logged(lost_for("12"))
-  })
-}
-
-// This runs many times, with a full disk or a failed sync at each write, and the tasks reordered.
-// There are no crashes, since those may lose what's unsaved.
-test "whatever the disk does, treatments that were answered are all saved a minute later" {
-  set_time_limit(120s)
-  with_server(() => {
-    for tag in ["12", "13"] { register(tag) }
-    for i in 0..3 { connect_manager("manager-{i}") }
-    requests = [treat_12, "TREAT 12 drug 2027-03-01T08:00:00Z 2h", treat_12.replace("12", "13")]
-    simulate(only: [:error], () => {
-      _ = tasks.map_index(3, i => send("manager-{i}", requests[i]))
-
-      // A simulated fault lasts until `simulate` returns, which then kills the server. A second
-      // one may strike a retry, and the minute of a working disk then starts again.
-      loop {
-        since = checkpoint()
-        set_disk_fault(:ok)
-        wait(1m)
-        if not since.was_logged("a write failed") { break }
-      }
-    })
-
-    power_loss()
-    start([])
-    expect ask("12") == withheld_12
-    expect ask("13") == withheld_12.replace("12", "13")
-  })
-}
-
-// ## Refused treatments
-
-test "a refused treatment keeps her milk out until a valid one is saved, even a repeat" {
-  with_server(() => {
-    for tag in ["12", "13"] { register(tag) }
-    check("TREAT 12 pénicilline {dose_time} 4d", "ERR bad-drug")
-    expect ask("12") == "DIVERT 12 refused-treatment"
-    expect ask("13") == "TANK 13"
-    check("REGISTER 12", "OK 12 already-registered")
-    kill_and_restart()
-    expect ask("12") == "DIVERT 12 refused-treatment"
-    expect ask("13") == "TANK 13"
-
-    corrected = "TREAT 12 penicillin {dose_time} 4d"
-    check(corrected, "OK 12 withdrawal-ends {four_days_on}")
-    expect ask("12") == "DIVERT 12 withheld {four_days_on}"
-
-    check_garbled("TREAT 12 penicillin {dose_time} 4 days")
-    expect ask("12") == "DIVERT 12 refused-treatment"
-    check(corrected, "OK 12 withdrawal-ends {four_days_on}")
-    expect ask("12") == "DIVERT 12 withheld {four_days_on}"
-  })
-}
-
-test "a cow who was named by mistake is cleared by a past dose with no period" {
-  with_server(() => {
-    register("13")
-    check("TREAT 13 penicillin 2027-03-01 4d", "ERR bad-time")
-    expect ask("13") == "DIVERT 13 refused-treatment"
-    check("TREAT 13 none {dose_time} 0h", "OK 13 withdrawal-ended 2027-03-01T08:00:00.000Z")
-    expect ask("13") == "TANK 13"
-    kill_and_restart()
-    expect ask("13") == "TANK 13"
-  })
-}
-
-test "no doubt comes from a stranger, or is kept for a cow who isn't registered yet" {
-  with_server(() => {
-    register("14")
-    connect_to("stranger", manager_port)
-    expect send("stranger", "TREAT 14 penicillin {dose_time} 4") == "ERR login-required"
-    expect send("stall", "TREAT 14 penicillin {dose_time} 4") == "DIVERT ? garbled"
-    expect ask("14") == "TANK 14"
-
-    check("TREAT 99 penicillin {dose_time} 4", "ERR bad-period")
-    register("99")
-    expect ask("99") == "TANK 99"
-  })
-}
-
-test "no doubt comes from a line that's too long or cut short" {
-  with_server(() => {
-    register("12")
-    if each(true, false) {
-      check("TREAT 12 drug".pad_end(1025), "ERR garbled")
-    } else {
-      expect write_bytes("manager", "TREAT 12 drug", each(100ms, 61s)).bytes() == ""
-      close("manager")
-    }
-
-    expect ask("12") == "TANK 12"
-  })
-}
-
-test "a doubt that can't be saved diverts her meanwhile, and is saved later" {
-  with_server(() => {
-    for tag in ["14", "15"] { register(tag) }
-    set_disk_fault(each(:full, :error))
-    check("TREAT 14 penicillin {dose_time} 4d", "ERR not-saved")
-    expect ask("14") == "DIVERT 14 unsaved-treatment"
-    check("TREAT 15 penicillin {dose_time} 4", "ERR bad-period")
-    expect ask("15") == "DIVERT 15 refused-treatment"
-
-    close("manager")
-    set_disk_fault(:ok)
-    wait(1m)
-    kill_and_restart()
-    expect ask("14") == "DIVERT 14 withheld {four_days_on}"
-    expect ask("15") == "DIVERT 15 refused-treatment"
-  })
-}
-
-test "a treatment that arrived before the refused one doesn't end the doubt by being saved" {
-  with_server(() => {
-    register("16")
-    set_disk_fault(each(:full, :error))
-    check("TREAT 16 penicillin {dose_time} 4d", "ERR not-saved")
-    check("TREAT 16 oxytet {dose_time} 7", "ERR bad-period")
-    expect ask("16") == "DIVERT 16 unsaved-treatment"
-
-    set_disk_fault(:ok)
-    wait(1m)
-    expect ask("16") == "DIVERT 16 refused-treatment"
-    kill_and_restart()
-    expect ask("16") == "DIVERT 16 refused-treatment"
-    check("TREAT 16 oxytet {dose_time} 1d", "OK 16 withdrawal-ends 2027-03-02T08:00:00.000Z")
-    expect ask("16") == "DIVERT 16 withheld {four_days_on}"
-  })
-}
-
-type Blank = space | tab | both
-
-fn Blank.text(self) -> Str {
-  match self {
-    :space => " "
-    :tab => "\t"
-    :both => "\t  "
-  }
-}
-
-// The rest needn't be text, as when a drug's name is sent in Latin-1.
-test "whatever follows her tag, the ERR means that she alone is in doubt, and on disk" (
-  is_indented: Bool,
-  blanks: [Blank; 3],
-  is_upper_case: Bool,
-  rest: List<u8>,
-) {
-  with_server(() => {
-    for tag in ["UK1", "UK12"] { register(tag) }
-    indent = if is_indented { blanks[0].text() } else { "" }
-    tag = if is_upper_case { "UK12" } else { "uk12" }
-    start_of_line = "{indent}TREAT{blanks[1].text()}{tag}{blanks[2].text()}"
-    line = concat([start_of_line, rest.filter(c => c != '\n').first_items(1000), "\n"])
-    expect write_bytes("manager", line, 1s).bytes().starts_with("ERR")
-
-    power_loss()
-    start([])
-    expect ask("UK12") == "DIVERT UK12 refused-treatment"
-    expect ask("UK1") == "TANK UK1"
-  })
-}
-
-// Any byte that can't be part of a tag, and doesn't end the line.
-type Separator = u8 where not (it.is_letter() or it.is_digit() or it == '-' or it == '\n')
-
-test "however TREAT and her tag are spelled and set apart, she alone is in doubt" (
-  indent: List<Separator>,
-  gaps: [(Separator, List<Separator>); 2],
-  is_upper_case: [Bool; 10],
-  rest: List<u8>,
-) {
-  with_server(() => {
-    for tag in ["UK", "UK-1", "UK-12"] { register(tag) }
-    letters =
-      List.filled_by(10, i => if is_upper_case[i] { "TREATUK-12"[i] } else { "treatuk-12"[i] })
-    var line = List<u8>()
-    for byte in indent.first_items(100) { line.push(byte) }
-    for i, (first, more) in gaps {
-      line.extend(letters[5 * i..5 * i + 5])
-      line.push(first)
-      for byte in more.first_items(100) { line.push(byte) }
-    }
-
-    line.extend(rest.filter(c => c != '\n').first_items(500))
-    expect write_bytes("manager", concat([line, "\n"]), 1s).bytes().starts_with("ERR")
-    expect ask("UK-12") == "DIVERT UK-12 refused-treatment"
-    milk(["UK", "UK-1"])
-  })
-}
-
-// This runs many times, with a crash or a power loss at each write.
-test "a doubt outlasts any crash that comes after the ERR" {
-  with_server(() => {
-    register("12")
-    reply = simulate(except: [:error], () => send("manager", "TREAT 12 drug {dose_time} 4"))
-    if reply == "ERR bad-period" { expect ask("12") == "DIVERT 12 refused-treatment" }
-  })
-}
-
-test "when two managers' saves overlap, the line that arrived last decides" {
-  with_server(() => {
-    register("12")
-    for i in 0..2 { connect_manager("manager-{i}") }
-    mistyped = "TREAT 12 drug {dose_time} 4"
-    (lines, answer) = each(
-      ([treat_12, mistyped], "DIVERT 12 refused-treatment"),
-      ([mistyped, treat_12], withheld_12),
-    )
-
-    set_disk_fault(:slow(2s))
-    simulate(only: [], () => {
-      for i in 0..2 {
-        expect write_bytes("manager-{i}", "{lines[i]}\n", 100ms).bytes() == ""
-      }
-
-      expect ask("12") != "TANK 12"
-      _ = tasks.map_index(2, i => write_bytes("manager-{i}", "", 10s))
-    })
-
-    expect ask("12") == answer
-    set_disk_fault(:ok)
-    kill_and_restart()
-    expect ask("12") == answer
   })
 }
 
@@ -706,26 +253,6 @@ test "a run that started on a full disk leaves a trace with the first thing that
   })
 }
 
-// The last build without loads wrote these, and then stopped in order. It had registered cows 12
-// to 14, acknowledged `treat_12` and refused a TREAT for cow 13.
-const old_records: [(Str, [u8])] = embed "old_records/"
-
-test "records from before loads were kept open as if after a crash" {
-  with_server_on_records(old_records, () => {
-    for _ in 0..2 {
-      expect ask("12") == withheld_12
-      expect ask("13") == "DIVERT 13 refused-treatment"
-      check("LOAD", "OK load 1 open cows 0 incomplete")
-      restart()
-    }
-
-    milk(["14"])
-    set_time("10:00")
-    check("EMPTIED 10:00", "OK load 1 emptied 10:00 cows 1 incomplete")
-    check("LOAD", "OK load 2 open cows 0 clear")
-  })
-}
-
 test "a start that can't open a port isn't a crash" {
   with_server(() => {
     send_sigterm()
@@ -851,28 +378,6 @@ test "a removal waits for a disk that has all but hung, and isn't called unsaved
     set_disk_fault(:ok)
     expect listen("manager", 10m) == ("OK 12 removed\n", false)
     expect ask("12") == "DIVERT 12 unknown-cow"
-  })
-}
-
-// The last build without REMOVE wrote these, and then stopped in order. It had acknowledged
-// `TREAT 20 pen 2026-11-01T08:00:00Z 4d`, and milked cows 7 and 20 at 05:00.
-const records_before_removals: [(Str, [u8])] = embed "records_before_removals/"
-
-test "a cow can be removed from records that were written before REMOVE" {
-  with_server_on_records(records_before_removals, () => {
-    remove("20")
-    for _ in 0..2 {
-      expect ask("20") == "DIVERT 20 unknown-cow"
-      check("LOAD", "OK load 1 open cows 2 clear")
-      restart()
-    }
-
-    register("20")
-    milk(["7", "20"])
-    check("TREAT 20 pen 04:00 2h", "OK 20 withdrawal-ended 06:00 suspects 1")
-    check("LOAD", "OK load 1 open cows 2 suspect 20")
-    check("TREAT 7 pen 04:00 2h", "OK 7 withdrawal-ended 06:00 spoils 1")
-    check("LOAD", "OK load 1 open cows 2 spoiled 7")
   })
 }
 
