@@ -1,7 +1,7 @@
 // The record of milkings, and the verdicts on the loads that they make up.
 import tasks
 import server/scenarios {
-  becomes_true, checkpoint, close, power_loss, send_sigterm, set_disk_fault, start, wait,
+  becomes_true, checkpoint, close, kill, power_loss, send_sigterm, set_disk_fault, start, wait,
   write_bytes,
 }
 import ./steps {
@@ -150,6 +150,28 @@ test "a load is suspect until the correction has been saved" {
     set_disk_fault(:ok)
     wait(1m)
     check("LOAD", "OK load 1 open cows 1 clear")
+  })
+}
+
+test "a closed load is clear again if a crash loses the treatment that spoiled it, until a resend" {
+  with_server(() => {
+    register("12")
+    milk_at("05:00", ["12"])
+    set_time("06:00")
+    described = "OK load 1 emptied 05:30 cows 1"
+    check("EMPTIED 05:30", "{described} clear")
+    set_disk_fault(:full)
+    check("TREAT 12 pen 04:30 4d", "ERR not-saved")
+    check("LOAD 1", "{described} spoiled 12")
+
+    kill()
+    set_disk_fault(:ok)
+    start([])
+    connect_manager("manager")
+    check("LOAD 1", "{described} clear")
+    check("TREAT 12 pen 04:30 4d", "OK 12 withdrawal-ends 2027-03-05T04:30:00.000Z spoils 1")
+    check("LOAD 1", "{described} spoiled 12")
+    check("LOAD", "OK load 2 open cows 0 incomplete")
   })
 }
 

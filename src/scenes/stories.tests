@@ -1,8 +1,8 @@
 // Long scenes on one server. Each chapter starts from what the one before it left behind.
-import server/scenarios { connect_to, kill, set_disk_fault, start, wait }
+import server/scenarios { close, connect_to, kill, set_disk_fault, start, wait }
 import ./steps {
-  ask, check, check_garbled, connect_manager, four_days_on, kill_and_restart, manager_port, milk,
-  milk_at, pass_on, register, remove, restart, send, set_time, with_server,
+  ask, check, check_garbled, connect_manager, dose_time, four_days_on, kill_and_restart,
+  manager_port, milk, milk_at, pass_on, register, remove, restart, send, set_time, with_server,
 }
 
 with scenarios
@@ -256,4 +256,76 @@ fn chapter_slips_after_tag() {
   for tag in ["1", "7", "13"] { expect ask(tag) == "DIVERT {tag} refused-treatment" }
   milk(["14"])
   check("LOAD 1", "OK load 1 emptied 06:30 cows 3 suspect 5 6 7")
+}
+
+// ## One collar on four cows
+
+test "a morning of a much-used collar, mistakes in typing and two stalls of one name" {
+  with_server(() => {
+    chapter_three_cows_in_one_collar()
+    chapter_fourth_cow()
+    chapter_emptying_in_another_zone()
+    chapter_several_mistakes()
+    chapter_treat_behind_garbled_line()
+    chapter_stalls_of_one_name()
+  })
+}
+
+const course_for_collar = "TREAT 7 pen 07:30 4d from 04:30"
+const collar_treated = "OK 7 withdrawal-ends 2027-03-05T07:30:00.000Z"
+
+fn chapter_three_cows_in_one_collar() {
+  set_time("04:00")
+  for tag in ["7", "12", "012", "13"] { register(tag) }
+  milk_at("05:00", ["7"])
+  for (now, emptied, load) in [("06:00", "05:30", 1), ("07:00", "06:30", 2)] {
+    set_time(now)
+    check("EMPTIED {emptied}", "OK load {load} emptied {emptied} cows 1 clear")
+    pass_on("7")
+    milk(["7"])
+  }
+
+  set_time("08:00")
+  check(course_for_collar, "{collar_treated} spoils 3 suspects 1 2")
+  check("LOAD 01", "OK load 1 emptied 05:30 cows 1 suspect 7")
+  check("LOAD", "OK load 3 open cows 1 spoiled 7")
+}
+
+fn chapter_fourth_cow() {
+  pass_on("7")
+  check(course_for_collar, "{collar_treated} suspects 1 2 3")
+  check("LOAD", "OK load 3 open cows 1 spoiled 7")
+  expect ask("7") == "DIVERT 7 withheld 2027-03-05T07:30:00.000Z"
+}
+
+fn chapter_emptying_in_another_zone() {
+  check("EMPTIED 2027-03-01T07:30:00+01:00", "OK load 2 emptied 06:30 cows 1 suspect 7")
+  check("EMPTIED 2027-03-01T07:29:59+01:00", "ERR bad-time")
+  check("LOAD", "OK load 3 open cows 1 spoiled 7")
+}
+
+// The leftmost mistake decides, but an unknown cow comes last.
+fn chapter_several_mistakes() {
+  check("TREAT 9! é now 4", "ERR bad-tag")
+  check("TREAT 99 é now 4", "ERR bad-drug")
+  check("TREAT 99 pen now 4", "ERR bad-time")
+  check("TREAT 99 pen 07:00 4 from now", "ERR bad-period")
+  check("TREAT 99 pen 07:00 4d from now", "ERR bad-time")
+  check("TREAT 99 pen 07:00 4d", "ERR unknown-cow")
+}
+
+fn chapter_treat_behind_garbled_line() {
+  check_garbled("TREAT 12 pen {dose_time} 4 days\nTREAT 13 pen {dose_time} 4d")
+  expect ask("12") == "DIVERT 12 refused-treatment"
+  milk(["13", "012"])
+}
+
+fn chapter_stalls_of_one_name() {
+  for connection in ["first", "second"] { expect send(connection, "HELLO left-3") == "OK 15" }
+  wait(10s)
+  expect send("second", "PING") == "OK 15"
+  wait(10s)
+  expect send("first", "MILK 13") == "DIVERT 13 session-expired"
+  close("first")
+  expect send("second", "MILK 13") == "TANK 13"
 }

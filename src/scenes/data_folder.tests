@@ -1,7 +1,9 @@
-// Records that earlier builds wrote still open.
-import server/scenarios
+// What the server makes of the folder that it starts on, which an earlier build may have written.
+import io
+import server/scenarios { checkpoint, send_sigterm, start }
 import ./steps {
-  ask, check, milk, register, remove, restart, set_time, with_server_on_records, withheld_12,
+  ask, check, manager_port, milk, register, remove, restart, set_time, with_server,
+  with_server_on_records, withheld_12,
 }
 
 with scenarios
@@ -45,5 +47,25 @@ test "a cow can be removed from records that were written before REMOVE" {
     check("LOAD", "OK load 1 open cows 2 suspect 20")
     check("TREAT 7 pen 04:00 2h", "OK 7 withdrawal-ended 06:00 spoils 1")
     check("LOAD", "OK load 1 open cows 2 spoiled 7")
+  })
+}
+
+fn start_with_data_there(folder: Str) {
+  addresses: List<Text> = ["--stalls", "127.0.0.1:8090", "--manager", "127.0.0.1:{manager_port}"]
+  start(addresses + ["--data", "{folder}", "DATA_THERE=1"])
+}
+
+test "with DATA_THERE, the server starts on an earlier run's folder, but no missing or empty one" {
+  with_server(() => {
+    register("12")
+    send_sigterm()
+    io.make_folders("empty")
+    since = checkpoint()
+    start_with_data_there(each("missing", "empty"))
+    expect since.exit_codes() == [2]
+    expect since.was_logged("DATA_THERE") and not since.output().contains("listening")
+
+    start_with_data_there("data")
+    milk(["12"])
   })
 }
