@@ -1,6 +1,6 @@
 // What the server makes of the folder that it starts on, which an earlier build may have written.
 import io
-import server/scenarios { checkpoint, send_sigterm, start }
+import server/scenarios { checkpoint, send_sigterm, start, wait }
 import ./steps {
   ask, check, manager_port, milk, register, remove, restart, set_time, with_server,
   with_server_on_records, withheld_12,
@@ -53,6 +53,7 @@ test "a cow can be removed from records that were written before REMOVE" {
 fn start_with_data_there(folder: Str) {
   addresses: List<Text> = ["--stalls", "127.0.0.1:8090", "--manager", "127.0.0.1:{manager_port}"]
   start(addresses + ["--data", "{folder}", "DATA_THERE=1"])
+  wait(1s)  // What it prints doesn't show at once.
 }
 
 test "with DATA_THERE, the server starts on an earlier run's folder, but no missing or empty one" {
@@ -63,9 +64,10 @@ test "with DATA_THERE, the server starts on an earlier run's folder, but no miss
     since = checkpoint()
     start_with_data_there(each("missing", "empty"))
     expect since.exit_codes() == [2]
-    expect since.was_logged("DATA_THERE") and not since.output().contains("listening")
+    expect since.was_logged("DATA_THERE") and not since.was_logged("listening")
 
     start_with_data_there("data")
+    expect since.was_logged("listening")
     milk(["12"])
   })
 }
