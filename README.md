@@ -173,6 +173,6 @@ The compiler checks that only the manager's lines add to the reports, remove a c
 - That the log has each answer about a cow, and that a connection which opens with HTTP, TLS or STUN is refused in words.
 - The limits on a line's length, on the time that it takes and on silence, and what's said at a shutdown.
 - `busy`, on the built server, and that the manager can still record a treatment when stalls have taken all of their room.
-- Size: test/run.py runs 10,000 cows and 200 stalls, with 1,000 cows' treatments waiting for the disk. By hand, it has been run with 500,000 cows and 4,000 treatments of one cow, and the retries with 10,000 cows and with 4,000 treatments of one.
+- Size: test/large_herd.py runs 10,000 cows and 200 stalls, with 1,000 cows' treatments waiting for the disk. By hand, it has been run with 500,000 cows and 4,000 treatments of one cow, and the retries with 10,000 cows and with 4,000 treatments of one.
 - Speed: test/loads.py keeps a million milkings of 5,000 cows, in 60 loads and then in one, and checks that the manager's requests take under a second and a restart under ten. By hand, it has been run with a million of one cow. The slowest request took about 0.2 s, and a restart 0.5 s. But an `EMPTIED` has to save any backlog first, which took 0.9 s for a million milkings on a fast disk. So does a `REGISTER` of a removed tag. A `REMOVE` doesn't, and took about 3 ms or less, even of a tag that had been reused 10,000 times. Judging a million milkings of 200,000 cows took 0.7 s, and the stalls wait while a load is judged.
 - Memory: test/memory.py fills 128 MB with milkings, of 5,000 cows and then of one. By hand, `LOAD` has been answered in 40 MB that 30,000 cows and their treatments had filled.

@@ -13,13 +13,21 @@ from datetime import datetime, timezone
 STALL_PORT = int(os.environ["PORT"])
 MANAGER_PORT = STALL_PORT + 1
 TOKEN = os.urandom(16).hex()
-TAGS = [f"{number:032}" for number in range(5_000)]
 LONG_AGO = "2000-01-01T00:00:00.000Z"
 FAR_OFF = "9000-01-01T00:00:00.000Z"
 
 
+def long_tag(number):
+    return f"{number:032}"
+
+
+TAGS = [long_tag(number) for number in range(5_000)]
+
+
+# `expect` fails if a reply takes `max_seconds` or longer. With None, it only checks the words.
 class Client:
-    def __init__(self, port):
+    def __init__(self, port, max_seconds=1):
+        self.max_seconds = max_seconds
         self.socket = socket.create_connection(("127.0.0.1", port), timeout=30)
         self.replies = self.socket.makefile("r")
 
@@ -37,33 +45,60 @@ class Client:
         started = time.monotonic()
         self.expect_all([(request, expected)])
         seconds = time.monotonic() - started
+        if self.max_seconds is None:
+            return
         if seconds > 0.05:
             print(f"{request[:60]}: {seconds:.2f} s")
-        assert seconds < 1, f"{request} took {seconds:.1f} s"
+        assert seconds < self.max_seconds, f"{request} took {seconds:.1f} s"
 
 
+def log_in(max_seconds=1):
+    client = Client(MANAGER_PORT, max_seconds)
+    client.expect(f"LOGIN {TOKEN}", "OK")
+    return client
+
+
+# Starts the server, and doesn't wait for it. Each of `settings` is an environment variable.
+def launch(data, log=os.devnull, max_files=None, **settings):
+    def set_limits():
+        signal.signal(signal.SIGXFSZ, signal.SIG_IGN)  # So that set_disk_working only fails writes.
+        if max_files:
+            resource.setrlimit(resource.RLIMIT_NOFILE, (max_files, max_files))
+
+    addresses = ["--stalls", f"127.0.0.1:{STALL_PORT}", "--manager", f"127.0.0.1:{MANAGER_PORT}"]
+    with open(log, "a") as log_file:
+        return subprocess.Popen(
+            [os.environ["PROGRAM"], *addresses, "--data", data],
+            env={**os.environ, "MANAGER_TOKENS": f"ann:{TOKEN}", **settings},
+            stdout=subprocess.PIPE,
+            stderr=log_file,
+            preexec_fn=set_limits,
+        )
+
+
+def check_exit_code(process, expected):
+    try:
+        assert process.wait(30) == expected, f"it exited with {process.returncode}, not {expected}"
+    finally:
+        process.kill()
+
+
+# A running server, with a manager and a stall connected. It takes the arguments of `launch`, and is
+# killed when its `with` ends.
 class Server:
-    def __init__(self, data, **settings):
-        self.data, self.settings = data, settings
+    def __init__(self, data, **options):
+        self.data, self.options = data, options
 
     def __enter__(self):
         started = time.monotonic()
-        addresses = ["--stalls", f"127.0.0.1:{STALL_PORT}", "--manager", f"127.0.0.1:{MANAGER_PORT}"]
-        self.process = subprocess.Popen(
-            [os.environ["PROGRAM"], *addresses, "--data", self.data],
-            env={**os.environ, "MANAGER_TOKENS": f"ann:{TOKEN}", **self.settings},
-            stdout=subprocess.PIPE,
-            stderr=subprocess.DEVNULL,
-            preexec_fn=lambda: signal.signal(signal.SIGXFSZ, signal.SIG_IGN),
-        )
+        self.process = launch(self.data, **self.options)
         try:
             for _ in range(2):
                 assert self.process.stdout.readline().startswith(b"listening"), "it didn't start"
             seconds = time.monotonic() - started
             print(f"start: {seconds:.2f} s")
             assert seconds < 10, f"the start took {seconds:.1f} s"
-            self.manager, self.stall = Client(MANAGER_PORT), Client(STALL_PORT)
-            self.manager.expect(f"LOGIN {TOKEN}", "OK")
+            self.manager, self.stall = log_in(), Client(STALL_PORT)
         except BaseException:
             self.process.kill()
             raise
@@ -75,7 +110,7 @@ class Server:
 
     def stop(self):
         self.process.terminate()
-        assert self.process.wait(30) == 0
+        check_exit_code(self.process, 0)
 
     def set_disk_working(self, is_working):
         _, most = resource.prlimit(self.process.pid, resource.RLIMIT_FSIZE)
