@@ -37,6 +37,8 @@ class Client:
 
     def expect_all(self, exchanges):
         self.socket.sendall("".join(f"{request}\n" for request, _ in exchanges).encode())
+        if len(exchanges) >= 1_000:
+            time.sleep(0.004)  # Reading the replies in bulk is faster than waking for each.
         for request, expected in exchanges:
             reply = self.replies.readline()
             assert reply == f"{expected}\n", f"{request} gave {reply[:200]!r}"

@@ -1,5 +1,5 @@
 #!/usr/bin/env python3
-# Runs the built server with a million milkings, and then with too little memory to keep them.
+# Runs the built server with a million milkings, in sixty loads and then in one.
 import os
 
 from harness import LONG_AGO, TAGS, Server, now
@@ -48,23 +48,5 @@ def check_one_load(tags):
         server.manager.expect("LOAD 2", "ERR unknown-load")
 
 
-def check_short_memory(is_disk_working):
-    data = f"short-{is_disk_working}"
-    with Server(data, STET_MEMORY="40M") as server:
-        server.register(TAGS[:10])
-        server.set_disk_working(is_disk_working)
-        server.milk(TAGS[:10], 400_000)
-        server.manager.expect("LOAD", "OK load 1 open cows 10 incomplete")
-        server.set_disk_working(True)
-        server.manager.expect(f"REGISTER {TAGS[10]}", f"OK {TAGS[10]} registered")
-        server.stop()
-
-    with Server(data) as server:
-        server.empty(1, "cows 10 incomplete")
-        server.manager.expect("LOAD", "OK load 2 open cows 0 clear")
-
-
 check_sixty_loads()
 check_one_load(TAGS[:COWS_IN_ONE_LOAD])
-check_short_memory(is_disk_working=True)
-check_short_memory(is_disk_working=False)

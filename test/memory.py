@@ -1,5 +1,5 @@
 #!/usr/bin/env python3
-# Fills the built server's memory with milkings, and checks that the manager is still answered.
+# Fills the built server's memory with milkings, and checks that everyone is still answered.
 import time
 from datetime import datetime, timedelta, timezone
 
@@ -36,5 +36,24 @@ def check_one_cow():
         check_verdict(server)
 
 
+# The record gives way, and that load alone is incomplete, even after a restart.
+def check_lost_milkings(is_disk_working):
+    data = f"short-{is_disk_working}"
+    with Server(data, STET_MEMORY="40M") as server:
+        server.register(TAGS[:10])
+        server.set_disk_working(is_disk_working)
+        server.milk(TAGS[:10], 400_000)
+        server.manager.expect("LOAD", "OK load 1 open cows 10 incomplete")
+        server.set_disk_working(True)
+        server.manager.expect(f"REGISTER {TAGS[10]}", f"OK {TAGS[10]} registered")
+        server.stop()
+
+    with Server(data) as server:
+        server.empty(1, "cows 10 incomplete")
+        server.manager.expect("LOAD", "OK load 2 open cows 0 clear")
+
+
 check_many_cows()
 check_one_cow()
+check_lost_milkings(is_disk_working=True)
+check_lost_milkings(is_disk_working=False)
