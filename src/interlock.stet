@@ -118,6 +118,9 @@ fn reason_to_divert(
   none
 }
 
+// ## What a sale does to the answers
+// Nothing calls these. Each is here so that its claim is proved.
+
 // After a removal, that tag is diverted, and the answer about any other is just as it was.
 pub fn removal_diverts_her_alone(
   session: Session?,
@@ -126,7 +129,7 @@ pub fn removal_diverts_her_alone(
   herd: Herd,
   reported: Unsaved,
   now: Now,
-) -> Bool {
+) -> ProofOnly<Bool> {
   claim result
 
   var later = copy herd
@@ -134,11 +137,8 @@ pub fn removal_diverts_her_alone(
   // allow(lost-edit): this is a dry run, for the claim.
   _ = later.remove(sold)
   reason = reason_to_divert(session, asked, later, reported, now)
-  if asked == sold {
-    reason is not none
-  } else {
-    reason == reason_to_divert(session, asked, herd, reported, now)
-  }
+  earlier_reason = reason_to_divert(session, asked, herd, reported, now)
+  proof_only(if asked == sold { reason is not none } else { reason == earlier_reason })
 }
 
 // Removing a cow and registering her tag again is no way around a period or a doubt.
@@ -148,15 +148,15 @@ pub fn reuse_lets_no_more_milk_in(
   herd: Herd,
   reported: Unsaved,
   now: Now,
-) -> Bool {
+) -> ProofOnly<Bool> {
   claim result
 
   var later = copy herd
 
   // allow(lost-edit): this is a dry run, for the claim.
   if later.remove(tag) { _ = later.register(tag) }
-  reason_to_divert(session, tag, later, reported, now)
-    == reason_to_divert(session, tag, herd, reported, now)
+  reason = reason_to_divert(session, tag, later, reported, now)
+  proof_only(reason == reason_to_divert(session, tag, herd, reported, now))
 }
 
 // ## The terms of the claims

@@ -26,7 +26,7 @@ import ./uncertain { Uncertain, UncertainRequests }
 // Only the manager's lines add to the reports. Only they and the retries change a cow's record, and
 // a report is only forgotten by comparing it with those.
 claim never uses reports.ReportBook.add_treatment except [manager.run]
-claim never uses reports.ReportBook.add_refusal except [manager.raise_doubt]
+claim never uses reports.ReportBook.add_refused_treatment except [manager.raise_doubt]
 
 claim never uses records.register except [manager.run]
 claim never uses records.remove except [manager.run]

@@ -7,7 +7,7 @@ import server/config
 import server/listener { Connection }
 import ./cow { Cow, Treatment }
 import ./keeper { Records }
-import ./manager_protocol { Command, Refusal }
+import ./manager_protocol { Command, RequestError }
 import ./milk_book { Milkings }
 import ./names { Tag }
 import ./records
@@ -66,7 +66,7 @@ pub fn handle_connection(edit connection: Connection, tokens: config.Tokens) {
     last Connection.read_line returned received
       and received == line
       and after Connection.read_line returned _ {
-        manager_protocol.parse failed _ or run failed Refusal(_)
+        manager_protocol.parse failed _ or run failed RequestError(_)
       }
   }
 
@@ -76,13 +76,13 @@ pub fn handle_connection(edit connection: Connection, tokens: config.Tokens) {
     line = connection.read_line(max_line_size)
     reply = run(manager_protocol.parse(line)) catch e {
       match e {
-        Refusal(refusal) => {
+        RequestError(mistake) => {
           raise_doubt(line)
 
           // The client may be speaking another protocol, so its later lines mustn't run as
           // commands.
-          if refusal is :garbled { return connection.send("ERR garbled\n") }
-          "ERR {refusal.word}"
+          if mistake is :garbled { return connection.send("ERR garbled\n") }
+          "ERR {mistake.word}"
         }
         SaveFailure(failure) => "ERR {failure.word}"
       }
@@ -213,10 +213,10 @@ fn remove(tag: Tag) -> Text {
   claim if succeeds { records.remove(tag) returned true }
 
   // An unknown tag is answered without the disk, which may be broken.
-  if saved_record(tag) is none { fail Refusal.unknown_cow }
+  if saved_record(tag) is none { fail RequestError.unknown_cow }
 
   // Another manager may have removed her in the meantime.
-  if not attempt(:remove(tag), () => records.remove(tag)) { fail Refusal.unknown_cow }
+  if not attempt(:remove(tag), () => records.remove(tag)) { fail RequestError.unknown_cow }
   "OK {tag} removed"
 }
 
@@ -237,13 +237,13 @@ fn treat(tag: Tag, treatment: Treatment) -> Text {
   }
 
   // It's refused only if she isn't registered.
-  claim if fails Refusal(_) {
+  claim if fails RequestError(_) {
     Reports.add_treatment never called
       and last Records.saved returned herd
       and not herd.is_registered(tag)
   }
 
-  saved = saved_record(tag) else fail Refusal.unknown_cow
+  saved = saved_record(tag) else fail RequestError.unknown_cow
   report = Reports.add_treatment(tag, treatment, saved.doubt)
   saving.save(tag, report)
 
@@ -268,16 +268,16 @@ fn empty_tank(at: Moment) -> Text {
   // A repeat or a bad time is answered without the disk, which may be broken.
   loads = copy Records.saved().tank.loads
   if loads.last_emptied() is some(latest) and at <= latest {
-    if at < latest { fail Refusal.bad_time }
+    if at < latest { fail RequestError.bad_time }
     return describe_load(loads.open.number - 1)
   }
 
-  if at > Clock.now() { fail Refusal.bad_time }
+  if at > Clock.now() { fail RequestError.bad_time }
   saving.save_milkings()
 
   // Another manager may have emptied the tank in the meantime.
   closed = attempt(:emptied(at), () => records.empty_tank(at))
-  describe_load(closed else fail Refusal.bad_time)
+  describe_load(closed else fail RequestError.bad_time)
 }
 
 // Describes the open load if no number is given.
@@ -295,7 +295,8 @@ fn describe_load(number: Int?) -> Text {
   }
 
   herd = Records.saved()
-  load = herd.tank.loads.get(number else herd.tank.loads.open.number) else fail Refusal.unknown_load
+  load =
+    herd.tank.loads.get(number else herd.tank.loads.open.number) else fail RequestError.unknown_load
 
   // The record of milkings leaves room for large batches, but treatments may have taken it since.
   batch_size: BatchSize = if config.has_memory_for_growth(BatchSize.large.bytes) {
@@ -317,23 +318,26 @@ fn raise_doubt(line: [u8]) {
   claim last manager_protocol.treated_tag(line) returned named
     and if named is some(tag) {
       saved_record(tag) returned none
-        or (last Reports.add_refusal(tag, _) returned report and saving.save(tag, report) called)
+        or (last Reports.add_refused_treatment(tag, _) returned report
+          and saving.save(tag, report) called)
     }
 
   // It's for that cow alone, and is numbered from her record as it is now.
   claim never uses tasks except [saving.save]
-  claim before Reports.add_refusal(tag, saved) {
+  claim before Reports.add_refused_treatment(tag, saved) {
     last manager_protocol.treated_tag(line) returned some(named)
       and named == tag
       and last saved_record(tag) returned some(cow)
       and cow.doubt == saved
   }
 
-  claim before saving.save(tag, report) { last Reports.add_refusal(tag, _) returned report }
+  claim before saving.save(tag, report) {
+    last Reports.add_refused_treatment(tag, _) returned report
+  }
 
   tag = manager_protocol.treated_tag(line) else return
   saved = saved_record(tag) else return
-  report = Reports.add_refusal(tag, saved.doubt)
+  report = Reports.add_refused_treatment(tag, saved.doubt)
   saving.save(tag, report) catch e { Log.line("can't save the doubt about cow {tag}: {e}") }
 }
 

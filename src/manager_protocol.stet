@@ -5,7 +5,6 @@ import ./grammar
 import ./names { Name, Tag }
 import ./request_line
 
-// With no number, the open load.
 pub type Command =
   | register(Tag)
   | remove(Tag)
@@ -13,15 +12,15 @@ pub type Command =
   | emptied(Moment)
   | load(number: Int?)  // With no number, it's the open load.
 
-// Why a request was refused. The manager gets "ERR" and the word.
-pub table Refusal | word: Str {
-  garbled         | "garbled"
-  bad_tag         | "bad-tag"
-  bad_drug        | "bad-drug"
-  bad_time        | "bad-time"
-  bad_period      | "bad-period"
-  unknown_cow     | "unknown-cow"
-  unknown_load    | "unknown-load"
+// What's wrong with a request. The manager gets "ERR" and the word.
+pub table RequestError | word: Str {
+  garbled              | "garbled"
+  bad_tag              | "bad-tag"
+  bad_drug             | "bad-drug"
+  bad_time             | "bad-time"
+  bad_period           | "bad-period"
+  unknown_cow          | "unknown-cow"
+  unknown_load         | "unknown-load"
 }
 
 // Returns the token, or none if this isn't a LOGIN line.
@@ -30,7 +29,7 @@ pub fn parse_login(line: [u8]) -> Text? {
   token
 }
 
-pub fn parse(line: [u8]) -> Command fails Refusal {
+pub fn parse(line: [u8]) -> Command fails RequestError {
   // Every valid request is accepted, and no other.
   claim succeeds == grammar.is_command(line)
 
@@ -46,7 +45,7 @@ pub fn parse(line: [u8]) -> Command fails Refusal {
     }
   }
 
-  words = request_line.words(line) else fail Refusal.garbled
+  words = request_line.words(line) else fail RequestError.garbled
   match words {
     ["REGISTER", tag] => :register(parse_tag(tag))
     ["REMOVE", tag] => :remove(parse_tag(tag))
@@ -54,10 +53,10 @@ pub fn parse(line: [u8]) -> Command fails Refusal {
       :treat(parse_tag(tag), parse_treatment(drug, last_dose, period, first_word: last_dose))
     ["TREAT", tag, drug, last_dose, period, "from", first_dose] =>
       :treat(parse_tag(tag), parse_treatment(drug, last_dose, period, first_word: first_dose))
-    ["EMPTIED", at] => :emptied(time.parse(at) else fail Refusal.bad_time)
+    ["EMPTIED", at] => :emptied(time.parse(at) else fail RequestError.bad_time)
     ["LOAD"] => :load(none)
-    ["LOAD", number] => :load(parse_number(number) else fail Refusal.unknown_load)
-    else => fail Refusal.garbled
+    ["LOAD", number] => :load(parse_number(number) else fail RequestError.unknown_load)
+    else => fail RequestError.garbled
   }
 }
 
@@ -69,16 +68,18 @@ pub fn treated_tag(line: [u8]) -> Tag? {
   if command.equals_no_case_ascii("TREAT") { names.parse_tag(tag) } else { none }
 }
 
-fn parse_tag(word: Str) -> Tag fails Refusal { names.parse_tag(word) else fail Refusal.bad_tag }
+fn parse_tag(word: Str) -> Tag fails RequestError {
+  names.parse_tag(word) else fail RequestError.bad_tag
+}
 
 fn parse_treatment(drug_word: Str, last_word: Str, period_word: Str, first_word: Str) -> Treatment
-    fails Refusal {
-  drug = Name.of(drug_word) else fail Refusal.bad_drug
-  last_dose = time.parse(last_word) else fail Refusal.bad_time
-  withdrawal = parse_period(period_word) else fail Refusal.bad_period
-  if not cow.is_valid_period(last_dose, withdrawal) { fail Refusal.bad_period }
-  first_dose = time.parse(first_word) else fail Refusal.bad_time
-  if first_dose > last_dose { fail Refusal.bad_time }
+    fails RequestError {
+  drug = Name.of(drug_word) else fail RequestError.bad_drug
+  last_dose = time.parse(last_word) else fail RequestError.bad_time
+  withdrawal = parse_period(period_word) else fail RequestError.bad_period
+  if not cow.is_valid_period(last_dose, withdrawal) { fail RequestError.bad_period }
+  first_dose = time.parse(first_word) else fail RequestError.bad_time
+  if first_dose > last_dose { fail RequestError.bad_time }
   Treatment { drug, last_dose, withdrawal, course: last_dose - first_dose }
 }
 

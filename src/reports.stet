@@ -1,11 +1,11 @@
 // What the manager has reported that isn't known to be on disk. A cow has had her drug even if the
 // disk is slow or full, so stalls divert her milk from the moment that it's reported, and it stays
-// here until it has been saved. Only registered cows are listed.
+// here until it has been saved, even if she's removed meanwhile.
 import ./cow { Cow, Report, Treatment }
 import ./doubt { Doubt }
 import ./names { Tag }
 
-pub shared port Reports = ReportBook { add_treatment, add_refusal, forget_saved, unsaved }
+pub shared port Reports = ReportBook { add_treatment, add_refused_treatment, forget_saved, unsaved }
 
 pub type Unsaved = Map<Tag, Report>
 
@@ -44,7 +44,7 @@ pub fn ReportBook.add_treatment(edit self, tag: Tag, treatment: Treatment, saved
 }
 
 // Like `add_treatment`, for a TREAT that was refused.
-pub fn ReportBook.add_refusal(edit self, tag: Tag, saved: Doubt) -> Report {
+pub fn ReportBook.add_refused_treatment(edit self, tag: Tag, saved: Doubt) -> Report {
   // No treatment so far corrects it, whether that has been saved or is still to be.
   spec had = (old self).report_of(tag)
   claim result.doubt.refused == (old self).refusals_of(tag, saved) + 1

@@ -38,7 +38,7 @@ test "in whatever order the saves end, a doubt is ended only by a later treatmen
   for event in events {
     match event {
       :refusal => {
-        reports.push(book.add_refusal("12", saved.doubt))
+        reports.push(book.add_refused_treatment("12", saved.doubt))
         lines_up_to_refusal = reports.size
       }
       :treatment => reports.push(book.add_treatment("12", short, saved.doubt))
