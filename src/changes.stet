@@ -1,9 +1,9 @@
 // The changes that can be made to the records. They're data, so that another core can be sent them.
-import ./cow { Report }
 import ./herd { Herd }
 import ./losses { Losses }
 import ./milk_log { Milking }
 import ./names { Tag }
+import ./tag_record { Report }
 import ./tank { Tank }
 
 pub type Change =
@@ -22,7 +22,7 @@ pub fn Change.apply(self, edit herd: Herd) -> Outcome {
   // The records get only what the change says.
   claim before Herd.register(_, tag) { self is :register(named, _) and named == tag }
   claim before Herd.remove(_, tag) { self == :remove(tag) }
-  claim before Herd.record(_, tag, report) { self == :report(tag, report) }
+  claim before Herd.add_report(_, tag, report) { self == :report(tag, report) }
   claim before Tank.empty(_, at) { self == :empty(at) }
   claim before Tank.record { self is :milkings(_, _) }
   claim before Tank.mark_stopped { self is :stop }
@@ -35,7 +35,7 @@ pub fn Change.apply(self, edit herd: Herd) -> Outcome {
     :report(tag, report) => result is :overtaken
       or (herd.cows.row(tag) is some(saved)
         and saved.includes(report)
-        and Herd.record(_, tag, report) returned true)
+        and Herd.add_report(_, tag, report) returned true)
     :milkings(_, _) | :empty(_) | :stop | :nothing => true
   }
 
@@ -45,7 +45,7 @@ pub fn Change.apply(self, edit herd: Herd) -> Outcome {
       if herd.register(tag) { :done } else { :already_done }
     }
     :remove(tag) => if herd.remove(tag) { :done } else { :overtaken }
-    :report(tag, report) => if herd.record(tag, report) { :done } else { :overtaken }
+    :report(tag, report) => if herd.add_report(tag, report) { :done } else { :overtaken }
     :milkings(milkings, losses) => {
       herd.tank.record(milkings, losses)
       :done

@@ -1,7 +1,7 @@
 // What the lines of the protocol mean, as the claims see them. This is written from README.md, and
 // calls none of the parsers' code, so that a slip there can't change what's claimed.
 import time
-import ./cow { Treatment }
+import ./treatments { Treatment }
 
 // Returns a line's words, or none of them if it has a control character other than a tab.
 pub spec fn words(line: [u8]) -> List<List<u8>> {

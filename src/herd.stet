@@ -1,12 +1,16 @@
 // The saved records of the herd.
 import server/saved_state
 import server/store
-import ./cow { Cow, Report }
 import ./milk_book { Backlog }
 import ./names { Tag }
+import ./tag_record { Report, TagRecord }
 import ./tank { Tank }
 
-pub type Herd { pub readonly cows: store.Table<Tag, Cow> = store.Table(), pub tank: Tank = Tank() }
+// `cows` has a row for each tag that was ever registered. The table is saved under that name.
+pub type Herd {
+  pub readonly cows: store.Table<Tag, TagRecord> = store.Table(),
+  pub tank: Tank = Tank(),
+}
 
 pub Herd is store.Tables
 
@@ -24,8 +28,8 @@ pub Herd is saved_state.Stored {
   // This runs after every change, and nothing is saved if a rule is broken.
   fn rules(before: Herd, after: Herd, edit tx: saved_state.Tx) {
     keeps_records = after.cows.all_changes(before.cows, (_, earlier, later) => {
-      old_cow = earlier else return true
-      later is some(new_cow) and new_cow.keeps_records_of(old_cow)
+      old_record = earlier else return true
+      later is some(new_record) and new_record.keeps_records_of(old_record)
     })
 
     kept = tx.keeps_rule("no cow's record or treatment is ever erased or changed", keeps_records)
@@ -60,8 +64,8 @@ pub fn Herd.backlog_at_start(self, now: Moment) -> Backlog {
   backlog
 }
 
-// Returns the cow who wears this tag, or none if it isn't registered.
-pub fn Herd.wearer(self, tag: Tag) -> Cow? {
+// Returns none if no cow wears this tag now.
+pub fn Herd.registered_record(self, tag: Tag) -> TagRecord? {
   claim identical(result, if @is_registered(tag) { @cows.row(tag) } else { none })
 
   found = try @cows.get(tag)
@@ -93,9 +97,12 @@ pub fn Herd.register(edit self, tag: Tag) -> Bool {
 
   claim identical(@tank, old @tank)
 
-  if @wearer(tag) is not none { return false }
+  if @registered_record(tag) is not none { return false }
   milkings = @tank.log.count
-  if not @cows.update(tag, removed => removed.hand_over(milkings)) { @cows.insert(tag, Cow()) }
+  if not @cows.update(tag, removed => removed.hand_over(milkings)) {
+    @cows.insert(tag, TagRecord())
+  }
+
   true
 }
 
@@ -106,13 +113,13 @@ pub fn Herd.remove(edit self, tag: Tag) -> Bool {
   claim identical(@tank, old @tank)
   claim result or identical(self, old self)
 
-  if @wearer(tag) is none { return false }
+  if @registered_record(tag) is none { return false }
   @cows.update(tag, sold => sold.remove())
 }
 
 // Returns false, and changes nothing, if the tag has never been registered. A report that was on
 // its way when she was removed is still recorded.
-pub fn Herd.record(edit self, tag: Tag, report: Report) -> Bool {
+pub fn Herd.add_report(edit self, tag: Tag, report: Report) -> Bool {
   claim result == (old @cows).has(tag)
   claim if result { @cows.row(tag) is some(treated) and treated.includes(report) }
 
@@ -123,5 +130,5 @@ pub fn Herd.record(edit self, tag: Tag, report: Report) -> Bool {
     none => not @cows.has(tag)
   }
 
-  @cows.update(tag, treated => treated.record(report))
+  @cows.update(tag, treated => treated.add_report(report))
 }

@@ -1,12 +1,12 @@
 // Decides what a stall is told. Nothing here waits or uses a port.
 import ./clocks { Now }
-import ./cow { Treatment }
 import ./grammar { asks_about, is_garbled, is_hello, is_ping }
 import ./herd { Herd }
 import ./names { Tag }
 import ./reports { Unsaved }
 import ./session { Session }
 import ./stall_protocol { Reason, Reply }
+import ./treatments { Treatment }
 
 // Answers one line from a stall. `session` is none until the stall has opened one.
 pub fn respond(
@@ -100,20 +100,20 @@ fn reason_to_divert(
   open = session else return :no_session
   if not open.is_live(now.monotonic) { return :session_expired }
 
-  cow = herd.wearer(tag) else return :unknown_cow
+  record = herd.registered_record(tag) else return :unknown_cow
 
   // A reported period that outlasts her saved ones is missing from the disk. That's said first,
   // since it decides when she's clear, and a restart would forget it.
   if reported.get(tag) is some(report)
       and report.treatments.map(treatment => treatment.ends()).max() is some(end)
       and end > min(now.date, now.counted_date)
-      and cow.treatments.all(saved => saved.ends() < end) {
+      and record.treatments.all(saved => saved.ends() < end) {
     return :unsaved_treatment
   }
 
-  if reports.is_in_doubt(reported, tag, cow.doubt) { return :refused_treatment }
-  if cow.withheld_until(now.date) is some(until) { return :withheld(until) }
-  if cow.withheld_until(now.counted_date) is not none { return :clock_jumped }
+  if reports.is_in_doubt(reported, tag, record.doubt) { return :refused_treatment }
+  if record.withheld_until(now.date) is some(until) { return :withheld(until) }
+  if record.withheld_until(now.counted_date) is not none { return :clock_jumped }
 
   none
 }
@@ -177,7 +177,8 @@ spec fn is_clear(herd: Herd, reported: Unsaved, tag: Tag, now: Now) -> Bool {
 pub spec fn is_in_doubt(herd: Herd, reported: Unsaved, tag: Tag) -> Bool {
   unsaved_refusal = if reported.get(tag) is some(report) { report.doubt.refused } else { 0 }
 
-  herd.cows.row(tag) is some(cow) and cow.doubt.corrected < max(cow.doubt.refused, unsaved_refusal)
+  herd.cows.row(tag) is some(record)
+    and record.doubt.corrected < max(record.doubt.refused, unsaved_refusal)
 }
 
 // She's registered, and every one of her withdrawal periods has ended by this time, whether it was
@@ -190,9 +191,9 @@ spec fn is_clear_at(herd: Herd, reported: Unsaved, tag: Tag, micros: Int) -> Boo
   }
 
   reports_have_ended
-    and herd.cows.row(tag) is some(cow)
-    and not cow.is_removed
-    and have_ended(cow.treatments, micros)
+    and herd.cows.row(tag) is some(record)
+    and not record.is_removed
+    and have_ended(record.treatments, micros)
 }
 
 spec fn have_ended(treatments: [Treatment], micros: Int) -> Bool {

@@ -61,7 +61,7 @@ claim never uses keeper.save except [keeper.run]
 claim never uses keeper.Snapshot.publish except [keeper.save]
 claim never uses herd.Herd.register except [changes.Change.apply]
 claim never uses herd.Herd.remove except [changes.Change.apply]
-claim never uses herd.Herd.record except [changes.Change.apply]
+claim never uses herd.Herd.add_report except [changes.Change.apply]
 claim never uses tank.Tank.mark_stopped except [changes.Change.apply]
 claim never uses tank.Tank.empty except [changes.Change.apply]
 

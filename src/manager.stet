@@ -5,7 +5,6 @@ import time
 import server/auth_throttle
 import server/config
 import server/listener { Connection }
-import ./cow { Cow, Treatment }
 import ./keeper { Records }
 import ./manager_protocol { Command, RequestError }
 import ./milk_book { Milkings }
@@ -13,6 +12,8 @@ import ./names { Tag }
 import ./records
 import ./reports { Reports }
 import ./saving
+import ./tag_record { TagRecord }
+import ./treatments { Treatment }
 import ./uncertain { Uncertain }
 import ./verdict { BatchSize }
 
@@ -201,7 +202,7 @@ fn register(tag: Tag) -> Text {
 fn settle_removal(tag: Tag) -> Int {
   // If she's removed between these two reads, the count is out of date, and the caller tries again.
   removals = Records.saved().removals(tag)
-  if Records.saved().cows.read(tag, cow => cow.is_removed) == true {
+  if Records.saved().cows.read(tag, record => record.is_removed) == true {
     saving.save_reported(tag)
     saving.save_milkings()
   }
@@ -213,7 +214,7 @@ fn remove(tag: Tag) -> Text {
   claim if succeeds { records.remove(tag) returned true }
 
   // An unknown tag is answered without the disk, which may be broken.
-  if saved_record(tag) is none { fail RequestError.unknown_cow }
+  if registered_record(tag) is none { fail RequestError.unknown_cow }
 
   // Another manager may have removed her in the meantime.
   if not attempt(:remove(tag), () => records.remove(tag)) { fail RequestError.unknown_cow }
@@ -233,7 +234,7 @@ fn treat(tag: Tag, treatment: Treatment) -> Text {
   // It's numbered from her record as it is now, with no wait in which a report could be forgotten.
   claim never uses tasks except [saving.save]
   claim before Reports.add_treatment(_, _, saved) {
-    last saved_record(tag) returned some(cow) and cow.doubt == saved
+    last registered_record(tag) returned some(record) and record.doubt == saved
   }
 
   // It's refused only if she isn't registered.
@@ -243,7 +244,7 @@ fn treat(tag: Tag, treatment: Treatment) -> Text {
       and not herd.is_registered(tag)
   }
 
-  saved = saved_record(tag) else fail RequestError.unknown_cow
+  saved = registered_record(tag) else fail RequestError.unknown_cow
   report = Reports.add_treatment(tag, treatment, saved.doubt)
   saving.save(tag, report)
 
@@ -317,7 +318,7 @@ fn raise_doubt(line: [u8]) {
   // A save of the refusal has been tried, unless the line isn't a TREAT for a registered cow.
   claim last manager_protocol.treated_tag(line) returned named
     and if named is some(tag) {
-      saved_record(tag) returned none
+      registered_record(tag) returned none
         or (last Reports.add_refused_treatment(tag, _) returned report
           and saving.save(tag, report) called)
     }
@@ -327,8 +328,8 @@ fn raise_doubt(line: [u8]) {
   claim before Reports.add_refused_treatment(tag, saved) {
     last manager_protocol.treated_tag(line) returned some(named)
       and named == tag
-      and last saved_record(tag) returned some(cow)
-      and cow.doubt == saved
+      and last registered_record(tag) returned some(record)
+      and record.doubt == saved
   }
 
   claim before saving.save(tag, report) {
@@ -336,15 +337,15 @@ fn raise_doubt(line: [u8]) {
   }
 
   tag = manager_protocol.treated_tag(line) else return
-  saved = saved_record(tag) else return
+  saved = registered_record(tag) else return
   report = Reports.add_refused_treatment(tag, saved.doubt)
   saving.save(tag, report) catch e { Log.line("can't save the doubt about cow {tag}: {e}") }
 }
 
 // Returns none if she isn't registered.
-fn saved_record(tag: Tag) -> Cow? {
+fn registered_record(tag: Tag) -> TagRecord? {
   claim last Records.saved returned herd
     and result == if herd.is_registered(tag) { herd.cows.row(tag) } else { none }
 
-  Records.saved().wearer(tag)
+  Records.saved().registered_record(tag)
 }

@@ -1,9 +1,9 @@
 // Reads the herd manager's requests.
 import time
-import ./cow { Treatment }
 import ./grammar
 import ./names { Name, Tag }
 import ./request_line
+import ./treatments { Treatment }
 
 pub type Command =
   | register(Tag)
@@ -77,7 +77,7 @@ fn parse_treatment(drug_word: Str, last_word: Str, period_word: Str, first_word:
   drug = Name.of(drug_word) else fail RequestError.bad_drug
   last_dose = time.parse(last_word) else fail RequestError.bad_time
   withdrawal = parse_period(period_word) else fail RequestError.bad_period
-  if not cow.is_valid_period(last_dose, withdrawal) { fail RequestError.bad_period }
+  if not treatments.is_valid_period(last_dose, withdrawal) { fail RequestError.bad_period }
   first_dose = time.parse(first_word) else fail RequestError.bad_time
   if first_dose > last_dose { fail RequestError.bad_time }
   Treatment { drug, last_dose, withdrawal, course: last_dose - first_dose }

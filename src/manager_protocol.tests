@@ -1,3 +1,5 @@
+import ./treatments { Treatment }
+
 expect parse("REGISTER uk12") == :register("UK12")
 expect parse("REGISTER 12?") fails :bad_tag
 expect parse(each("", "REGISTER", "REGISTER 1 2", "register 12", "TREAT 12 a 4d")) fails :garbled

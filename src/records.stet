@@ -1,11 +1,11 @@
 // Has the keeper change the records. Each call returns once its change is on disk.
 import server/mailbox
 import ./changes { Change, Outcome }
-import ./cow { Report }
 import ./keeper { Changes, Receipt }
 import ./losses { Losses }
 import ./milk_log { Milking }
 import ./names { Tag }
+import ./tag_record { Report }
 
 // Returns whether she's new, or none if the tag hasn't been removed just this many times.
 pub fn register(tag: Tag, removals: Int) -> Bool? {

@@ -1,9 +1,10 @@
 // What the manager has reported that isn't known to be on disk. A cow has had her drug even if the
 // disk is slow or full, so stalls divert her milk from the moment that it's reported, and it stays
 // here until it has been saved, even if she's removed meanwhile.
-import ./cow { Cow, Report, Treatment }
 import ./doubt { Doubt }
 import ./names { Tag }
+import ./tag_record { Report, TagRecord }
+import ./treatments { Treatment }
 
 pub shared port Reports = ReportBook { add_treatment, add_refused_treatment, forget_saved, unsaved }
 
@@ -62,7 +63,7 @@ pub fn ReportBook.add_refused_treatment(edit self, tag: Tag, saved: Doubt) -> Re
 }
 
 // `saved` is her record on disk. Whatever was reported during the save stays.
-pub fn ReportBook.forget_saved(edit self, tag: Tag, saved: Cow) {
+pub fn ReportBook.forget_saved(edit self, tag: Tag, saved: TagRecord) {
   // Exactly what isn't on disk is left.
   claim every treatment in (old self).report_of(tag).treatments {
     @report_of(tag).treatments.has(treatment) or saved.treatments.has(treatment)

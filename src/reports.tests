@@ -1,9 +1,11 @@
+import ./treatments { Treatment }
+
 const short = Treatment { drug: "drug", last_dose: Moment.epoch(), withdrawal: 1h }
 const long = Treatment { ..short, withdrawal: 2h }
 
-fn cow_with(treatments: [Treatment]) -> Cow {
-  var saved = Cow()
-  saved.record(Report { treatments })
+fn record_with(treatments: [Treatment]) -> TagRecord {
+  var saved = TagRecord()
+  saved.add_report(Report { treatments })
   saved
 }
 
@@ -21,9 +23,9 @@ test "the book keeps each cow's treatments, in whatever order they're reported" 
 test "a treatment that's reported during another's save stays until it's saved too" {
   var book = ReportBook()
   for treatment in [short, long] { _ = book.add_treatment("12", treatment, Doubt {}) }
-  book.forget_saved("12", cow_with([short]))
+  book.forget_saved("12", record_with([short]))
   expect book.unsaved().get("12") == Report { treatments: [long] }
-  book.forget_saved("12", cow_with([short, long]))
+  book.forget_saved("12", record_with([short, long]))
   expect book.unsaved().is_empty()
 }
 
@@ -33,7 +35,7 @@ type Event = refusal | treatment | save(which: u8)
 test "in whatever order the saves end, a doubt is ended only by a later treatment" (
   events: List<Event>,
 ) {
-  var book = ReportBook(), saved = Cow(), reports = List<Report>()
+  var book = ReportBook(), saved = TagRecord(), reports = List<Report>()
   var lines_up_to_refusal = 0, lines_saved = 0
   for event in events {
     match event {
@@ -45,7 +47,7 @@ test "in whatever order the saves end, a doubt is ended only by a later treatmen
       :save(which) => {
         if reports.is_empty() { continue }
         index = Int(which) % reports.size
-        saved.record(reports[index])
+        saved.add_report(reports[index])
         book.forget_saved("12", saved)
         lines_saved = max(lines_saved, index + 1)
       }

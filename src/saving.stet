@@ -1,12 +1,12 @@
 // Moves what the manager has reported, and the milkings, to the disk, and keeps trying if that
 // fails.
 import tasks
-import ./cow { Report }
 import ./keeper { Records }
 import ./milk_book { Milkings }
 import ./names { Tag }
 import ./records
 import ./reports { Reports }
+import ./tag_record { Report }
 import ./uncertain { Uncertain }
 
 const retry_interval = 1s
@@ -120,8 +120,8 @@ fn try_reports_again() {
 // Returns once all that was reported of this cow before the call is on disk.
 pub fn save_reported(tag: Tag) {
   // Only what's waiting in the book is saved, and for the cow that it was reported of.
-  claim before save(cow, report) {
-    cow == tag and last Reports.unsaved returned unsaved and unsaved.get(tag) == report
+  claim before save(named, report) {
+    named == tag and last Reports.unsaved returned unsaved and unsaved.get(tag) == report
   }
 
   forget_saved(tag)  // A repeat whose save failed may be on disk already.
@@ -131,8 +131,8 @@ pub fn save_reported(tag: Tag) {
 
 fn forget_saved(tag: Tag) {
   // The book is only cleared by her own record, as the store has synced it.
-  claim before Reports.forget_saved(cow, saved) {
-    cow == tag and last Records.saved returned herd and herd.cows.row(tag) == saved
+  claim before Reports.forget_saved(named, saved) {
+    named == tag and last Records.saved returned herd and herd.cows.row(tag) == saved
   }
 
   saved = Records.saved().cows.get(tag) else panic("a cow's record is never erased")

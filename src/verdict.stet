@@ -1,15 +1,16 @@
 // Decides whether a load is fit to collect. Nothing here waits or uses a port. The record may have
 // all but filled the memory, so its milkings are looked at a few at a time.
-import ./cow { Cow, Report, Treatment }
 import ./herd { Herd }
-import ./loads { Load }
 import ./interlock { is_in_doubt }
+import ./loads { Load }
 import ./losses { Losses }
 import ./milk_book { Backlog }
 import ./milk_log { Milking, MilkLog }
 import ./names { Tag }
 import ./reports { Unsaved }
+import ./tag_record { Report, TagRecord }
 import ./tank { Tank }
+import ./treatments { Treatment }
 
 // How large a batch of milkings may get. Each of its cows is looked up once, so small ones are
 // slow.
@@ -247,26 +248,26 @@ fn harm_of(herd: Herd, reported: Unsaved, tag: Tag, stamps: [Stamp]) -> Harm {
   claim (result is :spoiled) == any_treated(herd, reported, tag, stamps)
   claim result is :spoiled or (result is :suspect) == any_suspected(herd, reported, tag, stamps)
 
-  cow = herd.cows.get(tag) else panic("a cow's record is never erased")
-  if not cow.treatments.is_empty() or reported.has(tag) {
+  record = herd.cows.get(tag) else panic("a cow's record is never erased")
+  if not record.treatments.is_empty() or reported.has(tag) {
     report = reported.get(tag) else Report {}
     in_order = stamps.sorted_by(stamp => stamp.at)  // The date may have been set back.
-    if any_covers(cow.treatments, 0, in_order) or any_covers(report.treatments, 0, in_order) {
-      is_her_own = saved_covers_any(cow, in_order)
-        or any_covers(report.treatments, cow.first_milking(), in_order)
+    if any_covers(record.treatments, 0, in_order) or any_covers(report.treatments, 0, in_order) {
+      is_her_own = saved_covers_any(record, in_order)
+        or any_covers(report.treatments, record.first_milking(), in_order)
       return if is_her_own { :spoiled } else { :suspect }
     }
   }
 
-  if has_doubted(cow, reported, tag, stamps) { :suspect } else { :harmless }
+  if has_doubted(record, reported, tag, stamps) { :suspect } else { :harmless }
 }
 
-fn saved_covers_any(cow: Cow, in_order: [Stamp]) -> Bool {
+fn saved_covers_any(record: TagRecord, in_order: [Stamp]) -> Bool {
   proved require is_in_order(in_order)
-  claim result == any stamp in in_order { is_inside_saved(cow, stamp) }
+  claim result == any stamp in in_order { is_inside_saved(record, stamp) }
 
-  for i, treatment in cow.treatments {
-    if covers_any(treatment, cow.first_milking_for(i), in_order) { return true }
+  for i, treatment in record.treatments {
+    if covers_any(treatment, record.first_milking_for(i), in_order) { return true }
   }
 
   false
@@ -298,12 +299,12 @@ fn covers_any(treatment: Treatment, first_milking: Size, in_order: [Stamp]) -> B
 }
 
 // Returns whether any of these milkings is of a cow who's in doubt, or was left in it.
-fn has_doubted(cow: Cow, reported: Unsaved, tag: Tag, stamps: [Stamp]) -> Bool {
-  first_milking = cow.first_milking()
-  cow.predecessors.any(
+fn has_doubted(record: TagRecord, reported: Unsaved, tag: Tag, stamps: [Stamp]) -> Bool {
+  first_milking = record.first_milking()
+  record.predecessors.any(
     former => former.was_in_doubt and stamps.any(stamp => former.gave(stamp.number))
   )
-    or (reports.is_in_doubt(reported, tag, cow.doubt)
+    or (reports.is_in_doubt(reported, tag, record.doubt)
       and stamps.any(stamp => stamp.number >= first_milking))
 }
 
@@ -497,8 +498,8 @@ spec fn is_inside(treatment: Treatment, at: Moment) -> Bool {
 
 // The moment is inside a treatment that was typed for this tag, whoever wore it then.
 spec fn is_inside_any(herd: Herd, reported: Unsaved, tag: Tag, at: Moment) -> Bool {
-  cow = herd.cows.row(tag) else return false
-  (any treatment in cow.treatments { is_inside(treatment, at) })
+  record = herd.cows.row(tag) else return false
+  (any treatment in record.treatments { is_inside(treatment, at) })
     or (reported.get(tag) is some(report)
       and any treatment in report.treatments { is_inside(treatment, at) })
 }
@@ -506,25 +507,25 @@ spec fn is_inside_any(herd: Herd, reported: Unsaved, tag: Tag, at: Moment) -> Bo
 // The milking is inside a treatment, whether that was saved or only reported. One doesn't count if
 // the tag passed to another cow after the milking and before the treatment was typed.
 spec fn is_treated(herd: Herd, reported: Unsaved, tag: Tag, stamp: Stamp) -> Bool {
-  cow = herd.cows.row(tag) else return false
-  is_inside_saved(cow, stamp)
-    or (reported.get(tag) is some(report) and is_inside_reported(cow, report, stamp))
+  record = herd.cows.row(tag) else return false
+  is_inside_saved(record, stamp)
+    or (reported.get(tag) is some(report) and is_inside_reported(record, report, stamp))
 }
 
-spec fn is_inside_saved(cow: Cow, stamp: Stamp) -> Bool {
-  any i in 0..cow.treatments.size { is_inside_saved_at(cow, i, stamp) }
+spec fn is_inside_saved(record: TagRecord, stamp: Stamp) -> Bool {
+  any i in 0..record.treatments.size { is_inside_saved_at(record, i, stamp) }
 }
 
-spec fn is_inside_saved_at(cow: Cow, index: Int, stamp: Stamp) -> Bool {
-  cow.treatments.get(index) is some(treatment)
+spec fn is_inside_saved_at(record: TagRecord, index: Int, stamp: Stamp) -> Bool {
+  record.treatments.get(index) is some(treatment)
     and is_inside(treatment, stamp.at)
-    and not any former in cow.predecessors {
+    and not any former in record.predecessors {
       stamp.number < former.end_milking and former.treatments <= index
     }
 }
 
-spec fn is_inside_reported(cow: Cow, report: Report, stamp: Stamp) -> Bool {
-  is_by_latest(cow, stamp.number)
+spec fn is_inside_reported(record: TagRecord, report: Report, stamp: Stamp) -> Bool {
+  is_by_latest(record, stamp.number)
     and any treatment in report.treatments { is_inside(treatment, stamp.at) }
 }
 
@@ -534,9 +535,9 @@ spec fn is_suspected(herd: Herd, reported: Unsaved, tag: Tag, stamp: Stamp) -> B
 
 // The cow who gave the milking with this number is in doubt, or was when her tag was passed on.
 spec fn is_doubted(herd: Herd, reported: Unsaved, tag: Tag, number: Int) -> Bool {
-  cow = herd.cows.row(tag) else return false
-  (is_by_latest(cow, number) and is_in_doubt(herd, reported, tag))
-    or any former in cow.predecessors {
+  record = herd.cows.row(tag) else return false
+  (is_by_latest(record, number) and is_in_doubt(herd, reported, tag))
+    or any former in record.predecessors {
       former.was_in_doubt and former.first_milking <= number < former.end_milking
     }
 }
@@ -550,8 +551,8 @@ spec fn is_judged_alike(a: Herd, b: Herd, reported: Unsaved, milking: Milking) -
 }
 
 // The tag hasn't been passed on since the milking with this number.
-spec fn is_by_latest(cow: Cow, number: Int) -> Bool {
-  every former in cow.predecessors { former.end_milking <= number }
+spec fn is_by_latest(record: TagRecord, number: Int) -> Bool {
+  every former in record.predecessors { former.end_milking <= number }
 }
 
 spec fn is_in_order(stamps: [Stamp]) -> Bool {

@@ -1,6 +1,7 @@
 import tasks
-import ./cow { Report }
 import ./losses { Losses }
+import ./tag_record { Report }
+import ./treatments { Treatment }
 
 const five = Moment.epoch() + 5h
 
@@ -22,7 +23,7 @@ test "a treatment spoils from the very microsecond of its first dose, until that
   var herd = Herd(), reported = Unsaved(), backlog = Backlog { count: 3 }
   expect herd.register("12")
   report = Report { treatments: [treatment] }
-  if each(true, false) { expect herd.record("12", report) } else { reported["12"] = report }
+  if each(true, false) { expect herd.add_report("12", report) } else { reported["12"] = report }
 
   // The date is set back twice.
   times = [five + 9h, five, five - 9h]
@@ -41,7 +42,7 @@ test "a milking at the very time of an emptying is in the next load" {
     Losses(),
   )
   expect herd.tank.empty(five) == 1
-  expect herd.record("12", Report { treatments: [course(five, five, 1h)] })
+  expect herd.add_report("12", Report { treatments: [course(five, five, 1h)] })
   expect herd.tank.loads.kept()
       .map(load => judge(load, herd, Unsaved(), Backlog { count: 2 }).words())
     == ["cows 1 clear", "cows 1 spoiled 12"]
@@ -76,7 +77,7 @@ test "a load is judged in little memory, however many milkings and cows it has" 
   treatment = course(five, five, 1h)
   var herd = Herd(), backlog = Backlog { count: many_milkings }
   for tag in tags { expect herd.register(tag) }
-  expect herd.record("0", Report { treatments: [treatment] })
+  expect herd.add_report("0", Report { treatments: [treatment] })
   milkings = List.filled_by(many_milkings, number => Milking {
     number,
     tag: tags[number % tags.size],

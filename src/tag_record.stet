@@ -1,33 +1,7 @@
-// One cow's treatments, and how long they keep her milk out of the tank.
+// What's known of one tag, over all of the cows who have worn it.
 import server/store
 import ./doubt { Doubt }
-import ./names { Name }
-
-// The end of the year 9999, which is the last time that a reply can show.
-const latest_end = Moment.from_seconds(253_402_300_799)
-
-pub data Treatment {
-  drug: Name,
-  last_dose: Moment,
-  withdrawal: Duration,
-  course: Duration = 0s,  // How long before the last dose the first one was.
-} where is_valid_period(last_dose, withdrawal) and course >= 0s
-
-pub fn is_valid_period(last_dose: Moment, withdrawal: Duration) -> Bool {
-  withdrawal >= 0s and last_dose + withdrawal <= latest_end
-}
-
-// The first moment at which this treatment no longer keeps milk out.
-pub fn Treatment.ends(self) -> Moment {
-  claim result.micros() == @last_dose.micros() + @withdrawal.micros()
-
-  @last_dose + @withdrawal
-}
-
-pub fn Treatment.first_dose(self) -> Moment { @last_dose - @course }
-
-// Returns whether milk that's taken at this moment is spoiled by this treatment.
-pub fn Treatment.covers(self, at: Moment) -> Bool { @first_dose() <= at < @ends() }
+import ./treatments { Treatment }
 
 // What the manager has said of a cow, on its way to her record.
 pub data Report { treatments: List<Treatment> = [], doubt: Doubt = Doubt {} }
@@ -43,23 +17,24 @@ pub data FormerCow {
 
 pub fn FormerCow.gave(self, milking: Size) -> Bool { @first_milking <= milking < @end_milking }
 
-// Her record outlasts her removal, since her milk may still be in a load. It then passes to the
-// next cow to wear her tag, who for all that the server knows is the same animal.
-pub type Cow {
+// A record outlasts its cow's removal, since her milk may still be in a load. It then passes to the
+// next cow to wear the tag, who for all that the server knows is the same animal. So the treatments
+// are those of all of its cows, and "she" below is the latest.
+pub type TagRecord {
   pub readonly treatments: List<Treatment> = [],
   pub readonly doubt: Doubt = Doubt {},
   pub readonly is_removed: Bool = false,
-  pub readonly predecessors: List<FormerCow> = [],  // Those who wore her tag, the earliest first.
+  pub readonly predecessors: List<FormerCow> = [],  // The tag's earlier cows, the earliest first.
 }
 
-pub Cow is store.Row
+pub TagRecord is store.Row
 
-pub fn Cow.new() -> Cow { Cow {} }
+pub fn TagRecord.new() -> TagRecord { TagRecord {} }
 
-pub fn Cow.remove(edit self) { @is_removed = true }
+pub fn TagRecord.remove(edit self) { @is_removed = true }
 
 // Passes a removed cow's record to the tag's next cow. `milkings` is how many there have ever been.
-pub fn Cow.hand_over(edit self, milkings: Size) {
+pub fn TagRecord.hand_over(edit self, milkings: Size) {
   claim @follows(old self, milkings)
 
   former = FormerCow {
@@ -74,7 +49,7 @@ pub fn Cow.hand_over(edit self, milkings: Size) {
 }
 
 // She has the sold cow's treatments and doubt, and that cow is her latest predecessor.
-pub spec fn Cow.follows(self, sold: Cow, milkings: Int) -> Bool {
+pub spec fn TagRecord.follows(self, sold: TagRecord, milkings: Int) -> Bool {
   @treatments == sold.treatments
     and @doubt == sold.doubt
     and @predecessors.last() is some(former)
@@ -84,12 +59,12 @@ pub spec fn Cow.follows(self, sold: Cow, milkings: Int) -> Bool {
 }
 
 // Returns the lowest number that a milking of hers can have.
-pub fn Cow.first_milking(self) -> Size {
+pub fn TagRecord.first_milking(self) -> Size {
   @predecessors.map(former => former.end_milking).max() else 0
 }
 
 // The same, for the cow who was given the treatment at this index.
-pub fn Cow.first_milking_for(self, index: Size) -> Size {
+pub fn TagRecord.first_milking_for(self, index: Size) -> Size {
   claim every former in @predecessors {
     if former.treatments <= index { former.end_milking <= result }
   }
@@ -107,7 +82,7 @@ pub fn Cow.first_milking_for(self, index: Size) -> Size {
 
 // A treatment that's sent twice is kept once, so a manager who got no reply can send it again.
 // One with another first dose is kept beside it, so a repeat can widen it but never narrow it.
-pub fn Cow.record(edit self, report: Report) {
+pub fn TagRecord.add_report(edit self, report: Report) {
   claim @includes(report)
   claim @keeps_records_of(old self)
   claim @has_only_gained(old self, report)
@@ -116,7 +91,7 @@ pub fn Cow.record(edit self, report: Report) {
   @doubt = @doubt.merged(report.doubt)
 }
 
-pub spec fn Cow.includes(self, report: Report) -> Bool {
+pub spec fn TagRecord.includes(self, report: Report) -> Bool {
   @doubt.refused >= report.doubt.refused
     and @doubt.corrected >= report.doubt.corrected
     and every treatment in report.treatments { @treatments.has(treatment) }
@@ -124,7 +99,7 @@ pub spec fn Cow.includes(self, report: Report) -> Bool {
 
 // She has the treatments that she had earlier, then one copy of each new one, and no other. Her
 // doubt has moved no further than the report says.
-pub spec fn Cow.has_only_gained(self, earlier: Cow, report: Report) -> Bool {
+pub spec fn TagRecord.has_only_gained(self, earlier: TagRecord, report: Report) -> Bool {
   @doubt == earlier.doubt.merged(report.doubt)
     and @is_removed == earlier.is_removed
     and @predecessors == earlier.predecessors
@@ -136,7 +111,7 @@ pub spec fn Cow.has_only_gained(self, earlier: Cow, report: Report) -> Bool {
 
 // Returns whether she still has each treatment and predecessor that she had earlier, unchanged, and
 // each refusal.
-pub fn Cow.keeps_records_of(self, earlier: Cow) -> Bool {
+pub fn TagRecord.keeps_records_of(self, earlier: TagRecord) -> Bool {
   claim if result {
     earlier.treatments.all(treatment => @treatments.has(treatment))
       and @doubt.refused >= earlier.doubt.refused
@@ -152,7 +127,7 @@ pub fn Cow.keeps_records_of(self, earlier: Cow) -> Bool {
 
 // Returns when the last of her withdrawal periods ends, or none if they've all ended by `now`.
 // That needn't be the period of her latest treatment.
-pub fn Cow.withheld_until(self, now: Moment) -> Moment? {
+pub fn TagRecord.withheld_until(self, now: Moment) -> Moment? {
   claim (result is none) == @treatments.all(treatment => treatment.ends() <= now)
   claim if result is some(until) {
     @treatments.any(treatment => treatment.ends() == until)

@@ -1,21 +1,24 @@
+import ./treatments { Treatment }
+
 fn at(hours: Int) -> Moment { Moment.epoch() + 1h * hours }
 
-fn treated(periods: [(Int, Int)]) -> Cow {
-  var cow = Cow()
+fn treated(periods: [(Int, Int)]) -> TagRecord {
+  var record = TagRecord()
   for (dose_hour, hours) in periods {
     treatment = Treatment { drug: "drug", last_dose: at(dose_hour), withdrawal: 1h * hours }
-    cow.record(Report { treatments: [treatment] })
+
+    record.add_report(Report { treatments: [treatment] })
   }
 
-  cow
+  record
 }
 
-expect Cow().withheld_until(at(0)) is none
+expect TagRecord().withheld_until(at(0)) is none
 
 test "milk is withheld up to the moment that the period ends" {
-  cow = treated([(10, 96)])
-  expect cow.withheld_until(at(106) - 1us) == at(106)
-  expect cow.withheld_until(at(106)) is none
+  record = treated([(10, 96)])
+  expect record.withheld_until(at(106) - 1us) == at(106)
+  expect record.withheld_until(at(106)) is none
 }
 
 test "a short treatment doesn't cut a long one short, in either order" {
