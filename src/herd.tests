@@ -1,11 +1,9 @@
 import ./doubt { Doubt }
 import ./losses { Losses }
-import ./tag_record
 import ./treatments { Treatment }
 
 const treatment = Treatment { drug: "drug", last_dose: Moment.epoch(), withdrawal: 96h }
 const dose = Report { treatments: [treatment], doubt: Doubt { refused: 1 } }
-
 const shorter_dose = Report { ..dose, treatments: [Treatment { ..treatment, withdrawal: 1h }] }
 
 // Returns whether the store's rules allow this edit of a herd in which cow 12 has had `dose`, and

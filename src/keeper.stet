@@ -6,37 +6,18 @@ import server/rules
 import server/saved_state
 import ./changes { Change, Outcome }
 import ./herd { database, Herd }
+import ./records { Records }
 
 pub locked port Changes = mailbox.Mailbox<Change, Receipt>
 
 pub type Receipt = saved(Outcome) | failed(error.Error)
 
-pub locked port Records = Snapshot { saved, publish }
-
-pub type Snapshot { herd: Frozen<Herd> }
-
-pub fn Snapshot.new(take herd: Frozen<Herd>) -> Snapshot { Snapshot { herd } }
-
-// Returns what's on disk, with every change that has had its receipt. A later call may return a
-// later state even if there was no wait between them.
-pub fn Snapshot.saved(self) -> Frozen<Herd> {
-  claim identical(result, @herd)
-
-  @herd
-}
-
-pub fn Snapshot.publish(edit self, take herd: Frozen<Herd>) {
-  claim identical(@herd, old herd)
-
-  @herd = herd
-}
-
 // Runs until the mailbox is closed. Changes that are under way together share their syncs.
 pub fn run() {
-  database.upkeep().run(() => mailbox.serve_each(Changes, save))
+  database.upkeep().run(() => mailbox.serve_each(Changes, write_change))
 }
 
-fn save(change: Change) -> Receipt {
+fn write_change(change: Change) -> Receipt {
   // A receipt only says `saved` once the store has synced this change, and it has been published.
   claim if result is :saved(outcome) {
     (any saved_state.Database<Herd>.change<Outcome>(_, _) returned synced { synced == outcome })

@@ -11,11 +11,12 @@ import server/mailbox
 import server/saved_state
 import ./changes
 import ./clocks
+import ./commits
 import ./herd { database }
-import ./keeper { Changes, Records, Snapshot }
+import ./keeper { Changes }
 import ./manager
 import ./milk_book { MilkBook, Milkings }
-import ./records
+import ./records { Records, Snapshot }
 import ./reports { ReportBook, Reports }
 import ./saving
 import ./stalls
@@ -28,10 +29,16 @@ import ./uncertain { Uncertain, UncertainRequests }
 claim never uses reports.ReportBook.add_treatment except [manager.run]
 claim never uses reports.ReportBook.add_refused_treatment except [manager.raise_doubt]
 
-claim never uses records.register except [manager.run]
-claim never uses records.remove except [manager.run]
-claim never uses saving.save except [manager.run, manager.raise_doubt, saving.save_reported]
-claim never uses records.add_report except [saving.save]
+claim never uses commits.register except [manager.run]
+claim never uses commits.remove except [manager.run]
+
+claim never uses saving.save_report except [
+  manager.run,
+  manager.raise_doubt,
+  saving.save_waiting_report,
+]
+
+claim never uses commits.add_report except [saving.save_report]
 claim never uses reports.ReportBook.forget_saved except [saving.forget_saved]
 claim never uses manager.run except [manager.handle_connection]
 claim never uses manager.raise_doubt except [manager.handle_connection]
@@ -39,26 +46,26 @@ claim never uses manager.raise_doubt except [manager.handle_connection]
 // Only stalls add milkings, only the manager closes a load, and only a stop is recorded as one.
 claim never uses milk_book.MilkBook.add except [stalls.record_milking]
 claim never uses milk_book.MilkBook.forget_saved except [saving.save_milkings]
-claim never uses records.add_milkings except [saving.save_milkings]
-claim never uses records.mark_stopped except [saving.save_stop]
-claim never uses records.empty_tank except [manager.run]
+claim never uses commits.add_milkings except [saving.save_milkings]
+claim never uses commits.mark_stopped except [saving.save_stop]
+claim never uses commits.empty_tank except [manager.run]
 
 // There's no other way to the store, or to the snapshot of it.
-claim never uses mailbox.call except [records.commit]
+claim never uses mailbox.call except [commits.commit]
 
-claim never uses records.commit except [
-  records.register,
-  records.remove,
-  records.add_report,
-  records.add_milkings,
-  records.empty_tank,
-  records.mark_stopped,
-  records.change_nothing,
+claim never uses commits.commit except [
+  commits.register,
+  commits.remove,
+  commits.add_report,
+  commits.add_milkings,
+  commits.empty_tank,
+  commits.mark_stopped,
+  commits.change_nothing,
 ]
 
-claim never uses saved_state.Database.change except [keeper.save]
-claim never uses keeper.save except [keeper.run]
-claim never uses keeper.Snapshot.publish except [keeper.save]
+claim never uses saved_state.Database.change except [keeper.write_change]
+claim never uses keeper.write_change except [keeper.run]
+claim never uses records.Snapshot.publish except [keeper.write_change]
 claim never uses herd.Herd.register except [changes.Change.apply]
 claim never uses herd.Herd.remove except [changes.Change.apply]
 claim never uses herd.Herd.add_report except [changes.Change.apply]

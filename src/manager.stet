@@ -5,11 +5,11 @@ import time
 import server/auth_throttle
 import server/config
 import server/listener { Connection }
-import ./keeper { Records }
+import ./commits
 import ./manager_protocol { Command, RequestError }
 import ./milk_book { Milkings }
 import ./names { Tag }
-import ./records
+import ./records { Records }
 import ./reports { Reports }
 import ./saving
 import ./tag_record { TagRecord }
@@ -146,10 +146,10 @@ pub fn send_goodbye(socket: net.Conn, reason: listener.EndReason) {
 
 fn run(command: Command) -> Text {
   // The records and the reports get only what the command says.
-  claim before records.register(tag, _) { command == :register(tag) }
-  claim before records.remove(tag) { command == :remove(tag) }
+  claim before commits.register(tag, _) { command == :register(tag) }
+  claim before commits.remove(tag) { command == :remove(tag) }
   claim before Reports.add_treatment(tag, treatment, _) { command == :treat(tag, treatment) }
-  claim before saving.save(tag, report) {
+  claim before saving.save_report(tag, report) {
     last Reports.add_treatment(tag, _, _) returned report
       or (command == :register(tag)
         and last Reports.unsaved returned unsaved
@@ -187,11 +187,11 @@ fn attempt<T: Owned>(command: Command, make_change: fn() -> T fails error.Error)
 }
 
 fn register(tag: Tag) -> Text {
-  claim if succeeds { records.register(tag, _) returned some(_) }
+  claim if succeeds { commits.register(tag, _) returned some(_) }
 
   loop {
     removals = settle_removal(tag)
-    outcome = attempt(:register(tag), () => records.register(tag, removals))
+    outcome = attempt(:register(tag), () => commits.register(tag, removals))
     is_new = outcome else continue  // Another manager has removed her in the meantime.
     return if is_new { "OK {tag} registered" } else { "OK {tag} already-registered" }
   }
@@ -203,7 +203,7 @@ fn settle_removal(tag: Tag) -> Int {
   // If she's removed between these two reads, the count is out of date, and the caller tries again.
   removals = Records.saved().removals(tag)
   if Records.saved().cows.read(tag, record => record.is_removed) == true {
-    saving.save_reported(tag)
+    saving.save_waiting_report(tag)
     saving.save_milkings()
   }
 
@@ -211,13 +211,13 @@ fn settle_removal(tag: Tag) -> Int {
 }
 
 fn remove(tag: Tag) -> Text {
-  claim if succeeds { records.remove(tag) returned true }
+  claim if succeeds { commits.remove(tag) returned true }
 
   // An unknown tag is answered without the disk, which may be broken.
   if registered_record(tag) is none { fail RequestError.unknown_cow }
 
   // Another manager may have removed her in the meantime.
-  if not attempt(:remove(tag), () => records.remove(tag)) { fail RequestError.unknown_cow }
+  if not attempt(:remove(tag), () => commits.remove(tag)) { fail RequestError.unknown_cow }
   "OK {tag} removed"
 }
 
@@ -225,14 +225,14 @@ fn treat(tag: Tag, treatment: Treatment) -> Text {
   // A treatment is acknowledged only after the report that it was added to has been saved.
   claim if succeeds {
     last Reports.add_treatment(tag, treatment, _) returned report
-      and saving.save(tag, report) returned _
+      and saving.save_report(tag, report) returned _
   }
 
   // It's in the book before the save begins, which may be slow or fail.
-  claim before records.commit { Reports.add_treatment(tag, treatment, _) called }
+  claim before commits.commit { Reports.add_treatment(tag, treatment, _) called }
 
   // It's numbered from her record as it is now, with no wait in which a report could be forgotten.
-  claim never uses tasks except [saving.save]
+  claim never uses tasks except [saving.save_report]
   claim before Reports.add_treatment(_, _, saved) {
     last registered_record(tag) returned some(record) and record.doubt == saved
   }
@@ -246,7 +246,7 @@ fn treat(tag: Tag, treatment: Treatment) -> Text {
 
   saved = registered_record(tag) else fail RequestError.unknown_cow
   report = Reports.add_treatment(tag, treatment, saved.doubt)
-  saving.save(tag, report)
+  saving.save_report(tag, report)
 
   // A period that has ended already may come from a mistyped date, so the reply points it out.
   tense = if Clock.now() < treatment.ends() { "ends" } else { "ended" }
@@ -262,7 +262,7 @@ fn treat(tag: Tag, treatment: Treatment) -> Text {
 
 fn empty_tank(at: Moment) -> Text {
   // A load is closed only at the time that was typed, and only once its milkings have been saved.
-  claim before records.empty_tank(time_given) {
+  claim before commits.empty_tank(time_given) {
     time_given == at and saving.save_milkings returned _
   }
 
@@ -277,7 +277,7 @@ fn empty_tank(at: Moment) -> Text {
   saving.save_milkings()
 
   // Another manager may have emptied the tank in the meantime.
-  closed = attempt(:emptied(at), () => records.empty_tank(at))
+  closed = attempt(:emptied(at), () => commits.empty_tank(at))
   describe_load(closed else fail RequestError.bad_time)
 }
 
@@ -320,11 +320,11 @@ fn raise_doubt(line: [u8]) {
     and if named is some(tag) {
       registered_record(tag) returned none
         or (last Reports.add_refused_treatment(tag, _) returned report
-          and saving.save(tag, report) called)
+          and saving.save_report(tag, report) called)
     }
 
   // It's for that cow alone, and is numbered from her record as it is now.
-  claim never uses tasks except [saving.save]
+  claim never uses tasks except [saving.save_report]
   claim before Reports.add_refused_treatment(tag, saved) {
     last manager_protocol.treated_tag(line) returned some(named)
       and named == tag
@@ -332,14 +332,14 @@ fn raise_doubt(line: [u8]) {
       and record.doubt == saved
   }
 
-  claim before saving.save(tag, report) {
+  claim before saving.save_report(tag, report) {
     last Reports.add_refused_treatment(tag, _) returned report
   }
 
   tag = manager_protocol.treated_tag(line) else return
   saved = registered_record(tag) else return
   report = Reports.add_refused_treatment(tag, saved.doubt)
-  saving.save(tag, report) catch e { Log.line("can't save the doubt about cow {tag}: {e}") }
+  saving.save_report(tag, report) catch e { Log.line("can't save the doubt about cow {tag}: {e}") }
 }
 
 // Returns none if she isn't registered.

@@ -1,72 +1,23 @@
-// Has the keeper change the records. Each call returns once its change is on disk.
-import server/mailbox
-import ./changes { Change, Outcome }
-import ./keeper { Changes, Receipt }
-import ./losses { Losses }
-import ./milk_log { Milking }
-import ./names { Tag }
-import ./tag_record { Report }
+// Reads what's on disk, from a snapshot that the keeper renews after each change. To change the
+// records, see commits.stet.
+import ./herd { Herd }
 
-// Returns whether she's new, or none if the tag hasn't been removed just this many times.
-pub fn register(tag: Tag, removals: Int) -> Bool? {
-  claim before commit(change) { change == :register(tag, removals) }
-  claim if succeeds {
-    last commit returned outcome and (result is none) == (outcome is :overtaken)
-  }
+pub locked port Records = Snapshot { saved, publish }
 
-  outcome = commit(:register(tag, removals))
-  if outcome is :overtaken { none } else { outcome is :done }
+pub type Snapshot { herd: Frozen<Herd> }
+
+pub fn Snapshot.new(take herd: Frozen<Herd>) -> Snapshot { Snapshot { herd } }
+
+// Returns what's on disk, with every change that has had its receipt. A later call may return a
+// later state even if there was no wait between them.
+pub fn Snapshot.saved(self) -> Frozen<Herd> {
+  claim identical(result, @herd)
+
+  @herd
 }
 
-// Returns false if she wasn't registered.
-pub fn remove(tag: Tag) -> Bool {
-  claim before commit(change) { change == :remove(tag) }
-  claim if succeeds and result { commit returned :done }
+pub fn Snapshot.publish(edit self, take herd: Frozen<Herd>) {
+  claim identical(@herd, old herd)
 
-  commit(:remove(tag)) is :done
-}
-
-pub fn add_report(tag: Tag, report: Report) {
-  claim before commit(change) { change == :report(tag, report) }
-  claim if succeeds { commit returned :done }
-
-  if commit(:report(tag, report)) is not :done { panic("a cow's record is never erased") }
-}
-
-// This also records that the run has started.
-pub fn add_milkings(take milkings: List<Milking>, losses: Losses) {
-  claim before commit(change) { change is :milkings(_, _) }
-
-  _ = commit(:milkings(milkings, losses))
-}
-
-// Returns the number of the load that's closed at this time, or none if there's a later emptying.
-pub fn empty_tank(at: Moment) -> Int? {
-  claim before commit(change) { change == :empty(at) }
-
-  if commit(:empty(at)) is :closed(load) { load } else { none }
-}
-
-pub fn mark_stopped() {
-  claim before commit(change) { change is :stop }
-
-  _ = commit(:stop)
-}
-
-pub fn change_nothing() {
-  claim before commit(change) { change is :nothing }
-
-  _ = commit(:nothing)
-}
-
-fn commit(take change: Change) -> Outcome {
-  claim before mailbox.call<Change, Receipt>(_, sent, _) { identical(sent, old change) }
-  claim if succeeds {
-    last mailbox.call<Change, Receipt> returned :saved(outcome) and outcome == result
-  }
-
-  match mailbox.call(Changes, change) {
-    :saved(outcome) => outcome
-    :failed(failure) => fail failure
-  }
+  @herd = herd
 }

@@ -1,10 +1,10 @@
 // Moves what the manager has reported, and the milkings, to the disk, and keeps trying if that
 // fails.
 import tasks
-import ./keeper { Records }
+import ./commits
 import ./milk_book { Milkings }
 import ./names { Tag }
-import ./records
+import ./records { Records }
 import ./reports { Reports }
 import ./tag_record { Report }
 import ./uncertain { Uncertain }
@@ -19,11 +19,11 @@ const max_saves_at_once = 256
 const max_milkings_at_once = 25_000
 
 // Returns once the report is on disk. A report may be saved twice, or after a later one.
-pub fn save(tag: Tag, report: Report) {
-  claim if succeeds { records.add_report(tag, report) returned _ }
-  claim before records.add_report(changed, added) { changed == tag and added == report }
+pub fn save_report(tag: Tag, report: Report) {
+  claim if succeeds { commits.add_report(tag, report) returned _ }
+  claim before commits.add_report(changed, added) { changed == tag and added == report }
 
-  records.add_report(tag, report)
+  commits.add_report(tag, report)
   forget_saved(tag)
 }
 
@@ -38,7 +38,7 @@ pub fn save_milkings() {
   losses = copy Milkings.unsaved().losses
   while not Records.saved().tank.has_recorded(count, losses) {
     oldest = copy Milkings.unsaved().milkings.first_items(max_milkings_at_once)
-    records.add_milkings(oldest, losses)
+    commits.add_milkings(oldest, losses)
     Milkings.forget_saved(Records.saved().tank.log.count)
   }
 }
@@ -60,12 +60,12 @@ pub fn keep_trying() {
 fn settle_uncertain() {
   claim before Uncertain.forget_first(count) {
     last Uncertain.count returned count
-      and after Uncertain.count returned _ { records.change_nothing returned _ }
+      and after Uncertain.count returned _ { commits.change_nothing returned _ }
   }
 
   count = Uncertain.count()
   if count == 0 { return }
-  records.change_nothing()
+  commits.change_nothing()
   Uncertain.forget_first(count)
 }
 
@@ -83,10 +83,10 @@ pub fn try_before_stopping() {
 
 // Records an orderly stop if nothing is unsaved, and returns whether it did.
 fn save_stop() -> Bool {
-  claim before records.mark_stopped { last is_all_saved returned true }
+  claim before commits.mark_stopped { last is_all_saved returned true }
 
   if not is_all_saved() { return false }
-  records.mark_stopped() catch _ { return false }
+  commits.mark_stopped() catch _ { return false }
   true
 }
 
@@ -113,20 +113,21 @@ fn try_again() {
 fn try_reports_again() {
   tags = Reports.unsaved().keys()
   _ = tasks.map(tags, max_tasks: max_saves_at_once, tag => {
-    save_reported(tag) catch _ {}  // It stays in the book, and the first failure has been logged.
+    // It stays in the book, and the first failure has been logged.
+    save_waiting_report(tag) catch _ {}
   })
 }
 
 // Returns once all that was reported of this cow before the call is on disk.
-pub fn save_reported(tag: Tag) {
+pub fn save_waiting_report(tag: Tag) {
   // Only what's waiting in the book is saved, and for the cow that it was reported of.
-  claim before save(named, report) {
+  claim before save_report(named, report) {
     named == tag and last Reports.unsaved returned unsaved and unsaved.get(tag) == report
   }
 
   forget_saved(tag)  // A repeat whose save failed may be on disk already.
   report = copy Reports.unsaved().get(tag) else return
-  save(tag, report)
+  save_report(tag, report)
 }
 
 fn forget_saved(tag: Tag) {

@@ -4,9 +4,10 @@ import server/config
 import server/listener { Connection }
 import ./clocks
 import ./interlock
-import ./keeper { Records }
+import ./keeper
 import ./milk_book { Milkings }
 import ./names { Tag }
+import ./records { Records }
 import ./reports { Reports }
 import ./session { Session }
 import ./stall_protocol { Reason, Reply }

@@ -6,7 +6,6 @@ fn treated(periods: [(Int, Int)]) -> TagRecord {
   var record = TagRecord()
   for (dose_hour, hours) in periods {
     treatment = Treatment { drug: "drug", last_dose: at(dose_hour), withdrawal: 1h * hours }
-
     record.add_report(Report { treatments: [treatment] })
   }
 
