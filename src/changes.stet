@@ -15,8 +15,15 @@ pub type Change =
   | stop
   | nothing
 
-// A change is `overtaken`, and does nothing, if the records no longer allow it.
-pub type Outcome = done | already_done | closed(load: Int) | overtaken
+// Each case after the first two is a reason why nothing was changed.
+pub type Outcome =
+  | done
+  | closed(load: Int)
+  | already_registered
+  | removed_meanwhile  // The tag to register has been removed since its removals were counted.
+  | not_registered     // Nobody wears the tag to remove.
+  | never_registered   // A report's tag has no record.
+  | emptied_later      // The tank has been emptied at a later time.
 
 pub fn Change.apply(self, edit herd: Herd) -> Outcome {
   // The records get only what the change says.
@@ -29,10 +36,10 @@ pub fn Change.apply(self, edit herd: Herd) -> Outcome {
 
   claim match self {
     :register(tag, _) =>
-      result is :overtaken or (herd.is_registered(tag) and Herd.register(_, tag) called)
-    :remove(tag) =>
-      not herd.is_registered(tag) and (result is :overtaken or Herd.remove(_, tag) returned true)
-    :report(tag, report) => result is :overtaken
+      result is :removed_meanwhile or (herd.is_registered(tag) and Herd.register(_, tag) called)
+    :remove(tag) => not herd.is_registered(tag)
+      and (result is :not_registered or Herd.remove(_, tag) returned true)
+    :report(tag, report) => result is :never_registered
       or (herd.cows.row(tag) is some(saved)
         and saved.includes(report)
         and Herd.add_report(_, tag, report) returned true)
@@ -41,16 +48,16 @@ pub fn Change.apply(self, edit herd: Herd) -> Outcome {
 
   match self {
     :register(tag, removals) => {
-      if herd.removals(tag) != removals { return :overtaken }
-      if herd.register(tag) { :done } else { :already_done }
+      if herd.removals(tag) != removals { return :removed_meanwhile }
+      if herd.register(tag) { :done } else { :already_registered }
     }
-    :remove(tag) => if herd.remove(tag) { :done } else { :overtaken }
-    :report(tag, report) => if herd.add_report(tag, report) { :done } else { :overtaken }
+    :remove(tag) => if herd.remove(tag) { :done } else { :not_registered }
+    :report(tag, report) => if herd.add_report(tag, report) { :done } else { :never_registered }
     :milkings(milkings, losses) => {
       herd.tank.record(milkings, losses)
       :done
     }
-    :empty(at) => :closed(herd.tank.empty(at) else return :overtaken)
+    :empty(at) => :closed(herd.tank.empty(at) else return :emptied_later)
     :stop => {
       herd.tank.mark_stopped()
       :done

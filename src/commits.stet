@@ -10,15 +10,22 @@ import ./milk_log { Milking }
 import ./names { Tag }
 import ./tag_record { Report }
 
-// Returns whether she's new, or none if the tag hasn't been removed just this many times.
-pub fn register(tag: Tag, removals: Int) -> Bool? {
+pub type Registration = registered | already_registered | removed_meanwhile
+
+// Registers nobody unless the tag has been removed just this many times.
+pub fn register(tag: Tag, removals: Int) -> Registration {
   claim before commit(change) { change == :register(tag, removals) }
   claim if succeeds {
-    last commit returned outcome and (result is none) == (outcome is :overtaken)
+    last commit returned outcome
+      and (result is :removed_meanwhile) == (outcome is :removed_meanwhile)
   }
 
-  outcome = commit(:register(tag, removals))
-  if outcome is :overtaken { none } else { outcome is :done }
+  match commit(:register(tag, removals)) {
+    :done => :registered
+    :already_registered => :already_registered
+    :removed_meanwhile => :removed_meanwhile
+    else => panic("a registration has no other outcome")
+  }
 }
 
 // Returns false if she wasn't registered.

@@ -187,13 +187,18 @@ fn attempt<T: Owned>(command: Command, make_change: fn() -> T fails error.Error)
 }
 
 fn register(tag: Tag) -> Text {
-  claim if succeeds { commits.register(tag, _) returned some(_) }
+  claim if succeeds {
+    commits.register(tag, _) returned :registered
+      or commits.register(tag, _) returned :already_registered
+  }
 
   loop {
     removals = settle_removal(tag)
-    outcome = attempt(:register(tag), () => commits.register(tag, removals))
-    is_new = outcome else continue  // Another manager has removed her in the meantime.
-    return if is_new { "OK {tag} registered" } else { "OK {tag} already-registered" }
+    match attempt(:register(tag), () => commits.register(tag, removals)) {
+      :registered => return "OK {tag} registered"
+      :already_registered => return "OK {tag} already-registered"
+      :removed_meanwhile => continue  // That removal has to be settled too.
+    }
   }
 }
 
