@@ -14,7 +14,7 @@ import ./reports { Reports }
 import ./saving
 import ./tag_record { TagRecord }
 import ./treatments { Treatment }
-import ./uncertain { Uncertain }
+import ./uncertain { SaveFailure }
 import ./verdict { BatchSize }
 
 const max_line_size = 1024
@@ -25,12 +25,6 @@ pub const options: listener.Options = listener.Options {
   shutdown_timeout: 4s,
   // A line of HTTP needs its reply too. It isn't a LOGIN, so nothing after it is read.
   http: true,
-}
-
-// Why a valid request wasn't acknowledged. The manager gets "ERR" and the word.
-table SaveFailure | word: Str {
-  not_saved       | "not-saved"
-  maybe_saved     | "maybe-saved"
 }
 
 pub fn handle_connection(edit connection: Connection, tokens: config.Tokens) {
@@ -174,15 +168,7 @@ fn run(command: Command) -> Text {
     :load(number) => describe_load(number)
   } catch error.Error(failure) {
     Log.line("can't save a change: {failure}")
-    fail if Uncertain.has(command) { SaveFailure.maybe_saved } else { SaveFailure.not_saved }
-  }
-}
-
-// Makes the change that a REGISTER, REMOVE or EMPTIED asks for, as opposed to any that comes first.
-fn attempt<T: Owned>(command: Command, make_change: fn() -> T fails error.Error) -> T {
-  make_change() catch failure {
-    if not failure.had_no_effect() { Uncertain.add(command) }
-    fail failure
+    fail uncertain.failure_of(command)
   }
 }
 
@@ -194,7 +180,7 @@ fn register(tag: Tag) -> Text {
 
   loop {
     removals = settle_removal(tag)
-    match attempt(:register(tag), () => commits.register(tag, removals)) {
+    match uncertain.attempt(:register(tag), () => commits.register(tag, removals)) {
       :registered => return "OK {tag} registered"
       :already_registered => return "OK {tag} already-registered"
       :removed_meanwhile => continue  // That removal has to be settled too.
@@ -222,7 +208,10 @@ fn remove(tag: Tag) -> Text {
   if registered_record(tag) is none { fail RequestError.unknown_cow }
 
   // Another manager may have removed her in the meantime.
-  if not attempt(:remove(tag), () => commits.remove(tag)) { fail RequestError.unknown_cow }
+  if not uncertain.attempt(:remove(tag), () => commits.remove(tag)) {
+    fail RequestError.unknown_cow
+  }
+
   "OK {tag} removed"
 }
 
@@ -282,7 +271,7 @@ fn empty_tank(at: Moment) -> Text {
   saving.save_milkings()
 
   // Another manager may have emptied the tank in the meantime.
-  closed = attempt(:emptied(at), () => commits.empty_tank(at))
+  closed = uncertain.attempt(:emptied(at), () => commits.empty_tank(at))
   describe_load(closed else fail RequestError.bad_time)
 }
 

@@ -7,7 +7,7 @@ import ./names { Tag }
 import ./records { Records }
 import ./reports { Reports }
 import ./tag_record { Report }
-import ./uncertain { Uncertain }
+import ./uncertain
 
 const retry_interval = 1s
 const last_try_timeout = 10s
@@ -52,21 +52,8 @@ pub fn try_at_start() {
 pub fn keep_trying() {
   while tasks.sleep(retry_interval) is :woke {
     try_again()
-    settle_uncertain() catch _ {}  // The store has logged why.
+    uncertain.settle() catch _ {}  // The store has logged why.
   }
-}
-
-// Once the store takes any change, even an empty one, each earlier one is either saved or gone.
-fn settle_uncertain() {
-  claim before Uncertain.forget_first(count) {
-    last Uncertain.count returned count
-      and after Uncertain.count returned _ { commits.change_nothing returned _ }
-  }
-
-  count = Uncertain.count()
-  if count == 0 { return }
-  commits.change_nothing()
-  Uncertain.forget_first(count)
 }
 
 // The try has a time limit, so that the tags are logged even if the disk has hung.
