@@ -7,6 +7,7 @@ import server/config
 import server/listener { Connection }
 import ./commits
 import ./manager_protocol { Command, RequestError }
+import ./memory
 import ./milk_book { Milkings }
 import ./names { Tag }
 import ./records { Records }
@@ -15,7 +16,7 @@ import ./saving
 import ./tag_record { TagRecord }
 import ./treatments { Treatment }
 import ./uncertain { SaveFailure }
-import ./verdict { BatchSize }
+import ./verdict
 
 const max_line_size = 1024
 
@@ -292,14 +293,7 @@ fn describe_load(number: Int?) -> Text {
   herd = Records.saved()
   load =
     herd.tank.loads.get(number else herd.tank.loads.open.number) else fail RequestError.unknown_load
-
-  // The record of milkings leaves room for large batches, but treatments may have taken it since.
-  batch_size: BatchSize = if config.has_memory_for_growth(BatchSize.large.bytes) {
-    :large
-  } else {
-    :small
-  }
-
+  batch_size = memory.batch_size()
   finding = verdict.judge(load, herd, Reports.unsaved(), Milkings.unsaved(), batch_size)
   match load.ended {
     some(emptying) => "OK load {load.number} emptied {time.format(emptying.at)} {finding.words()}"

@@ -5,6 +5,7 @@ import server/listener { Connection }
 import ./clocks
 import ./interlock
 import ./keeper
+import ./memory
 import ./milk_book { Milkings }
 import ./names { Tag }
 import ./records { Records }
@@ -13,10 +14,6 @@ import ./session { Session }
 import ./stall_protocol { Reason, Reply }
 
 const max_line_size = 256
-
-// The memory that's left free for saving milkings, and for their list to double while they wait.
-const spare_bytes = 16 << 20
-const spare_bytes_per_milking = 100
 
 // The connection outlasts an expired session, so that the stall can be told why and open another.
 pub const options: listener.Options = listener.Options {
@@ -131,12 +128,11 @@ pub fn handle_connection(edit connection: Connection, start: clocks.Start) {
   }
 }
 
-// Running out of memory would leave stalls unanswered, so the record gives way first.
 fn record_milking(tag: Tag, at: Moment) {
   claim Milkings.add(tag, at) called or Milkings.add_loss(_, at) called
 
   waiting = Milkings.unsaved().milkings.size
-  if config.has_memory_for_growth(spare_bytes + waiting * spare_bytes_per_milking) {
+  if memory.has_room_for_milking(waiting) {
     Milkings.add(tag, at)
   } else {
     Milkings.add_loss(Records.saved().tank.loads.open.number, at)

@@ -4,6 +4,7 @@ import ./herd { Herd }
 import ./interlock { is_in_doubt }
 import ./loads { Load }
 import ./losses { Losses }
+import ./memory { BatchSize }
 import ./milk_book { Backlog }
 import ./milk_log { Milking, MilkLog }
 import ./names { Tag }
@@ -11,13 +12,6 @@ import ./reports { Unsaved }
 import ./tag_record { Report, TagRecord }
 import ./tank { Tank }
 import ./treatments { Treatment }
-
-// How large a batch of milkings may get. Each of its cows is looked up once, so small ones are
-// slow.
-pub table BatchSize | milkings: Size | cows: Size | bytes: Size {
-  large             | 100_000        | 25_000     | 8 << 20
-  small             | 10_000         | 2_000      | 1 << 20
-}
 
 // The unsaved milkings are added to a batch this many at a time.
 const backlog_part_size = 1_000
@@ -53,7 +47,7 @@ pub fn judge(
   herd: Herd,
   reported: Unsaved,
   backlog: Backlog,
-  batch_size: BatchSize = :large,
+  batch_size: BatchSize,
 ) -> Finding {
   // Treated milk is never called clear, whichever of a tag's cows the treatment was typed for.
   claim every milking: Milking {

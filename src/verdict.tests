@@ -30,7 +30,7 @@ test "a treatment spoils from the very microsecond of its first dose, until that
   milkings = List.filled_by(3, number => Milking { number, tag: "12", at: times[number] })
   if each(true, false) { herd.tank.record(milkings, Losses()) } else { backlog.milkings = milkings }
 
-  expect judge(herd.tank.loads.open, herd, reported, backlog).words()
+  expect judge(herd.tank.loads.open, herd, reported, backlog, :large).words()
     == if is_spoiled { "cows 1 spoiled 12" } else { "cows 1 clear" }
 }
 
@@ -44,7 +44,7 @@ test "a milking at the very time of an emptying is in the next load" {
   expect herd.tank.empty(five) == 1
   expect herd.add_report("12", Report { treatments: [course(five, five, 1h)] })
   expect herd.tank.loads.kept()
-      .map(load => judge(load, herd, Unsaved(), Backlog { count: 2 }).words())
+      .map(load => judge(load, herd, Unsaved(), Backlog { count: 2 }, :large).words())
     == ["cows 1 clear", "cows 1 spoiled 12"]
 }
 
@@ -54,17 +54,18 @@ test "after a crash, a load is incomplete if it begins even a microsecond before
   herd.tank.mark_running()
   herd.tank.record([], herd.backlog_at_start(five).losses)
   for at in [five - 1us, five] { _ = herd.tank.empty(at) }
-  verdicts =
-    herd.tank.loads.kept().map(load => judge(load, herd, Unsaved(), Backlog { count: 0 }).verdict)
+  verdicts = herd.tank.loads.kept()
+    .map(load => judge(load, herd, Unsaved(), Backlog { count: 0 }, :large).verdict)
   expect verdicts == [:clear, :incomplete, :incomplete, :clear]
 }
 
 test "records that have cows but no run are taken for a crash" {
   var herd = Herd()
   open = herd.tank.loads.open
-  expect judge(open, herd, Unsaved(), herd.backlog_at_start(five)).words() == "cows 0 clear"
+  expect judge(open, herd, Unsaved(), herd.backlog_at_start(five), :large).words() == "cows 0 clear"
   expect herd.register("12")
-  expect judge(open, herd, Unsaved(), herd.backlog_at_start(five)).words() == "cows 0 incomplete"
+  expect judge(open, herd, Unsaved(), herd.backlog_at_start(five), :large).words()
+    == "cows 0 incomplete"
 }
 
 // ## Memory
