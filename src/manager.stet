@@ -1,12 +1,12 @@
 // Handles the herd manager's connection. A write is acknowledged only once it's on disk.
 import error
 import net
-import time
 import server/auth_throttle
 import server/config
 import server/listener { Connection }
 import ./commits
 import ./manager_protocol { Command, RequestError }
+import ./manager_replies
 import ./memory
 import ./milk_book { Milkings }
 import ./names { Tag }
@@ -243,8 +243,7 @@ fn treat(tag: Tag, treatment: Treatment) -> Text {
   report = Reports.add_treatment(tag, treatment, saved.doubt)
   saving.save_report(tag, report)
 
-  // A period that has ended already may come from a mistyped date, so the reply points it out.
-  tense = if Clock.now() < treatment.ends() { "ends" } else { "ended" }
+  now = Clock.now()
   affected = verdict.loads_affected_by(
     tag,
     saved.first_milking(),
@@ -252,7 +251,7 @@ fn treat(tag: Tag, treatment: Treatment) -> Text {
     Records.saved().tank,
     Milkings.unsaved(),
   )
-  "OK {tag} withdrawal-{tense} {time.format(treatment.ends())}{affected.words()}"
+  manager_replies.about_treatment(tag, treatment, now, affected)
 }
 
 fn empty_tank(at: Moment) -> Text {
@@ -291,14 +290,11 @@ fn describe_load(number: Int?) -> Text {
   }
 
   herd = Records.saved()
-  load =
-    herd.tank.loads.get(number else herd.tank.loads.open.number) else fail RequestError.unknown_load
+  loads = herd.tank.loads
+  load = loads.get(number else loads.open.number) else fail RequestError.unknown_load
   batch_size = memory.batch_size()
   finding = verdict.judge(load, herd, Reports.unsaved(), Milkings.unsaved(), batch_size)
-  match load.ended {
-    some(emptying) => "OK load {load.number} emptied {time.format(emptying.at)} {finding.words()}"
-    none => "OK load {load.number} open {finding.words()}"
-  }
+  manager_replies.about_load(load, finding)
 }
 
 // A refused TREAT still says that she was treated, so her milk is kept out until it's corrected.

@@ -420,22 +420,6 @@ fn mark_loads(
   }
 }
 
-pub fn Finding.words(self) -> Text {
-  match @verdict {
-    :spoiled(tags) => "cows {@cows} spoiled {tags.join(" ")}"
-    :suspect(tags) => "cows {@cows} suspect {tags.join(" ")}"
-    :incomplete => "cows {@cows} incomplete"
-    :clear => "cows {@cows} clear"
-  }
-}
-
-// What's added to a TREAT's OK, which is empty or begins with a space.
-pub fn Affected.words(self) -> Text { listed("spoils", @spoiled) + listed("suspects", @suspect) }
-
-fn listed(word: Str, loads: [Int]) -> Text {
-  if loads.is_empty() { "" } else { " {word} {loads.map(number => "{number}").join(" ")}" }
-}
-
 // A removal changes nothing that a verdict says of any milking.
 pub fn removal_keeps_verdicts(
   herd: Herd,

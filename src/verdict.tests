@@ -1,5 +1,6 @@
 import tasks
 import ./losses { Losses }
+import ./manager_replies { affected_words, finding_words }
 import ./tag_record { Report }
 import ./treatments { Treatment }
 
@@ -7,6 +8,10 @@ const five = Moment.epoch() + 5h
 
 fn course(first_dose: Moment, last_dose: Moment, withdrawal: Duration) -> Treatment {
   Treatment { drug: "drug", last_dose, withdrawal, course: last_dose - first_dose }
+}
+
+fn describe(load: Load, herd: Herd, reported: Unsaved, backlog: Backlog) -> Text {
+  finding_words(judge(load, herd, reported, backlog, :large))
 }
 
 test "a treatment spoils from the very microsecond of its first dose, until that of its end" {
@@ -30,7 +35,7 @@ test "a treatment spoils from the very microsecond of its first dose, until that
   milkings = List.filled_by(3, number => Milking { number, tag: "12", at: times[number] })
   if each(true, false) { herd.tank.record(milkings, Losses()) } else { backlog.milkings = milkings }
 
-  expect judge(herd.tank.loads.open, herd, reported, backlog, :large).words()
+  expect describe(herd.tank.loads.open, herd, reported, backlog)
     == if is_spoiled { "cows 1 spoiled 12" } else { "cows 1 clear" }
 }
 
@@ -43,8 +48,7 @@ test "a milking at the very time of an emptying is in the next load" {
   )
   expect herd.tank.empty(five) == 1
   expect herd.add_report("12", Report { treatments: [course(five, five, 1h)] })
-  expect herd.tank.loads.kept()
-      .map(load => judge(load, herd, Unsaved(), Backlog { count: 2 }, :large).words())
+  expect herd.tank.loads.kept().map(load => describe(load, herd, Unsaved(), Backlog { count: 2 }))
     == ["cows 1 clear", "cows 1 spoiled 12"]
 }
 
@@ -62,10 +66,9 @@ test "after a crash, a load is incomplete if it begins even a microsecond before
 test "records that have cows but no run are taken for a crash" {
   var herd = Herd()
   open = herd.tank.loads.open
-  expect judge(open, herd, Unsaved(), herd.backlog_at_start(five), :large).words() == "cows 0 clear"
+  expect describe(open, herd, Unsaved(), herd.backlog_at_start(five)) == "cows 0 clear"
   expect herd.register("12")
-  expect judge(open, herd, Unsaved(), herd.backlog_at_start(five), :large).words()
-    == "cows 0 incomplete"
+  expect describe(open, herd, Unsaved(), herd.backlog_at_start(five)) == "cows 0 incomplete"
 }
 
 // ## Memory
@@ -96,6 +99,7 @@ test "a load is judged in little memory, however many milkings and cows it has" 
         loads_affected_by("0", 0, treatment, herd.tank, backlog),
       ),
     )
-    expect finding.words() == "cows {tags.size} spoiled 0" and affected.words() == " spoils 1"
+    expect finding_words(finding) == "cows {tags.size} spoiled 0"
+    expect affected_words(affected) == " spoils 1"
   }
 }
