@@ -5,6 +5,9 @@ import ./names { Tag }
 // Milkings are numbered from 0, so that one whose save is repeated is still kept once.
 pub data Milking { number: Size, tag: Tag, at: Moment }
 
+// A milking without its tag. Its number tells which of the tag's cows gave it.
+pub data Stamp { number: Size, at: Moment }
+
 // A row for each milking would make a restart too slow, and a very long one would hold up the
 // stalls while it's written. So a page is added to until it has this many.
 const full_page_size = 64

@@ -1,17 +1,20 @@
 // Decides whether a load is fit to collect. Nothing here waits or uses a port. The record may have
 // all but filled the memory, so its milkings are looked at a few at a time.
 import ./herd { Herd }
-import ./interlock { is_in_doubt }
 import ./loads { Load }
 import ./losses { Losses }
 import ./memory { BatchSize }
 import ./milk_book { Backlog }
-import ./milk_log { Milking, MilkLog }
+import ./milk_log { Milking, Stamp }
 import ./names { Tag }
 import ./reports { Unsaved }
 import ./tag_record { Report, TagRecord }
 import ./tank { Tank }
 import ./treatments { Treatment }
+import ./verdict_terms {
+  falls_in, is_doubted, is_in, is_inside, is_inside_saved, is_inside_tag_treatment, is_suspected,
+  is_treated, may_be_missing, stamp_of, was_milked, was_milked_inside,
+}
 
 // The unsaved milkings are added to a batch this many at a time.
 const backlog_part_size = 1_000
@@ -22,9 +25,6 @@ pub data Finding { cows: Size, verdict: Verdict }
 
 // The numbers of the loads that one treatment spoils, and of the others that it makes suspect.
 pub data Affected { spoiled: List<Int>, suspect: List<Int> }
-
-// A milking without its tag. Its number tells which of the tag's cows gave it.
-data Stamp { number: Size, at: Moment }
 
 // When each tag was milked.
 type Times = Map<Tag, List<Stamp>>
@@ -52,7 +52,7 @@ pub fn judge(
   // Treated milk is never called clear, whichever of a tag's cows the treatment was typed for.
   claim every milking: Milking {
     if result.verdict is :clear and is_in(load, herd.tank.log, backlog, milking) {
-      not is_inside_any(herd, reported, milking.tag, milking.at)
+      not is_inside_tag_treatment(herd, reported, milking.tag, milking.at)
     }
   }
 
@@ -453,120 +453,20 @@ pub fn reuse_keeps_verdicts(
   proof_only(is_judged_alike(herd, later, reported, milking))
 }
 
-// ## The terms of the claims
-// These are written from the ticket, and share no helper with the code that they check.
-
-// The milking has been saved or is waiting to be, and belongs to this load.
-spec fn is_in(load: Load, log: MilkLog, backlog: Backlog, milking: Milking) -> Bool {
-  (log.has(milking) or backlog.milkings.has(milking)) and falls_in(load, milking)
-}
-
-// It's between the load's emptyings. One that was recorded after an emptying is never before it.
-spec fn falls_in(load: Load, milking: Milking) -> Bool {
-  (load.began is none
-      or (load.began is some(start) and (milking.at >= start.at or milking.number >= start.count)))
-    and (load.ended is none
-      or (load.ended is some(end) and milking.at < end.at and milking.number < end.count))
-}
-
-spec fn is_inside(treatment: Treatment, at: Moment) -> Bool {
-  last_dose = treatment.last_dose.micros()
-  last_dose - treatment.course.micros() <= at.micros() < last_dose + treatment.withdrawal.micros()
-}
-
-// The moment is inside a treatment that was typed for this tag, whoever wore it then.
-spec fn is_inside_any(herd: Herd, reported: Unsaved, tag: Tag, at: Moment) -> Bool {
-  record = herd.cows.row(tag) else return false
-  (any treatment in record.treatments { is_inside(treatment, at) })
-    or (reported.get(tag) is some(report)
-      and any treatment in report.treatments { is_inside(treatment, at) })
-}
-
-// The milking is inside a treatment, whether that was saved or only reported. One doesn't count if
-// the tag passed to another cow after the milking and before the treatment was typed.
-spec fn is_treated(herd: Herd, reported: Unsaved, tag: Tag, stamp: Stamp) -> Bool {
-  record = herd.cows.row(tag) else return false
-  is_inside_saved(record, stamp)
-    or (reported.get(tag) is some(report) and is_inside_reported(record, report, stamp))
-}
-
-spec fn is_inside_saved(record: TagRecord, stamp: Stamp) -> Bool {
-  any i in 0..record.treatments.size { is_inside_saved_at(record, i, stamp) }
-}
-
-spec fn is_inside_saved_at(record: TagRecord, index: Int, stamp: Stamp) -> Bool {
-  record.treatments.get(index) is some(treatment)
-    and is_inside(treatment, stamp.at)
-    and not any former in record.predecessors {
-      stamp.number < former.end_milking and former.treatments <= index
-    }
-}
-
-spec fn is_inside_reported(record: TagRecord, report: Report, stamp: Stamp) -> Bool {
-  is_by_latest(record, stamp.number)
-    and any treatment in report.treatments { is_inside(treatment, stamp.at) }
-}
-
-spec fn is_suspected(herd: Herd, reported: Unsaved, tag: Tag, stamp: Stamp) -> Bool {
-  is_doubted(herd, reported, tag, stamp.number) or is_inside_any(herd, reported, tag, stamp.at)
-}
-
-// The cow who gave the milking with this number is in doubt, or was when her tag was passed on.
-spec fn is_doubted(herd: Herd, reported: Unsaved, tag: Tag, number: Int) -> Bool {
-  record = herd.cows.row(tag) else return false
-  (is_by_latest(record, number) and is_in_doubt(herd, reported, tag))
-    or any former in record.predecessors {
-      former.was_in_doubt and former.first_milking <= number < former.end_milking
-    }
-}
+// ## Terms for the steps of the proofs
 
 spec fn is_judged_alike(a: Herd, b: Herd, reported: Unsaved, milking: Milking) -> Bool {
   tag = milking.tag
   stamp = stamp_of(milking)
   is_treated(a, reported, tag, stamp) == is_treated(b, reported, tag, stamp)
     and is_doubted(a, reported, tag, stamp.number) == is_doubted(b, reported, tag, stamp.number)
-    and is_inside_any(a, reported, tag, stamp.at) == is_inside_any(b, reported, tag, stamp.at)
-}
-
-// The tag hasn't been passed on since the milking with this number.
-spec fn is_by_latest(record: TagRecord, number: Int) -> Bool {
-  every former in record.predecessors { former.end_milking <= number }
+    and is_inside_tag_treatment(a, reported, tag, stamp.at)
+      == is_inside_tag_treatment(b, reported, tag, stamp.at)
 }
 
 spec fn is_in_order(stamps: [Stamp]) -> Bool {
   every i in 0..stamps.size {
     every j in 0..i { stamps[j].at <= stamps[i].at }
-  }
-}
-
-spec fn stamp_of(milking: Milking) -> Stamp { Stamp { number: milking.number, at: milking.at } }
-
-spec fn was_milked(load: Load, log: MilkLog, backlog: Backlog, tag: Tag, stamp: Stamp) -> Bool {
-  any milking: Milking {
-    milking.tag == tag and stamp_of(milking) == stamp and is_in(load, log, backlog, milking)
-  }
-}
-
-spec fn was_milked_inside(
-  load: Load,
-  log: MilkLog,
-  backlog: Backlog,
-  tag: Tag,
-  first_milking: Int,
-  treatment: Treatment,
-) -> Bool {
-  any milking: Milking {
-    milking.tag == tag
-      and milking.number >= first_milking
-      and is_in(load, log, backlog, milking)
-      and is_inside(treatment, milking.at)
-  }
-}
-
-// The load was open at a loss, or is a later one that begins before the loss was over.
-spec fn may_be_missing(load: Load, losses: Losses) -> Bool {
-  losses.ends.has(load.number) or any open, end in losses.ends {
-    open < load.number and load.began is some(start) and start.at < end
   }
 }
 
