@@ -1,5 +1,6 @@
 // Decides whether a load is fit to collect. Nothing here waits or uses a port. The record may have
 // all but filled the memory, so its milkings are looked at a few at a time.
+import ./harm { any_suspected, any_treated, harm_of }
 import ./herd { Herd }
 import ./loads { Load }
 import ./losses { Losses }
@@ -8,12 +9,11 @@ import ./milk_book { Backlog }
 import ./milk_log { Milking, Stamp }
 import ./names { Tag }
 import ./reports { Unsaved }
-import ./tag_record { Report, TagRecord }
 import ./tank { Tank }
 import ./treatments { Treatment }
 import ./verdict_terms {
-  falls_in, is_doubted, is_in, is_inside, is_inside_saved, is_inside_tag_treatment, is_suspected,
-  is_treated, may_be_missing, stamp_of, was_milked, was_milked_inside,
+  falls_in, is_doubted, is_in, is_inside, is_inside_tag_treatment, is_suspected, is_treated,
+  may_be_missing, stamp_of, was_milked, was_milked_inside,
 }
 
 // The unsaved milkings are added to a batch this many at a time.
@@ -28,9 +28,6 @@ pub data Affected { spoiled: List<Int>, suspect: List<Int> }
 
 // When each tag was milked.
 type Times = Map<Tag, List<Stamp>>
-
-// The worst that's known of some milkings.
-type Harm = spoiled | suspect | harmless
 
 // What has been found in a load so far, and the batch of its milkings that's still to be judged.
 type Tally {
@@ -238,70 +235,6 @@ fn Tally.judge_batch(edit self, herd: Herd, reported: Unsaved) {
   @batch_milkings = 0
 }
 
-fn harm_of(herd: Herd, reported: Unsaved, tag: Tag, stamps: [Stamp]) -> Harm {
-  claim (result is :spoiled) == any_treated(herd, reported, tag, stamps)
-  claim result is :spoiled or (result is :suspect) == any_suspected(herd, reported, tag, stamps)
-
-  record = herd.cows.get(tag) else panic("a cow's record is never erased")
-  if not record.treatments.is_empty() or reported.has(tag) {
-    report = reported.get(tag) else Report {}
-    in_order = stamps.sorted_by(stamp => stamp.at)  // The date may have been set back.
-    if any_covers(record.treatments, 0, in_order) or any_covers(report.treatments, 0, in_order) {
-      is_her_own = saved_covers_any(record, in_order)
-        or any_covers(report.treatments, record.first_milking(), in_order)
-      return if is_her_own { :spoiled } else { :suspect }
-    }
-  }
-
-  if has_doubted(record, reported, tag, stamps) { :suspect } else { :harmless }
-}
-
-fn saved_covers_any(record: TagRecord, in_order: [Stamp]) -> Bool {
-  proved require is_in_order(in_order)
-  claim result == any stamp in in_order { is_inside_saved(record, stamp) }
-
-  for i, treatment in record.treatments {
-    if covers_any(treatment, record.first_milking_for(i), in_order) { return true }
-  }
-
-  false
-}
-
-fn any_covers(treatments: [Treatment], first_milking: Size, in_order: [Stamp]) -> Bool {
-  proved require is_in_order(in_order)
-  claim result == any stamp in in_order {
-    stamp.number >= first_milking and any treatment in treatments { is_inside(treatment, stamp.at) }
-  }
-
-  treatments.any(treatment => covers_any(treatment, first_milking, in_order))
-}
-
-// This starts with a binary search, since a cow may have thousands of both treatments and milkings.
-fn covers_any(treatment: Treatment, first_milking: Size, in_order: [Stamp]) -> Bool {
-  proved require is_in_order(in_order)
-  claim result == any stamp in in_order {
-    stamp.number >= first_milking and is_inside(treatment, stamp.at)
-  }
-
-  first = in_order.partition_point(stamp => stamp.at < treatment.first_dose())
-  for i in first..in_order.size {
-    if not treatment.covers(in_order[i].at) { return false }
-    if in_order[i].number >= first_milking { return true }
-  }
-
-  false
-}
-
-// Returns whether any of these milkings is of a cow who's in doubt, or was left in it.
-fn has_doubted(record: TagRecord, reported: Unsaved, tag: Tag, stamps: [Stamp]) -> Bool {
-  first_milking = record.first_milking()
-  record.predecessors.any(
-    former => former.was_in_doubt and stamps.any(stamp => former.gave(stamp.number))
-  )
-    or (reports.is_in_doubt(reported, tag, record.doubt)
-      and stamps.any(stamp => stamp.number >= first_milking))
-}
-
 // Returns the kept loads that have a milking of this tag inside this treatment. The milkings from
 // before `first_milking` are those of earlier cows, so they only make a load suspect.
 pub fn loads_affected_by(
@@ -464,12 +397,6 @@ spec fn is_judged_alike(a: Herd, b: Herd, reported: Unsaved, milking: Milking) -
       == is_inside_tag_treatment(b, reported, tag, stamp.at)
 }
 
-spec fn is_in_order(stamps: [Stamp]) -> Bool {
-  every i in 0..stamps.size {
-    every j in 0..i { stamps[j].at <= stamps[i].at }
-  }
-}
-
 spec fn lists(times: Times, tag: Tag, stamp: Stamp) -> Bool {
   times.get(tag) is some(stamps) and stamps.has(stamp)
 }
@@ -487,14 +414,6 @@ spec fn any_inside(
       and falls_in(load, milking)
       and is_inside(treatment, milking.at)
   }
-}
-
-spec fn any_treated(herd: Herd, reported: Unsaved, tag: Tag, stamps: [Stamp]) -> Bool {
-  any stamp in stamps { is_treated(herd, reported, tag, stamp) }
-}
-
-spec fn any_suspected(herd: Herd, reported: Unsaved, tag: Tag, stamps: [Stamp]) -> Bool {
-  any stamp in stamps { is_suspected(herd, reported, tag, stamp) }
 }
 
 // The tag is named for whatever is wrong with this milking.

@@ -72,7 +72,7 @@ spec fn is_inside_saved_at(record: TagRecord, index: Int, stamp: Stamp) -> Bool 
     }
 }
 
-spec fn is_inside_reported(record: TagRecord, report: Report, stamp: Stamp) -> Bool {
+pub spec fn is_inside_reported(record: TagRecord, report: Report, stamp: Stamp) -> Bool {
   is_by_latest(record, stamp.number)
     and any treatment in report.treatments { is_inside(treatment, stamp.at) }
 }
