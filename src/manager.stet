@@ -4,6 +4,7 @@ import net
 import server/auth_throttle
 import server/config
 import server/listener { Connection }
+import ./affected_loads
 import ./commits
 import ./manager_protocol { Command, RequestError }
 import ./manager_replies
@@ -244,7 +245,7 @@ fn treat(tag: Tag, treatment: Treatment) -> Text {
   saving.save_report(tag, report)
 
   now = Clock.now()
-  affected = verdict.loads_affected_by(
+  affected = affected_loads.find(
     tag,
     saved.first_milking(),
     treatment,

@@ -1,9 +1,10 @@
 // Words the manager's replies about a load and about a treatment.
 import time
+import ./affected_loads { Affected }
 import ./loads { Load }
 import ./names { Tag }
 import ./treatments { Treatment }
-import ./verdict { Affected, Finding }
+import ./verdict { Finding }
 
 // The reply to a LOAD or an EMPTIED.
 pub fn about_load(load: Load, finding: Finding) -> Text {

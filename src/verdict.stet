@@ -9,11 +9,9 @@ import ./milk_book { Backlog }
 import ./milk_log { Milking, Stamp }
 import ./names { Tag }
 import ./reports { Unsaved }
-import ./tank { Tank }
-import ./treatments { Treatment }
 import ./verdict_terms {
-  falls_in, is_doubted, is_in, is_inside, is_inside_tag_treatment, is_suspected, is_treated,
-  may_be_missing, stamp_of, was_milked, was_milked_inside,
+  falls_in, is_doubted, is_in, is_inside_tag_treatment, is_suspected, is_treated, may_be_missing,
+  stamp_of, was_milked,
 }
 
 // The unsaved milkings are added to a batch this many at a time.
@@ -22,9 +20,6 @@ const backlog_part_size = 1_000
 pub type Verdict = spoiled(List<Tag>) | suspect(List<Tag>) | incomplete | clear
 
 pub data Finding { cows: Size, verdict: Verdict }
-
-// The numbers of the loads that one treatment spoils, and of the others that it makes suspect.
-pub data Affected { spoiled: List<Int>, suspect: List<Int> }
 
 // When each tag was milked.
 type Times = Map<Tag, List<Stamp>>
@@ -235,124 +230,6 @@ fn Tally.judge_batch(edit self, herd: Herd, reported: Unsaved) {
   @batch_milkings = 0
 }
 
-// Returns the kept loads that have a milking of this tag inside this treatment. The milkings from
-// before `first_milking` are those of earlier cows, so they only make a load suspect.
-pub fn loads_affected_by(
-  tag: Tag,
-  first_milking: Size,
-  treatment: Treatment,
-  tank: Tank,
-  backlog: Backlog,
-) -> Affected {
-  claim every number in result.spoiled {
-    any load in tank.loads.kept() {
-      load.number == number
-        and was_milked_inside(load, tank.log, backlog, tag, first_milking, treatment)
-    }
-  }
-
-  claim every load in tank.loads.kept() {
-    if was_milked_inside(load, tank.log, backlog, tag, first_milking, treatment) {
-      result.spoiled.has(load.number)
-    }
-  }
-
-  claim every number in result.suspect {
-    not result.spoiled.has(number) and any load in tank.loads.kept() {
-      load.number == number and was_milked_inside(load, tank.log, backlog, tag, 0, treatment)
-    }
-  }
-
-  claim every load in tank.loads.kept() {
-    if was_milked_inside(load, tank.log, backlog, tag, 0, treatment) {
-      result.spoiled.has(load.number) or result.suspect.has(load.number)
-    }
-  }
-
-  spoiled = loads_milked_inside(tag, first_milking, treatment, tank, backlog)
-  if first_milking == 0 { return Affected { spoiled, suspect: [] } }
-  reached = loads_milked_inside(tag, 0, treatment, tank, backlog)
-  Affected { spoiled, suspect: reached.filter(number => not spoiled.has(number)) }
-}
-
-// Only the tag's milkings from `first_milking` on count.
-fn loads_milked_inside(
-  tag: Tag,
-  first_milking: Size,
-  treatment: Treatment,
-  tank: Tank,
-  backlog: Backlog,
-) -> List<Int> {
-  claim every number in result {
-    any load in tank.loads.kept() {
-      load.number == number
-        and was_milked_inside(load, tank.log, backlog, tag, first_milking, treatment)
-    }
-  }
-
-  claim every load in tank.loads.kept() {
-    if was_milked_inside(load, tank.log, backlog, tag, first_milking, treatment) {
-      result.has(load.number)
-    }
-  }
-
-  loads = tank.loads.kept()
-  log = tank.log
-  var is_found = List.filled(loads.size, false)
-  for row in log.pages.all() {
-    invariant every i, load in loads {
-      if is_found[i] {
-        was_milked_inside(load, log, backlog, tag, first_milking, treatment)
-      }
-    }
-
-    invariant every key: Int {
-      if not _rest.rows_left().has(key) and log.pages.row(key) is some(page) {
-        every i, load in loads {
-          if any_inside(load, page, tag, first_milking, treatment) { is_found[i] }
-        }
-      }
-    }
-
-    row.read(page => {
-      prove every milking in page { log.has(milking) }
-
-      mark_loads(edit is_found, loads, page, tag, first_milking, treatment)
-    })
-  }
-
-  mark_loads(edit is_found, loads, backlog.milkings, tag, first_milking, treatment)
-  var numbers = List<Int>()
-  for i, load in loads {
-    if is_found[i] { numbers.push(load.number) }
-  }
-
-  numbers
-}
-
-fn mark_loads(
-  edit is_found: List<Bool>,
-  loads: [Load],
-  milkings: [Milking],
-  tag: Tag,
-  first_milking: Size,
-  treatment: Treatment,
-) {
-  proved require is_found.size == loads.size
-  claim is_found.size == loads.size
-  claim every i, load in loads {
-    is_found[i] == ((old is_found)[i] or any_inside(load, milkings, tag, first_milking, treatment))
-  }
-
-  for milking in milkings {
-    if treatment.covers(milking.at) and milking.number >= first_milking and milking.tag == tag {
-      for i, load in loads {
-        if load.has(milking) { is_found[i] = true }
-      }
-    }
-  }
-}
-
 // A removal changes nothing that a verdict says of any milking.
 pub fn removal_keeps_verdicts(
   herd: Herd,
@@ -399,21 +276,6 @@ spec fn is_judged_alike(a: Herd, b: Herd, reported: Unsaved, milking: Milking) -
 
 spec fn lists(times: Times, tag: Tag, stamp: Stamp) -> Bool {
   times.get(tag) is some(stamps) and stamps.has(stamp)
-}
-
-spec fn any_inside(
-  load: Load,
-  milkings: [Milking],
-  tag: Tag,
-  first_milking: Int,
-  treatment: Treatment,
-) -> Bool {
-  any milking in milkings {
-    milking.tag == tag
-      and milking.number >= first_milking
-      and falls_in(load, milking)
-      and is_inside(treatment, milking.at)
-  }
 }
 
 // The tag is named for whatever is wrong with this milking.

@@ -1,4 +1,5 @@
 import tasks
+import ./affected_loads
 import ./losses { Losses }
 import ./manager_replies { affected_words, finding_words }
 import ./tag_record { Report }
@@ -96,7 +97,7 @@ test "a load is judged in little memory, however many milkings and cows it has" 
       limits: tasks.Limits { memory: size.bytes },
       () => (
         judge(herd.tank.loads.open, herd, Unsaved(), backlog, size),
-        loads_affected_by("0", 0, treatment, herd.tank, backlog),
+        affected_loads.find("0", 0, treatment, herd.tank, backlog),
       ),
     )
     expect finding_words(finding) == "cows {tags.size} spoiled 0"

@@ -96,7 +96,21 @@ spec fn is_by_latest(record: TagRecord, number: Int) -> Bool {
   every former in record.predecessors { former.end_milking <= number }
 }
 
-pub spec fn was_milked_inside(
+// The load has a milking of this tag inside this treatment, whichever cow gave it.
+pub spec fn was_tag_milked_inside(
+  load: Load,
+  log: MilkLog,
+  backlog: Backlog,
+  tag: Tag,
+  treatment: Treatment,
+) -> Bool {
+  any milking: Milking {
+    milking.tag == tag and is_in(load, log, backlog, milking) and is_inside(treatment, milking.at)
+  }
+}
+
+// The same, of the cow whose milkings are numbered from `first_milking` on.
+pub spec fn was_cow_milked_inside(
   load: Load,
   log: MilkLog,
   backlog: Backlog,
