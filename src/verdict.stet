@@ -1,5 +1,6 @@
 // Decides whether a load is fit to collect. Nothing here waits or uses a port. The record may have
 // all but filled the memory, so its milkings are looked at a few at a time.
+import ./cow_counter { CowCounter }
 import ./harm { any_suspected, any_treated, harm_of }
 import ./herd { Herd }
 import ./loads { Load }
@@ -27,7 +28,7 @@ type Times = Map<Tag, List<Stamp>>
 // What has been found in a load so far, and the batch of its milkings that's still to be judged.
 type Tally {
   batch_size: BatchSize,
-  is_counted: List<Bool>,  // One for each tag, in the herd's order. A Set would be far larger.
+  cows: CowCounter,
   spoiled: Set<Tag> = Set(),
   suspect: Set<Tag> = Set(),
   batch: Times = Times(),
@@ -99,7 +100,7 @@ pub fn judge(
     :clear
   }
 
-  Finding { cows: tally.is_counted.count(is_counted => is_counted), verdict }
+  Finding { cows: tally.cows.count(), verdict }
 }
 
 // A milking may be both saved and still in the backlog, which does no harm.
@@ -119,7 +120,7 @@ fn tally_load(
   claim result.is_fair(load, herd, reported, backlog)
 
   log = herd.tank.log
-  var tally = Tally { batch_size, is_counted: List.filled(herd.cows.size(), false) }
+  var tally = Tally { batch_size, cows: CowCounter(herd) }
   for row in log.pages.all() {
     // No tag has been named wrongly, and each milking so far is in the batch or has been judged.
     invariant tally.is_fair(load, herd, reported, backlog)
@@ -223,7 +224,7 @@ fn Tally.judge_batch(edit self, herd: Herd, reported: Unsaved) {
       :harmless => {}
     }
 
-    @is_counted[herd.cows.all().before(tag).count()] = true
+    @cows.add(herd, tag)
   }
 
   @batch.clear()
