@@ -49,8 +49,10 @@ pub fn find(
   loads = tank.loads.kept()
   harms = harm_to_each(loads, tank.log, backlog, tag, first_milking, treatment)
   spoiled = numbers_with(:spoiled, loads, harms)
-  suspect = numbers_with(:suspect, loads, harms).filter(number => not spoiled.has(number))
-  Affected { spoiled, suspect }
+  suspect = numbers_with(:suspect, loads, harms)
+
+  // No two loads share a number, but with this filter the claims needn't rely on that.
+  Affected { spoiled, suspect: suspect.filter(number => not spoiled.has(number)) }
 }
 
 fn numbers_with(harm: Harm, loads: [Load], harms: [Harm]) -> List<Int> {

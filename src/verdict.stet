@@ -231,6 +231,9 @@ fn Tally.judge_batch(edit self, herd: Herd, reported: Unsaved) {
   @batch_milkings = 0
 }
 
+// ## What a sale does to the verdicts
+// Nothing calls these. Each is here so that its claim is proved.
+
 // A removal changes nothing that a verdict says of any milking.
 pub fn removal_keeps_verdicts(
   herd: Herd,
@@ -264,8 +267,6 @@ pub fn reuse_keeps_verdicts(
   proof_only(is_judged_alike(herd, later, reported, milking))
 }
 
-// ## Terms for the steps of the proofs
-
 spec fn is_judged_alike(a: Herd, b: Herd, reported: Unsaved, milking: Milking) -> Bool {
   tag = milking.tag
   stamp = stamp_of(milking)
@@ -274,6 +275,8 @@ spec fn is_judged_alike(a: Herd, b: Herd, reported: Unsaved, milking: Milking) -
     and is_inside_tag_treatment(a, reported, tag, stamp.at)
       == is_inside_tag_treatment(b, reported, tag, stamp.at)
 }
+
+// ## Terms for the steps of the proofs
 
 spec fn lists(times: Times, tag: Tag, stamp: Stamp) -> Bool {
   times.get(tag) is some(stamps) and stamps.has(stamp)
