@@ -141,6 +141,7 @@ fn tally_load(
 
   var done = 0
   while done < backlog.milkings.size {
+    // The same holds of the saved milkings, and of the unsaved ones so far.
     invariant 0 <= done <= backlog.milkings.size and tally.is_fair(load, herd, reported, backlog)
     invariant every milking: Milking {
       if (log.has(milking) or backlog.milkings[..done].has(milking)) and falls_in(load, milking) {
