@@ -46,7 +46,8 @@ fn was_same_cow_treated(record: TagRecord, report: Report, in_order: [Stamp]) ->
   }
 
   for i, treatment in record.treatments {
-    if has_number_from(stamps_inside(treatment, in_order), record.first_milking_for(i)) {
+    inside = stamps_inside(treatment, in_order)
+    if not inside.is_empty() and has_number_from(inside, record.first_milking_for(i)) {
       return true
     }
   }
@@ -67,6 +68,7 @@ fn stamps_inside(treatment: Treatment, in_order: [Stamp]) -> [Stamp] {
 
   (first_dose, end) = (treatment.first_dose(), treatment.ends())
   later = in_order[in_order.partition_point(stamp => stamp.at < first_dose)..]
+  if later.is_empty() or later[0].at >= end { return [] }  // Most treatments need only one search.
   later[..later.partition_point(stamp => stamp.at < end)]
 }
 
